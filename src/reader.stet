@@ -1,0 +1,72 @@
+// Reads a file into the tree. Syntax that it doesn't know is an error, since a wrong guess about
+// what belongs to what could give an amount the wrong currency.
+import scan
+import ./tree { BadInput, Entry, FileId, Id, Mapping, Node, Scalar, Tree, Value }
+
+part scalars, flow
+
+// This is far deeper than people write, and keeps a damaged file from overflowing the stack.
+const max_nesting = 200
+
+const byte_order_mark = "\u{feff}"
+
+type Reader { tree: Tree, file: FileId, text: Str, at: Int }
+
+// Adds a file and its nodes to the tree. After a failure, the tree is of no more use.
+pub fn read_file(edit into: Tree, name: Str, text: Str) -> FileId {
+  file = into.add_file(name, text)
+  at = if text.starts_with(byte_order_mark) { byte_order_mark.size } else { 0 }
+  var reader = Reader { tree: replace(edit into, Tree {}), file, text, at }
+  roots = reader.documents() catch TooDeep(_) {
+    fail reader.error("this is nested more than {max_nesting} deep")
+  }
+
+  into = take reader.tree
+  into.files[file].roots = roots
+  file
+}
+
+fn Reader.documents(edit self) -> List<Id> {
+  @skip_blank()
+  if @peek() is none { return [] }
+  root = @flow_node()
+  @skip_blank()
+  if @peek() is not none { fail @error("expected the end of the file") }
+  [root]
+}
+
+fn Reader.peek(self, ahead: Int = 0) -> u8? { @text.get(@at + ahead) }
+
+fn Reader.sees(self, token: Str) -> Bool { @text.bytes[@at..].starts_with(token) }
+
+fn Reader.eat(edit self, token: Str) -> Bool {
+  found = @sees(token)
+  if found { @at += token.size }
+  found
+}
+
+fn Reader.skip_line(edit self) { @at += @text.bytes[@at..].find_or_end('\n') }
+
+// Skips spaces, line breaks and comments, which JSON that's written by hand often has.
+fn Reader.skip_blank(edit self) {
+  loop {
+    if @peek() is some(' ' | '\t' | '\r' | '\n') {
+      @at += 1
+    } else if @sees("//") {
+      @skip_line()
+    } else if @sees("/*") {
+      size = @text.bytes[@at + 2..].find_bytes("*/") else fail @error("this comment never ends")
+      @at += size + 4
+    } else {
+      return
+    }
+  }
+}
+
+fn Reader.add(edit self, start: Int, end: Int, take value: Value) -> Id {
+  @tree.add_node(Node { file: @file, start, end, value })
+}
+
+fn Reader.error(self, problem: Str) -> BadInput {
+  BadInput { message: "{@tree.files[@file].position(@at)}: {problem}" }
+}

@@ -1,0 +1,64 @@
+// The files that were read, as nodes that remember where they were written. A value that is used in
+// several places is one node, which is how shared amounts are found.
+
+pub type Id = index of Tree.nodes
+pub type FileId = index of Tree.files
+
+pub data Tree { files: List<File> = [], nodes: List<Node> = [] }
+
+// `name` is the path below the folder, and there's one root for each document in the file.
+pub data File { name: Text, text: Text, line_starts: List<Int>, roots: List<Id> = [] }
+
+// `start` and `end` are byte offsets. A scalar's are inside its quotes.
+pub data Node { file: FileId, start: Int, end: Int, value: Value }
+
+pub type Value = scalar(Scalar) | list(List<Id>) | mapping(Mapping)
+pub data Scalar { text: Text, is_quoted: Bool = false, tag: Text? = none }
+pub data Mapping { entries: List<Entry> }
+
+// A key is always a scalar, and belongs to just one entry.
+pub data Entry { key: Id, value: Id }
+
+// Something wrong with the input, which stops the run before any file is changed.
+pub data BadInput { message: Text }
+
+pub fn Tree.add_file(edit self, name: Str, take text: Text) -> FileId {
+  var line_starts: List<Int> = [0]
+  for offset, byte in text.bytes {
+    if byte == '\n' { line_starts.push(offset + 1) }
+  }
+
+  @files.push(File { name, text, line_starts })
+  FileId.at(@files, @files.size - 1)
+}
+
+pub fn Tree.add_node(edit self, take node: Node) -> Id {
+  @nodes.push(node)
+  Id.at(@nodes, @nodes.size - 1)
+}
+
+pub fn Tree.scalar(self, id: Id) -> read Scalar? {
+  if @nodes[id].value is :scalar(scalar) { scalar } else { none }
+}
+
+// The text of a node that is known to be a scalar, such as a key.
+pub fn Tree.text(self, id: Id) -> Str {
+  scalar = @scalar(id) else panic("only a scalar has text")
+  scalar.text
+}
+
+// The line that an offset is on, counted from 1.
+pub fn File.line(self, offset: Int) -> Int { @line_starts.partition_point(start => start <= offset) }
+
+pub fn File.position(self, offset: Int) -> Text { "{@name}:{@line(offset)}" }
+
+// Where a node was written, such as fees.yaml:12.
+pub fn Tree.position(self, id: Id) -> Text { @files[@nodes[id].file].position(@nodes[id].start) }
+
+pub fn Tree.bad_input(self, id: Id, problem: Str) -> BadInput {
+  BadInput { message: "{@position(id)}: {problem}" }
+}
+
+pub fn Scalar.is_null(self) -> Bool {
+  not @is_quoted and @tag is none and @text is "" | "~" | "null" | "Null" | "NULL"
+}
