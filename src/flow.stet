@@ -30,7 +30,8 @@ fn Reader.flow_mapping(edit self) -> Id {
     // YAML would allow a key with no value, and so take {fee: 1,250.00} for a fee of 1.
     if not @eat(":") { fail @error("expected a colon after {@tree.text(key)}") }
     @skip_blank()
-    entries.push(Entry { key, value: @flow_node() })
+    value = if not @is_json and @peek() is some(',' | '}') { @empty() } else { @flow_node() }
+    entries.push(Entry { key, value })
   }
 
   @add(start, @at, :mapping(Mapping { entries }))

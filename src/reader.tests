@@ -52,3 +52,81 @@ test "damaged JSON is refused with its line" {
   expect json("1\n2") == "a.json:2: expected the end of the file"
   expect json("[".repeat(5000)) == "a.json:1: this is nested more than 200 deep"
 }
+
+fn yaml(text: Str) -> Text { shown("a.yaml", text) }
+
+test "YAML nests by indentation" {
+  expect yaml("a:\n  b: 1.50 # note\n\n  c:\nd: x y") == "(a=(b=<1.50> c=<>) d=<x y>)"
+  expect yaml("a:\n- 1\n-\n- b: 2\n  c: 3\n- - 4\n  - 5\nd: 6\n")
+    == "(a=[<1> <> (b=<2> c=<3>) [<4> <5>]] d=<6>)"
+  expect yaml("\u{feff}a: 1\r\nb:\r\n  - -2\r\n") == "(a=<1> b=[<-2>])"
+  expect yaml("\"a b\" : 'it''s'\n'c': \"1\"") == "(a b=<it's> c=<1>)"
+  expect yaml("# nothing\n") == ""
+}
+
+test "YAML has brackets too" {
+  expect yaml("a: \{b: 1.5, c: [x y, 'z'], d: , \"e\":2} # note")
+    == "(a=(b=<1.5> c=[<x y> <z>] d=<> e=<2>))"
+  expect yaml("a: [\n  1, # one\n  2\n]\nb: 3") == "(a=[<1> <2>] b=<3>)"
+}
+
+test "what only looks like a key is text" {
+  expect yaml("a: http://x/y#z\nb: 1,000 # fee: 1") == "(a=<http://x/y#z> b=<1,000>)"
+  expect yaml("a: |\n  fee: 1\n\n  # x\nb: 2") == "(a=<|\n  fee: 1\n\n  # x> b=<2>)"
+  expect yaml("a: \"x\n  fee: 1\"\nb: 2") == "(a=<x\n  fee: 1> b=<2>)"
+  expect yaml("a: 1\n  - 2\nb: 3") == "(a=<1\n  - 2> b=<3>)"
+}
+
+test "a file may have several documents" {
+  expect yaml("%YAML 1.2\n---\na: 1\n--- [2]\n...\n---\n") == "(a=<1>) --- [<2>] --- <>"
+}
+
+test "damaged or unusual YAML is refused with its line" {
+  expect yaml("a:\n    b: 1\n  c: 2") == "a.yaml:3: this doesn't line up with what comes before it"
+  expect yaml("a: 1\n  b: 2") == "a.yaml:2: expected the end of the line"
+  expect yaml("a: b: 1") == "a.yaml:1: a block has to start on its own line"
+  expect yaml("a: 1\nb\n") == "a.yaml:2: expected a key and a colon"
+  expect yaml("a:\n\tb: 1") == "a.yaml:2: YAML can't be indented with tabs"
+  expect yaml("? a\n: 1") == "a.yaml:1: expected a value"
+  expect yaml("a: \{fee: 1,250.00}") == "a.yaml:1: expected a colon after 250.00"
+  expect yaml("# x\rfee: 1") == "a.yaml:1: a line has to end in LF or CR LF"
+  expect yaml("- ".repeat(5000)) == "a.yaml:1: this is nested more than 200 deep"
+}
+
+const pieces: List<Text> = [
+  "a",
+  "é",
+  "1.5",
+  ": ",
+  ":",
+  "- ",
+  "\n",
+  "\n  ",
+  "\r\n",
+  " ",
+  "\t",
+  "[",
+  "]",
+  "\{",
+  "}",
+  ",",
+  "\"",
+  "'",
+  "\\",
+  "#",
+  "|",
+  "---",
+  "...",
+  "&a ",
+  "*a",
+  "!t ",
+  "/*",
+  "//",
+  "%",
+  "\u{feff}",
+]
+
+test "no mix of syntax makes the reader panic or hang" (picks: List<u8>, is_json: Bool) {
+  text = picks.map(pick => pieces[Int(pick) % pieces.size]).join("")
+  _ = if is_json { json(text) } else { yaml(text) }
+}
