@@ -15,6 +15,7 @@ fn Reader.yaml_documents(edit self) -> List<Id> {
     }
 
     if @sees_marker("---") { @at += 3 }
+    @anchors = Map()
     roots.push(@block_node(-1, :document_start))
     @skip_blank()
     if not @ends_document() {
@@ -26,9 +27,22 @@ fn Reader.yaml_documents(edit self) -> List<Id> {
 fn Reader.block_node(edit self, parent_column: Int, lead: Lead) -> Id {
   max_depth max_nesting
 
-  if not @find_child(parent_column, lead) { return @empty() }
+  var marks = Marks {}
+  while @find_child(parent_column, lead) {
+    if @read_mark(edit marks) { continue }
+
+    // In `- &a key: 1`, the anchor would be the key's. That isn't supported.
+    may_nest = @starts_line() or (lead is :dash and marks.is_empty())
+    id = if @sees("*") { @alias(marks) } else { @block_content(parent_column, may_nest) }
+    return @apply(marks, id)
+  }
+
+  @apply(marks, @empty())
+}
+
+fn Reader.block_content(edit self, parent_column: Int, may_nest: Bool) -> Id {
   if @sees_dash() or @sees_key() {
-    if not (@starts_line() or lead is :dash) { fail @error("a block has to start on its own line") }
+    if not may_nest { fail @error("a block has to start on its own line") }
     return if @sees_dash() { @block_list() } else { @block_mapping() }
   }
 

@@ -4,11 +4,16 @@ part of reader
 fn Reader.flow_node(edit self) -> Id {
   max_depth max_nesting
 
-  match @peek() {
+  var marks = Marks {}
+  while @read_mark(edit marks) { @skip_blank() }
+  id = match @peek() {
     some('[') => @flow_list()
     some('{') => @flow_mapping()
+    some('*') if not @is_json => @alias(marks)
     else => @flow_scalar()
   }
+
+  @apply(marks, id)
 }
 
 fn Reader.flow_list(edit self) -> Id {

@@ -3,14 +3,21 @@
 import scan
 import ./tree { BadInput, Entry, FileId, Id, Mapping, Node, Scalar, Tree, Value }
 
-part scalars, flow, block
+part scalars, flow, block, anchors
 
 // This is far deeper than people write, and keeps a damaged file from overflowing the stack.
 const max_nesting = 200
 
 const byte_order_mark = "\u{feff}"
 
-type Reader { tree: Tree, file: FileId, text: Str, is_json: Bool, at: Int }
+type Reader {
+  tree: Tree,
+  file: FileId,
+  text: Str,
+  is_json: Bool,
+  at: Int,
+  anchors: Map<Text, Id> = Map(),
+}
 
 // Adds a file and its nodes to the tree. After a failure, the tree is of no more use.
 pub fn read_file(edit into: Tree, name: Str, text: Str) -> FileId {

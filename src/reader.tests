@@ -93,6 +93,26 @@ test "damaged or unusual YAML is refused with its line" {
   expect yaml("- ".repeat(5000)) == "a.yaml:1: this is nested more than 200 deep"
 }
 
+test "an alias is the same node as its anchor" {
+  var read = Tree {}
+  _ = read_file(edit read, "a.yaml", "- &a 1\n- *a\n- [&a 2, *a]\n- &b\n  c: *a\n- *b")
+  expect read.nodes.count(node => node.value is :scalar(_)) == 3
+  expect outline(read, read.files[0].roots[0]) == "[<1> <1> [<2> <2>] (c=<2>) (c=<2>)]"
+}
+
+test "a scalar keeps its tag" {
+  expect yaml("a: !include b.yaml\nc: [&x !!str 1]") == "(a=!include<b.yaml> c=[!!str<1>])"
+}
+
+test "anchors and tags that can't be followed are refused" {
+  expect yaml("a: *b") == "a.yaml:1: *b has no anchor that ends before it"
+  expect yaml("a: &b 1\nc: &b [*b]") == "a.yaml:2: *b has no anchor that ends before it"
+  expect yaml("&a 1\n--- *a") == "a.yaml:2: *a has no anchor that ends before it"
+  expect yaml("- &a b: 1") == "a.yaml:1: a block has to start on its own line"
+  expect yaml("- &a 1\n- !t *a") == "a.yaml:2: an alias can't have an anchor or a tag"
+  expect yaml("a: !percent\n  fee: 1") == "a.yaml:2: !percent can only be put on a single value"
+}
+
 const pieces: List<Text> = [
   "a",
   "é",
