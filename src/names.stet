@@ -1,0 +1,104 @@
+// What a key's name says about its value, and what the key is called once it's converted.
+import ./places { Table }
+import ./words
+
+pub type Meaning =
+  | money        // fixed_fee
+  | vague        // max
+  | ratio        // fee_percent, exchange_rate
+  | maybe_ratio  // flat_rate, fx_fee
+  | counting     // timeout_seconds
+  | ignored      // named by --ignore
+  | unknown
+
+pub data Name {
+  words: List<Text>,  // In lower case, without the currency codes and the mark of minor units.
+  meaning: Meaning,
+  is_minor: Bool,
+  codes: List<Text>,
+  has_ambiguous_code: Bool,
+}
+
+// The table, and the keys that the user has given a meaning, as `Name.words`.
+pub data Vocabulary { table: Table, amounts: List<List<Text>> = [], ignored: List<List<Text>> = [] }
+
+pub fn Vocabulary.name(self, key: Str) -> Name {
+  written = words.split(key)
+  is_minor = written.any(word => words.minor.has(word.lower_ascii()))
+  var rest = List<Text>(), codes = List<Text>(), has_ambiguous_code = false
+  for at, word in written {
+    lower = word.lower_ascii()
+    code = word.upper_ascii()
+    follows_minor = at > 0 and written[at - 1].lower_ascii() == "minor"
+    if words.minor.has(lower) or lower == "in" or (follows_minor and lower is "unit" | "units") {
+      continue
+    }
+
+    // TOP stands out as a code by itself and in fee_TOP, but not in top_up_fee or TOP_UP_FEE.
+    stands_out = word == code and (written.size == 1 or key != key.upper_ascii())
+    if @table.is_currency(code) and (stands_out or not words.ambiguous_codes.has(lower)) {
+      codes.push(code)
+    } else {
+      if @table.places.has(code) { has_ambiguous_code = true }
+      rest.push(lower)
+    }
+  }
+
+  if @amounts.has(rest) { has_ambiguous_code = false }
+  Name { meaning: @meaning(rest), words: rest, is_minor, codes, has_ambiguous_code }
+}
+
+fn Vocabulary.meaning(self, name: [Text]) -> Meaning {
+  if @ignored.any(given => given == name) { return :ignored }
+  if is_ratio(name) { return :ratio }
+  if @amounts.any(given => given == name) { return :money }
+  if has_any(name, words.percent)
+      or has_any(name, words.exchange)
+      or has_any(name, words.proportional) {
+    return :maybe_ratio
+  }
+
+  if has_any(name, words.counting) {
+    return if has_any(name, words.money) { :unknown } else { :counting }
+  }
+
+  head = name.last_where(word => not words.vague.has(word) and not words.trailing.has(word))
+  if head is some(word) and words.money.has(word) { return :money }
+  if name is [word] and words.vague.has(word) { :vague } else { :unknown }
+}
+
+fn is_ratio(name: [Text]) -> Bool {
+  last = name.last() else return false
+  words.percent.has(last)
+    or (last == "points" and name.has("basis"))
+    or (last is "rate" | "rates" and has_any(name, words.exchange))
+    or (last == "rate" and has_any(name, words.rated))
+}
+
+fn has_any(name: [Text], listed: Set<Text>) -> Bool { name.any(word => listed.has(word)) }
+
+pub fn Name.mentions_money(self) -> Bool { has_any(@words, words.money) }
+
+// Such as fixed_fee, which is money even among rates.
+pub fn Name.is_fixed_amount(self) -> Bool {
+  @meaning is :money and (@words.has("fixed") or @words.has("flat"))
+}
+
+// What's added to a key when its value is converted. It depends on the key alone, so that keys
+// which matched before still match.
+pub fn minor_suffix(key: Str) -> Str {
+  if key == key.upper_ascii() { return "_MINOR" }
+  if key.has('_') { return "_minor" }
+  if key.has('-') { return "-minor" }
+  if key.has(' ') { return " minor" }
+  if key != key.lower_ascii() { "Minor" } else { "_minor" }
+}
+
+// A key without that suffix, so that fee and fee_minor are known to be one setting.
+pub fn setting_name(key: Str) -> Str {
+  for suffix in ["_MINOR", "_minor", "-minor", " minor", "Minor"] {
+    if key.strip_suffix(suffix) is some(before) { return before }
+  }
+
+  key
+}

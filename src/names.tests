@@ -1,0 +1,77 @@
+fn vocabulary() -> Vocabulary {
+  Vocabulary {
+    table: Table { places: Map.of_pairs([("USD", 2), ("TOP", 2)]) },
+    amounts: [["chargeback"], ["flat", "rate"], ["tax", "percent"]],
+    ignored: [["balance"]],
+  }
+}
+
+fn name(key: Str) -> Name { vocabulary().name(key) }
+
+test "a key is split into words, however it's spelled" {
+  expect name(each("fixed_fee", "fixed-fee", "fixedFee", "Fixed fee", "FIXED_FEE")).words
+    == ["fixed", "fee"]
+}
+
+test "the words give the meaning" {
+  expect name(each("amount", "monthly_fee", "amount_due", "fee_cap", "unitPrice")).meaning == :money
+  expect name(each("max", "fixed", "total")).meaning == :vague
+  expect name(each("timeout_seconds", "version")).meaning == :counting
+  expect name(each("fee_count", "days_before_fee", "coffee", "max_items", "")).meaning == :unknown
+}
+
+test "percentages and rates are told from money" {
+  expect name(
+    each("fee_percent", "fee %", "feeBps", "fee_basis_points", "fee_rate", "fx_rates")
+  ).meaning == :ratio
+  expect name(each("percentage_fee", "fx_fee", "shipping_rate", "markup_amount")).meaning
+    == :maybe_ratio
+}
+
+test "the user can give a key a meaning, but can't make a percentage money" {
+  expect name(each("chargeback", "chargeback_usd", "flatRate")).meaning == :money
+  expect name("balance").meaning == :ignored
+  expect name("tax_percent").meaning == :ratio
+}
+
+test "a key may name a currency" {
+  expect name(each("fee_usd", "USDFee", "fee_in_usd"))
+    is Name { meaning: :money, codes: ["USD"], .. }
+  expect name("JPY").codes == ["JPY"]
+  expect name(each("TOP", "fee_TOP")).codes == ["TOP"]
+  expect name(each("top_up_fee", "TOP_UP_FEE")) is Name { codes: [], has_ambiguous_code: true, .. }
+  expect name("all_fees") is Name { codes: [], has_ambiguous_code: false, .. }
+}
+
+test "minor units are recognized" {
+  expect name(each("fee_minor", "feeCents", "fee_in_minor_units"))
+    is Name { meaning: :money, is_minor: true, .. }
+}
+
+test "unit is dropped only from minor_units" {
+  expect name("unit_fee_minor").words == ["unit", "fee"]
+}
+
+test "the suffix follows the key's style" {
+  keys = ["fee", "fixed_fee", "fixed-fee", "fixedFee", "fixed fee", "FEE", "feeUSD"]
+  expect keys.map(key => "{key}{minor_suffix(key)}").join(",")
+    == "fee_minor,fixed_fee_minor,fixed-fee-minor,fixedFeeMinor,fixed fee minor,FEE_MINOR,feeUSDMinor"
+}
+
+test "a renamed key is known to be converted, and is still the same setting" (key: Text) {
+  renamed = "{key}{minor_suffix(key)}"
+  expect name(renamed).is_minor
+  expect setting_name(renamed) == key
+}
+
+const key_parts: List<Text> = [
+  "fee", "Fee", "FEE", "TOP", "top", "usd", "USD", "unit", "_", "-", "1",
+]
+
+test "renaming a key doesn't change its meaning or its currency" (picks: List<u8>) {
+  key = picks.first_items(5).map(pick => key_parts[Int(pick) % key_parts.size]).join("")
+  before = name(key)
+  if before.meaning is :money {
+    expect name("{key}{minor_suffix(key)}") == Name { ..before, is_minor: true }
+  }
+}

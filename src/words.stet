@@ -1,0 +1,67 @@
+// The words that keys are made of, and the lists that give them a meaning.
+
+// Splits fixed_fee, fixed-fee, fixedFee and "Fixed fee" alike, and keeps each word's case.
+pub fn split(key: Str) -> List<Text> {
+  var words = List<Text>(), word = ""
+  chars = key.replace("%", " percent ").char_list()
+  for at, char in chars {
+    if not word.is_empty() and starts_word(chars[at - 1], char, chars.get(at + 1) else ' ') {
+      words.push(replace(edit word, ""))
+    }
+
+    if kind(char) is not :separator { word.push_char(char) }
+  }
+
+  if not word.is_empty() { words.push(word) }
+  words
+}
+
+type Kind = capital | small | digit | separator
+
+table kind(char: Char) -> Kind {
+  'A'..='Z'                         => :capital
+  'a'..='z' or '\u{80}'..='\u{10ffff}' => :small
+  '0'..='9'                         => :digit
+  else                              => :separator
+}
+
+fn starts_word(before: Char, char: Char, after: Char) -> Bool {
+  match (kind(before), kind(char)) {
+    (:capital, :capital) => kind(after) is :small  // The F of USDFee.
+    (:capital, :small) => false
+    (last, next) => last != next
+  }
+}
+
+fn set_of(text: Str) -> Set<Text> { Set.of(text.words().map(word => "{word}")) }
+
+pub const money = set_of("""
+  amount amounts fee fees price prices cost costs subtotal balance charge surcharge refund payout
+  """)
+
+// These are amounts in a block that's about money, and could be anything elsewhere.
+pub const vague = set_of("fixed flat min minimum max maximum cap total net gross value")
+
+// These may follow a word for money, as in amount_due, without changing what it is.
+pub const trailing = set_of("due paid refunded captured received limit threshold")
+
+pub const percent = set_of("""
+  percent percents percentage percentages pct perc bps bp permille ratio ratios multiplier factor
+  """)
+
+pub const exchange = set_of("exchange fx forex conversion")
+
+// A rate of one of these is never money, though a flat rate or a shipping rate may be.
+pub const rated = set_of("fee tax vat interest discount commission interchange")
+
+pub const proportional = set_of("rate rates markup margin spread basis")
+
+pub const minor = set_of("minor cent cents pence subunits micros")
+
+pub const counting = set_of("""
+  count num number quantity qty id version weight retries attempts timeout days hours minutes
+  seconds ms decimals digits places precision is has enabled
+  """)
+
+// Currency codes that are just as likely to be ordinary words, as in top_up_fee.
+pub const ambiguous_codes = set_of("all top try cup pen mad bob gel mop rub sos")
