@@ -1,0 +1,86 @@
+// Works out which currency governs each key. The nearest statement of a currency wins, and
+// statements that are equally near have to agree.
+import ./names { Name }
+import ./tree { Id }
+
+// A place that states a currency. There's no code if it can't be told which one is meant.
+pub data Source { code: Text?, at: Id }
+
+// A statement such as `settlement_currency: EUR`, which is for keys that have its `words`.
+pub data Qualified { words: List<Text>, sources: List<Source> }
+
+// What one block says of currencies. `currency: USD` is plain.
+pub data Statements { plain: List<Source> = [], qualified: List<Qualified> = [] }
+
+pub data Scope {
+  sources: List<Source> = [],
+  is_from_key: Bool = false,  // The block's own key named the currency, as in `USD: {…}`.
+  qualified: List<Qualified> = [],
+}
+
+// If a key states a currency, returns the words that narrow it, which are none for `currency`.
+pub fn qualifier(name: Name) -> List<Text>? {
+  if name.meaning is :ignored { return none }
+  kept = name.words.filter(word => word is not "default" | "code" | "codes" | "iso")
+  if kept.last() is not some("currency" | "currencies" | "ccy") { return none }
+  kept[..kept.size - 1].map(word => singular(word))
+}
+
+fn singular(word: Str) -> Text { word.trim_suffix("s") }
+
+fn Qualified.applies_to(self, name: Name) -> Bool {
+  @words.all(wanted => name.words.any(word => singular(word) == wanted))
+}
+
+fn sources_for(qualified: [Qualified], name: Name) -> List<Source> {
+  qualified.filter(each => each.applies_to(name)).flat_map(each => each.sources)
+}
+
+// The scope of a key's value, where `self` is the scope of the block that the key is in.
+pub fn Scope.for_key(self, stated: Statements, name: Name, key: Id) -> Scope {
+  var qualified = copy @qualified
+  for each in stated.qualified { qualified.push_unique(each) }
+  if not name.codes.is_empty() {
+    sources = name.codes.map(code => Source { code, at: key })
+    return Scope { sources, is_from_key: sources.size == 1, qualified }
+  }
+
+  var sources = @stated_for(stated, name, key)
+  if name.has_ambiguous_code { sources.push(Source { code: none, at: key }) }
+  Scope { sources: one_for_each_code(sources), qualified }
+}
+
+fn Scope.stated_for(self, stated: Statements, name: Name, key: Id) -> List<Source> {
+  own = sources_for(stated.qualified, name)
+  if not own.is_empty() { return own }
+  general = @general(stated) + sources_for(@qualified, name)
+
+  // `amount` goes with `currency`. But settled_amount might go with settlement_currency.
+  if stated.qualified.is_empty() or (name.words is ["amount"] and not stated.plain.is_empty()) {
+    return general
+  }
+
+  possible = stated.qualified.flat_map(each => each.sources)
+  if general.is_empty() { possible + [Source { code: none, at: key }] } else { general + possible }
+}
+
+fn Scope.general(self, stated: Statements) -> List<Source> {
+  if stated.plain.is_empty() { return @sources }
+  if @is_from_key { @sources + stated.plain } else { stated.plain }
+}
+
+// The sources for a value such as `12.50 EUR`, which only a code in its own key can contradict.
+pub fn Scope.with_own_code(self, code: Str, at: Id) -> List<Source> {
+  own = Source { code, at }
+  if @is_from_key { one_for_each_code(@sources + [own]) } else { [own] }
+}
+
+// Keeps the first source of each code.
+pub fn one_for_each_code(sources: [Source]) -> List<Source> {
+  var kept = List<Source>()
+  for source in sources {
+    if not kept.any(earlier => earlier.code == source.code) { kept.push(source) }
+  }
+
+  kept
+}
