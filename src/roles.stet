@@ -1,0 +1,112 @@
+// Decides whether a value is an amount to convert, from its key and from what's around it.
+import ./names { Meaning, Name, Vocabulary }
+import ./words
+import ./written { Written }
+
+// What the numbers in a block are counted in. Where several apply, the later one in this list wins.
+pub type Unit = major | maybe_ratio | ratio | minor | ignored
+
+pub fn Unit.with_another(self, other: Unit) -> Unit {
+  if Int(other) > Int(self) { other } else { self }
+}
+
+pub fn unit_of(name: Name) -> Unit {
+  if name.is_minor and name.meaning is not :ignored { return :minor }
+  match name.meaning {
+    :ignored => :ignored
+    :ratio => :ratio
+    :maybe_ratio => :maybe_ratio
+    :money | :vague | :counting | :unknown => :major
+  }
+}
+
+// The unit that an entry such as `type: percentage`, `unit: cents` or `is_percent: true` gives to
+// the block that it's in.
+pub fn unit_of_label(key: Name, value: Str, vocabulary: Vocabulary) -> Unit {
+  if key.meaning is :ignored { return :major }
+  if value.lower_ascii() is "true" | "yes" | "on" { return unit_of(key) }
+  if key.words.last() is not some(last) or not words.labels.has(last) { return :major }
+  label = vocabulary.name(value)
+  if label.words is ["flat", "rate"] or label.meaning is :ignored { :major } else { unit_of(label) }
+}
+
+// The unit that a comment such as "in cents" or "percent of the total" gives to the value on its
+// line. Only the start counts, since "2.9% + 30 cents" is a usual comment on a fee of 0.66.
+pub fn unit_of_comment(comment: Str, value: Str, vocabulary: Vocabulary) -> Unit {
+  first = words.split(comment.trim().trim_prefix(value))
+    .first_where(word => word.lower_ascii() is not "in" | "as" | "a" | "an" | "already")
+  if first is some(word) {
+    unit_of(Vocabulary { table: vocabulary.table }.name(word))
+  } else {
+    :major
+  }
+}
+
+// `problem` is what the user is told. A value that's plainly not for converting has none.
+pub table Role | problem: Str? {
+  amount       | none
+  ratio        | none
+  minor        | none
+  other        | none
+  maybe_ratio  | "it may be a percentage or a rate"
+  maybe_minor  | "it may be in minor units already"
+  split_minor  | "its key says minor units, but it has a decimal point"
+  maybe_amount | "it may be an amount, so name its key with --amount or --ignore"
+  unreadable   | "it isn't a plain decimal"
+  among_blocks | "it's in a list that holds more than amounts"
+}
+
+pub data Surroundings {
+  unit: Unit = :major,
+  parent: Meaning = :unknown,     // Of the nearest key above that is more than a currency code.
+  is_beside_money: Bool = false,  // The block has a currency, an amount or a percentage.
+  has_currency: Bool = false,
+  is_per_currency: Bool = false,  // As in `limit: {USD: 5, EUR: 4}`.
+}
+
+pub fn role(name: Name, around: Surroundings, value: Written) -> Role {
+  // Nothing that's marked as a percentage, a rate or minor units is taken for an amount.
+  claim if name.meaning is :ratio | :maybe_ratio or value is :percentage { result != :amount }
+  claim if name.is_minor or around.unit is :minor | :ratio { result != :amount }
+
+  // And a number that's plainly money is never passed over.
+  claim if name.meaning is :money and not name.is_minor and around.unit is :major {
+    if value is :number(_) { result == :amount }
+  }
+
+  if value is :percentage { return :ratio }
+  if value is :word { return :other }
+  is_money = name.meaning is :money
+    or (name.meaning is :vague and (around.parent is :money or around.is_beside_money))
+  is_suspect = is_money or looks_like_money(name, around, value)
+  match around.unit.with_another(unit_of(name)) {
+    :ignored => :other
+    :minor if name.is_minor => if is_money and has_point(value) { :split_minor } else { :minor }
+    :minor => if is_suspect { :maybe_minor } else { :minor }
+    :ratio => if is_money and name.words is not ["value"] { :maybe_ratio } else { :ratio }
+    :maybe_ratio if not name.is_fixed_amount() => {
+      is_just_a_rate = name.meaning is :maybe_ratio and name.words.size == 1
+      if is_suspect and not is_just_a_rate { :maybe_ratio } else { :ratio }
+    }
+    :maybe_ratio | :major => {
+      if not is_money {
+        return if is_suspect { :maybe_amount } else { :other }
+      }
+
+      if value is :number(_) { :amount } else { :unreadable }
+    }
+  }
+}
+
+// Whether a number under an unknown key is worth telling the user about.
+fn looks_like_money(name: Name, around: Surroundings, value: Written) -> Bool {
+  :number(number) = value else return false
+  if number.code is not none { return true }
+  if name.meaning is :counting or around.parent is :counting { return false }
+  name.mentions_money()
+    or around.parent is :money
+    or (around.has_currency
+      and (has_point(value) or name.meaning is :vague or around.is_per_currency))
+}
+
+fn has_point(value: Written) -> Bool { value is :number(number) and number.digits.has('.') }

@@ -1,0 +1,67 @@
+import ./places { Table }
+import ./tree { Scalar }
+
+fn vocabulary() -> Vocabulary { Vocabulary { table: Table { places: Map() } } }
+
+fn role_of(key: Str, value: Str, around: Surroundings = Surroundings {}) -> Role {
+  role(vocabulary().name(key), around, written.read(Scalar { text: value }, vocabulary().table))
+}
+
+test "a number under a word for money is an amount" {
+  expect role_of("fee", each("0.30", "5", "12.50 USD", "JPY 5")) == :amount
+  expect role_of("fee", each("waived", "ch_123", "true", "not yet")) == :other
+  expect role_of("fee", each("$12.50", "1,000", "1e3", "012", "$\{FEE}", "2.9% + 0.30"))
+    == :unreadable
+}
+
+test "a vague key is an amount only in a block that's about money" {
+  expect role_of("max", "5", Surroundings { parent: :money }) == :amount
+  expect role_of("fixed", "0.30", Surroundings { is_beside_money: true }) == :amount
+  expect role_of("max", "5", Surroundings { has_currency: true }) == :maybe_amount
+  expect role_of("max", "5") == :other
+}
+
+test "an unknown key is reported if its number looks like money" {
+  expect role_of("chargeback", "15", Surroundings { parent: :money }) == :maybe_amount
+  expect role_of("chargeback", "15.00", Surroundings { has_currency: true }) == :maybe_amount
+  expect role_of("chargeback", "15 USD") == :maybe_amount
+  expect role_of("port", "8080", Surroundings { has_currency: true }) == :other
+  expect role_of("timeout", "2.5", Surroundings { has_currency: true }) == :other
+}
+
+test "percentages and rates are passed over, and doubtful ones are reported" {
+  priced = Surroundings { has_currency: true, is_beside_money: true }
+  expect role_of("fee", each("2.9%", "2.9 %"), priced) == :ratio
+  expect role_of(each("fee_percent", "exchange_rate", "rate", "markup"), "1.08", priced) == :ratio
+  expect role_of(each("fx_fee", "flat_rate"), "1.50", priced) == :maybe_ratio
+  expect role_of("value", "1.08", Surroundings { ..priced, unit: :ratio }) == :ratio
+  expect role_of(each("amount", "fixed_fee"), "1.08", Surroundings { unit: :ratio }) == :maybe_ratio
+  expect role_of("fee", "1.08", Surroundings { unit: :maybe_ratio }) == :maybe_ratio
+  expect role_of("fixed_fee", "0.30", Surroundings { unit: :maybe_ratio }) == :amount
+}
+
+test "minor units are passed over" {
+  expect role_of(each("fee_minor", "fee_cents"), "30") == :minor
+  expect role_of("fee", "30", Surroundings { unit: :minor }) == :maybe_minor
+  expect role_of("fee_minor", "0.30") == :split_minor
+}
+
+fn label(key: Str, value: Str) -> Unit {
+  unit_of_label(vocabulary().name(key), value, vocabulary())
+}
+
+test "a label gives its block a unit" {
+  expect label(each("type", "fee_type", "unit"), each("percentage", "%", "exchange_rate")) == :ratio
+  expect label("is_percent", "true") == :ratio
+  expect label("type", "percent_plus_fixed") == :maybe_ratio
+  expect label("unit", "cents") == :minor
+  expect label("in_minor_units", "true") == :minor
+  expect label("type", each("fixed", "flat_rate")) == :major
+  expect label(each("description", "is_percent"), "percent") == :major
+}
+
+test "a comment gives its value a unit" {
+  expect unit_of_comment(each(" percent of it", "%", " 2.9%"), "2.9", vocabulary()) == :ratio
+  expect unit_of_comment(" already in cents", "30", vocabulary()) == :minor
+  expect unit_of_comment(each(" 2.9% + 30 cents", " 66 cents", ""), "0.66", vocabulary()) == :major
+}

@@ -1,0 +1,43 @@
+// What a scalar holds, as far as money goes.
+import ./places { Table }
+import ./scaling
+import ./tree { Scalar }
+
+pub type Written =
+  | number(Number)
+  | percentage  // 2.9%
+  | word        // waived, or an id such as ch_123
+  | odd         // $12.50, 1,000 or ${FEE}, which may be an amount that we can't read
+
+// A decimal, with the currency code that's written before or after it, as in "12.50 USD".
+pub data Number { digits: Text, code: Text? = none, before: Text = "", after: Text = "" }
+
+pub fn read(scalar: Scalar, table: Table) -> Written {
+  if scalar.tag is some(tag) and tag != "!!str" { return :odd }
+  text = scalar.text
+  if read_number(text, table) is some(number) { return :number(number) }
+  if text.strip_suffix("%") is some(share) and scaling.is_decimal(share.trim()) {
+    return :percentage
+  }
+
+  is_id = text.get(0) is some(first) and first.is_letter()
+    and text.bytes.all(byte => byte.is_letter() or byte.is_digit() or byte == '_')
+  if is_id or not text.bytes.any(byte => byte.is_digit() or byte is '$' | '{') { :word } else { :odd }
+}
+
+fn read_number(text: Str, table: Table) -> Number? {
+  if scaling.is_decimal(text) { return Number { digits: text } }
+  (first, some(second)) = text.cut(' ') else return none
+  if scaling.is_decimal(first) and is_code(second, table) {
+    return Number { digits: first, code: second, after: " {second}" }
+  }
+
+  if is_code(first, table) and scaling.is_decimal(second) {
+    return Number { digits: second, code: first, before: "{first} " }
+  }
+
+  none
+}
+
+// A table may have codes such as 840, but "1 840" is more likely a number with a space in it.
+fn is_code(word: Str, table: Table) -> Bool { table.is_currency(word) and word.to_int() is none }
