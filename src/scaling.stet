@@ -42,13 +42,19 @@ spec fn times_ten(number: Int, times: Int) -> Int {
   if times <= 0 { number } else { 10 * times_ten(number, times - 1) }
 }
 
-pub fn to_minor(text: [u8], places: Places) -> List<u8> {
-  claim succeeds == (is_decimal(text) and written_places(text) <= places)
+pub spec fn fits(text: [u8], places: Int) -> Bool {
+  is_decimal(text) and written_places(text) <= places
+}
 
-  // 12.50 is 1250 hundredths, so with 3 places it has to become 1250 times ten.
-  claim if succeeds {
-    signed_value(result) == times_ten(signed_value(text), places - written_places(text))
-  }
+// 12.50 is 1250 hundredths, so with 3 places it has to become 1250 times ten.
+pub spec fn is_worth(minor: [u8], text: [u8], places: Int) -> Bool {
+  written_places(text) <= places
+    and signed_value(minor) == times_ten(signed_value(text), places - written_places(text))
+}
+
+pub fn to_minor(text: [u8], places: Places) -> List<u8> {
+  claim succeeds == fits(text, places)
+  claim if succeeds { is_worth(result, text, places) }
 
   // The result is a whole number.
   claim if succeeds { result.size > 0 }
