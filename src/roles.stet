@@ -59,7 +59,8 @@ pub table Role | problem: Str? {
 pub data Surroundings {
   unit: Unit = :major,
   parent: Meaning = :unknown,     // Of the nearest key above that is more than a currency code.
-  is_beside_money: Bool = false,  // The block has a currency, an amount or a percentage.
+  is_beside_money: Bool = false,  // The block has a currency or an amount.
+  is_beside_ratio: Bool = false,
   has_currency: Bool = false,
   is_per_currency: Bool = false,  // As in `limit: {USD: 5, EUR: 4}`.
 }
@@ -76,8 +77,7 @@ pub fn role(name: Name, around: Surroundings, value: Written) -> Role {
 
   if value is :percentage { return :ratio }
   if value is :word { return :other }
-  is_money = name.meaning is :money
-    or (name.meaning is :vague and (around.parent is :money or around.is_beside_money))
+  is_money = name.meaning is :money or (name.meaning is :vague and is_vague_amount(name, around))
   is_suspect = is_money or looks_like_money(name, around, value)
   match around.unit.with_another(unit_of(name)) {
     :ignored => :other
@@ -95,6 +95,15 @@ pub fn role(name: Name, around: Surroundings, value: Written) -> Role {
 
       if value is :number(_) { :amount } else { :unreadable }
     }
+  }
+}
+
+fn is_vague_amount(name: Name, around: Surroundings) -> Bool {
+  if around.parent is :money { return true }
+  match name.words {
+    ["fixed" | "flat"] => around.is_beside_money or around.is_beside_ratio
+    ["total" | "net" | "gross"] => around.is_beside_money
+    else => around.is_beside_money and not around.is_beside_ratio  // It could be the ratio's limit.
   }
 }
 

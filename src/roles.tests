@@ -21,6 +21,13 @@ test "a vague key is an amount only in a block that's about money" {
   expect role_of("max", "5") == :other
 }
 
+test "a limit beside a percentage may be a limit on the percentage" {
+  around = Surroundings { is_beside_money: true, is_beside_ratio: true, has_currency: true }
+  expect role_of("max", "3.5", around) == :maybe_amount
+  expect role_of("max", "3.5", Surroundings { ..around, parent: :money }) == :amount
+  expect role_of("fixed", "0.30", Surroundings { is_beside_ratio: true }) == :amount
+}
+
 test "an unknown key is reported if its number looks like money" {
   expect role_of("chargeback", "15", Surroundings { parent: :money }) == :maybe_amount
   expect role_of("chargeback", "15.00", Surroundings { has_currency: true }) == :maybe_amount
