@@ -26,6 +26,12 @@ pub fn qualifier(name: Name) -> List<Text>? {
   kept[..kept.size - 1].map(word => singular(word))
 }
 
+// The same for a key whose value happens to be a code, as in `unit: EUR` or `to: EUR`.
+pub fn implied_qualifier(name: Name) -> List<Text> {
+  if name.words is ["code" | "unit" | "cur" | "curr" | "denomination"] { return [] }
+  name.words.map(word => singular(word))
+}
+
 fn singular(word: Str) -> Text { word.trim_suffix("s") }
 
 fn Qualified.applies_to(self, name: Name) -> Bool {
@@ -70,8 +76,7 @@ fn Scope.general(self, stated: Statements) -> List<Source> {
 }
 
 // The sources for a value such as `12.50 EUR`, which only a code in its own key can contradict.
-pub fn Scope.with_own_code(self, code: Str, at: Id) -> List<Source> {
-  own = Source { code, at }
+pub fn Scope.with_own(self, own: Source) -> List<Source> {
   if @is_from_key { one_for_each_code(@sources + [own]) } else { [own] }
 }
 

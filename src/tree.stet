@@ -62,3 +62,6 @@ pub fn Tree.bad_input(self, id: Id, problem: Str) -> BadInput {
 pub fn Scalar.is_null(self) -> Bool {
   not @is_quoted and @tag is none and @text is "" | "~" | "null" | "Null" | "NULL"
 }
+
+// False if a tag such as !env may make it stand for something else.
+pub fn Scalar.is_literal(self) -> Bool { @tag is none | some("!!str") }

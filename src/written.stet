@@ -13,7 +13,7 @@ pub type Written =
 pub data Number { digits: Text, code: Text? = none, before: Text = "", after: Text = "" }
 
 pub fn read(scalar: Scalar, table: Table) -> Written {
-  if scalar.tag is some(tag) and tag != "!!str" { return :odd }
+  if not scalar.is_literal() { return :odd }
   text = scalar.text
   if read_number(text, table) is some(number) { return :number(number) }
   if text.strip_suffix("%") is some(share) and scaling.is_decimal(share.trim()) {

@@ -1,0 +1,97 @@
+// What a block's entries and comments say about the numbers in it.
+part of trace
+
+fn Tracer.statements(self, entries: [Entry]) -> Statements {
+  var stated = Statements {}
+  for entry in entries {
+    name = name_of(@key_names, @tree, entry.key)
+    words = scope.qualifier(name) else @implied_qualifier(name, entry.value) else continue
+    sources = @stated_by(entry, name, is_plain: words.is_empty())
+    if words.is_empty() {
+      stated.plain += sources
+    } else if not sources.is_empty() {
+      stated.qualified.push(Qualified { words, sources })
+    }
+  }
+
+  stated
+}
+
+// A key that doesn't say "currency" still states one if its value is a code, as in `to: EUR`.
+fn Tracer.implied_qualifier(self, name: Name, value: Id) -> List<Text>? {
+  text = (try @tree.scalar(value)).text
+  if name.meaning is :ignored or not @vocabulary.table.is_currency(text) { return none }
+  scope.implied_qualifier(name)
+}
+
+// The currencies that an entry states. There are none if it turns out to be something else.
+fn Tracer.stated_by(self, entry: Entry, name: Name, is_plain: Bool) -> List<Source> {
+  match @tree.nodes[entry.value].value {
+    :scalar(scalar) => {
+      is_flag = scalar.text.lower_ascii() is "true" | "false" | "yes" | "no"
+      is_absent = scalar.is_null()
+        or (scaling.is_decimal(scalar.text) and not @vocabulary.table.is_currency(scalar.text))
+      if is_flag or (is_absent and not is_plain) { [] } else { [@source(entry.value)] }
+    }
+    :list(items) => if @is_scalars(entry.value) { items.map(item => @source(item)) } else { [] }
+    :mapping(mapping) => {
+      if mapping.entries.first_where(each => @tree.text(each.key) == "code") is some(code) {
+        return [@source(code.value)]
+      }
+
+      is_catalog =
+        name.words.has("currencies") or mapping.entries.any(each => @is_currency_key(each.key))
+      if is_catalog { [] } else { [Source { code: none, at: entry.key }] }
+    }
+  }
+}
+
+fn Tracer.source(self, id: Id) -> Source {
+  if @tree.scalar(id) is some(scalar)
+      and scalar.is_literal()
+      and not scalar.is_null()
+      and places.is_code(scalar.text) {
+    return Source { code: scalar.text.upper_ascii(), at: id }
+  }
+
+  Source { code: none, at: id }
+}
+
+fn Tracer.surroundings(
+  self,
+  entries: [Entry],
+  stated: Statements,
+  context: Context,
+) -> Surroundings {
+  var around = Surroundings {
+    unit: context.unit,
+    parent: context.parent,
+    is_beside_money: not stated.plain.is_empty(),
+  }
+
+  for entry in entries {
+    if not @is_values(entry.value) { continue }
+    name = name_of(@key_names, @tree, entry.key)
+    if name.meaning is :money { around.is_beside_money = true }
+    if name.meaning is :ratio | :maybe_ratio { around.is_beside_ratio = true }
+    if @tree.scalar(entry.value) is some(scalar) {
+      around.unit = around.unit.with_another(roles.unit_of_label(name, scalar.text, @vocabulary))
+    }
+  }
+
+  around
+}
+
+const before_comment = ascii_set("\"':,[\{ \t")
+
+// The unit that's given by a comment right after a key or a value.
+fn Tracer.unit_in_comment(self, id: Id) -> Unit {
+  node = @tree.nodes[id]
+  text = @tree.files[node.file].text
+  rest = text[text.bytes.skip(node.end, before_comment)..]
+  comment = rest.strip_prefix("#")
+    else rest.strip_prefix("//")
+    else rest.strip_prefix("/*")
+    else return :major
+  roles.unit_of_comment(comment.first_bytes(80).cut('\n').0, @tree.text(id), @vocabulary)
+}

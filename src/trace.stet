@@ -1,0 +1,168 @@
+// Walks down from each document, and records every use of every value.
+import ./names { Meaning, Name, Vocabulary }
+import ./places
+import ./roles { Role, Surroundings, Unit }
+import ./scaling
+import ./scope { Qualified, Scope, Source, Statements }
+import ./tree { Entry, Id, Tree }
+import ./verdict { Use }
+import ./written
+
+part clues
+
+pub data Traced { uses: Map<Id, List<Use>> = Map() }
+
+// All that a node inherits from above.
+type Context { scope: Scope = Scope {}, unit: Unit = :major, parent: Meaning = :unknown }
+
+type Tracer {
+  tree: read Tree,
+  vocabulary: read Vocabulary,
+  key_names: read Map<Text, Name>,
+  traced: Traced = Traced {},
+
+  // Aliases can lead to a node in exponentially many ways, but only in a few contexts.
+  visited: Set<(Id, Id?, Context)> = Set(),
+  recorded: Set<(Id, Id, Role, List<Text?>)> = Set(),
+}
+
+// Each file is limited in depth, but aliases can stack one nest on another.
+const max_trace_depth = 1000
+
+pub fn trace(tree: Tree, vocabulary: Vocabulary) -> Traced {
+  key_names = name_keys(tree, vocabulary)
+  var tracer = Tracer { tree, vocabulary, key_names }
+  for file in tree.files {
+    // A file's name is like a key above it, as exchange_rates.yaml shows.
+    stem = file.name.cut_last('.').0
+    context = Context { unit: roles.unit_of(vocabulary.name(stem)) }
+    for root in file.roots {
+      tracer.visit(root, none, context) catch TooDeep(_) {
+        fail tree.bad_input(root, "aliases nest this more than {max_trace_depth} deep")
+      }
+    }
+  }
+
+  take tracer.traced
+}
+
+fn name_keys(tree: Tree, vocabulary: Vocabulary) -> Map<Text, Name> {
+  var found = Map<Text, Name>()
+  for node in tree.nodes {
+    :mapping(mapping) = node.value else continue
+    for entry in mapping.entries {
+      key = tree.text(entry.key)
+      if not found.has(key) { found[key] = vocabulary.name(key) }
+    }
+  }
+
+  found
+}
+
+// Visits a node that isn't just the values of one key. `key` is the nearest one above it.
+fn Tracer.visit(edit self, id: Id, key: Id?, context: Context) {
+  max_depth max_trace_depth
+
+  tree = @tree
+  owner = if tree.nodes[id].value is :mapping(_) { none } else { key }
+  if @visited.has((id, owner, context)) { return }
+  @visited.add((id, owner, context))
+  match tree.nodes[id].value {
+    :mapping(mapping) => @visit_block(mapping.entries, context)
+    :list(items) => for item in items { @visit(item, key, context) }
+    :scalar(_) => if key is some(above) {
+      role = @role(id, above, context.scope, Surroundings { unit: context.unit })
+      @record(id, Use {
+        key: above,
+        role: if role is :amount { :among_blocks } else { role },
+        sources: [],
+      })
+    }
+  }
+}
+
+fn Tracer.visit_block(edit self, entries: [Entry], context: Context) {
+  stated = @statements(entries)
+  block = @surroundings(entries, stated, context)
+  for entry in entries {
+    name = name_of(@key_names, @tree, entry.key)
+    scope = context.scope.for_key(stated, name, entry.key)
+    around = Surroundings { ..block, unit: block.unit.with_another(@unit_in_comment(entry.key)) }
+    if @is_values(entry.value) {
+      @visit_values(entry.value, entry.key, scope, around)
+    } else {
+      unit = around.unit.with_another(roles.unit_of(name))
+      parent = if name.words.is_empty() { context.parent } else { name.meaning }
+      @visit(entry.value, entry.key, Context { scope, unit, parent })
+    }
+  }
+}
+
+// Whether a node is just the values of one key: a scalar, a list of them, or either of those for
+// each of several currencies.
+fn Tracer.is_values(self, id: Id) -> Bool {
+  :mapping(mapping) = @tree.nodes[id].value else return @is_scalars(id)
+  mapping.entries.all(entry => @is_currency_key(entry.key) and @is_scalars(entry.value))
+}
+
+fn Tracer.is_scalars(self, id: Id) -> Bool {
+  match @tree.nodes[id].value {
+    :scalar(_) => true
+    :list(items) => items.all(item => @tree.scalar(item) is not none)
+    :mapping(_) => false
+  }
+}
+
+fn Tracer.is_currency_key(self, key: Id) -> Bool {
+  @vocabulary.table.is_currency(@tree.text(key).upper_ascii())
+}
+
+fn Tracer.visit_values(edit self, id: Id, key: Id, scope: Scope, around: Surroundings) {
+  tree = @tree
+  match tree.nodes[id].value {
+    :scalar(_) =>
+      @record(id, Use { key, role: @role(id, key, scope, around), sources: @sources(id, scope) })
+    :list(items) => for item in items { @visit_values(item, key, scope, around) }
+    :mapping(mapping) => for entry in mapping.entries {
+      code = tree.text(entry.key).upper_ascii()
+      is_plain_code = not name_of(@key_names, tree, entry.key).codes.is_empty()
+      sources =
+        scope.with_own(Source { code: if is_plain_code { code } else { none }, at: entry.key })
+      inner = Scope { sources, is_from_key: true }
+      @visit_values(entry.value, key, inner, Surroundings { ..around, is_per_currency: true })
+    }
+  }
+}
+
+fn Tracer.role(self, id: Id, key: Id, scope: Scope, around: Surroundings) -> Role {
+  unit = around.unit.with_another(@unit_in_comment(id))
+  here = Surroundings { ..around, unit, has_currency: not scope.sources.is_empty() }
+  roles.role(name_of(@key_names, @tree, key), here, @written(id))
+}
+
+fn Tracer.sources(self, id: Id, scope: Scope) -> List<Source> {
+  if @written(id) is :number(number) and number.code is some(code) {
+    return scope.with_own(Source { code, at: id })
+  }
+
+  scope.sources
+}
+
+fn Tracer.written(self, id: Id) -> written.Written {
+  written.read(@tree.scalar(id) else panic("only a scalar is a value"), @vocabulary.table)
+}
+
+fn Tracer.record(edit self, id: Id, take use: Use) {
+  // A null holds no amount, so it neither changes nor holds back the values beside it.
+  if @tree.scalar(id) is some(scalar) and scalar.is_null() { return }
+  summary = (id, use.key, use.role, use.sources.map(source => source.code))
+  if @recorded.has(summary) { return }
+  @recorded.add(summary)
+  @traced.uses.get_or_insert(id, []).push(use)
+}
+
+fn name_of(key_names: Map<Text, Name>, tree: Tree, key: Id) -> read Name {
+  from key_names
+
+  key_names.get(tree.text(key)) else panic("every key was named")
+}

@@ -1,0 +1,67 @@
+import ./places { Table }
+import ./reader
+
+// Each use that is an amount or a problem, as the value and then its currencies or its role.
+fn uses_in(text: Str, file_name: Str = "a.yaml") -> Text {
+  var read = Tree {}
+  _ = reader.read_file(edit read, file_name, text)
+  var shown = List<Text>()
+  for id, uses in trace(read, Vocabulary { table: Table { places: Map() } }).uses {
+    for use in uses {
+      codes = use.sources.map(source => source.code else "?").join("/")
+      if use.role is :amount { shown.push("{read.text(id)}={codes}") }
+      if use.role.problem is not none { shown.push("{read.text(id)}:{use.role.name}") }
+    }
+  }
+
+  shown.join(" ")
+}
+
+test "a currency is found beside an amount or on a parent" {
+  expect uses_in("fee: 1\ncurrency: usd\njp:\n- \{price: 2, currency: JPY}\n- cost: 3")
+    == "1=USD 2=JPY 3=USD"
+  expect uses_in("- currency: USD\n- fee: 1") == "1="
+  expect uses_in("currency: USD\n---\nfee: 1") == "1="
+  expect uses_in("EUR: \{card: \{fee: 1}}") == "1=EUR"
+  expect uses_in("currency: \{code: JPY}\nfee: 1") == "1=JPY"
+  expect uses_in("currency: USD\ncurrencies:\n- \{code: JPY, fee: 1}\nfee: 2") == "1=JPY 2=USD"
+}
+
+test "a key may hold a list, or an amount for each currency" {
+  expect uses_in("currency: USD\namounts: [1, null, 2 EUR]") == "1=USD 2 EUR=EUR"
+  expect uses_in("currency: USD\nfee: \{eur: 1, JPY: [2], all: 3}") == "1=EUR 2=JPY 3=?"
+  expect uses_in("fee_usd: 1 EUR") == "1 EUR=USD/EUR"
+  expect uses_in("currency: USD\nfees: [1, \{fee: 2}]") == "1:among_blocks 2=USD"
+}
+
+test "a currency that can't be read isn't replaced by the parent's" {
+  stated = each("", "null", "$\{CUR}", "!env CUR", "\{name: yen}")
+  expect uses_in("currency: USD\na:\n  currency: {stated}\n  fee: 1") == "1=?"
+}
+
+test "other currencies in a block cast doubt" {
+  expect uses_in("currencies: [USD, EUR]\nfee: 1") == "1=USD/EUR"
+  expect uses_in("currency: USD\na: \{from: USD, to: EUR, amount: 1, to_amount: 2}")
+    == "1=USD/EUR 2=EUR"
+  expect uses_in("currency: USD\nmulti_currency: true\nfee: 1") == "1=USD"
+}
+
+test "a parent, a label, a comment or the file's name can mark a ratio" {
+  expect uses_in("currency: USD\nexchange_rates: \{a: [\{amount: 1.1}], EUR: 1.2}")
+    == "1.1:maybe_ratio"
+  expect uses_in("currency: USD\nfee: \{type: percent, amount: 2.9}") == "2.9:maybe_ratio"
+  expect uses_in("currency: USD\nfee: '2.9' # percent\ncost: 1") == "2.9:maybe_ratio 1=USD"
+  expect uses_in("currency: USD\nfees: # in %\n- 2.9") == "2.9:maybe_ratio"
+  expect uses_in("- \{currency: EUR, value: 1.08}", "exchange_rates.yaml") == ""
+}
+
+test "an alias is another use of its value" {
+  expect uses_in("us: \{currency: USD, a: &a \{fee: 1}}\njp: \{currency: JPY, a: *a}")
+    == "1=USD 1=JPY"
+}
+
+test "aliases that multiply don't take long" {
+  var text = "currency: USD\na0: &a0 \{fee: 1}\n"
+  for n in 1..60 { text.add("a{n}: &a{n} [*a{n - 1}, \{x: *a{n - 1}}]\n") }
+  expect uses_in(text) == "1=USD"
+}
