@@ -84,14 +84,15 @@ fn Tracer.surroundings(
 
 const before_comment = ascii_set("\"':,[\{ \t")
 
-// The unit that's given by a comment right after a key or a value.
+// The unit that's given by a comment right after a key, a value or a closing bracket.
 fn Tracer.unit_in_comment(self, id: Id) -> Unit {
   node = @tree.nodes[id]
   text = @tree.files[node.file].text
+  if node.value is not :scalar(_) and text[node.start] is not '[' | '{' { return :major }
   rest = text[text.bytes.skip(node.end, before_comment)..]
   comment = rest.strip_prefix("#")
     else rest.strip_prefix("//")
     else rest.strip_prefix("/*")
     else return :major
-  roles.unit_of_comment(comment.first_bytes(80).cut('\n').0, @tree.text(id), @vocabulary)
+  roles.unit_of_comment(comment.first_bytes(80).cut('\n').0, @tree.scalar(id)?.text else "", @vocabulary)
 }

@@ -94,6 +94,8 @@ pub fn minor_suffix(key: Str) -> Str {
   if key != key.lower_ascii() { "Minor" } else { "_minor" }
 }
 
+pub fn renamed(key: Str) -> Text { key + minor_suffix(key) }
+
 // A key without that suffix, so that fee and fee_minor are known to be one setting.
 pub fn setting_name(key: Str) -> Str {
   for suffix in ["_MINOR", "_minor", "-minor", " minor", "Minor"] {

@@ -87,7 +87,8 @@ fn Tracer.visit_block(edit self, entries: [Entry], context: Context) {
   for entry in entries {
     name = name_of(@key_names, @tree, entry.key)
     scope = context.scope.for_key(stated, name, entry.key)
-    around = Surroundings { ..block, unit: block.unit.with_another(@unit_in_comment(entry.key)) }
+    commented = @unit_in_comment(entry.key).with_another(@unit_in_comment(entry.value))
+    around = Surroundings { ..block, unit: block.unit.with_another(commented) }
     if @is_values(entry.value) {
       @visit_values(entry.value, entry.key, scope, around)
     } else {

@@ -1,0 +1,48 @@
+import ./names { Vocabulary }
+import ./places
+import ./reader
+import ./trace
+
+fn converted(text: Str, name: Str = "a.yaml") -> Text {
+  var read = Tree {}
+  _ = reader.read_file(edit read, name, text)
+  vocabulary = Vocabulary {
+    table: places.read_table("t.yaml", "\{USD: 2, EUR: 2, JPY: 0, KWD: 3}"),
+  }
+
+  files = rewritten(read, plan.make(read, vocabulary, trace.trace(read, vocabulary)))
+  if files is [(_, after)] { after } else { text }
+}
+
+fn stays(text: Str) -> Bool { converted(text) == text }
+
+test "the key and the value change, and nothing else" {
+  expect converted("\u{feff}# é\r\ncurrency: USD\r\nfee :   0.30  # 0.30\r\npercent: 2.9")
+    == "\u{feff}# é\r\ncurrency: USD\r\nfee_minor :   30  # 0.30\r\npercent: 2.9"
+  expect converted(`{"unitPrice":"1.5", "currency":"KWD"}`, "a.json")
+    == `{"unitPriceMinor":"1500", "currency":"KWD"}`
+  expect converted("fee: 1.50 USD\ncost: JPY 5") == "fee_minor: 150 USD\ncost_minor: JPY 5"
+}
+
+test "a key changes with all of its values or with none" {
+  expect converted("fee: \{USD: 0.50, JPY: [50, null]}") == "fee_minor: \{USD: 50, JPY: [50, null]}"
+  expect stays("fee: \{USD: 0.50, JPY: 0.5}")
+  expect stays("currency: USD\namounts: [1.00, {each("1.001", "2%", "waived")}]")
+}
+
+test "a shared value changes once, with all of its keys or with none" {
+  expect converted("currency: USD\nfee: &a 1.5\ncost: *a")
+    == "currency: USD\nfee_minor: &a 150\ncost_minor: *a"
+  expect stays(
+    "currency: USD\nfee: &a 1.5\n{each("fee_percent", "fee_eur", "fee_minor", "other")}: *a"
+  )
+  expect stays("currency: USD\nfee: &a 1.5\ncosts: [*a, &b 2]\nprice: *b\nrate: *b")
+}
+
+test "a key isn't renamed to one that's there already" {
+  expect stays("currency: USD\nfee: 1\nfee_minor: 100")
+}
+
+test "a comment after brackets is about what's in them" {
+  expect stays("currency: USD\nfees: [1.5, 2.5]  # percent")
+}
