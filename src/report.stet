@@ -1,0 +1,81 @@
+// Says what became of each amount, and where its currency came from.
+import printf
+import ./names
+import ./plan { Hold, Plan }
+import ./scope { Source }
+import ./trace { Traced }
+import ./tree { Id, Tree }
+import ./verdict { Refusal, Use }
+
+pub data Report { lines: List<Text>, converted: Int, left: Int }
+
+// There's a line for each amount under each of its keys, in the order of the files.
+pub fn make(tree: Tree, traced: Traced, plan: Plan) -> Report {
+  var found = List<(Id, Text)>(), converted = 0, left = 0
+  for value, uses in traced.uses {
+    for key, own in uses.group_by(use => use.key) {
+      // An alias is reported where it's used, and an item of a list on its own line.
+      at = if tree.nodes[value].file == tree.nodes[key].file and value > key { value } else { key }
+      before = "{tree.position(at)}: {tree.text(key)}: {tree.text(value)}"
+      if plan.values.get(value) is some(change) {
+        after = "{names.renamed(tree.text(key))}: {change.text}"
+        source = own[0].sources[0]
+        found.push((at, "{before} -> {after}, in {describe(tree, source)}"))
+        converted += 1
+      } else if why_left(tree, plan, value, own) is some(reason) {
+        found.push((at, "{before} is left, because {reason}"))
+        left += 1
+      }
+    }
+  }
+
+  found.sort_by(((at, _)) => (tree.files[tree.nodes[at].file].name[..], tree.nodes[at].start))
+  Report { lines: found.map(((_, line)) => printf.replace_control_chars(line)), converted, left }
+}
+
+// There's nothing to say of a value that is plainly not an amount under this key.
+fn why_left(tree: Tree, plan: Plan, value: Id, uses: [Use]) -> Text? {
+  for use in uses {
+    if use.role.problem is some(problem) { return problem }
+  }
+
+  if not uses.any(use => use.role is :amount) { return none }
+  hold = plan.holds.get(value) else panic("a value that doesn't change is held")
+  if hold is :tied_to(cause) and cause == uses[0].key and plan.holds.get(cause) is some(own) {
+    return explain(tree, own)
+  }
+
+  explain(tree, hold)
+}
+
+fn explain(tree: Tree, hold: Hold) -> Text {
+  match hold {
+    :refused(refusal) => explain_refusal(tree, refusal)
+    :name_taken(other) => "{tree.text(other)} is there already"
+    :tied_to(other) => "it has to change together with {quote(tree, other)}, which stays"
+  }
+}
+
+fn explain_refusal(tree: Tree, refusal: Refusal) -> Text {
+  match refusal {
+    :not_an_amount(use) => "it's shared with {quote(tree, use.key)}, where it may not be an amount"
+    :no_currency => "no currency governs it"
+    :unclear(sources) => "its currency is unclear: {describe_all(tree, sources, " or ")}"
+    :shared(sources) => "it's shared under {describe_all(tree, sources, " and ")}"
+    :shared_without_currency(source) =>
+      "it's shared under {describe(tree, source)} and under no currency"
+    :not_in_table(code) => "{code} isn't in the table"
+    :too_many_places(code, places) =>
+      "{code} has {places.with_noun("decimal place", "decimal places")}"
+  }
+}
+
+fn quote(tree: Tree, id: Id) -> Text { "{tree.text(id)} ({tree.position(id)})" }
+
+fn describe(tree: Tree, source: Source) -> Text {
+  "{source.code else "an unknown currency"} ({tree.position(source.at)})"
+}
+
+fn describe_all(tree: Tree, sources: [Source], joint: Str) -> Text {
+  sources.map(source => describe(tree, source)).join(joint)
+}

@@ -1,0 +1,51 @@
+import ./names { Vocabulary }
+import ./places
+import ./reader
+
+fn reported(text: Str) -> Text {
+  var read = Tree {}
+  _ = reader.read_file(edit read, "a.yaml", text)
+  vocabulary = Vocabulary { table: places.read_table("t.yaml", "\{USD: 2, JPY: 0}") }
+  traced = trace.trace(read, vocabulary)
+  make(read, traced, plan.make(read, vocabulary, traced)).lines.join("\n")
+}
+
+test "a conversion names the line that gave its currency" {
+  expect reported("currency: USD\npercent: 2.9\nfees:\n- &a 0.30\ncost: *a") == """
+    a.yaml:4: fees: 0.30 -> fees_minor: 30, in USD (a.yaml:1)
+    a.yaml:5: cost: 0.30 -> cost_minor: 30, in USD (a.yaml:1)
+    """
+}
+
+test "each amount that's left has its reason" {
+  text = """
+    - fee: 1
+    - fee: 2.505 USD
+    - fee: 3 CHF
+    - \{currency: [USD, JPY], fee: 4}
+    - \{currency: USD, a: &a \{fee: 5}}
+    - \{currency: JPY, a: *a}
+    - \{currency: USD, fee: &b 6, rate: *b}
+    - \{currency: USD, fees: [7, $8]}
+    - \{currency: USD, fee: 9, fee_minor: 900}
+    - \{currency: USD, fee: &c 10}
+    - cost: *c
+    """
+  expect reported(text) == """
+    a.yaml:1: fee: 1 is left, because no currency governs it
+    a.yaml:2: fee: 2.505 USD is left, because USD has 2 decimal places
+    a.yaml:3: fee: 3 CHF is left, because CHF isn't in the table
+    a.yaml:4: fee: 4 is left, because its currency is unclear: USD (a.yaml:4) or JPY (a.yaml:4)
+    a.yaml:5: fee: 5 is left, because it's shared under USD (a.yaml:5) and JPY (a.yaml:6)
+    a.yaml:7: fee: 6 is left, because it's shared with rate (a.yaml:7), where it may not be an amount
+    a.yaml:8: fees: 7 is left, because it has to change together with $8 (a.yaml:8), which stays
+    a.yaml:8: fees: $8 is left, because it isn't a plain decimal
+    a.yaml:9: fee: 9 is left, because fee_minor is there already
+    a.yaml:10: fee: 10 is left, because it's shared under USD (a.yaml:10) and under no currency
+    a.yaml:11: cost: 10 is left, because it's shared under USD (a.yaml:10) and under no currency
+    """
+}
+
+test "a file can't put control characters on the terminal" {
+  expect not reported("fee: \"1\u{1b}[2J\n2\"").bytes.any(byte => byte < ' ')
+}
