@@ -94,5 +94,9 @@ fn Tracer.unit_in_comment(self, id: Id) -> Unit {
     else rest.strip_prefix("//")
     else rest.strip_prefix("/*")
     else return :major
-  roles.unit_of_comment(comment.first_bytes(80).cut('\n').0, @tree.scalar(id)?.text else "", @vocabulary)
+  roles.unit_of_comment(
+    comment.first_bytes(80).cut('\n').0,
+    @tree.scalar(id)?.text else "",
+    @vocabulary,
+  )
 }

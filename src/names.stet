@@ -1,5 +1,6 @@
 // What a key's name says about its value, and what the key is called once it's converted.
 import ./places { Table }
+import ./tree { BadInput }
 import ./words
 
 pub type Meaning =
@@ -21,6 +22,28 @@ pub data Name {
 
 // The table, and the keys that the user has given a meaning, as `Name.words`.
 pub data Vocabulary { table: Table, amounts: List<List<Text>> = [], ignored: List<List<Text>> = [] }
+
+// Takes the keys that were given with --amount and with --ignore.
+pub fn vocabulary(table: Table, amounts: [Text], ignored: [Text]) -> Vocabulary {
+  plain = Vocabulary { table }
+  for key in amounts + ignored {
+    if plain.name(key).words.is_empty() {
+      fail BadInput { message: "`{key}` can't be named as a key" }
+    }
+  }
+
+  for key in amounts {
+    if plain.name(key).meaning is :ratio {
+      fail BadInput { message: "{key} is a percentage or a rate, and those are never scaled" }
+    }
+  }
+
+  Vocabulary {
+    table,
+    amounts: amounts.map(key => plain.name(key).words),
+    ignored: ignored.map(key => plain.name(key).words),
+  }
+}
 
 pub fn Vocabulary.name(self, key: Str) -> Name {
   written = words.split(key)

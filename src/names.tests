@@ -1,4 +1,4 @@
-fn vocabulary() -> Vocabulary {
+fn sample() -> Vocabulary {
   Vocabulary {
     table: Table { places: Map.of_pairs([("USD", 2), ("TOP", 2)]) },
     amounts: [["chargeback"], ["flat", "rate"], ["tax", "percent"]],
@@ -6,7 +6,7 @@ fn vocabulary() -> Vocabulary {
   }
 }
 
-fn name(key: Str) -> Name { vocabulary().name(key) }
+fn name(key: Str) -> Name { sample().name(key) }
 
 test "a key is split into words, however it's spelled" {
   expect name(each("fixed_fee", "fixed-fee", "fixedFee", "Fixed fee", "FIXED_FEE")).words

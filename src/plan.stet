@@ -47,7 +47,12 @@ fn change_for(tree: Tree, vocabulary: Vocabulary, value: Id, uses: [verdict.Use]
   scalar = tree.scalar(value) else panic("only a scalar is a value")
 
   // What isn't a number is never used as an amount, so it's refused before its digits matter.
-  number = if written.read(scalar, vocabulary.table) is :number(read) { read } else { written.Number { digits: scalar.text } }
+  number = if written.read(scalar, vocabulary.table) is :number(read) {
+    read
+  } else {
+    written.Number { digits: scalar.text }
+  }
+
   Converted { digits, code } = verdict.convert(number.digits, uses, vocabulary.table)
   Change { text: "{number.before}{digits.utf8_lossy()}{number.after}", code }
 }

@@ -48,7 +48,9 @@ pub fn Tree.text(self, id: Id) -> Str {
 }
 
 // The line that an offset is on, counted from 1.
-pub fn File.line(self, offset: Int) -> Int { @line_starts.partition_point(start => start <= offset) }
+pub fn File.line(self, offset: Int) -> Int {
+  @line_starts.partition_point(start => start <= offset)
+}
 
 pub fn File.position(self, offset: Int) -> Text { "{@name}:{@line(offset)}" }
 

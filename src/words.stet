@@ -19,10 +19,10 @@ pub fn split(key: Str) -> List<Text> {
 type Kind = capital | small | digit | separator
 
 table kind(char: Char) -> Kind {
-  'A'..='Z'                         => :capital
+  'A'..='Z'                            => :capital
   'a'..='z' or '\u{80}'..='\u{10ffff}' => :small
-  '0'..='9'                         => :digit
-  else                              => :separator
+  '0'..='9'                            => :digit
+  else                                 => :separator
 }
 
 fn starts_word(before: Char, char: Char, after: Char) -> Bool {

@@ -20,9 +20,14 @@ pub fn read(scalar: Scalar, table: Table) -> Written {
     return :percentage
   }
 
-  is_id = text.get(0) is some(first) and first.is_letter()
+  is_id = text.get(0) is some(first)
+    and first.is_letter()
     and text.bytes.all(byte => byte.is_letter() or byte.is_digit() or byte == '_')
-  if is_id or not text.bytes.any(byte => byte.is_digit() or byte is '$' | '{') { :word } else { :odd }
+  if is_id or not text.bytes.any(byte => byte.is_digit() or byte is '$' | '{') {
+    :word
+  } else {
+    :odd
+  }
 }
 
 fn read_number(text: Str, table: Table) -> Number? {

@@ -1,0 +1,52 @@
+// Finds, reads and saves the files in the folder that's being converted.
+import io
+import ./reader
+import ./tree { File, Tree }
+
+const extensions: List<Text> = [".yaml", ".yml", ".json"]
+
+fn has_extension(name: Str) -> Bool { extensions.any(each => name.lower_ascii().ends_with(each)) }
+
+// `links` are the symbolic links that were passed over.
+pub data Listing { files: List<Text> = [], links: List<Text> = [] }
+
+// Lists the YAML and JSON files, apart from those that are hidden or at or below an excluded path.
+pub fn list(folder: io.Folder, excluded: [Text]) -> Listing {
+  var listing = Listing {}
+  for entry in folder.walk("", below => is_wanted(below, excluded)) {
+    if not is_wanted(entry.name, excluded) { continue }
+    if entry.stat.kind is :link { listing.links.push(entry.name) }
+    if entry.stat.kind is :file and has_extension(entry.name) { listing.files.push(entry.name) }
+  }
+
+  listing
+}
+
+fn is_wanted(path: Str, excluded: [Text]) -> Bool {
+  not path.split('/').any(name => name.starts_with("."))
+    and not excluded.any(each => each.trim_prefix("./").trim_suffix("/") == path)
+}
+
+pub fn read_all(folder: io.Folder, names: [Text]) -> Tree {
+  var read = Tree {}
+  for name in names {
+    _ = reader.read_file(edit read, name, folder.read_text(name))
+  }
+
+  read
+}
+
+// Replaces a file in one step, unless someone has edited it since it was read.
+pub fn save(folder: io.Folder, file: File, text: Str) {
+  if folder.read(file.name) != file.text.bytes { fail folder.error(file.name, :changed) }
+  folder.save(file.name, text)
+}
+
+// An earlier run may have been stopped after it replaced a file, but before that reached the disk.
+pub fn sync(folder: io.Folder, files: [File]) {
+  folder.sync_all(Set.of(files.map(file => parent(file.name))).keys())
+}
+
+fn parent(path: Str) -> Text {
+  if path.cut_last('/') is (above, some(_)) { above } else { "" }
+}
