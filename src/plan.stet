@@ -1,5 +1,6 @@
 // Decides which keys and values change. A key changes only with all of its values, and a value only
-// with all of its keys, or else a later run would take minor units for major ones.
+// with all of its keys, or else a later run would take minor units for major ones. Keys that
+// override one another change together too, or else they would stop doing so.
 import ./names { Vocabulary }
 import ./trace { Traced }
 import ./tree { Id, Tree }
@@ -10,6 +11,7 @@ import ./written
 pub type Hold =
   | refused(Refusal)
   | name_taken(by: Id)
+  | has_no_values
   | tied_to(Id)  // It has to change together with this one, which stays for a reason of its own.
 
 pub data Plan {
@@ -34,6 +36,13 @@ pub fn make(tree: Tree, vocabulary: Vocabulary, traced: Traced) -> Plan {
     }
 
     plan.values[value] = change
+  }
+
+  for (one, other) in traced.rivals {
+    ties.add(one, other)
+    for key in [one, other] {
+      if not plan.keys.has(key) { plan.holds[key] = :has_no_values }
+    }
   }
 
   hold_taken_names(tree, edit plan.holds)

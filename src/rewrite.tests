@@ -46,3 +46,11 @@ test "a key isn't renamed to one that's there already" {
 test "a comment after brackets is about what's in them" {
   expect stays("currency: USD\nfees: [1.5, 2.5]  # percent")
 }
+
+test "a key changes with the one that it overrides, or neither does" {
+  base = "- &a \{currency: USD, fee: 0.30}\n"
+  expect converted("{base}- \{<<: *a, currency: JPY, fee: 40}")
+    == "- &a \{currency: USD, fee_minor: 30}\n- \{<<: *a, currency: JPY, fee_minor: 40}"
+  expect stays("{base}- \{<<: *a, fee: {each("0.305", "null", "waived", "\{note: x}")}}")
+  expect stays("{base}- \{<<: *a, currency: EUR}\n- \{<<: *a, fee: 0.40}")
+}

@@ -1,4 +1,5 @@
 // Walks down from each document, and records every use of every value.
+import ./blocks { Merger }
 import ./names { Meaning, Name, Vocabulary }
 import ./places
 import ./roles { Role, Surroundings, Unit }
@@ -10,7 +11,8 @@ import ./written
 
 part clues
 
-pub data Traced { uses: Map<Id, List<Use>> = Map() }
+// `rivals` are pairs of keys of which one may override the other.
+pub data Traced { uses: Map<Id, List<Use>>, rivals: Set<(Id, Id)> }
 
 // All that a node inherits from above.
 type Context { scope: Scope = Scope {}, unit: Unit = :major, parent: Meaning = :unknown }
@@ -19,7 +21,8 @@ type Tracer {
   tree: read Tree,
   vocabulary: read Vocabulary,
   key_names: read Map<Text, Name>,
-  traced: Traced = Traced {},
+  merger: Merger = Merger(),
+  uses: Map<Id, List<Use>> = Map(),
 
   // Aliases can lead to a node in exponentially many ways, but only in a few contexts.
   visited: Set<(Id, Id?, Context)> = Set(),
@@ -38,12 +41,12 @@ pub fn trace(tree: Tree, vocabulary: Vocabulary) -> Traced {
     context = Context { unit: roles.unit_of(vocabulary.name(stem)) }
     for root in file.roots {
       tracer.visit(root, none, context) catch TooDeep(_) {
-        fail tree.bad_input(root, "aliases nest this more than {max_trace_depth} deep")
+        fail tree.bad_input(root, "this is nested too deeply to follow")
       }
     }
   }
 
-  take tracer.traced
+  Traced { uses: take tracer.uses, rivals: tracer.merger.rivals }
 }
 
 fn name_keys(tree: Tree, vocabulary: Vocabulary) -> Map<Text, Name> {
@@ -68,7 +71,7 @@ fn Tracer.visit(edit self, id: Id, key: Id?, context: Context) {
   if @visited.has((id, owner, context)) { return }
   @visited.add((id, owner, context))
   match tree.nodes[id].value {
-    :mapping(mapping) => @visit_block(mapping.entries, context)
+    :mapping(_) => @visit_block(@merger.block(tree, id).entries(), context)
     :list(items) => for item in items { @visit(item, key, context) }
     :scalar(_) => if key is some(above) {
       role = @role(id, above, context.scope, Surroundings { unit: context.unit })
@@ -159,7 +162,7 @@ fn Tracer.record(edit self, id: Id, take use: Use) {
   summary = (id, use.key, use.role, use.sources.map(source => source.code))
   if @recorded.has(summary) { return }
   @recorded.add(summary)
-  @traced.uses.get_or_insert(id, []).push(use)
+  @uses.get_or_insert(id, []).push(use)
 }
 
 fn name_of(key_names: Map<Text, Name>, tree: Tree, key: Id) -> read Name {

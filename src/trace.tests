@@ -65,3 +65,27 @@ test "aliases that multiply don't take long" {
   for n in 1..60 { text.add("a{n}: &a{n} [*a{n - 1}, \{x: *a{n - 1}}]\n") }
   expect uses_in(text) == "1=USD"
 }
+
+test "a merged mapping gives its currency, unless that's overridden" {
+  bases = "- &us \{currency: USD}\n- &jp \{currency: JPY}\n"
+  expect uses_in("{bases}- \{<<: *us, fee: 1}") == "1=USD"
+  expect uses_in("{bases}- \{<<: *us, currency: EUR, fee: 1}") == "1=EUR"
+  expect uses_in("{bases}- \{<<: [*us, *jp], fee: 1}") == "1=USD/JPY"
+}
+
+test "a merged amount is used under the new currency, unless it's overridden" {
+  base = "- &us \{currency: USD, fee: 1}\n"
+  expect uses_in("{base}- \{<<: *us, currency: JPY}") == "1=USD 1=JPY"
+  expect uses_in("{base}- \{<<: *us, currency: JPY, fee: 2}") == "1=USD 2=JPY"
+  expect uses_in("{base}- \{<<: *us, currency: JPY, fee_minor: 2}") == "1=USD"
+}
+
+test "only a mapping can be merged" {
+  expect uses_in("<<: 1") fails tree.BadInput { message: "a.yaml:1: only a mapping can be merged" }
+}
+
+test "merges that multiply don't take long" {
+  var text = "currency: USD\na0: &a0 \{fee: 1}\n"
+  for n in 1..60 { text.add("a{n}: &a{n} \{<<: [*a{n - 1}, *a{n - 1}]}\n") }
+  expect uses_in(text) == "1=USD"
+}
