@@ -18,6 +18,7 @@ pub data Name {
   is_minor: Bool,
   codes: List<Text>,
   has_ambiguous_code: Bool,
+  is_template: Bool,
 }
 
 // The table, and the keys that the user has given a meaning, as `Name.words`.
@@ -68,7 +69,8 @@ pub fn Vocabulary.name(self, key: Str) -> Name {
   }
 
   if @amounts.has(rest) { has_ambiguous_code = false }
-  Name { meaning: @meaning(rest), words: rest, is_minor, codes, has_ambiguous_code }
+  is_template = has_any(rest, words.template) or key.starts_with(".") or key.starts_with("x-")
+  Name { meaning: @meaning(rest), words: rest, is_minor, codes, has_ambiguous_code, is_template }
 }
 
 fn Vocabulary.meaning(self, name: [Text]) -> Meaning {

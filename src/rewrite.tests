@@ -54,3 +54,21 @@ test "a key changes with the one that it overrides, or neither does" {
   expect stays("{base}- \{<<: *a, fee: {each("0.305", "null", "waived", "\{note: x}")}}")
   expect stays("{base}- \{<<: *a, currency: EUR}\n- \{<<: *a, fee: 0.40}")
 }
+
+test "a template takes the currency of its uses" {
+  expect converted("defaults: &a \{fixed: 0.30}\nfee: \{<<: *a, currency: USD}")
+    == "defaults: &a \{fixed_minor: 30}\nfee: \{<<: *a, currency: USD}"
+  expect converted("x-a: \{fee: &a 0.30}\nus: \{currency: USD, cost: *a}")
+    == "x-a: \{fee_minor: &a 30}\nus: \{currency: USD, cost_minor: *a}"
+}
+
+test "what a template says for itself still counts" {
+  expect stays("defaults: \{currency: JPY, fee: &a 30}\nus: \{currency: USD, fee: *a}")
+  expect stays("defaults: \{{each("percent", "standard")}: &a 2.9}\nus: \{currency: USD, fee: *a}")
+  expect stays("defaults: \{fee: 0.30}")
+}
+
+test "an anchor that isn't in a template needs a currency of its own" {
+  expect stays("first: &a \{fee: 30}\nsecond: \{<<: *a, currency: USD}")
+  expect stays("us: \{currency: USD, fee: &a 30}\ndefaults: \{fee: *a}")
+}

@@ -47,6 +47,7 @@ pub table Role | problem: Str? {
   amount       | none
   ratio        | none
   minor        | none
+  ignored      | none
   other        | none
   maybe_ratio  | "it may be a percentage or a rate"
   maybe_minor  | "it may be in minor units already"
@@ -80,7 +81,7 @@ pub fn role(name: Name, around: Surroundings, value: Written) -> Role {
   is_money = name.meaning is :money or (name.meaning is :vague and is_vague_amount(name, around))
   is_suspect = is_money or looks_like_money(name, around, value)
   match around.unit.with_another(unit_of(name)) {
-    :ignored => :other
+    :ignored => :ignored
     :minor if name.is_minor => if is_money and has_point(value) { :split_minor } else { :minor }
     :minor => if is_suspect { :maybe_minor } else { :minor }
     :ratio => if is_money and name.words is not ["value"] { :maybe_ratio } else { :ratio }

@@ -47,6 +47,10 @@ test "percentages and rates are passed over, and doubtful ones are reported" {
   expect role_of("fixed_fee", "0.30", Surroundings { unit: :maybe_ratio }) == :amount
 }
 
+test "what the user has set aside is passed over" {
+  expect role_of("fee", "0.30", Surroundings { unit: :ignored }) == :ignored
+}
+
 test "minor units are passed over" {
   expect role_of(each("fee_minor", "fee_cents"), "30") == :minor
   expect role_of("fee", "30", Surroundings { unit: :minor }) == :maybe_minor

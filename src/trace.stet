@@ -6,6 +6,7 @@ import ./roles { Role, Surroundings, Unit }
 import ./scaling
 import ./scope { Qualified, Scope, Source, Statements }
 import ./tree { Entry, Id, Tree }
+import ./use_log { UseLog }
 import ./verdict { Use }
 import ./written
 
@@ -15,18 +16,22 @@ part clues
 pub data Traced { uses: Map<Id, List<Use>>, rivals: Set<(Id, Id)> }
 
 // All that a node inherits from above.
-type Context { scope: Scope = Scope {}, unit: Unit = :major, parent: Meaning = :unknown }
+type Context {
+  scope: Scope = Scope {},
+  unit: Unit = :major,
+  parent: Meaning = :unknown,
+  template: Id? = none,  // A key such as `defaults`, whose values are there to be used elsewhere.
+}
 
 type Tracer {
   tree: read Tree,
   vocabulary: read Vocabulary,
   key_names: read Map<Text, Name>,
   merger: Merger = Merger(),
-  uses: Map<Id, List<Use>> = Map(),
+  uses: UseLog = UseLog(),
 
   // Aliases can lead to a node in exponentially many ways, but only in a few contexts.
   visited: Set<(Id, Id?, Context)> = Set(),
-  recorded: Set<(Id, Id, Role, List<Text?>)> = Set(),
 }
 
 // Each file is limited in depth, but aliases can stack one nest on another.
@@ -46,7 +51,7 @@ pub fn trace(tree: Tree, vocabulary: Vocabulary) -> Traced {
     }
   }
 
-  Traced { uses: take tracer.uses, rivals: tracer.merger.rivals }
+  Traced { uses: tracer.uses.finish(), rivals: tracer.merger.rivals }
 }
 
 fn name_keys(tree: Tree, vocabulary: Vocabulary) -> Map<Text, Name> {
@@ -75,11 +80,13 @@ fn Tracer.visit(edit self, id: Id, key: Id?, context: Context) {
     :list(items) => for item in items { @visit(item, key, context) }
     :scalar(_) => if key is some(above) {
       role = @role(id, above, context.scope, Surroundings { unit: context.unit })
-      @record(id, Use {
+      use = Use {
         key: above,
         role: if role is :amount { :among_blocks } else { role },
         sources: [],
-      })
+      }
+
+      @record(id, use, context)
     }
   }
 }
@@ -92,12 +99,17 @@ fn Tracer.visit_block(edit self, entries: [Entry], context: Context) {
     scope = context.scope.for_key(stated, name, entry.key)
     commented = @unit_in_comment(entry.key).with_another(@unit_in_comment(entry.value))
     around = Surroundings { ..block, unit: block.unit.with_another(commented) }
+    inner = Context {
+      scope,
+      unit: around.unit.with_another(roles.unit_of(name)),
+      parent: if name.words.is_empty() { context.parent } else { name.meaning },
+      template: if name.is_template { entry.key } else { context.template },
+    }
+
     if @is_values(entry.value) {
-      @visit_values(entry.value, entry.key, scope, around)
+      @visit_values(entry.value, entry.key, inner, around)
     } else {
-      unit = around.unit.with_another(roles.unit_of(name))
-      parent = if name.words.is_empty() { context.parent } else { name.meaning }
-      @visit(entry.value, entry.key, Context { scope, unit, parent })
+      @visit(entry.value, entry.key, inner)
     }
   }
 }
@@ -121,18 +133,21 @@ fn Tracer.is_currency_key(self, key: Id) -> Bool {
   @vocabulary.table.is_currency(@tree.text(key).upper_ascii())
 }
 
-fn Tracer.visit_values(edit self, id: Id, key: Id, scope: Scope, around: Surroundings) {
+fn Tracer.visit_values(edit self, id: Id, key: Id, context: Context, around: Surroundings) {
   tree = @tree
+  scope = context.scope
   match tree.nodes[id].value {
-    :scalar(_) =>
-      @record(id, Use { key, role: @role(id, key, scope, around), sources: @sources(id, scope) })
-    :list(items) => for item in items { @visit_values(item, key, scope, around) }
+    :scalar(_) => {
+      use = Use { key, role: @role(id, key, scope, around), sources: @sources(id, scope) }
+      @record(id, use, context)
+    }
+    :list(items) => for item in items { @visit_values(item, key, context, around) }
     :mapping(mapping) => for entry in mapping.entries {
       code = tree.text(entry.key).upper_ascii()
       is_plain_code = not name_of(@key_names, tree, entry.key).codes.is_empty()
       sources =
         scope.with_own(Source { code: if is_plain_code { code } else { none }, at: entry.key })
-      inner = Scope { sources, is_from_key: true }
+      inner = Context { ..context, scope: Scope { sources, is_from_key: true } }
       @visit_values(entry.value, key, inner, Surroundings { ..around, is_per_currency: true })
     }
   }
@@ -156,13 +171,15 @@ fn Tracer.written(self, id: Id) -> written.Written {
   written.read(@tree.scalar(id) else panic("only a scalar is a value"), @vocabulary.table)
 }
 
-fn Tracer.record(edit self, id: Id, take use: Use) {
+fn Tracer.record(edit self, id: Id, take use: Use, context: Context) {
   // A null holds no amount, so it neither changes nor holds back the values beside it.
   if @tree.scalar(id) is some(scalar) and scalar.is_null() { return }
-  summary = (id, use.key, use.role, use.sources.map(source => source.code))
-  if @recorded.has(summary) { return }
-  @recorded.add(summary)
-  @uses.get_or_insert(id, []).push(use)
+  @uses.add(id, use, is_in_template: @is_in_template(id, context))
+}
+
+// What a template has only by an alias was written before it, and isn't its own.
+fn Tracer.is_in_template(self, id: Id, context: Context) -> Bool {
+  context.template is some(key) and @tree.nodes[key].file == @tree.nodes[id].file and key < id
 }
 
 fn name_of(key_names: Map<Text, Name>, tree: Tree, key: Id) -> read Name {

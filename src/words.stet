@@ -68,3 +68,7 @@ pub const ambiguous_codes = set_of("all top try cup pen mad bob gel mop rub sos"
 
 // The last word of a key whose value may say what its block's numbers are counted in.
 pub const labels = set_of("type kind unit units mode method basis calculation format")
+
+// These mark a key whose values are there to be used elsewhere, through anchors.
+pub const template =
+  set_of("default defaults template templates shared common base anchors definitions")

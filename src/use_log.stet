@@ -1,0 +1,42 @@
+// Collects the uses of each value.
+//
+// A template, such as an anchor under `defaults`, gets its currency and its meaning from where it's
+// used. So what it lacks in its own place counts only if nothing uses it. What it has there counts.
+import ./roles { Role }
+import ./tree { Id }
+import ./verdict { Use }
+
+pub type UseLog {
+  firm: Map<Id, List<Use>> = Map(),
+  lacking: List<(Id, Use)> = [],
+  seen: Set<(Id, Id, Role, List<Text?>, Bool)> = Set(),
+}
+
+pub fn UseLog.new() -> UseLog { UseLog {} }
+
+pub fn UseLog.add(edit self, value: Id, take use: Use, is_in_template: Bool) {
+  is_lacking = is_in_template
+    and (use.role is :maybe_amount | :other or (use.role is :amount and use.sources.is_empty()))
+  summary = (value, use.key, use.role, use.sources.map(source => source.code), is_lacking)
+  if @seen.has(summary) { return }
+  @seen.add(summary)
+  if is_lacking { @lacking.push((value, use)) } else { @firm.get_or_insert(value, []).push(use) }
+}
+
+pub fn UseLog.finish(self) -> Map<Id, List<Use>> {
+  var uses = copy @firm
+  for (value, use) in @lacking {
+    firm = @firm.get(value) else {
+      uses.get_or_insert(value, []).push(use)
+      continue
+    }
+
+    if firm.any(each => each.key == use.key) { continue }
+
+    // Only the value is used elsewhere, as by `fee: *fee`. Its key here has to be renamed too.
+    sources = if use.role is :amount { firm[0].sources } else { use.sources }
+    uses[value].push(Use { ..use, sources })
+  }
+
+  uses
+}
