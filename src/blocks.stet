@@ -34,7 +34,7 @@ pub fn Merger.block(edit self, tree: Tree, id: Id) -> Block {
   var block = Block {}, merged = Block {}
   for entry in mapping.entries {
     if is_merge_key(tree, entry.key) {
-      for base in items_of(tree, entry.value) { @add_base(tree, base, edit merged) }
+      for base in tree.items(entry.value) { @add_base(tree, base, edit merged) }
     } else {
       block.settings.get_or_insert(names.setting_name(tree.text(entry.key)), []).push(entry)
     }
@@ -70,7 +70,3 @@ fn Merger.add_rivals(edit self, tree: Tree, entries: [Entry]) {
 }
 
 fn is_merge_key(tree: Tree, key: Id) -> Bool { tree.text(key) == "<<" }
-
-fn items_of(tree: Tree, id: Id) -> List<Id> {
-  if tree.nodes[id].value is :list(items) { items } else { [id] }
-}

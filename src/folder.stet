@@ -3,9 +3,11 @@ import io
 import ./reader
 import ./tree { File, Tree }
 
-const extensions: List<Text> = [".yaml", ".yml", ".json"]
+pub const extensions: List<Text> = [".yaml", ".yml", ".json"]
 
-fn has_extension(name: Str) -> Bool { extensions.any(each => name.lower_ascii().ends_with(each)) }
+pub fn has_extension(name: Str) -> Bool {
+  extensions.any(each => name.lower_ascii().ends_with(each))
+}
 
 // `links` are the symbolic links that were passed over.
 pub data Listing { files: List<Text> = [], links: List<Text> = [] }

@@ -7,14 +7,22 @@ pub type FileId = index of Tree.files
 pub data Tree { files: List<File> = [], nodes: List<Node> = [] }
 
 // `name` is the path below the folder, and there's one root for each document in the file.
-pub data File { name: Text, text: Text, line_starts: List<Int>, roots: List<Id> = [] }
+pub data File {
+  name: Text,
+  text: Text,
+  line_starts: List<Int>,
+  roots: List<Id> = [],
+  is_included: Bool = false,
+}
 
 // `start` and `end` are byte offsets. A scalar's are inside its quotes.
 pub data Node { file: FileId, start: Int, end: Int, value: Value }
 
 pub type Value = scalar(Scalar) | list(List<Id>) | mapping(Mapping)
 pub data Scalar { text: Text, is_quoted: Bool = false, tag: Text? = none }
-pub data Mapping { entries: List<Entry> }
+
+// `included` are the roots of the files that it includes with a key such as `include`.
+pub data Mapping { entries: List<Entry>, included: List<Id> = [] }
 
 // A key is always a scalar, and belongs to just one entry.
 pub data Entry { key: Id, value: Id }
@@ -45,6 +53,11 @@ pub fn Tree.scalar(self, id: Id) -> read Scalar? {
 pub fn Tree.text(self, id: Id) -> Str {
   scalar = @scalar(id) else panic("only a scalar has text")
   scalar.text
+}
+
+// The items of a list, or else the node by itself.
+pub fn Tree.items(self, id: Id) -> List<Id> {
+  if @nodes[id].value is :list(items) { items } else { [id] }
 }
 
 // The line that an offset is on, counted from 1.
