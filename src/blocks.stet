@@ -2,16 +2,29 @@
 import ./names
 import ./tree { Entry, Id, Tree }
 
-// The entries that are in force, by `names.setting_name`. A setting has several if the mappings
-// that were merged in each have it. Loaders differ on which of those wins, so all of them count.
-pub data Block { settings: Map<Text, List<Entry>> = Map() }
+// The settings that are in force, by `names.setting_name`.
+pub data Block { settings: Map<Text, Setting> = Map() }
 
-pub fn Block.entries(self) -> List<Entry> { @settings.values().flat_map(entries => entries) }
+// A setting has several entries if the mappings that were merged in each have it. Loaders differ on
+// which of those wins, so all of them count.
+//
+// They also differ on a mapping that overrides an included one. Some replace it, and some merge the
+// two key by key. So `covered` keeps the included ones, and both readings count.
+pub data Setting { entries: List<Entry> = [], covered: List<Id> = [] }
+
+pub fn Block.entries(self) -> List<Entry> {
+  @settings.values().flat_map(setting => setting.entries)
+}
+
+pub fn Setting.mappings(self, tree: Tree) -> List<Id> {
+  @entries.map(entry => entry.value).filter(id => tree.nodes[id].value is :mapping(_))
+}
 
 fn Block.add_all(edit self, other: Block) {
-  for name, entries in other.settings {
-    edit own = @settings.get_or_insert(name, [])
-    for entry in entries { own.push_unique(entry) }
+  for name, setting in other.settings {
+    edit own = @settings.get_or_insert(name, Setting {})
+    for entry in setting.entries { own.entries.push_unique(entry) }
+    for id in setting.covered { own.covered.push_unique(id) }
   }
 }
 
@@ -31,32 +44,53 @@ pub fn Merger.block(edit self, tree: Tree, id: Id) -> Block {
 
   :mapping(mapping) =
     tree.nodes[id].value else fail tree.bad_input(id, "only a mapping can be merged")
-  var block = Block {}, merged = Block {}
+  var block = Block {}, merged = List<Id>()
   for entry in mapping.entries {
     if is_merge_key(tree, entry.key) {
-      for base in tree.items(entry.value) { @add_base(tree, base, edit merged) }
+      merged += tree.items(entry.value)
     } else {
-      block.settings.get_or_insert(names.setting_name(tree.text(entry.key)), []).push(entry)
+      name = names.setting_name(tree.text(entry.key))
+      block.settings.get_or_insert(name, Setting {}).entries.push(entry)
     }
   }
 
-  @inherit(tree, edit block, merged)
+  @inherit(tree, edit block, @sum(tree, merged), :replaces)
+  @inherit(tree, edit block, @sum(tree, mapping.included), :covers)
   block
 }
 
-fn Merger.add_base(edit self, tree: Tree, base: Id, edit sum: Block) {
-  if not @bases.has(base) { @bases[base] = @block(tree, base) }
-  sum.add_all(@bases[base])
+// What a setting's mappings hold if they're merged with those that they cover.
+pub fn Merger.layered(edit self, tree: Tree, mappings: [Id], covered: [Id]) -> Block {
+  var block = Block {}
+  @inherit(tree, edit block, @sum(tree, mappings), :covers)
+  @inherit(tree, edit block, @sum(tree, covered), :covers)
+  block
 }
 
+fn Merger.sum(edit self, tree: Tree, bases: [Id]) -> Block {
+  var sum = Block {}
+  for base in bases {
+    if not @bases.has(base) { @bases[base] = @block(tree, base) }
+    sum.add_all(@bases[base])
+  }
+
+  sum
+}
+
+type Override = replaces | covers
+
 // Gives a block the settings that it doesn't override.
-fn Merger.inherit(edit self, tree: Tree, edit block: Block, lower: Block) {
-  for name, entries in lower.settings {
-    if block.settings.get(name) is some(own) {
-      @add_rivals(tree, own + entries)
-    } else {
-      @add_rivals(tree, entries)
-      block.settings[name] = entries
+fn Merger.inherit(edit self, tree: Tree, edit block: Block, lower: Block, override: Override) {
+  for name, setting in lower.settings {
+    edit own = block.settings.get(name) else {
+      @add_rivals(tree, setting.entries)
+      block.settings[name] = setting
+      continue
+    }
+
+    @add_rivals(tree, copy own.entries + setting.entries)
+    if override is :covers {
+      for id in setting.mappings(tree) + setting.covered { own.covered.push_unique(id) }
     }
   }
 }

@@ -1,5 +1,6 @@
 // Finds, reads and saves the files in the folder that's being converted.
 import io
+import ./includes
 import ./reader
 import ./tree { File, Tree }
 
@@ -35,6 +36,7 @@ pub fn read_all(folder: io.Folder, names: [Text]) -> Tree {
     _ = reader.read_file(edit read, name, folder.read_text(name))
   }
 
+  includes.link(edit read)
   read
 }
 

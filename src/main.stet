@@ -104,13 +104,7 @@ fn files_to_read(opened: io.Folder, options: Options) -> List<Text> {
     io.print_error("minor-units: {link} is a link, and isn't followed")
   }
 
-  var wanted = List<Text>()
-  for name in listing.files {
-    path = options.folder.path().inside(name) else panic("a listed name is inside its folder")
-    if not io.is_same_file(path, options.table.path()) { wanted.push(name) }
-  }
-
-  wanted
+  listing.files
 }
 
 // A key is always in the same file as its values, so stopping between two files does no harm.

@@ -69,11 +69,13 @@ test "--amount and --ignore settle the keys that are in doubt" with scenarios {
   })
 }
 
-test "hidden, excluded and other files are passed over, and so is the table" with scenarios {
+test "hidden, excluded and other files are passed over, but a table among them is unharmed"
+    with scenarios {
   with_tool(() => {
     for name in ["d/.git/a.yaml", "d/old/a.yaml", "d/a.txt"] { write_file(name, "[") }
     write_file("d/fees/table.yaml", "USD: 2")
     expect run_command("d -t d/fees/table.yaml --exclude old/").exit_code == 0
+    expect read_file("d/fees/table.yaml") == "USD: 2"
     expect read_file("d/fees.yaml") == converted_fees
   })
 }

@@ -12,6 +12,7 @@ pub type Hold =
   | refused(Refusal)
   | name_taken(by: Id)
   | has_no_values
+  | key_in_other_file(Id)  // A crash between two saves would leave one converted without the other.
   | tied_to(Id)  // It has to change together with this one, which stays for a reason of its own.
 
 pub data Plan {
@@ -28,6 +29,9 @@ pub fn make(tree: Tree, vocabulary: Vocabulary, traced: Traced) -> Plan {
     for use in uses {
       ties.add(value, use.key)
       plan.keys.add(use.key)
+      if tree.nodes[use.key].file != tree.nodes[value].file {
+        plan.holds[value] = :key_in_other_file(use.key)
+      }
     }
 
     change = change_for(tree, vocabulary, value, uses) catch refusal {

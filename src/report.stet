@@ -52,6 +52,7 @@ fn explain(tree: Tree, hold: Hold) -> Text {
   match hold {
     :refused(refusal) => explain_refusal(tree, refusal)
     :name_taken(other) => "{tree.text(other)} is there already"
+    :key_in_other_file(key) => "it's in another file than its key {quote(tree, key)}"
     :has_no_values => "it holds no amount"
     :tied_to(other) => "it has to change together with {quote(tree, other)}, which stays"
   }

@@ -1,16 +1,19 @@
+import ./includes
 import ./names { Vocabulary }
 import ./places
 import ./reader
 import ./trace
 
+fn rewritten_tree(read: Tree) -> List<(FileId, Text)> {
+  table = places.read_table("t.yaml", "\{USD: 2, EUR: 2, JPY: 0, KWD: 3}")
+  vocabulary = Vocabulary { table }
+  rewritten(read, plan.make(read, vocabulary, trace.trace(read, vocabulary)))
+}
+
 fn converted(text: Str, name: Str = "a.yaml") -> Text {
   var read = Tree {}
   _ = reader.read_file(edit read, name, text)
-  vocabulary = Vocabulary {
-    table: places.read_table("t.yaml", "\{USD: 2, EUR: 2, JPY: 0, KWD: 3}"),
-  }
-
-  files = rewritten(read, plan.make(read, vocabulary, trace.trace(read, vocabulary)))
+  files = rewritten_tree(read)
   if files is [(_, after)] { after } else { text }
 }
 
@@ -71,4 +74,59 @@ test "what a template says for itself still counts" {
 test "an anchor that isn't in a template needs a currency of its own" {
   expect stays("first: &a \{fee: 30}\nsecond: \{<<: *a, currency: USD}")
   expect stays("us: \{currency: USD, fee: &a 30}\ndefaults: \{fee: *a}")
+}
+
+// Converts the files a.yaml, b.yaml and so on.
+fn converted_files(texts: [Str]) -> List<Text> {
+  var read = Tree {}
+  for at, text in texts {
+    _ = reader.read_file(edit read, "{"abc"[at..at + 1]}.yaml", text)
+  }
+
+  includes.link(edit read)
+  var after = texts.map(text => "{text}")
+  for (file, text) in rewritten_tree(read) { after[Int(file)] = text }
+  after
+}
+
+fn all_stay(texts: [Str]) -> Bool { converted_files(texts) == texts.map(text => "{text}") }
+
+test "an included file gives its currency, or takes that of the file that includes it" {
+  expect converted_files(["include: b\nfee: 1", "include: c", "currency: KWD"])[0]
+    == "include: b\nfee_minor: 1000"
+  expect converted_files(["currency: USD\n{each("include: b", "x: !include b")}", "fee: 1"])[1]
+    == "fee_minor: 100"
+  expect converted_files(["currency: USD\nx: !include b", "currency: JPY\nfee: 1"])[1]
+    == "currency: JPY\nfee_minor: 1"
+  expect converted_files(["currency: USD\nfee: !include b", "max: 1"])[1] == "max_minor: 100"
+}
+
+test "an included amount with no single currency stays" {
+  expect all_stay([
+    "currency: USD\ninclude: c",
+    "{each("currency: EUR", "")}\ninclude: c",
+    "fee: 1",
+  ])
+  expect all_stay(["currency: USD\ninclude: b", "currency: EUR\nfee: 1"])
+  expect all_stay(["include: [b, c]\nfee: 1", "currency: USD", "currency: EUR"])
+  expect all_stay(["currency: USD\ninclude: c", "currency: USD\npercent: !include c", "fee: 1"])
+}
+
+test "an override of an included amount changes with it" {
+  expect converted_files(["include: b\ncard: \{fee: 2}", "currency: USD\ncard: \{fee: 1, cost: 3}"])
+    == [
+      "include: b\ncard: \{fee_minor: 200}",
+      "currency: USD\ncard: \{fee_minor: 100, cost_minor: 300}",
+    ]
+  expect all_stay(["include: b\ncard: \{fee: 2.001}", "currency: USD\ncard: \{fee: 1}"])
+}
+
+test "an amount stays if its currency depends on how deeply includes are merged" {
+  expect all_stay(["include: b\ncard: \{currency: JPY}", "currency: USD\ncard: \{fee: 1}"])
+  expect all_stay(["include: b\ncard: \{fee: 1}", "currency: USD\ncard: \{currency: JPY}"])
+  expect all_stay(["currency: USD\ninclude: [b, c]", "card: \{fee: 1}", "card: \{currency: JPY}"])
+}
+
+test "a value stays if its key is in another file" {
+  expect all_stay(["currency: USD\nfee: !include b", each("1", "[1]", "USD: 1")])
 }

@@ -1,5 +1,5 @@
 // Walks down from each document, and records every use of every value.
-import ./blocks { Merger }
+import ./blocks { Block, Merger, Setting }
 import ./names { Meaning, Name, Vocabulary }
 import ./places
 import ./roles { Role, Surroundings, Unit }
@@ -20,6 +20,7 @@ type Context {
   scope: Scope = Scope {},
   unit: Unit = :major,
   parent: Meaning = :unknown,
+  is_in_included_file: Bool = false,  // The file is being read by itself, as a template.
   template: Id? = none,  // A key such as `defaults`, whose values are there to be used elsewhere.
 }
 
@@ -32,6 +33,7 @@ type Tracer {
 
   // Aliases can lead to a node in exponentially many ways, but only in a few contexts.
   visited: Set<(Id, Id?, Context)> = Set(),
+  visited_layers: Set<(List<Id>, List<Id>, Context)> = Set(),
 }
 
 // Each file is limited in depth, but aliases can stack one nest on another.
@@ -41,9 +43,11 @@ pub fn trace(tree: Tree, vocabulary: Vocabulary) -> Traced {
   key_names = name_keys(tree, vocabulary)
   var tracer = Tracer { tree, vocabulary, key_names }
   for file in tree.files {
-    // A file's name is like a key above it, as exchange_rates.yaml shows.
-    stem = file.name.cut_last('.').0
-    context = Context { unit: roles.unit_of(vocabulary.name(stem)) }
+    context = Context {
+      unit: unit_of_path(file.name, vocabulary),
+      is_in_included_file: file.is_included,
+    }
+
     for root in file.roots {
       tracer.visit(root, none, context) catch TooDeep(_) {
         fail tree.bad_input(root, "this is nested too deeply to follow")
@@ -52,6 +56,16 @@ pub fn trace(tree: Tree, vocabulary: Vocabulary) -> Traced {
   }
 
   Traced { uses: tracer.uses.finish(), rivals: tracer.merger.rivals }
+}
+
+// The names of a file and its folders are like keys above it, as exchange_rates.yaml shows.
+fn unit_of_path(path: Str, vocabulary: Vocabulary) -> Unit {
+  var unit = Unit.major
+  for name in path.cut_last('.').0.split('/') {
+    unit = unit.with_another(roles.unit_of(vocabulary.name(name)))
+  }
+
+  unit
 }
 
 fn name_keys(tree: Tree, vocabulary: Vocabulary) -> Map<Text, Name> {
@@ -76,7 +90,7 @@ fn Tracer.visit(edit self, id: Id, key: Id?, context: Context) {
   if @visited.has((id, owner, context)) { return }
   @visited.add((id, owner, context))
   match tree.nodes[id].value {
-    :mapping(_) => @visit_block(@merger.block(tree, id).entries(), context)
+    :mapping(_) => @visit_block(@merger.block(tree, id), context)
     :list(items) => for item in items { @visit(item, key, context) }
     :scalar(_) => if key is some(above) {
       role = @role(id, above, context.scope, Surroundings { unit: context.unit })
@@ -91,34 +105,57 @@ fn Tracer.visit(edit self, id: Id, key: Id?, context: Context) {
   }
 }
 
-fn Tracer.visit_block(edit self, entries: [Entry], context: Context) {
+fn Tracer.visit_block(edit self, block: Block, context: Context) {
+  entries = block.entries()
   stated = @statements(entries)
-  block = @surroundings(entries, stated, context)
-  for entry in entries {
-    name = name_of(@key_names, @tree, entry.key)
-    scope = context.scope.for_key(stated, name, entry.key)
-    commented = @unit_in_comment(entry.key).with_another(@unit_in_comment(entry.value))
-    around = Surroundings { ..block, unit: block.unit.with_another(commented) }
-    inner = Context {
-      scope,
-      unit: around.unit.with_another(roles.unit_of(name)),
-      parent: if name.words.is_empty() { context.parent } else { name.meaning },
-      template: if name.is_template { entry.key } else { context.template },
-    }
+  common = @surroundings(entries, stated, context)
+  for _, setting in block.settings {
+    for at, entry in setting.entries {
+      commented = @unit_in_comment(entry.key).with_another(@unit_in_comment(entry.value))
+      around = Surroundings { ..common, unit: common.unit.with_another(commented) }
+      inner = @enter(entry.key, stated, around.unit, context)
+      if @is_values(entry.value) {
+        @visit_values(entry.value, entry.key, inner, around)
+      } else {
+        @visit(entry.value, entry.key, inner)
+      }
 
-    if @is_values(entry.value) {
-      @visit_values(entry.value, entry.key, inner, around)
-    } else {
-      @visit(entry.value, entry.key, inner)
+      if at == 0 { @visit_layers(setting, inner) }
     }
   }
+}
+
+// The context of a key's value.
+fn Tracer.enter(self, key: Id, stated: Statements, unit: Unit, context: Context) -> Context {
+  name = name_of(@key_names, @tree, key)
+  Context {
+    ..context,
+    scope: context.scope.for_key(stated, name, key),
+    unit: unit.with_another(roles.unit_of(name)),
+    parent: if name.words.is_empty() { context.parent } else { name.meaning },
+    template: if name.is_template { key } else { context.template },
+  }
+}
+
+// Visits what a loader would see if it merged a setting's mappings key by key.
+fn Tracer.visit_layers(edit self, setting: Setting, context: Context) {
+  max_depth max_trace_depth
+
+  tree = @tree
+  mappings = setting.mappings(tree)
+  if mappings.is_empty() or mappings.size + setting.covered.size == 1 { return }
+  if (mappings + setting.covered).all(id => @is_values(id)) { return }
+  if @visited_layers.has((mappings, setting.covered, context)) { return }
+  @visited_layers.add((mappings, setting.covered, context))
+  @visit_block(@merger.layered(tree, mappings, setting.covered), context)
 }
 
 // Whether a node is just the values of one key: a scalar, a list of them, or either of those for
 // each of several currencies.
 fn Tracer.is_values(self, id: Id) -> Bool {
   :mapping(mapping) = @tree.nodes[id].value else return @is_scalars(id)
-  mapping.entries.all(entry => @is_currency_key(entry.key) and @is_scalars(entry.value))
+  mapping.included.is_empty()
+    and mapping.entries.all(entry => @is_currency_key(entry.key) and @is_scalars(entry.value))
 }
 
 fn Tracer.is_scalars(self, id: Id) -> Bool {
@@ -179,6 +216,7 @@ fn Tracer.record(edit self, id: Id, take use: Use, context: Context) {
 
 // What a template has only by an alias was written before it, and isn't its own.
 fn Tracer.is_in_template(self, id: Id, context: Context) -> Bool {
+  if context.is_in_included_file { return true }
   context.template is some(key) and @tree.nodes[key].file == @tree.nodes[id].file and key < id
 }
 

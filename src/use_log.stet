@@ -1,7 +1,8 @@
 // Collects the uses of each value.
 //
-// A template, such as an anchor under `defaults`, gets its currency and its meaning from where it's
-// used. So what it lacks in its own place counts only if nothing uses it. What it has there counts.
+// A template, such as an included file or an anchor under `defaults`, gets its currency and its
+// meaning from where it's used. So what it lacks in its own place counts only if nothing uses it.
+// What it has there always counts.
 import ./roles { Role }
 import ./tree { Id }
 import ./verdict { Use }
