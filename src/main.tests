@@ -102,3 +102,15 @@ test "two runs at once act as if one ran after the other" with scenarios {
 test "whatever fails, a file is the old one or the new one" with scenarios {
   with_tool(() => check_all_or_nothing(convert))
 }
+
+test "after any failure, running it again finishes the job" with scenarios {
+  with_tool(() => {
+    write_file("d/jp.yaml", "include: fees.yaml\ncurrency: JPY\nfee: 40\n")
+    write_file("d/kw.yaml", "include: fees.yaml\ncurrency: KWD\nfee: 0.1\n")
+    simulate(() => _ = run_command(convert))
+    expect run_command(convert).exit_code == 0
+    expect read_file("d/fees.yaml") == converted_fees
+    expect read_file("d/jp.yaml") == "include: fees.yaml\ncurrency: JPY\nfee_minor: 40\n"
+    expect read_file("d/kw.yaml") == "include: fees.yaml\ncurrency: KWD\nfee_minor: 100\n"
+  })
+}
