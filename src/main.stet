@@ -119,7 +119,7 @@ fn print(found: Report, file_count: Int, is_dry_run: Bool) {
   io.with_stdout(add => {
     for line in found.lines { add("{line}\n") }
     add(
-      "{verb} {amounts} in {file_count.with_noun("file", "files")}, leaving {found.left} to look at.\n"
+      "{verb} {amounts} in {file_count.with_noun("file", "files")}, leaving {found.left.with_commas()} to look at.\n"
     )
   })
 }
