@@ -25,7 +25,14 @@ pub fn unit_of(name: Name) -> Unit {
 pub fn unit_of_label(key: Name, value: Str, vocabulary: Vocabulary) -> Unit {
   if key.meaning is :ignored { return :major }
   if value.lower_ascii() is "true" | "yes" | "on" { return unit_of(key) }
-  if key.words.last() is not some(last) or not words.labels.has(last) { return :major }
+  last = key.words.last() else return :major
+
+  // As in `{pair: EUR/USD, price: 1.08}` and `{name: card_percent, value: 2.9}`.
+  if last == "pair" or (last is "name" | "key" and vocabulary.name(value).meaning is :ratio) {
+    return :maybe_ratio
+  }
+
+  if not words.labels.has(last) { return :major }
   label = vocabulary.name(value)
   if label.words is ["flat", "rate"] or label.meaning is :ignored { :major } else { unit_of(label) }
 }

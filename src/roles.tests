@@ -65,6 +65,9 @@ test "a label gives its block a unit" {
   expect label(each("type", "fee_type", "unit"), each("percentage", "%", "exchange_rate")) == :ratio
   expect label("is_percent", "true") == :ratio
   expect label("type", "percent_plus_fixed") == :maybe_ratio
+  expect label("pair", "EUR/USD") == :maybe_ratio
+  expect label("name", "card_percent") == :maybe_ratio
+  expect label("name", "percentage fee on a refund") == :major
   expect label("unit", "cents") == :minor
   expect label("in_minor_units", "true") == :minor
   expect label("type", each("fixed", "flat_rate")) == :major
