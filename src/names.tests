@@ -40,7 +40,7 @@ test "a key may name a currency" {
   expect name("JPY").codes == ["JPY"]
   expect name(each("TOP", "fee_TOP")).codes == ["TOP"]
   expect name(each("top_up_fee", "TOP_UP_FEE")) is Name { codes: [], has_ambiguous_code: true, .. }
-  expect name("all_fees") is Name { codes: [], has_ambiguous_code: false, .. }
+  expect name(each("all_fees", "php")) is Name { codes: [], has_ambiguous_code: false, .. }
 }
 
 test "minor units are recognized" {

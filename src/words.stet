@@ -64,7 +64,7 @@ pub const counting = set_of("""
   """)
 
 // Currency codes that are just as likely to be ordinary words, as in top_up_fee.
-pub const ambiguous_codes = set_of("all top try cup pen mad bob gel mop rub sos")
+pub const ambiguous_codes = set_of("all top try cup pen mad bob gel mop rub sos php amd")
 
 // The last word of a key whose value may say what its block's numbers are counted in.
 pub const labels = set_of("type kind unit units mode method basis calculation format")
