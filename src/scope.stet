@@ -44,8 +44,7 @@ fn sources_for(qualified: [Qualified], name: Name) -> List<Source> {
 
 // The scope of a key's value, where `self` is the scope of the block that the key is in.
 pub fn Scope.for_key(self, stated: Statements, name: Name, key: Id) -> Scope {
-  var qualified = copy @qualified
-  for each in stated.qualified { qualified.push_unique(each) }
+  qualified = @qualified + stated.qualified
   if not name.codes.is_empty() {
     sources = name.codes.map(code => Source { code, at: key })
     return Scope { sources, is_from_key: sources.size == 1, qualified }

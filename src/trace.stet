@@ -110,7 +110,13 @@ fn Tracer.visit_block(edit self, block: Block, context: Context) {
   stated = @statements(entries)
   common = @surroundings(entries, stated, context)
   for _, setting in block.settings {
-    for at, entry in setting.entries {
+    for entry in setting.entries {
+      // Working out a scope for each line of a long table of codes would take quadratic time.
+      if @tree.scalar(entry.value) is not none and @written(entry.value) is :word {
+        @record(entry.value, Use { key: entry.key, role: :other, sources: [] }, context)
+        continue
+      }
+
       commented = @unit_in_comment(entry.key).with_another(@unit_in_comment(entry.value))
       around = Surroundings { ..common, unit: common.unit.with_another(commented) }
       inner = @enter(entry.key, stated, around.unit, context)
@@ -120,7 +126,7 @@ fn Tracer.visit_block(edit self, block: Block, context: Context) {
         @visit(entry.value, entry.key, inner)
       }
 
-      if at == 0 { @visit_layers(setting, inner) }
+      if @tree.nodes[entry.value].value is :mapping(_) { @visit_layers(setting, inner) }
     }
   }
 }

@@ -19,6 +19,8 @@ generate() {
       printf "- currency: EUR\n  amount%s: %d%s50  # case\n", suffix, n, point > (dir "/cases.yaml")
     }
 
+    for (n = 1; n <= 20000; n++) printf "merchant%d: USD\n", n > (dir "/home_currencies.yaml")
+
     file = dir "/one_line.json"
     printf "{\"currency\": \"KWD\", \"cases\": [" > file
     for (n = 1; n <= 100000; n++) printf "{\"fee%s\": %d%s125}, ", suffix, n, point > file
