@@ -19,3 +19,37 @@
    change together, or not at all.
 5. Nothing else in my files changes: not a comment, not the layout, and not which setting overrides
    which. A dry run changes nothing at all.
+
+## Other rules
+- The suffix follows the key's style: `fee_minor`, `fixedFeeMinor`, `fixed-fee-minor`, `FEE_MINOR`.
+  Text that mentions a key, such as `sort_by: fee`, isn't changed.
+- A quoted amount stays quoted. Negative amounts are converted, and a null is left as it is.
+- Only plain decimals are converted. `1,000`, `1e3`, `012`, `$5` and tagged values are reported.
+- The table gives a currency from 0 to 30 places. An amount in a currency that it lacks is left.
+- An amount that's shared under two currencies is left even if they have the same places.
+- Currencies that are equally near and differ make an amount unclear. So does one that can't be
+  read, such as `${CURRENCY}`. The parent's currency doesn't stand in for it.
+- Beside `currency: USD` and `settlement_currency: EUR`, `amount` is in USD, keys with `settlement`
+  in them are in EUR, and the rest are unclear. An entry such as `to: EUR` counts as a currency too.
+- A code that's also a word, such as `all`, `top` or `try`, has to stand out in capitals. Otherwise
+  it makes the currency unclear if the table has it, until its key is named with `--amount`.
+- A key changes with all of its values, and with every key that it overrides or that overrides it.
+  If one of them has to stay, they all do. A value in another file than its key stays.
+- `fee` is left if `fee_minor` is beside it.
+- An included file, or an anchor under a key such as `defaults`, `shared` or `x-…`, needs no currency
+  of its own. Any other anchor does.
+- Where two includes have the same key, or a mapping overrides an included one, an amount is
+  converted only if its currency is the same whichever wins, and however deeply they're merged.
+- Under a doubtful name such as `rates` or `fx`, only keys such as `fixed_fee` are converted, unless
+  that name is given with `--amount`. `--amount` refuses a name that's plainly a percentage or a rate.
+- `--amount` and `--ignore` match by words, so `flat_rate` also matches `flatRate` and
+  `flat_rate_usd`. They match the names of files and folders too.
+- Files that end in .yaml, .yml or .json are read. Hidden ones aren't, and links aren't followed. Uses
+  in a file that isn't read can't be seen, and nor can those through other keys, as in `parent: a.yaml`.
+- A file that can't be read stops the run. So does an include that's circular, that isn't among the
+  files being read, or that points into a file with `#`.
+- JSON may have comments and trailing commas. YAML's `?` keys, anchors on keys, tags on lists or
+  mappings, and keys with no colon in braces are refused. So are nests and chains of includes more
+  than 200 deep, and those that aliases and includes stack more than 1,000 deep.
+- Each file is replaced in one step. A run that's cut short may have converted only some files, and
+  the next run finishes the job. A file that was edited during the run isn't overwritten.

@@ -1,0 +1,4 @@
+USD: 2
+EUR: 2
+JPY: 0
+KWD: 3

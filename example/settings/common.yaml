@@ -1,0 +1,1 @@
+refund_fee: 1.00
