@@ -41,7 +41,8 @@
 - Where two includes have the same key, or a mapping overrides an included one, an amount is
   converted only if its currency is the same whichever wins, and however deeply they're merged.
 - Under a doubtful name such as `rates` or `fx`, only keys such as `fixed_fee` are converted, unless
-  that name is given with `--amount`. `--amount` refuses a name that's plainly a percentage or a rate.
+  that name is given with `--amount`. Even then, a number right under `rate`, `rates` or `fx` isn't
+  scaled. `--amount` refuses a name that's plainly a percentage or a rate.
 - `--amount` and `--ignore` match by words, so `flat_rate` also matches `flatRate` and
   `flat_rate_usd`. They match the names of files and folders too.
 - Files that end in .yaml, .yml or .json are read. Hidden ones aren't, and links aren't followed. Uses

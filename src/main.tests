@@ -69,6 +69,15 @@ test "--amount and --ignore settle the keys that are in doubt" with scenarios {
   })
 }
 
+test "--amount can lift the doubt from a block called rates, but scales no rate" with scenarios {
+  with_tool(() => {
+    write_file("d/fees.yaml", "currency: USD\ncard: \{rates: \{fee: 1}}\nrates: \{EUR: 0.92}\n")
+    expect run_command("{convert} --amount rates").exit_code == 1
+    expect read_file("d/fees.yaml")
+      == "currency: USD\ncard: \{rates: \{fee_minor: 100}}\nrates: \{EUR: 0.92}\n"
+  })
+}
+
 test "hidden, excluded and other files are passed over, but a table among them is unharmed"
     with scenarios {
   with_tool(() => {

@@ -76,7 +76,12 @@ pub fn Vocabulary.name(self, key: Str) -> Name {
 fn Vocabulary.meaning(self, name: [Text]) -> Meaning {
   if @ignored.any(given => given == name) { return :ignored }
   if is_ratio(name) { return :ratio }
-  if @amounts.any(given => given == name) { return :money }
+  if @amounts.any(given => given == name) {
+    // `--amount rates` lifts the doubt from the fees below it. `rates: {EUR: 0.92}` is still rates.
+    is_just_a_rate = name is [word] and (words.exchange.has(word) or words.proportional.has(word))
+    return if is_just_a_rate { :unknown } else { :money }
+  }
+
   if has_any(name, words.percent)
       or has_any(name, words.exchange)
       or has_any(name, words.proportional) {
