@@ -63,12 +63,13 @@ the same ways, by words such as `minor` and `cents`.
 ## What's proved
 
 - Scaling a decimal is exact, at any size, and gives a whole number. It's refused just when the
-  text isn't a plain decimal, or has more places than the currency.
+  text isn't a plain decimal, or has more places than the currency. Telling a plain decimal from
+  other text is only tested.
 - Given the uses that were found for a value, it's approved only if each is as an amount in the same
   single currency, and it's then scaled by that currency's places in the table. A value that meets
   those conditions, and fits, is always approved.
 - A number isn't taken for an amount once its key has been recognized as a percentage, a rate or
-  minor units, or its block as definitely one of those.
+  minor units, or its block as definitely one of those. Recognizing them is only tested.
 - A dry run saves no file.
 
 ## What's only tested

@@ -116,11 +116,10 @@ fn save_all(opened: io.Folder, read: Tree, changed: [(FileId, Text)]) {
 fn print(found: Report, file_count: Int, is_dry_run: Bool) {
   verb = if is_dry_run { "Would convert" } else { "Converted" }
   amounts = found.converted.with_noun("amount", "amounts")
+  files = file_count.with_noun("file", "files")
   io.with_stdout(add => {
     for line in found.lines { add("{line}\n") }
-    add(
-      "{verb} {amounts} in {file_count.with_noun("file", "files")}, leaving {found.left.with_commas()} to look at.\n"
-    )
+    add("{verb} {amounts} in {files}, leaving {found.left.with_commas()} to look at.\n")
   })
 }
 
