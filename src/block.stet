@@ -30,11 +30,12 @@ fn Reader.block_node(edit self, parent_column: Int, lead: Lead) -> Id {
   var marks = Marks {}
   while @find_child(parent_column, lead) {
     if @read_mark(edit marks) { continue }
+    start = @at
+    if @sees("*") { return @mention(start, @alias(marks)) }
 
     // In `- &a key: 1`, the anchor would be the key's. That isn't supported.
     may_nest = @starts_line() or (lead is :dash and marks.is_empty())
-    id = if @sees("*") { @alias(marks) } else { @block_content(parent_column, may_nest) }
-    return @apply(marks, id)
+    return @apply(marks, @block_content(parent_column, may_nest))
   }
 
   @apply(marks, @empty())
@@ -52,7 +53,7 @@ fn Reader.block_content(edit self, parent_column: Int, may_nest: Bool) -> Id {
   @at = @plain_end(:in_block)
   if @at == start { fail @error("expected a value") }
   @continue_plain(:in_block, parent_column)
-  @add_plain(start)
+  @mention(start, @add_plain(start))
 }
 
 // Moves to the next token if it's inside the parent, and returns whether it is.
@@ -71,8 +72,9 @@ fn Reader.block_list(edit self) -> Id {
   column = @indentation()
   var items = List<Id>()
   loop {
+    dash = @at
     @at += 1
-    items.push(@block_node(column, :dash))
+    items.push(@mention(dash, @block_node(column, :dash)))
     if not (@continues_block(column) and @sees_dash()) { return @add(start, @at, :list(items)) }
   }
 }
@@ -84,7 +86,7 @@ fn Reader.block_mapping(edit self) -> Id {
   loop {
     if not @sees_key() { fail @error("expected a key and a colon") }
     key = @block_key()
-    entries.push(Entry { key, value: @block_node(column, :key) })
+    entries.push(@entry(key, @block_node(column, :key)))
     if not @continues_block(column) { return @add(start, @at, :mapping(Mapping { entries })) }
   }
 }

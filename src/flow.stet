@@ -6,6 +6,7 @@ fn Reader.flow_node(edit self) -> Id {
 
   var marks = Marks {}
   while @read_mark(edit marks) { @skip_blank() }
+  start = @at
   id = match @peek() {
     some('[') => @flow_list()
     some('{') => @flow_mapping()
@@ -13,7 +14,7 @@ fn Reader.flow_node(edit self) -> Id {
     else => @flow_scalar()
   }
 
-  @apply(marks, id)
+  @mention(start, @apply(marks, id))
 }
 
 fn Reader.flow_list(edit self) -> Id {
@@ -36,7 +37,7 @@ fn Reader.flow_mapping(edit self) -> Id {
     if not @eat(":") { fail @error("expected a colon after {@tree.text(key)}") }
     @skip_blank()
     value = if not @is_json and @peek() is some(',' | '}') { @empty() } else { @flow_node() }
-    entries.push(Entry { key, value })
+    entries.push(@entry(key, value))
   }
 
   @add(start, @at, :mapping(Mapping { entries }))

@@ -1,7 +1,7 @@
 // Reads a YAML or JSON file into the tree. Syntax that it doesn't know is an error, since a wrong
 // guess about what belongs to what could give an amount the wrong currency.
 import scan
-import ./tree { BadInput, Entry, FileId, Id, Mapping, Node, Scalar, Tree, Value }
+import ./tree { BadInput, Entry, FileId, Id, Mapping, Mention, Node, Scalar, Span, Tree, Value }
 
 part scalars, flow, block, anchors
 
@@ -31,6 +31,7 @@ pub fn read_file(edit into: Tree, name: Str, text: Str) -> FileId {
 
   into = take reader.tree
   into.files[file].roots = roots
+  into.files[file].mentions.sort_by_int(mention => mention.at)
   file
 }
 
@@ -75,13 +76,16 @@ fn Reader.skip_line(edit self) { @at += @text.bytes[@at..].find_or_end('\n') }
 // Skips spaces, line breaks and comments. JSON that's written by hand often has them too.
 fn Reader.skip_blank(edit self) {
   loop {
+    start = @at
     if @peek() is some(' ' | '\t' | '\r' | '\n') {
       @at += 1
     } else if @sees(if @is_json { "//" } else { "#" }) {
       @skip_line()
+      @add_comment(start)
     } else if @is_json and @sees("/*") {
       size = @text.bytes[@at + 2..].find_bytes("*/") else fail @error("this comment never ends")
       @at += size + 4
+      @add_comment(start)
     } else {
       return
     }
@@ -90,6 +94,28 @@ fn Reader.skip_blank(edit self) {
 
 fn Reader.add(edit self, start: Int, end: Int, take value: Value) -> Id {
   @tree.add_node(Node { file: @file, start, end, value })
+}
+
+// The reader may pass a comment again after it has looked ahead.
+fn Reader.add_comment(edit self, start: Int) {
+  edit comments = @tree.files[@file].comments
+  if comments.last() is some(last) and start < last.end { return }
+  comments.push(Span { start, end: @at })
+}
+
+fn Reader.mention(edit self, at: Int, value: Id) -> Id {
+  @tree.files[@file].mentions.push(Mention { at, value })
+  value
+}
+
+// Pairs a key with the value that has just been read.
+fn Reader.entry(edit self, key: Id, value: Id) -> Entry {
+  at = @tree.nodes[key].start
+  edit mentions = @tree.files[@file].mentions
+  is_alias = value < key
+  if is_alias { mentions[mentions.size - 1].key = key }
+  mentions.push(Mention { at, value, key })
+  Entry { key, value }
 }
 
 fn Reader.error(self, problem: Str) -> BadInput {

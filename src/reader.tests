@@ -113,6 +113,31 @@ test "anchors and tags that can't be followed are refused" {
   expect yaml("a: !percent\n  fee: 1") == "a.yaml:2: !percent can only be put on a single value"
 }
 
+fn comments(name: Str, text: Str) -> Text {
+  var read = Tree {}
+  file = read_file(edit read, name, text)
+  read.files[file].comments.map(span => text[span.start..span.end]).join("|")
+}
+
+test "each comment is noted once, and text that only looks like one isn't" {
+  expect comments("a.yaml", "# 1\na: # 2\n# 3\nb: ['# x', y#z] # 4\nc: |\n  # x\n# 5")
+    == "# 1|# 2|# 3|# 4|# 5"
+  expect comments("a.json", `/* 1 *//* 2 */ ["// x"] // 3`) == "/* 1 */|/* 2 */|// 3"
+}
+
+test "a value is mentioned by its key, dash, bracket or alias, and a scalar by itself" {
+  var read = Tree {}
+  text = "a: &x 1\nb:\n- c: *x\n- [*x]"
+  file = read_file(edit read, "a.yaml", text)
+  mentions = read.files[file].mentions.map(mention => {
+    key = if mention.key is some(id) { read.text(id) } else { "" }
+    "{text[mention.at..mention.at + 1]} {key}{outline(read, mention.value)}"
+  })
+
+  expect mentions.join(", ")
+    == "a a<1>, 1 <1>, b b[(c=<1>) [<1>]], - (c=<1>), c c<1>, * c<1>, - [<1>], [ [<1>], * <1>"
+}
+
 const pieces: List<Text> = [
   "a",
   "é",

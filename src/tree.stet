@@ -13,7 +13,17 @@ pub data File {
   line_starts: List<Int>,
   roots: List<Id> = [],
   is_included: Bool = false,
+
+  // Both are in the order of the text.
+  comments: List<Span> = [],
+  mentions: List<Mention> = [],
 }
+
+pub data Span { start: Int, end: Int }
+
+// An offset that stands for a value: its key, its dash, its opening bracket, an alias of it, or the
+// scalar itself. With a `key`, it only stands for the value's use under that key.
+pub data Mention { at: Int, value: Id, key: Id? = none }
 
 // `start` and `end` are byte offsets. A scalar's are inside its quotes.
 pub data Node { file: FileId, start: Int, end: Int, value: Value }
