@@ -108,6 +108,7 @@ fn Linker.follow(edit self, edit tree: Tree, id: Id) -> Id {
   @link_file(edit tree, file)
   tree.files[file].is_included = true
   [root] = tree.files[file].roots else fail tree.bad_input(id, "{path} has to hold one document")
+  tree.includes[id] = root
   root
 }
 

@@ -8,7 +8,7 @@ part scalars, flow, block, anchors
 // This is far deeper than people write, and keeps a damaged file from overflowing the stack.
 const max_nesting = 200
 
-const byte_order_mark = "\u{feff}"
+pub const byte_order_mark = "\u{feff}"
 
 type Reader {
   tree: Tree,

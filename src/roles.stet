@@ -66,6 +66,7 @@ pub table Role | problem: Str? {
 
 pub data Surroundings {
   unit: Unit = :major,
+  marked: Unit = :major,          // By a mark in a comment, which only bears on amounts.
   parent: Meaning = :unknown,     // Of the nearest key above that is more than a currency code.
   is_beside_money: Bool = false,  // The block has a currency or an amount.
   is_beside_ratio: Bool = false,
@@ -77,10 +78,17 @@ pub fn role(name: Name, around: Surroundings, value: Written) -> Role {
   // Nothing that's marked as a percentage, a rate or minor units is taken for an amount.
   claim if name.meaning is :ratio | :maybe_ratio or value is :percentage { result != :amount }
   claim if name.is_minor or around.unit is :minor | :ratio { result != :amount }
+  claim if around.marked is not :major { result != :amount }
 
-  // And a number that's plainly money is never passed over.
+  // And a number that's plainly money is never passed over. If a comment marks it, it's reported.
   claim if name.meaning is :money and not name.is_minor and around.unit is :major {
-    if value is :number(_) { result == :amount }
+    if value is :number(_) {
+      if around.marked is :major {
+        result == :amount
+      } else {
+        result is :maybe_ratio | :maybe_minor
+      }
+    }
   }
 
   if value is :percentage { return :ratio }
@@ -101,6 +109,8 @@ pub fn role(name: Name, around: Surroundings, value: Written) -> Role {
         return if is_suspect { :maybe_amount } else { :other }
       }
 
+      if around.marked is :minor { return :maybe_minor }
+      if around.marked is not :major { return :maybe_ratio }
       if value is :number(_) { :amount } else { :unreadable }
     }
   }

@@ -1,5 +1,6 @@
 // Walks down from each document, and records every use of every value.
 import ./blocks { Block, Merger, Setting }
+import ./comments { Marked }
 import ./names { Meaning, Name, Vocabulary }
 import ./places
 import ./roles { Role, Surroundings, Unit }
@@ -28,6 +29,7 @@ type Tracer {
   tree: read Tree,
   vocabulary: read Vocabulary,
   key_names: read Map<Text, Name>,
+  marked: Marked,
   merger: Merger = Merger(),
   uses: UseLog = UseLog(),
 
@@ -41,7 +43,8 @@ const max_trace_depth = 1000
 
 pub fn trace(tree: Tree, vocabulary: Vocabulary) -> Traced {
   key_names = name_keys(tree, vocabulary)
-  var tracer = Tracer { tree, vocabulary, key_names }
+  marked = comments.find_marked(tree, vocabulary.table)
+  var tracer = Tracer { tree, vocabulary, key_names, marked }
   for file in tree.files {
     context = Context {
       unit: unit_of_path(file.name, vocabulary),
@@ -93,7 +96,8 @@ fn Tracer.visit(edit self, id: Id, key: Id?, context: Context) {
     :mapping(_) => @visit_block(@merger.block(tree, id), context)
     :list(items) => for item in items { @visit(item, key, context) }
     :scalar(_) => if key is some(above) {
-      role = @role(id, above, context.scope, Surroundings { unit: context.unit })
+      around = Surroundings { unit: context.unit, marked: @marked.unit(id, above) }
+      role = @role(id, above, context.scope, around)
       use = Use {
         key: above,
         role: if role is :amount { :among_blocks } else { role },
@@ -121,7 +125,7 @@ fn Tracer.visit_block(edit self, block: Block, context: Context) {
       around = Surroundings { ..common, unit: common.unit.with_another(commented) }
       inner = @enter(entry.key, stated, around.unit, context)
       if @is_values(entry.value) {
-        @visit_values(entry.value, entry.key, inner, around)
+        @visit_values(entry.value, entry.key, entry.key, inner, around)
       } else {
         @visit(entry.value, entry.key, inner)
       }
@@ -176,22 +180,32 @@ fn Tracer.is_currency_key(self, key: Id) -> Bool {
   @vocabulary.table.is_currency(@tree.text(key).upper_ascii())
 }
 
-fn Tracer.visit_values(edit self, id: Id, key: Id, context: Context, around: Surroundings) {
+// In `fee: {USD: 1}`, the `key` is fee and the `nearest_key` is USD.
+fn Tracer.visit_values(
+  edit self,
+  id: Id,
+  key: Id,
+  nearest_key: Id,
+  context: Context,
+  around: Surroundings,
+) {
   tree = @tree
   scope = context.scope
   match tree.nodes[id].value {
     :scalar(_) => {
-      use = Use { key, role: @role(id, key, scope, around), sources: @sources(id, scope) }
+      here = Surroundings { ..around, marked: @marked.unit(id, nearest_key) }
+      use = Use { key, role: @role(id, key, scope, here), sources: @sources(id, scope) }
       @record(id, use, context)
     }
-    :list(items) => for item in items { @visit_values(item, key, context, around) }
+    :list(items) => for item in items { @visit_values(item, key, nearest_key, context, around) }
     :mapping(mapping) => for entry in mapping.entries {
       code = tree.text(entry.key).upper_ascii()
       is_plain_code = not name_of(@key_names, tree, entry.key).codes.is_empty()
       sources =
         scope.with_own(Source { code: if is_plain_code { code } else { none }, at: entry.key })
       inner = Context { ..context, scope: Scope { sources, is_from_key: true } }
-      @visit_values(entry.value, key, inner, Surroundings { ..around, is_per_currency: true })
+      here = Surroundings { ..around, is_per_currency: true }
+      @visit_values(entry.value, key, entry.key, inner, here)
     }
   }
 }

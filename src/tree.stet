@@ -4,7 +4,11 @@
 pub type Id = index of Tree.nodes
 pub type FileId = index of Tree.files
 
-pub data Tree { files: List<File> = [], nodes: List<Node> = [] }
+pub data Tree {
+  files: List<File> = [],
+  nodes: List<Node> = [],
+  includes: Map<Id, Id> = Map(),  // From each scalar that includes a file, to that file's root.
+}
 
 // `name` is the path below the folder, and there's one root for each document in the file.
 pub data File {

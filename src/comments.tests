@@ -1,0 +1,109 @@
+import ./includes
+import ./names { Vocabulary }
+import ./plan
+import ./report
+import ./trace
+
+// The report on the files a, b and so on. It has each key, and + if it's converted, % if it may be
+// a percentage, ¢ if it may be in minor units, or ? if it's left for another reason.
+fn outcome(texts: [Str], extension: Str = "yaml") -> Text {
+  var read = Tree {}
+  for at, text in texts {
+    _ = reader.read_file(edit read, "{"abc"[at..at + 1]}.{extension}", text)
+  }
+
+  includes.link(edit read)
+  vocabulary = Vocabulary { table: places.read_table("t.yaml", "\{USD: 2, EUR: 2}") }
+  traced = trace.trace(read, vocabulary)
+  lines = report.make(read, traced, plan.make(read, vocabulary, traced)).lines
+  lines.map(line => "{line.split(':').list()[2].trim()}{sign(line)}").join(" ")
+}
+
+fn sign(line: Str) -> Text {
+  if line.contains(" -> ") { return "+" }
+  if line.ends_with("it may be a percentage or a rate") { return "%" }
+  if line.ends_with("it may be in minor units already") { "¢" } else { "?" }
+}
+
+fn yaml(text: Str) -> Text { outcome(["currency: USD\n{text}"]) }
+
+fn json(entries: Str) -> Text { outcome(["\{\"currency\": \"USD\",\n{entries}\n}"], "json") }
+
+test "a comment at the end of a line is about every number on it, and no other" {
+  expect yaml("card: \{fee: 1, cost: 2} # both percentages\nprice: 3") == "fee% cost% price+"
+  expect yaml("fees:\n- 1\n- 2 # our percentage") == "fees? fees%"
+  expect yaml("fee:\n  # our percentage\n  USD: 1\n  EUR: 2") == "fee% fee?"
+  expect yaml("fee: 1\n# all in cents") == "fee+"
+}
+
+test "a number on the line below its key has the key's comments too" {
+  expect yaml(each("fee: # our percentage\n  2.9", "# our percentage\nfee:\n  2.9")) == "fee%"
+}
+
+test "text isn't a comment" {
+  expect yaml("note: |\n  # all in cents\nfee: 1") == "fee+"
+  expect yaml("card: \{fee: 1, note: ' # all in cents'}") == "fee+"
+  expect json(`"fee": 1, "url": "https://x/cents"`) == "fee+"
+}
+
+test "a comment in the middle of a line is about the entry that it stands by" {
+  fee = each(`"fee": 2 /* our percentage */`, `"fee": /* our percentage */ 2`)
+  expect json(`"cost": 1, ` + fee + `, "price": 3`) == "cost+ fee% price+"
+  expect json(`"cost": 1, "fee": 2 /* our percentages */,`) == "cost% fee%"
+  expect json("/* our\n\npercentage */ // and\n/* more */ \"fee\": 2,\n\"cost\": 1") == "fee% cost+"
+}
+
+test "a comment doesn't get a number reported that isn't an amount" {
+  expect outcome(["# All in cents\ncurrency: USD\nfee_percent: 2.9\nrate: 1.08\nretries: 3"]) == ""
+  expect yaml("fee_minor: 30 # {each("30 cents", "our percentage", "percent")}") == ""
+}
+
+test "a heading ends at the first entry" {
+  opening = each("\u{feff}# All in cents\n", "%YAML 1.2\n--- # All in cents\n")
+  expect outcome(["{opening}currency: USD\nfee: 1\n---\ncost: 1 USD"]) == "fee¢ cost¢"
+  expect outcome(["\{\n// All in cents\n\"currency\": \"USD\",\n\"fee\": 1}"], "json") == "fee¢"
+  expect outcome(["- # All in cents\n  fee: 1 USD\n- cost: 1 USD"]) == "fee¢ cost+"
+  expect outcome(["\u{feff}# our percentage\nfee: 1 USD\ncost: 1 USD"]) == "fee% cost+"
+}
+
+test "a block's first entry isn't its parent, but a dash or a bracket is" {
+  expect yaml("card:\n  # all in cents\n  fee: 1\n  cost: 2") == "fee¢ cost+"
+  expect yaml("cases:\n# all in cents\n- fee: 1\n  cost: 2\n- price: 3") == "fee¢ cost¢ price+"
+  expect json("\"cases\": [\n// all in cents\n\{\n\"fee\": 1},\n\{\"cost\": 2}]") == "fee¢ cost+"
+}
+
+test "a shared number is left if it's marked anywhere" {
+  expect yaml("fee: &a 2 # our percentage\ncost: *a") == "fee% cost%"
+  alias = each(" *a", "\n  *a", "\n  USD: *a")
+  expect yaml("fee: &a 2\ncost:{alias} # our percentage") == "fee? cost%"
+  expect yaml("fee: &a 2\ncosts:\n- *a # our percentage") == "fee% costs%"
+  expect yaml("new: &a \{fee: 2}\n# all in cents\nold:{each(" *a", "\n  <<: *a")}") == "fee¢"
+  expect yaml("# all in cents\ndefaults: &a\n  fixed: 30\nfee: \{<<: *a}") == "fixed¢"
+}
+
+test "a parent's mark reaches into the files that it includes" {
+  include = each(
+    "# all in cents\nold: !include b",
+    "# all in cents\nold:\n  include: b",
+    "old:\n- !include b # all in cents",
+    "include: b # all in cents",
+  )
+  expect outcome(["currency: USD\nfee: 1\n{include}", "cost: 2"]) == "fee+ cost¢"
+  expect outcome(["# All in cents\nold: !include b", "cost: 2 USD"]) == "cost¢"
+}
+
+test "a heading covers just its own file, wherever that's included" {
+  include = each("include: b", "include: [b]", "\nold: !include b")
+  expect outcome(["# All in cents\n{include}\ncurrency: USD\nfee: 1", "cost: 2"]) == "fee¢ cost+"
+  expect outcome(["{include}\ncurrency: USD\nfee: 1", "# All in cents\n\ncost: 2"]) == "fee+ cost¢"
+  expect outcome(["// All in cents\n\{\"include\": \"b\"}", `{"cost": "2 USD"}`], "json") == "cost+"
+}
+
+test "a mark above aliases that multiply doesn't take long" {
+  var text = "a0: &a0 \{fee: 1}\n"
+  for n in 1..60 {
+    text.add("a{n}: &a{n} [*a{n - 1}, \{x: *a{n - 1}}] # or {n} cents\n")
+  }
+
+  expect yaml(text) == "fee¢"
+}
