@@ -278,3 +278,14 @@ test "JSON's comments mark numbers too" with scenarios {
     ])
   })
 }
+
+test "an amount under the key `value` is reported if only a comment holds it back" with scenarios {
+  with_tool(() => {
+    fee = each("fee:\n  value: 2.9  # percent", "fee:  # percent\n  value: 2.9")
+    write_file("d/fees.yaml", "currency: USD\n{fee}\ncost: \{type: percent, value: 1.5}  # 1.5%\n")
+    expect run_command(convert) == printed(1, [
+      "fees.yaml:3: value: 2.9 {as_ratio}",
+      "Converted 0 amounts in 0 files, leaving 1 to look at.",
+    ])
+  })
+}
