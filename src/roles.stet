@@ -38,7 +38,7 @@ pub fn unit_of_label(key: Name, value: Str, vocabulary: Vocabulary) -> Unit {
 }
 
 // The unit that a comment such as "in cents" or "percent of the total" gives to the value on its
-// line. Only the start counts, since "2.9% + 30 cents" is a usual comment on a fee of 0.66.
+// line, and to all that's below it. Its first word is read like a key. marks.stet reads the rest.
 pub fn unit_of_comment(comment: Str, value: Str, vocabulary: Vocabulary) -> Unit {
   first = words.split(comment.trim().trim_prefix(value))
     .first_where(word => word.lower_ascii() is not "in" | "as" | "a" | "an" | "already")
@@ -65,7 +65,8 @@ pub table Role | problem: Str? {
 }
 
 pub data Surroundings {
-  unit: Unit = :major,
+  unit: Unit = :major,            // By names and labels.
+  commented: Unit = :major,       // By the first word of a comment, here or on a parent.
   marked: Unit = :major,          // By a mark in a comment, which only bears on amounts.
   parent: Meaning = :unknown,     // Of the nearest key above that is more than a currency code.
   is_beside_money: Bool = false,  // The block has a currency or an amount.
@@ -78,11 +79,11 @@ pub fn role(name: Name, around: Surroundings, value: Written) -> Role {
   // Nothing that's marked as a percentage, a rate or minor units is taken for an amount.
   claim if name.meaning is :ratio | :maybe_ratio or value is :percentage { result != :amount }
   claim if name.is_minor or around.unit is :minor | :ratio { result != :amount }
-  claim if around.marked is not :major { result != :amount }
+  claim if around.commented is :minor | :ratio or around.marked is not :major { result != :amount }
 
   // And a number that's plainly money is never passed over. If a comment marks it, it's reported.
   claim if name.meaning is :money and not name.is_minor and around.unit is :major {
-    if value is :number(_) {
+    if value is :number(_) and around.commented is :major {
       if around.marked is :major {
         result == :amount
       } else {
@@ -95,7 +96,7 @@ pub fn role(name: Name, around: Surroundings, value: Written) -> Role {
   if value is :word { return :other }
   is_money = name.meaning is :money or (name.meaning is :vague and is_vague_amount(name, around))
   is_suspect = is_money or looks_like_money(name, around, value)
-  match around.unit.with_another(unit_of(name)) {
+  match around.unit.with_another(unit_of(name)).with_another(around.commented) {
     :ignored => :ignored
     :minor if name.is_minor => if is_money and has_point(value) { :split_minor } else { :minor }
     :minor => if is_suspect { :maybe_minor } else { :minor }
@@ -113,6 +114,25 @@ pub fn role(name: Name, around: Surroundings, value: Written) -> Role {
       if around.marked is not :major { return :maybe_ratio }
       if value is :number(_) { :amount } else { :unreadable }
     }
+  }
+}
+
+spec fn uncommented(around: Surroundings) -> Surroundings {
+  Surroundings { ..around, commented: :major, marked: :major }
+}
+
+// If only a comment keeps a number from being converted, the user is told. No comment can give the
+// unit `ignored`, since `unit_of_comment` reads it without the keys of --ignore.
+claim every name: Name, around: Surroundings, value: Written {
+  if role(name, uncommented(around), value) == :amount and around.commented is not :ignored {
+    role(name, around, value) is :amount | :maybe_ratio | :maybe_minor
+  }
+}
+
+// And comments make no difference to a key that's converted already.
+claim every name: Name, around: Surroundings, value: Written {
+  if name.is_minor and around.commented is not :ignored {
+    role(name, around, value) == role(name, uncommented(around), value)
   }
 }
 

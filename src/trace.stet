@@ -20,6 +20,7 @@ pub data Traced { uses: Map<Id, List<Use>>, rivals: Set<(Id, Id)> }
 type Context {
   scope: Scope = Scope {},
   unit: Unit = :major,
+  commented: Unit = :major,
   parent: Meaning = :unknown,
   is_in_included_file: Bool = false,  // The file is being read by itself, as a template.
   template: Id? = none,  // A key such as `defaults`, whose values are there to be used elsewhere.
@@ -96,7 +97,12 @@ fn Tracer.visit(edit self, id: Id, key: Id?, context: Context) {
     :mapping(_) => @visit_block(@merger.block(tree, id), context)
     :list(items) => for item in items { @visit(item, key, context) }
     :scalar(_) => if key is some(above) {
-      around = Surroundings { unit: context.unit, marked: @marked.unit(id, above) }
+      around = Surroundings {
+        unit: context.unit,
+        commented: context.commented,
+        marked: @marked.unit(id, above),
+      }
+
       role = @role(id, above, context.scope, around)
       use = Use {
         key: above,
@@ -122,8 +128,8 @@ fn Tracer.visit_block(edit self, block: Block, context: Context) {
       }
 
       commented = @unit_in_comment(entry.key).with_another(@unit_in_comment(entry.value))
-      around = Surroundings { ..common, unit: common.unit.with_another(commented) }
-      inner = @enter(entry.key, stated, around.unit, context)
+      around = Surroundings { ..common, commented: common.commented.with_another(commented) }
+      inner = @enter(entry.key, stated, around, context)
       if @is_values(entry.value) {
         @visit_values(entry.value, entry.key, entry.key, inner, around)
       } else {
@@ -136,12 +142,19 @@ fn Tracer.visit_block(edit self, block: Block, context: Context) {
 }
 
 // The context of a key's value.
-fn Tracer.enter(self, key: Id, stated: Statements, unit: Unit, context: Context) -> Context {
+fn Tracer.enter(
+  self,
+  key: Id,
+  stated: Statements,
+  around: Surroundings,
+  context: Context,
+) -> Context {
   name = name_of(@key_names, @tree, key)
   Context {
     ..context,
     scope: context.scope.for_key(stated, name, key),
-    unit: unit.with_another(roles.unit_of(name)),
+    unit: around.unit.with_another(roles.unit_of(name)),
+    commented: around.commented,
     parent: if name.words.is_empty() { context.parent } else { name.meaning },
     template: if name.is_template { key } else { context.template },
   }
@@ -211,8 +224,8 @@ fn Tracer.visit_values(
 }
 
 fn Tracer.role(self, id: Id, key: Id, scope: Scope, around: Surroundings) -> Role {
-  unit = around.unit.with_another(@unit_in_comment(id))
-  here = Surroundings { ..around, unit, has_currency: not scope.sources.is_empty() }
+  commented = around.commented.with_another(@unit_in_comment(id))
+  here = Surroundings { ..around, commented, has_currency: not scope.sources.is_empty() }
   roles.role(name_of(@key_names, @tree, key), here, @written(id))
 }
 
