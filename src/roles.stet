@@ -96,10 +96,12 @@ pub fn role(name: Name, around: Surroundings, value: Written) -> Role {
   if value is :word { return :other }
   is_money = name.meaning is :money or (name.meaning is :vague and is_vague_amount(name, around))
   is_suspect = is_money or looks_like_money(name, around, value)
-  match around.unit.with_another(unit_of(name)).with_another(around.commented) {
+  named_unit = around.unit.with_another(unit_of(name))
+  match named_unit.with_another(around.commented) {
     :ignored => :ignored
     :minor if name.is_minor => if is_money and has_point(value) { :split_minor } else { :minor }
     :minor => if is_suspect { :maybe_minor } else { :minor }
+    :ratio if is_money and named_unit is :major => :maybe_ratio  // Only a comment says so.
     :ratio => if is_money and name.words is not ["value"] { :maybe_ratio } else { :ratio }
     :maybe_ratio if not name.is_fixed_amount() => {
       is_just_a_rate = name.meaning is :maybe_ratio and name.words.size == 1
