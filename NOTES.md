@@ -1,13 +1,8 @@
 # Notes
 
 ## Open questions
-- **Do zeros at the end count as decimal places?** They do here, so 12.500 USD and 500.00 JPY are
-  refused. Both could be converted exactly, but 12.500 is also how many people write 12,500.
-- **Which formats are the files in, and how does one include another?** SPEC.md doesn't say. The
-  command reads YAML and JSON.
-- **Which keys hold money, and what are they renamed to?** SPEC.md doesn't say. The command goes by
-  the words in a key, and adds `minor` to it. Where the words leave doubt, it reports the number and
-  leaves it alone.
+- **Should a heading above a file's second YAML document cover that document?** It doesn't here,
+  since it isn't before the file's first entry. It's only about the line directly below it.
 
 ## Rules that must always hold
 1. A converted amount is worth exactly what it was. One with too many decimal places is refused, and
@@ -19,8 +14,11 @@
    change together, or not at all.
 5. Nothing else in my files changes: not a comment, not the layout, and not which setting overrides
    which. A dry run changes nothing at all.
+6. A number that a comment marks as a percentage, a rate or minor units is never scaled. When an
+   amount is left for that reason, I'm told.
 
 ## Other rules
+- Zeros at the end count as decimal places, so 12.500 USD and 500.00 JPY are refused.
 - The suffix follows the key's style: `fee_minor`, `fixedFeeMinor`, `fixed-fee-minor`, `FEE_MINOR`.
   Text that mentions a key, such as `sort_by: fee`, isn't changed.
 - A quoted amount stays quoted. Negative amounts are converted, and a null is left as it is.
@@ -45,6 +43,17 @@
   scaled. `--amount` refuses a name that's plainly a percentage or a rate.
 - `--amount` and `--ignore` match by words, so `flat_rate` also matches `flatRate` and
   `flat_rate_usd`. They match the names of files and folders too.
+- A mark changes only what's said of an amount. Any other number is reported, or passed over, as it
+  would be without it. An amount with both kinds of mark is reported as in minor units.
+- Only spaces may stand between a figure and its mark. The 2 of `tier2` is no figure. A comma is read
+  both ways, so `2,9%` marks 2.9 and `1,250 cents` marks 1250.
+- `5 permille` marks 5 and 0.005. Before `ratio`, `multiplier`, `factor` or `exchange rate`, a figure
+  marks only itself.
+- A key's comments count for its one number, even if that's on the next line or is an alias. A JSON
+  comment in the middle of a line is about the entries that it stands by.
+- A list item's dash and an opening bracket make a parent's line, and so do `<<` and `include`. So in
+  `- fee: 30  # in cents`, the whole item is covered. A parent's mark follows aliases and includes.
+  A heading doesn't, even directly above `include`.
 - Files that end in .yaml, .yml or .json are read. Hidden ones aren't, and links aren't followed. Uses
   in a file that isn't read can't be seen, and nor can those through other keys, as in `parent: a.yaml`.
 - A file that can't be read stops the run. So does an include that's circular, that isn't among the

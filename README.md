@@ -57,8 +57,33 @@ is relative to the file that it's in.
 the same currency.
 
 **A percentage or a rate** is known by a `%`, by its key, by a parent's or its file's name, by a
-label such as `type: percentage`, or by a comment such as `# percent`. **Minor units** are known in
-the same ways, by words such as `minor` and `cents`.
+label such as `type: percentage`, or by a comment. **Minor units** are known in the same ways, by
+words such as `minor` and `cents`.
+
+## Comments
+
+This rule holds for YAML and JSON alike.
+
+- **A mark** is `%`, "exchange rate", "basis points", or any word that src/words.stet lists for a
+  percentage or for minor units, such as `percent`, `bps`, `cents` or `minor`. It may be anywhere in
+  a comment, in either case of letter, but has to be a whole word: "recent" is no mark.
+- **A mark straight after a figure** is only about that figure, compared by value and without sign.
+  `5%` marks 5, 5.00 and 0.05. `25 bps` marks 25 and 0.0025. `30 cents` marks 30, and not 0.30. So
+  `fee: 0.66  # 2.9% + 30 cents` is converted.
+- **A number's comments** are the one at the end of its line, and the comment lines directly above
+  that line, up to a blank line or a line with anything else on it.
+- **A mark of minor units reaches further.** On or directly above a parent's line, it covers all
+  that's below that parent. Before a file's first entry, it covers that file's own amounts. A mark
+  of a percentage or a rate has no such reach, since headings often mention them.
+
+The first word of a comment right after a key, a value or a closing bracket also counts, as it would
+in a key. So `fee: 1.5  # markup` is left, and so is all that's below `fees:  # in percent`.
+
+A marked amount stays as it is, key and value. It's reported because "it may be a percentage or a
+rate", or "it may be in minor units already". A key that's already converted isn't reported because
+of a comment.
+
+**A comment that's worded any other way isn't understood.** `fee: 30  # in pennies` is converted.
 
 ## What's proved
 
@@ -70,12 +95,16 @@ the same ways, by words such as `minor` and `cents`.
   those conditions, and fits, is always approved.
 - A number isn't taken for an amount once its key has been recognized as a percentage, a rate or
   minor units, or its block as definitely one of those. Recognizing them is only tested.
+- A number isn't taken for an amount once a mark has been found for it in a comment. If only a
+  comment keeps it from being one, it's given one of the two reasons above. Comments make no
+  difference to how a converted key is judged. Finding the marks and the numbers that they're about,
+  and printing the reason, are only tested.
 - A dry run saves no file.
 
 ## What's only tested
 
 Reading the files, recognizing names, finding the uses and their currencies, keeping keys and values
-together, and writing the result are tested. That includes generated folders, which are compared
-with a simple model. That nothing is converted twice is tested by second runs, by two runs at once,
-and by simulated kills, power cuts and disk failures. test/large.sh converts 200,000 amounts, which
-takes a few seconds.
+together, and writing the result are tested. That includes generated folders and generated comments,
+which are compared with simple models. That nothing is converted twice is tested by second runs, by
+two runs at once, and by simulated kills, power cuts and disk failures. test/large.sh converts
+200,000 amounts, which takes a few seconds, and test/comments.sh leaves 100,000 marked ones.
