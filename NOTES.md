@@ -32,7 +32,8 @@
 - A code that's also a word, such as `all`, `top` or `try`, has to stand out in capitals. Otherwise
   it makes the currency unclear if the table has it, until its key is named with `--amount`.
 - A key changes with all of its values, and with every key that it overrides or that overrides it.
-  If one of them has to stay, they all do. A value in another file than its key stays.
+  That includes a key that's written twice in one mapping. If one of them has to stay, they all do.
+  A value in another file than its key stays.
 - `fee` is left if `fee_minor` is beside it.
 - An included file, or an anchor under a key such as `defaults`, `shared` or `x-…`, needs no currency
   of its own. Any other anchor does.

@@ -54,6 +54,11 @@ pub fn Merger.block(edit self, tree: Tree, id: Id) -> Block {
     }
   }
 
+  // A key that's written twice overrides itself.
+  for _, setting in block.settings {
+    if setting.entries.size > 1 { @add_rivals(tree, setting.entries) }
+  }
+
   @inherit(tree, edit block, @sum(tree, merged), :replaces)
   @inherit(tree, edit block, @sum(tree, mapping.included), :covers)
   block

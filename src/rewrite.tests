@@ -58,6 +58,12 @@ test "a key changes with the one that it overrides, or neither does" {
   expect stays("{base}- \{<<: *a, currency: EUR}\n- \{<<: *a, fee: 0.40}")
 }
 
+test "a key that's written twice changes in both places, or in neither" {
+  expect converted("currency: USD\nfee: 1\nfee: 2")
+    == "currency: USD\nfee_minor: 100\nfee_minor: 200"
+  expect stays("currency: USD\nfee: 1\nfee: {each("2.001", "null", "waived")}")
+}
+
 test "a template takes the currency of its uses" {
   expect converted("defaults: &a \{fixed: 0.30}\nfee: \{<<: *a, currency: USD}")
     == "defaults: &a \{fixed_minor: 30}\nfee: \{<<: *a, currency: USD}"
