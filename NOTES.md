@@ -36,7 +36,8 @@
   A value in another file than its key stays.
 - `fee` is left if `fee_minor` is beside it.
 - An included file, or an anchor under a key such as `defaults`, `shared` or `x-…`, needs no currency
-  of its own. Any other anchor does.
+  of its own. Any other anchor does. A number stays if its anchor has no key, or only one that's
+  overridden everywhere.
 - Where two includes have the same key, or a mapping overrides an included one, an amount is
   converted only if its currency is the same whichever wins, and however deeply they're merged.
 - Under a doubtful name such as `rates` or `fx`, only keys such as `fixed_fee` are converted, unless

@@ -13,6 +13,7 @@ pub type Hold =
   | name_taken(by: Id)
   | has_no_values
   | key_in_other_file(Id)  // A crash between two saves would leave one converted without the other.
+  | only_aliased(Id)  // Where it's written, it has no key that was traced and could change with it.
   | tied_to(Id)  // It has to change together with this one, which stays for a reason of its own.
 
 pub data Plan {
@@ -26,6 +27,7 @@ pub data Change { text: Text, code: Text }
 pub fn make(tree: Tree, vocabulary: Vocabulary, traced: Traced) -> Plan {
   var plan = Plan {}, ties = Ties {}
   for value, uses in traced.uses {
+    if uses.all(use => use.key > value) { plan.holds[value] = :only_aliased(value) }
     for use in uses {
       ties.add(value, use.key)
       plan.keys.add(use.key)

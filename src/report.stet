@@ -53,6 +53,7 @@ fn explain(tree: Tree, hold: Hold) -> Text {
     :refused(refusal) => explain_refusal(tree, refusal)
     :name_taken(other) => "{tree.text(other)} is there already"
     :key_in_other_file(key) => "it's in another file than its key {quote(tree, key)}"
+    :only_aliased(value) => "its anchor ({tree.position(value)}) has no key that's in force"
     :has_no_values => "it holds no amount"
     :tied_to(other) => "it has to change together with {quote(tree, other)}, which stays"
   }

@@ -30,6 +30,8 @@ test "each amount that's left has its reason" {
     - \{currency: USD, fee: 9, fee_minor: 900}
     - \{currency: USD, fee: &c 10}
     - cost: *c
+    - &d 11
+    - \{currency: USD, fee: *d}
     """
   expect reported(text) == """
     a.yaml:1: fee: 1 is left, because no currency governs it
@@ -43,6 +45,7 @@ test "each amount that's left has its reason" {
     a.yaml:9: fee: 9 is left, because fee_minor is there already
     a.yaml:10: fee: 10 is left, because it's shared under USD (a.yaml:10) and under no currency
     a.yaml:11: cost: 10 is left, because it's shared under USD (a.yaml:10) and under no currency
+    a.yaml:13: fee: 11 is left, because its anchor (a.yaml:12) has no key that's in force
     """
 }
 

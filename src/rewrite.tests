@@ -82,6 +82,12 @@ test "an anchor that isn't in a template needs a currency of its own" {
   expect stays("us: \{currency: USD, fee: &a 30}\ndefaults: \{fee: *a}")
 }
 
+test "a number stays if only its aliases have keys that are in force" {
+  expect stays("currency: USD\n<<: \{percent: &a 2.9}\npercent: 3\nfee: *a")
+  expect stays("currency: USD\n<<: \{card: \{fee: &a 2}}\ncard: null\ncost: *a")
+  expect stays("- &a {each("1", "[1]")}\n- \{currency: USD, fee: *a}")
+}
+
 // Converts the files a.yaml, b.yaml and so on.
 fn converted_files(texts: [Str]) -> List<Text> {
   var read = Tree {}
