@@ -27,6 +27,9 @@
 - An amount that's shared under two currencies is left even if they have the same places.
 - Currencies that are equally near and differ make an amount unclear. So does one that can't be
   read, such as `${CURRENCY}`. The parent's currency doesn't stand in for it.
+- A flag such as `currency: false` states no currency, and nor does a catalog such as
+  `currency: {USD: …, JPY: …}`. `settlement_currency` states none if it's null or a number, unless
+  that has three digits, like the code 392.
 - Beside `currency: USD` and `settlement_currency: EUR`, `amount` is in USD, keys with `settlement`
   in them are in EUR, and the rest are unclear. An entry such as `to: EUR` counts as a currency too.
 - A code that's also a word, such as `all`, `top` or `try`, has to stand out in capitals. Otherwise

@@ -30,20 +30,27 @@ fn Tracer.stated_by(self, entry: Entry, name: Name, is_plain: Bool) -> List<Sour
     :scalar(scalar) => {
       is_flag = scalar.text.lower_ascii() is "true" | "false" | "yes" | "no"
       is_absent = scalar.is_null()
-        or (scaling.is_decimal(scalar.text) and not @vocabulary.table.is_currency(scalar.text))
+        or (scaling.is_decimal(scalar.text) and not @is_numeric_code(name, scalar.text))
       if is_flag or (is_absent and not is_plain) { [] } else { [@source(entry.value)] }
     }
-    :list(items) => if @is_scalars(entry.value) { items.map(item => @source(item)) } else { [] }
+    :list(items) if not items.is_empty() and @is_scalars(entry.value) =>
+      items.map(item => @source(item))
+    :list(_) => if name.words.has("currencies") { [] } else { [@source(entry.value)] }
     :mapping(mapping) => {
-      if mapping.entries.first_where(each => @tree.text(each.key) == "code") is some(code) {
-        return [@source(code.value)]
-      }
-
+      codes = mapping.entries.filter(each => @tree.text(each.key) == "code")
+      if not codes.is_empty() { return codes.map(code => @source(code.value)) }
       is_catalog =
         name.words.has("currencies") or mapping.entries.any(each => @is_currency_key(each.key))
       if is_catalog { [] } else { [Source { code: none, at: entry.key }] }
     }
   }
+}
+
+// `settlement_currency: 392` means yen, even if the table only has JPY.
+fn Tracer.is_numeric_code(self, name: Name, number: Str) -> Bool {
+  if @vocabulary.table.is_currency(number) { return true }
+  is_quantity = name.meaning is :money | :counting or name.is_minor or name.words.has("currencies")
+  number.size == 3 and places.is_code(number) and not is_quantity
 }
 
 fn Tracer.source(self, id: Id) -> Source {

@@ -35,8 +35,21 @@ test "a key may hold a list, or an amount for each currency" {
 }
 
 test "a currency that can't be read isn't replaced by the parent's" {
-  stated = each("", "null", "$\{CUR}", "!env CUR", "\{name: yen}")
+  stated = each("", "null", "$\{CUR}", "!env CUR", "\{name: yen}", "[]", "[\{code: JPY}]")
   expect uses_in("currency: USD\na:\n  currency: {stated}\n  fee: 1") == "1=?"
+}
+
+test "each code of a currency counts" {
+  expect uses_in("currency: \{code: JPY, code: KWD}\nfee: 1") == "1=JPY/KWD"
+}
+
+test "a qualified currency may be a numeric code, but not any other number" {
+  rest = "currency: USD\nsettlement_amount: 1"
+  expect uses_in("settlement_currency: {each("392", "'392'")}\n{rest}") == "1=392"
+  expect uses_in("settlement_currency: 048\n{rest}") == "1=048"
+  other = each("max_currencies: 100", "days_per_currency: 100", "minor_units_per_currency: 100")
+  expect uses_in("{other}\n{rest}") == "1=USD"
+  expect uses_in("settlement_currency: {each("null", "false", "0")}\n{rest}") == "1=USD"
 }
 
 test "other currencies in a block cast doubt" {
