@@ -9,6 +9,8 @@ pub type Refusal = not_a_decimal | too_many_places
 // Whether this is a decimal that every reader of YAML or JSON takes the same way, such as -12.50.
 // A zero in front is ruled out, because 012 is octal to some of them.
 pub fn is_decimal(text: [u8]) -> Bool {
+  claim result == is_plain(text)
+
   digits = if text.size > 0 and text[0] is '-' | '+' { text[1..] } else { text }
   (whole, fraction) = digits.cut('.')
   if whole.size > 1 and whole[0] == '0' { return false }
@@ -20,6 +22,28 @@ pub fn is_decimal(text: [u8]) -> Bool {
 }
 
 fn is_digits(text: [u8]) -> Bool { text.all(byte => byte.is_digit()) }
+
+// What the claims mean by a plain decimal, byte by byte. It shares nothing with `is_decimal`.
+pub spec fn is_plain(text: [u8]) -> Bool {
+  first = if text.size > 0 and (text[0] == '-' or text[0] == '+') { 1 } else { 0 }
+  has_only_digits_and_points = every at in first..text.size {
+    has_digit(text, at) or text[at] == '.'
+  }
+
+  has_one_point_at_most = every at in 0..text.size {
+    every earlier in 0..at { not (text[earlier] == '.' and text[at] == '.') }
+  }
+
+  has_zero_in_front = has_digit(text, first + 1) and text[first] == '0'
+  has_only_digits_and_points
+    and has_one_point_at_most
+    and has_digit(text, text.size - 1)
+    and not has_zero_in_front
+}
+
+spec fn has_digit(text: [u8], at: Int) -> Bool { 0 <= at < text.size and '0' <= text[at] <= '9' }
+
+pub spec fn is_whole(text: [u8]) -> Bool { is_plain(text) and not text.has('.') }
 
 // The number that a text's digits spell, without regard to its sign or its point.
 spec fn digits_value(text: [u8]) -> Int {
@@ -43,7 +67,7 @@ spec fn times_ten(number: Int, times: Int) -> Int {
 }
 
 pub spec fn fits(text: [u8], places: Int) -> Bool {
-  is_decimal(text) and written_places(text) <= places
+  is_plain(text) and written_places(text) <= places
 }
 
 // 12.50 is 1250 hundredths, so with 3 places it has to become 1250 times ten.
@@ -56,7 +80,8 @@ pub fn to_minor(text: [u8], places: Places) -> List<u8> {
   claim succeeds == fits(text, places)
   claim if succeeds { is_worth(result, text, places) }
 
-  // The result is a whole number.
+  // The result is a whole number, which no reader takes for octal.
+  claim if succeeds { is_whole(result) }
   claim if succeeds { result.size > 0 }
   claim if succeeds {
     every at in 0..result.size { '0' <= result[at] <= '9' or (at == 0 and result[at] == '-') }
@@ -69,11 +94,32 @@ pub fn to_minor(text: [u8], places: Places) -> List<u8> {
   var minor = List<u8>()
   if text[0] == '-' { minor.push('-') }
   sign_size = minor.size
-  for byte in text {
+  for at, byte in text {
+    invariant digits_value(minor) == digits_value(text[..at])
+    invariant is_count(minor, sign_size)
+
     if byte.is_digit() and (byte != '0' or minor.size > sign_size) { minor.push(byte) }
   }
 
   if minor.size == sign_size { return ['0'] }
-  for _ in 0..places - written { minor.push('0') }
+  for zeros in 0..places - written {
+    invariant digits_value(minor) == times_ten(digits_value(text), zeros)
+    invariant signed_value(minor) == times_ten(signed_value(text), zeros)
+    invariant is_count(minor, sign_size) and minor.size > sign_size
+
+    minor.push('0')
+  }
+
   minor
+}
+
+// A minus sign if `sign_size` is 1, and then digits that don't begin with a zero.
+spec fn is_count(text: [u8], sign_size: Int) -> Bool {
+  text.size >= sign_size and every at, byte in text {
+    if at < sign_size {
+      byte == '-'
+    } else {
+      '0' <= byte <= '9' and (at > sign_size or byte != '0')
+    }
+  }
 }

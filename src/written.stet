@@ -12,7 +12,22 @@ pub type Written =
 // A decimal, with the currency code that's written before or after it, as in "12.50 USD".
 pub data Number { digits: Text, code: Text? = none, before: Text = "", after: Text = "" }
 
+pub spec fn spells(number: Number, text: Str) -> Bool {
+  beside = number.before.bytes + number.after.bytes
+  scaling.is_plain(number.digits)
+    and text.bytes == number.before.bytes + number.digits.bytes + number.after.bytes
+    and if number.code is some(code) {
+      beside == code.bytes + [' '] or beside == [' '] + code.bytes
+    } else {
+      beside.size == 0
+    }
+}
+
 pub fn read(scalar: Scalar, table: Table) -> Written {
+  // A number is all of the scalar's text, and has nothing around its decimal but its code.
+  claim if result is :number(number) { spells(number, scalar.text) }
+  claim if scalar.is_literal() and scaling.is_plain(scalar.text) { result is :number(_) }
+
   if not scalar.is_literal() { return :odd }
   text = scalar.text
   if read_number(text, table) is some(number) { return :number(number) }
