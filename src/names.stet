@@ -74,6 +74,22 @@ pub fn Vocabulary.name(self, key: Str) -> Name {
 }
 
 fn Vocabulary.meaning(self, name: [Text]) -> Meaning {
+  // Whatever is given with --amount, a percentage, a bare rate or an exchange rate isn't money.
+  // The words are spelled out here, so that dropping one from a list breaks the proof.
+  claim if result is :money | :vague and name.last() is some(last) {
+    last is not "percent" | "percentage" | "pct" | "bps"
+      and if last is "rate" | "rates" {
+        name.size > 1 and not name.has("exchange") and not name.has("fx")
+      }
+  }
+
+  // And a key that has such a word anywhere is only money if the user says so.
+  claim if result is :money | :vague and not @amounts.any(given => given == name) {
+    every word in name {
+      word is not "percent" | "percentage" | "pct" | "bps" | "rate" | "rates" | "exchange" | "fx"
+    }
+  }
+
   if @ignored.any(given => given == name) { return :ignored }
   if is_ratio(name) { return :ratio }
   if @amounts.any(given => given == name) {

@@ -42,6 +42,14 @@ test "a shared value changes once, with all of its keys or with none" {
   expect stays("currency: USD\nfee: &a 1.5\ncosts: [*a, &b 2]\nprice: *b\nrate: *b")
 }
 
+test "among rates, only a fixed or flat amount changes, however deep it is" {
+  parent = each("rates", "fx", "markup")
+  above = "currency: USD\n{parent}:\n  {each("", "card: ", "- ", "- USD: ")}"
+  rest = "fee: 1.5, price: 1.08, fixed: 2, max: 3, fixed_rate: 4, EUR: 0.92"
+  expect converted("{above}\{fixed_fee: 0.30, flatPrice: 1, {rest}}")
+    == "{above}\{fixed_fee_minor: 30, flatPriceMinor: 100, {rest}}"
+}
+
 test "a key isn't renamed to one that's there already" {
   expect stays("currency: USD\nfee: 1\nfee_minor: 100")
 }

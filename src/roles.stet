@@ -81,6 +81,21 @@ pub fn role(name: Name, around: Surroundings, value: Written) -> Role {
   claim if name.is_minor or around.unit is :minor | :ratio { result != :amount }
   claim if around.commented is :minor | :ratio or around.marked is not :major { result != :amount }
 
+  // Nor is anything but a number under a name for money, or anything that the user has set aside.
+  claim if result == :amount { value is :number(_) and name.meaning is :money | :vague }
+  claim if around.unit is :ignored { result != :amount }
+
+  // In a block such as `rates` or `fx`, only a key such as fixed_fee or flat_fee holds an amount.
+  // Any other number that's named as money there is reported.
+  spec is_doubtful = around.unit is :maybe_ratio or around.commented is :maybe_ratio
+  spec says_fixed = any word in name.words { word == "fixed" or word == "flat" }
+  claim if is_doubtful and result == :amount { name.meaning is :money and says_fixed }
+  claim if around.unit is :maybe_ratio and around == uncommented(around) {
+    if name.meaning is :money and not name.is_minor and value is :number(_) {
+      result == if says_fixed { Role.amount } else { Role.maybe_ratio }
+    }
+  }
+
   // And a number that's plainly money is never passed over. If a comment marks it, it's reported.
   claim if name.meaning is :money and not name.is_minor and around.unit is :major {
     if value is :number(_) and around.commented is :major {
