@@ -47,6 +47,8 @@ pub fn vocabulary(table: Table, amounts: [Text], ignored: [Text]) -> Vocabulary 
 }
 
 pub fn Vocabulary.name(self, key: Str) -> Name {
+  claim if words.has_minor_suffix(key) { result.is_minor }
+
   written = words.split(key)
   is_minor = written.any(word => words.minor.has(word.lower_ascii()))
   var rest = List<Text>(), codes = List<Text>(), has_ambiguous_code = false
@@ -140,7 +142,19 @@ pub fn minor_suffix(key: Str) -> Str {
   if key != key.lower_ascii() { "Minor" } else { "_minor" }
 }
 
-pub fn renamed(key: Str) -> Text { key + minor_suffix(key) }
+pub fn renamed(key: Str) -> Text {
+  claim words.has_minor_suffix(result)
+
+  key + minor_suffix(key)
+}
+
+// Any later run reads a renamed key as minor units, whatever its table and its options.
+pub proof fn renamed_is_minor(key: Str, later: Vocabulary) {
+  claim later.name(renamed(key)).is_minor
+}
+
+// It's still the same setting, so no two keys get the same name.
+pub proof fn renamed_is_same_setting(key: Str) { claim setting_name(renamed(key)) == key }
 
 // A key without that suffix, so that fee and fee_minor are known to be one setting.
 pub fn setting_name(key: Str) -> Str {

@@ -1,10 +1,20 @@
 // The words that keys are made of, and the lists that give them a meaning.
+part proofs/words
 
 // Splits fixed_fee, fixed-fee, fixedFee and "Fixed fee" alike, and keeps each word's case.
 pub fn split(key: Str) -> List<Text> {
+  claim if has_minor_suffix(key) { result.last() is some("minor" | "Minor" | "MINOR") }
+
   var words = List<Text>(), word = ""
   chars = key.replace("%", " percent ").char_list()
+  spec start = chars.size - 5
+  proof suffix_survives(key, chars)
   for at, char in chars {
+    invariant if at == 0 or kind(chars[at - 1]) is :separator { word.is_empty() }
+    invariant if has_minor_suffix(key) and at > start {
+      word.bytes == key.bytes[key.size - 5..][..at - start]
+    }
+
     if not word.is_empty() and starts_word(chars[at - 1], char, chars.get(at + 1) else ' ') {
       words.push(replace(edit word, ""))
     }
@@ -14,6 +24,14 @@ pub fn split(key: Str) -> List<Text> {
 
   if not word.is_empty() { words.push(word) }
   words
+}
+
+pub spec fn has_minor_suffix(key: [u8]) -> Bool {
+  key.ends_with("_minor")
+    or key.ends_with("-minor")
+    or key.ends_with(" minor")
+    or key.ends_with("Minor")
+    or key.ends_with("_MINOR")
 }
 
 type Kind = capital | small | digit | separator
