@@ -46,12 +46,17 @@ fn single_currency(uses: [Use]) -> Text? {
   if agree { code } else { none }
 }
 
+// This is a whole count of the one currency's minor units, and is worth what the decimal was.
+pub spec fn is_exact(converted: Converted, decimal: [u8], uses: [Use], table: Table) -> Bool {
+  is_only_in(uses, converted.code)
+    and table.places.get(converted.code) is some(places)
+    and scaling.fits(decimal, places)
+    and scaling.is_whole(converted.digits)
+    and scaling.is_worth(converted.digits, decimal, places)
+}
+
 pub fn convert(digits: [u8], uses: [Use], table: Table) -> Converted {
-  claim if succeeds { is_only_in(uses, result.code) }
-  claim if succeeds {
-    table.places.get(result.code) is some(places)
-      and scaling.is_worth(result.digits, digits, places)
-  }
+  claim if succeeds { is_exact(result, digits, uses, table) }
 
   // An amount is refused only for want of a clear currency, or of places.
   claim every code: Text {
