@@ -3,8 +3,9 @@
 // override one another change together too, or else they would stop doing so.
 import ./names { Vocabulary }
 import ./places { Table }
+import ./ties
 import ./trace { Traced }
-import ./tree { Id, Tree }
+import ./tree { Entry, Id, Tree }
 import ./verdict { Converted, Refusal, Use }
 import ./written
 
@@ -46,10 +47,23 @@ pub fn make(tree: Tree, vocabulary: Vocabulary, traced: Traced) -> Plan {
 
   claim every value, _ in traced.uses { result.values.has(value) != result.holds.has(value) }
 
+  // No key gets the name of one that's beside it.
+  claim every key in result.keys { not is_name_taken(tree, key) }
+
+  // Nothing else is held back. What's only tied to things that can change does change.
+  claim every group: Set<Id> {
+    if ties.is_apart(traced, group)
+        and every id in group { can_change(tree, vocabulary.table, traced, id) } {
+      ties.is_free(group, result.holds)
+    }
+  }
+
   var plan = propose(tree, vocabulary.table, traced)
   hold_empty_rivals(traced.rivals, plan.keys, edit plan.holds)
   hold_taken_names(tree, edit plan.holds)
-  find_ties(traced).spread(edit plan.holds)
+  ties.spread(traced, edit plan.holds)
+  prove every pair in traced.rivals { plan.keys.has(pair.0) or plan.holds.has(pair.0) }
+  prove every pair in traced.rivals { plan.keys.has(pair.1) or plan.holds.has(pair.1) }
   plan.keys.retain(key => not plan.holds.has(key))
   plan.values.retain((value, _) => not plan.holds.has(value))
   plan
@@ -78,12 +92,46 @@ spec fn is_approved(tree: Tree, table: Table, value: Id, uses: [Use], change: Ch
     }
 }
 
+spec fn can_change(tree: Tree, table: Table, traced: Traced, id: Id) -> Bool {
+  is_rival = any pair in traced.rivals { pair.0 == id or pair.1 == id }
+  not is_name_taken(tree, id)
+    and (has_values(traced, id) or not is_rival)
+    and if traced.uses.get(id) is some(uses) {
+      is_with_its_keys(tree, id, uses) and is_convertible(tree, table, id, uses)
+    }
+}
+
+spec fn is_convertible(tree: Tree, table: Table, value: Id, uses: [Use]) -> Bool {
+  tree.nodes.get(Int(value))?.value is some(:scalar(scalar))
+    and written.read(scalar, table) is :number(number)
+    and verdict.is_convertible(number.digits, uses, table)
+}
+
+spec fn is_name_taken(tree: Tree, key: Id) -> Bool {
+  any node in tree.nodes {
+    node.value is :mapping(mapping) and clashes(tree, mapping.entries, key)
+  }
+}
+
+spec fn clashes(tree: Tree, entries: [Entry], key: Id) -> Bool {
+  name = tree.spelling(key)
+  entries.any(entry => entry.key == key)
+    and entries.any(
+      entry => tree.spelling(entry.key).bytes == name.bytes + names.minor_suffix(name).bytes
+    )
+}
+
 // Judges each value by itself.
 fn propose(tree: Tree, table: Table, traced: Traced) -> Plan {
   claim every value, uses in traced.uses { result.has_judged(tree, value, uses) }
   claim every key in result.keys { has_values(traced, key) }
   claim every value, change in result.values {
     traced.uses.get(value) is some(uses) and is_approved(tree, table, value, uses, change)
+  }
+
+  claim every value, _ in result.holds {
+    traced.uses.get(value) is some(uses)
+      and not (is_with_its_keys(tree, value, uses) and is_convertible(tree, table, value, uses))
   }
 
   var plan = Plan {}
@@ -130,6 +178,7 @@ fn why_apart(tree: Tree, value: Id, uses: [Use]) -> Hold? {
 }
 
 fn change_for(tree: Tree, table: Table, value: Id, uses: [Use]) -> Change {
+  claim if fails { not is_convertible(tree, table, value, uses) }
   claim if succeeds { is_approved(tree, table, value, uses, result) }
 
   scalar = tree.scalar(value) else panic("only a scalar is a value")
@@ -146,114 +195,43 @@ fn change_for(tree: Tree, table: Table, value: Id, uses: [Use]) -> Change {
 }
 
 fn hold_empty_rivals(rivals: Set<(Id, Id)>, with_values: Set<Id>, edit holds: Map<Id, Hold>) {
-  claim every id, _ in old holds { holds.has(id) }
-  claim every pair in rivals {
-    (with_values.has(pair.0) or holds.has(pair.0))
-      and (with_values.has(pair.1) or holds.has(pair.1))
+  claim every id: Id {
+    is_rival = any pair in rivals { pair.0 == id or pair.1 == id }
+    holds.has(id) == ((old holds).has(id) or (is_rival and not with_values.has(id)))
   }
 
   for (one, other) in rivals {
-    for key in [one, other] {
-      if not with_values.has(key) { holds[key] = :has_no_values }
-    }
+    if not with_values.has(one) { holds[one] = :has_no_values }
+    if not with_values.has(other) { holds[other] = :has_no_values }
   }
 }
 
 // A mapping that has both fee and fee_minor would end up with the same key twice.
 fn hold_taken_names(tree: Tree, edit holds: Map<Id, Hold>) {
-  claim every id, _ in old holds { holds.has(id) }
+  claim every id: Id {
+    holds.has(id) == ((old holds).has(id) or is_name_taken(tree, id))
+  }
 
   for node in tree.nodes {
-    :mapping(mapping) = node.value else continue
-    keys = Map.of(mapping.entries, entry => ("{tree.text(entry.key)}", entry.key))
-    for entry in mapping.entries {
-      if keys.get(names.renamed(tree.text(entry.key))) is some(other) {
-        holds[entry.key] = :name_taken(other)
-      }
-    }
+    if node.value is :mapping(mapping) { hold_clashes(tree, mapping.entries, edit holds) }
   }
 }
 
-// Which keys and values have to change together.
-type Ties { others: Map<Id, List<Id>> = Map() }
-
-spec fn Ties.leads(self, from: Id, to: Id) -> Bool {
-  @others.get(from) is some(others) and others.has(to)
-}
-
-spec fn Ties.joins(self, one: Id, other: Id) -> Bool { @leads(one, other) and @leads(other, one) }
-
-fn find_ties(traced: Traced) -> Ties {
-  claim every value, uses in traced.uses {
-    every use in uses { result.joins(value, use.key) }
+fn hold_clashes(tree: Tree, entries: [Entry], edit holds: Map<Id, Hold>) {
+  claim every id: Id {
+    holds.has(id) == ((old holds).has(id) or clashes(tree, entries, id))
   }
 
-  claim every pair in traced.rivals { result.joins(pair.0, pair.1) }
-
-  var ties = Ties {}
-  for value, uses in traced.uses {
-    for use in uses { ties.add(value, use.key) }
-  }
-
-  for (one, other) in traced.rivals { ties.add(one, other) }
-  ties
-}
-
-fn Ties.add(edit self, one: Id, other: Id) {
-  claim every from: Id, to: Id {
-    @leads(from, to)
-      == ((old self).leads(from, to) or (from, to) == (one, other) or (from, to) == (other, one))
-  }
-
-  @others.get_or_insert(one, []).push(other)
-  @others.get_or_insert(other, []).push(one)
-}
-
-// Holds back everything that's tied to something that is held, however indirectly.
-fn Ties.spread(self, edit holds: Map<Id, Hold>) {
-  claim every id, _ in old holds { holds.has(id) }
-  claim every from: Id, to: Id {
-    if @leads(from, to) and holds.has(from) { holds.has(to) }
-  }
-
-  causes = holds.keys()
-  for at, cause in causes {
-    invariant every from: Id, to: Id {
-      if @leads(from, to) and holds.has(from) { holds.has(to) or causes[at..].has(from) }
+  keys = Map.of(entries, entry => ("{tree.text(entry.key)}", entry.key))
+  for at, entry in entries {
+    invariant every id: Id {
+      holds.has(id)
+        == ((old holds).has(id)
+          or (entries[..at].any(done => done.key == id) and clashes(tree, entries, id)))
     }
 
-    @spread_from(cause, edit holds)
-  }
-}
-
-fn Ties.spread_from(self, cause: Id, edit holds: Map<Id, Hold>) {
-  claim every id, _ in old holds { holds.has(id) }
-  claim every from: Id, to: Id {
-    if @leads(from, to) and (from == cause or (holds.has(from) and not (old holds).has(from))) {
-      holds.has(to)
-    }
-  }
-
-  var pending: List<Id> = [cause]
-  while pending.pop() is some(id) {
-    invariant every from: Id, to: Id {
-      if @leads(from, to) and (from == cause or (holds.has(from) and not (old holds).has(from))) {
-        holds.has(to) or pending.has(from)
-      }
-    }
-
-    others = @others.get(id) else continue
-    for at, other in others {
-      invariant every done in others[..at] { holds.has(done) }
-      invariant every from: Id, to: Id {
-        if @leads(from, to) and (from == cause or (holds.has(from) and not (old holds).has(from))) {
-          holds.has(to) or pending.has(from) or from == id
-        }
-      }
-
-      if holds.has(other) { continue }
-      holds[other] = :tied_to(cause)
-      pending.push(other)
+    if keys.get(names.renamed(tree.text(entry.key))) is some(other) {
+      holds[entry.key] = :name_taken(other)
     }
   }
 }

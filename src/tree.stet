@@ -69,6 +69,11 @@ pub fn Tree.text(self, id: Id) -> Str {
   scalar.text
 }
 
+// The same for claims, which need a value for every node.
+pub spec fn Tree.spelling(self, id: Id) -> Text {
+  if @nodes.get(Int(id))?.value is some(:scalar(scalar)) { scalar.text } else { "" }
+}
+
 // The items of a list, or else the node by itself.
 pub fn Tree.items(self, id: Id) -> List<Id> {
   if @nodes[id].value is :list(items) { items } else { [id] }

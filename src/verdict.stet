@@ -55,10 +55,15 @@ pub spec fn is_exact(converted: Converted, decimal: [u8], uses: [Use], table: Ta
     and scaling.is_worth(converted.digits, decimal, places)
 }
 
+pub spec fn is_convertible(decimal: [u8], uses: [Use], table: Table) -> Bool {
+  any code, places in table.places { is_only_in(uses, code) and scaling.fits(decimal, places) }
+}
+
 pub fn convert(digits: [u8], uses: [Use], table: Table) -> Converted {
   claim if succeeds { is_exact(result, digits, uses, table) }
 
   // An amount is refused only for want of a clear currency, or of places.
+  claim succeeds == is_convertible(digits, uses, table)
   claim every code: Text {
     if is_only_in(uses, code) and table.places.get(code) is some(places) {
       succeeds == scaling.fits(digits, places)
