@@ -125,6 +125,8 @@ fn is_ratio(name: [Text]) -> Bool {
 
 fn has_any(name: [Text], listed: Set<Text>) -> Bool { name.any(word => listed.has(word)) }
 
+pub spec fn Name.may_hold_amount(self) -> Bool { @meaning is :money | :vague and not @is_minor }
+
 pub fn Name.mentions_money(self) -> Bool { has_any(@words, words.money) }
 
 // Such as fixed_fee, which is money even among rates.

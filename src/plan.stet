@@ -6,8 +6,12 @@ import ./places { Table }
 import ./ties
 import ./trace { Traced }
 import ./tree { Entry, Id, Tree }
+import ./use_log
 import ./verdict { Converted, Refusal, Use }
+import ./words
 import ./written
+
+part harms
 
 // Why a key or a value stays as it is.
 pub type Hold =

@@ -9,6 +9,7 @@ import ./scope { Qualified, Scope, Source, Statements }
 import ./tree { Entry, Id, Tree }
 import ./use_log { UseLog }
 import ./verdict { Use }
+import ./words
 import ./written
 
 part clues
@@ -38,11 +39,29 @@ type Tracer {
   visited: Set<(Id, Id?, Context)> = Set(),
   visited_layers: Set<(List<Id>, List<Id>, Context)> = Set(),
 }
+  claim every key: Id {
+    if @uses.has_amount_under(key) { @may_hold_amount(key) }
+  }
+
+spec fn Tracer.may_hold_amount(self, key: Id) -> Bool {
+  @key_names.get(@tree.spelling(key)) is some(name) and name.may_hold_amount()
+}
 
 // Each file is limited in depth, but aliases can stack one nest on another.
 const max_trace_depth = 1000
 
 pub fn trace(tree: Tree, vocabulary: Vocabulary) -> Traced {
+  // However a value is reached, it's only an amount under a name for money that isn't converted
+  // yet.
+  claim if succeeds {
+    every key: Id {
+      if use_log.has_amount_under(result.uses, key) {
+        vocabulary.name(tree.spelling(key)).may_hold_amount()
+          and not words.has_minor_suffix(tree.spelling(key))
+      }
+    }
+  }
+
   key_names = name_keys(tree, vocabulary)
   marked = comments.find_marked(tree, vocabulary.table)
   var tracer = Tracer { tree, vocabulary, key_names, marked }
@@ -73,6 +92,11 @@ fn unit_of_path(path: Str, vocabulary: Vocabulary) -> Unit {
 }
 
 fn name_keys(tree: Tree, vocabulary: Vocabulary) -> Map<Text, Name> {
+  claim every key, name in result { name == vocabulary.name(key) }
+  claim every key, name in result {
+    if words.has_minor_suffix(key) { name.is_minor }
+  }
+
   var found = Map<Text, Name>()
   for node in tree.nodes {
     :mapping(mapping) = node.value else continue
@@ -224,6 +248,8 @@ fn Tracer.visit_values(
 }
 
 fn Tracer.role(self, id: Id, key: Id, scope: Scope, around: Surroundings) -> Role {
+  claim if result == :amount { @may_hold_amount(key) }
+
   commented = around.commented.with_another(@unit_in_comment(id))
   here = Surroundings { ..around, commented, has_currency: not scope.sources.is_empty() }
   roles.role(name_of(@key_names, @tree, key), here, @written(id))
@@ -242,6 +268,8 @@ fn Tracer.written(self, id: Id) -> written.Written {
 }
 
 fn Tracer.record(edit self, id: Id, take use: Use, context: Context) {
+  proved require if use.role == :amount { @may_hold_amount(use.key) }
+
   // A null holds no amount, so it neither changes nor holds back the values beside it.
   if @tree.scalar(id) is some(scalar) and scalar.is_null() { return }
   @uses.add(id, use, is_in_template: @is_in_template(id, context))

@@ -13,9 +13,26 @@ pub type UseLog {
   seen: Set<(Id, Id, Role, List<Text?>, Bool)> = Set(),
 }
 
+pub spec fn has_amount_under(uses: Map<Id, List<Use>>, key: Id) -> Bool {
+  any _, own in uses {
+    any use in own { use.key == key and use.role == :amount }
+  }
+}
+
+pub spec fn UseLog.has_amount_under(self, key: Id) -> Bool {
+  has_amount_under(@firm, key)
+    or any each in @lacking { each.1.key == key and each.1.role == :amount }
+}
+
 pub fn UseLog.new() -> UseLog { UseLog {} }
 
 pub fn UseLog.add(edit self, value: Id, take use: Use, is_in_template: Bool) {
+  claim every key: Id {
+    if @has_amount_under(key) {
+      (old self).has_amount_under(key) or (use.key == key and use.role == :amount)
+    }
+  }
+
   is_lacking = is_in_template
     and (use.role is :maybe_amount | :other or (use.role is :amount and use.sources.is_empty()))
   summary = (value, use.key, use.role, use.sources.map(source => source.code), is_lacking)
@@ -25,6 +42,10 @@ pub fn UseLog.add(edit self, value: Id, take use: Use, is_in_template: Bool) {
 }
 
 pub fn UseLog.finish(self) -> Map<Id, List<Use>> {
+  claim every key: Id {
+    if has_amount_under(result, key) { @has_amount_under(key) }
+  }
+
   var uses = copy @firm
   for (value, use) in @lacking {
     firm = @firm.get(value) else {
