@@ -108,3 +108,6 @@ together, and writing the result are tested. That includes generated folders and
 which are compared with simple models. That nothing is converted twice is tested by second runs, by
 two runs at once, and by simulated kills, power cuts and disk failures. test/large.sh converts
 200,000 amounts, which takes a few seconds, and test/comments.sh leaves 100,000 marked ones.
+
+That a file which is edited during a run isn't overwritten is checked just before each save. An edit
+that lands during the save itself is lost, since editors don't take the folder's lock.

@@ -69,6 +69,24 @@ fn run(options: Options) -> (Report, Int) {
     io.Folder.open_to_edit,
   ]
 
+  // What's saved is the rewrite of the plan that was made from the trace, all of the same tree.
+  claim before plan.make(planned_tree, planned_words, given) {
+    last trace.trace(traced_tree, traced_words) returned made
+      and identical((traced_tree, traced_words, made), (planned_tree, planned_words, given))
+  }
+
+  claim before rewrite.rewritten(edited_tree, given) {
+    last plan.make(planned_tree, _, _) returned made
+      and identical((planned_tree, made), (edited_tree, given))
+  }
+
+  claim before save_all(_, saved_tree, given) {
+    last rewrite.rewritten(edited_tree, _) returned made
+      and identical((edited_tree, made), (saved_tree, given))
+  }
+
+  claim never uses io.Folder.save except [save_all]
+
   vocabulary = read_vocabulary(options)
   opened = open(options)
   _lock = opened.lock(shared: options.is_dry_run)
@@ -109,6 +127,12 @@ fn files_to_read(opened: io.Folder, options: Options) -> List<Text> {
 
 // A key is always in the same file as its values, so stopping between two files does no harm.
 fn save_all(opened: io.Folder, read: Tree, changed: [(FileId, Text)]) {
+  claim before io.Folder.save(_, name, bytes, _, _) {
+    any each in changed {
+      read.files.get(Int(each.0))?.name == name and each.1.bytes == bytes
+    }
+  }
+
   for (file, text) in changed { folder.save(opened, read.files[file], text) }
   folder.sync(opened, read.files)
 }

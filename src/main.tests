@@ -1,4 +1,5 @@
 // These tests run the real main on a simulated machine.
+import sim
 import server/scenarios {
   CommandResult, check_all_or_nothing, check_concurrent, read_file, run_command, write_file,
 }
@@ -105,6 +106,28 @@ test "two runs at once act as if one ran after the other" with scenarios {
   with_tool(() => {
     write_file("d/more.yaml", fees)
     check_concurrent(convert, each(convert, "{convert} -n"))
+  })
+}
+
+test "a file that's edited during the run isn't overwritten" with scenarios {
+  with_tool(() => {
+    var outcomes = List<Text>()
+    for operation in 1..=100 {
+      write_file("d/fees.yaml", fees)
+      (ran, edited) = sim.pause_at_file_operation(
+        operation,
+        1m,
+        () => run_command(convert),
+        _ => write_file("d/fees.yaml", "currency: USD\nfee: 0.45\n"),
+      )
+      if edited is none { break }
+      outcomes.push("{ran.exit_code} {(read_file("d/fees.yaml") else "").lines()[1]}")
+    }
+
+    // The edit comes before the file is read, while the run decides, during the save that follows
+    // its last look at the file, or after that. The third is the gap that README.md names.
+    outcomes.dedup()
+    expect outcomes == ["0 fee_minor: 45", "3 fee: 0.45", "0 fee_minor: 30", "0 fee: 0.45"]
   })
 }
 
