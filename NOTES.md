@@ -32,7 +32,9 @@
   that has three digits, like the code 392.
 - Beside `currency: USD` and `settlement_currency: EUR`, `amount` is in USD, keys with `settlement`
   in them are in EUR, and the rest are unclear. An entry such as `to: EUR` counts as a currency too.
-- A code that's also a word, such as `all`, `top` or `try`, has to stand out in capitals. Otherwise
+- That doubt passes down to a block with no currency of its own, and to every amount in it. In a
+  block with its own `currency: USD`, only the keys with `settlement` in them are still unclear.
+, such as `all`, `top` or `try`, has to stand out in capitals. Otherwise
   it makes the currency unclear if the table has it, until its key is named with `--amount`.
 - A key changes with all of its values, and with every key that it overrides or that overrides it.
   That includes a key that's written twice in one mapping. If one of them has to stay, they all do.

@@ -128,6 +128,7 @@ test "an included amount with no single currency stays" {
     "fee: 1",
   ])
   expect all_stay(["currency: USD\ninclude: b", "currency: EUR\nfee: 1"])
+  expect all_stay(["currency: USD\ninclude: c", "defaults: !include c", "fee: 1"])
   expect all_stay(["include: [b, c]\nfee: 1", "currency: USD", "currency: EUR"])
   expect all_stay(["currency: USD\ninclude: c", "currency: USD\npercent: !include c", "fee: 1"])
 }

@@ -1,0 +1,321 @@
+// Tries the whole conversion on generated folders of YAML and JSON, with nested blocks, aliases,
+// includes and qualified currencies. The model works from what was drawn, and never reads the text.
+import ./includes
+import ./names { Vocabulary }
+import ./places
+import ./plan
+import ./reader
+import ./report
+import ./rewrite
+import ./trace
+import ./tree { Tree }
+
+const file_count = 3
+const blocks_per_file = 4
+const block_count = file_count * blocks_per_file
+
+table Currency | code: Str | places: Int {
+  usd          | "USD"     | 2
+  jpy          | "JPY"     | 0
+  kwd          | "KWD"     | 3
+}
+
+table Figure | text: Str | digits: Int | places: Int {
+  whole      | "12"      | 12          | 0
+  hundredths | "-19.99"  | -1999       | 2
+}
+
+type Syntax = indented | braces | json
+type Kind = plain | amount | settlement | defaults | coded(Currency)
+
+// How a block takes in another: under a key, or merged with its own entries.
+type Link = apart | nested | merged
+
+type Pick = Int where 0 <= it < blocks_per_file
+
+// Blocks are numbered in the order that they're written, and each has one amount.
+data Block {
+  levels_up: Pick,  // From the block before it to its parent.
+  key: Kind,
+  is_in_list: Bool,
+  currency: Currency?,
+  settlement: (Bool, Currency?),  // It needs both, since it makes most amounts unclear.
+  amount_key: Kind,
+  figure: Figure,
+  is_code_in_value: Bool,
+  alias: (Link, Pick),
+  amount_alias: Pick?,
+  include: (Link, Pick),
+}
+
+data Sketch { syntax: [Syntax; file_count], blocks: [Block; block_count] }
+
+fn file_of(block: Int) -> Int { block / blocks_per_file }
+
+fn root_of(file: Int) -> Int { file * blocks_per_file }
+
+fn numbers(from: Int, to: Int) -> List<Int> { List.filled_by(to - from, at => from + at) }
+
+fn choose(choices: [Int], pick: Pick) -> Int? {
+  if choices.is_empty() { none } else { choices[pick % choices.size] }
+}
+
+fn Sketch.parent(self, block: Int) -> Int? {
+  if block == root_of(file_of(block)) { return none }
+  var parent = block - 1
+  for _ in 0..@blocks[block].levels_up { parent = @parent(parent) else parent }
+  parent
+}
+
+fn Sketch.children(self, block: Int) -> List<Int> {
+  numbers(block, root_of(file_of(block) + 1)).filter(other => @parent(other) == block)
+}
+
+fn Sketch.is_within(self, block: Int, outer: Int) -> Bool {
+  block == outer or (@parent(block) is some(parent) and @is_within(parent, outer))
+}
+
+// The blocks that come before this one and have anchors.
+fn Sketch.anchored(self, block: Int) -> List<Int> {
+  if @syntax[file_of(block)] is :json { [] } else { numbers(root_of(file_of(block)), block) }
+}
+
+fn Sketch.aliased(self, block: Int, link: Link) -> Int? {
+  (drawn, pick) = @blocks[block].alias
+  if drawn != link { return none }
+  choose(@anchored(block).filter(other => not @is_within(block, other)), pick)
+}
+
+fn Sketch.aliased_amount(self, block: Int) -> Int? {
+  choose(@anchored(block), try @blocks[block].amount_alias)
+}
+
+// The root of a later file. JSON has no `!include`.
+fn Sketch.included(self, block: Int, link: Link) -> Int? {
+  (drawn, pick) = @blocks[block].include
+  if drawn != link or (link is :nested and @syntax[file_of(block)] is :json) { return none }
+  if file_of(block) < pick < file_count { root_of(pick) } else { none }
+}
+
+// A block and those that are merged into it. The earlier ones override the later.
+fn Sketch.members(self, block: Int) -> List<Int> {
+  var members: List<Int> = [block]
+  if @aliased(block, :merged) is some(other) { members += @members(other) }
+  if @included(block, :merged) is some(other) { members += @members(other) }
+  members
+}
+
+// One key on the way down to an amount, with what's stated beside it.
+data Step { key: Kind, currency: Currency?, settlement: Currency? }
+
+// The currencies that might govern the last key, by README.md and NOTES.md. None is an unknown one.
+fn candidates(path: [Step]) -> List<Currency?> {
+  step = path.last() else return []
+  above = path[..path.size - 1]
+  if step.key is :coded(code) { return [code] }
+  if step.key is :settlement and step.settlement is some(own) { return [own] }
+
+  var found: List<Currency?> = if step.currency is none {
+    candidates(above)
+  } else {
+    [step.currency]
+  }
+
+  if above.last()?.key is some(:coded(code)) { found.push(code) }
+  for outer in above {
+    if step.key is :settlement and outer.settlement is some(other) { found.push(other) }
+  }
+
+  if step.settlement is none or (step.key is :amount and step.currency is not none) { return found }
+  if found.is_empty() { [none] } else { found + [step.settlement] }
+}
+
+// Follows every path from a block, and lists each amount with each currency that it's met under.
+// An amount that's written within `template` needs no currency there.
+fn Sketch.meetings(self, block: Int, path: [Step], template: Int?) -> List<Meeting> {
+  members = @members(block)
+  beside = Step {
+    key: :plain,
+    currency: members.filter_map(member => @blocks[member].currency).first(),
+    settlement: members.filter_map(member => @blocks[member].settles_in()).first(),
+  }
+
+  var met = List<Meeting>()
+  for member in members {
+    for (drawn, key) in [
+      (some(member), @blocks[member].amount_key),
+      (@aliased_amount(member), Kind.plain),
+    ] {
+      amount = drawn else continue
+      currencies = candidates(path + [Step { ..beside, key: @blocks[amount].own_code() else key }])
+      is_in_template = key is :defaults or (template is some(outer) and @is_within(amount, outer))
+      if not (is_in_template and currencies.is_empty()) { met.push(Meeting { amount, currencies }) }
+    }
+
+    for child in @children(member) {
+      key = @blocks[child].key
+      met += @meetings(
+        child,
+        path + [Step { ..beside, key }],
+        if key is :defaults { child } else { template },
+      )
+    }
+
+    for linked in [@aliased(member, :nested), @included(member, :nested)] {
+      if linked is some(other) { met += @meetings(other, path + [beside], template) }
+    }
+  }
+
+  met
+}
+
+data Meeting { amount: Int, currencies: List<Currency?> }
+
+fn Block.settles_in(self) -> Currency? {
+  if @settlement.0 { @settlement.1 } else { none }
+}
+
+// A code in the value goes with it through an alias, and counts as one in its key would.
+fn Block.own_code(self) -> Kind? {
+  if @is_code_in_value and @amount_key is :coded(_) { @amount_key } else { none }
+}
+
+// What each block's amount has to become, or none if it has to stay.
+fn Sketch.minor_amounts(self) -> List<Int?> {
+  var met_under = List.filled(block_count, List<Currency?>())
+  for file in 0..file_count {
+    root = root_of(file)
+    is_included = numbers(0, root)
+      .any(block => (@included(block, :nested) else @included(block, :merged)) == root)
+    for meeting in @meetings(root, [], none) {
+      edit currencies = met_under[meeting.amount]
+      if meeting.currencies.is_empty() and not is_included { currencies.push_unique(none) }
+      for currency in meeting.currencies { currencies.push_unique(currency) }
+    }
+  }
+
+  List.filled_by(block_count, block => scaled(@blocks[block].figure, met_under[block]))
+}
+
+fn scaled(figure: Figure, currencies: [Currency?]) -> Int? {
+  [some(currency)] = currencies else return none
+  if figure.places > currency.places { return none }
+  figure.digits * Int(10).pow(currency.places - figure.places)
+}
+
+// Each key has its own number, so that only the currencies override one another. `amount` can't
+// take another word, so it gets underscores.
+fn key_text(kind: Kind, number: Int) -> Text {
+  match kind {
+    :plain => "n{number}_fee"
+    :amount => "amount{"_".repeat(number)}"
+    :settlement => "n{number}_settlement_fee"
+    :defaults => "n{number}_default_fee"
+    :coded(currency) => "n{number}_fee_{currency.name}"
+  }
+}
+
+fn Sketch.name(self, file: Int) -> Text {
+  "f{file}.{if @syntax[file] is :json { "json" } else { "yaml" }}"
+}
+
+// A block's keys and values, where `minor` has the amounts that are converted.
+fn Sketch.entries(self, block: Int, minor: [Int?]) -> List<(Text, Text)> {
+  drawn = @blocks[block]
+  is_json = @syntax[file_of(block)] is :json
+  quote = if is_json { "\"" } else { "" }
+  var key = key_text(drawn.amount_key, block)
+  var value = if minor[block] is some(count) { "{count}" } else { "{drawn.figure.text}" }
+  if drawn.own_code() is some(:coded(currency)) {
+    key = key_text(:plain, block)
+    value = "{quote}{value} {currency.code}{quote}"
+  }
+
+  var entries: List<(Text, Text)> = [
+    (key + suffix(minor[block]), if is_json { value } else { "&v{block} {value}" }),
+    ("fee_percent", "2.9"),
+    ("exchange_rate", "150"),
+  ]
+  if drawn.currency is some(own) { entries.push(("currency", "{quote}{own.code}{quote}")) }
+  if @aliased_amount(block) is some(other) {
+    entries.push(("n{block}_cost{suffix(minor[other])}", "*v{other}"))
+  }
+
+  if @aliased(block, :nested) is some(other) { entries.push(("again{block}", "*b{other}")) }
+  if @aliased(block, :merged) is some(other) { entries.push(("<<", "*b{other}")) }
+  if @included(block, :nested) is some(root) {
+    entries.push(("file{block}", "!include {@name(file_of(root))}"))
+  }
+
+  if @included(block, :merged) is some(root) {
+    entries.push(("include", "{quote}{@name(file_of(root))}{quote}"))
+  }
+
+  for child in @children(block) {
+    entries.push((key_text(@blocks[child].key, block_count + child), @child_text(child, minor)))
+  }
+
+  if drawn.settles_in() is some(own) {
+    entries.push(("settlement_currency", "{quote}{own.code}{quote}"))
+  }
+
+  entries
+}
+
+fn suffix(minor: Int?) -> Text {
+  if minor is none { "" } else { "_minor" }
+}
+
+fn Sketch.text(self, block: Int, minor: [Int?]) -> Text {
+  entries = @entries(block, minor)
+  match @syntax[file_of(block)] {
+    :indented => entries.map(((key, value)) => "{key}: {value}").join("\n")
+    :braces => "\{{entries.map(((key, value)) => "{key}: {value}").join(", ")}}"
+    :json => "\{{entries.map(((key, value)) => "\"{key}\": {value}").join(",\n")}}"
+  }
+}
+
+fn Sketch.child_text(self, block: Int, minor: [Int?]) -> Text {
+  text = @text(block, minor)
+  indented = "\n{text}".replace("\n", "\n  ")
+  match (@syntax[file_of(block)], @blocks[block].is_in_list) {
+    (:indented, false) => "&b{block}{indented}"
+    (:indented, true) => "\n- &b{block}{indented}"
+    (:braces, false) => "&b{block} {text}"
+    (:braces, true) => "[&b{block} {text}]"
+    (:json, false) => text
+    (:json, true) => "[{text}]"
+  }
+}
+
+fn Sketch.texts(self, minor: [Int?]) -> List<Text> {
+  List.filled_by(file_count, file => @text(root_of(file), minor))
+}
+
+// Returns the files after a run, and how many amounts it reports as left.
+fn Sketch.convert(self, texts: [Text]) -> (List<Text>, Int) {
+  var read = Tree {}
+  for file, text in texts { _ = reader.read_file(edit read, @name(file), text) }
+  includes.link(edit read)
+  vocabulary = Vocabulary { table: places.read_table("t.yaml", "\{USD: 2, JPY: 0, KWD: 3}") }
+  traced = trace.trace(read, vocabulary)
+  planned = plan.make(read, vocabulary, traced)
+  var after = copy texts
+  for (file, text) in rewrite.rewritten(read, planned) { after[Int(file)] = text }
+  (after, report.make(read, traced, planned).lines.count(line => line.contains(" is left, ")))
+}
+
+test "nested files match a model that follows every path, whichever a run had saved" (
+  sketch: Sketch,
+  were_saved: [Bool; file_count],
+) {
+  minor = sketch.minor_amounts()
+  before = sketch.texts(List.filled(block_count, none))
+  after = sketch.texts(minor)
+  aliased = numbers(0, block_count).filter_map(block => sketch.aliased_amount(block))
+  left = (numbers(0, block_count) + aliased).count(block => minor[block] is none)
+  expect sketch.convert(before) == (after, left)
+
+  partly = List.filled_by(file_count, at => if were_saved[at] { after[at] } else { before[at] })
+  expect sketch.convert(partly) == (after, left)
+}
