@@ -42,3 +42,16 @@ test "a circle of includes is refused" {
   expect linked([("a.yaml", "include: b.yaml"), ("b.yaml", "x: !include a.yaml")])
     == "b.yaml:1: a.yaml ends up including itself"
 }
+
+fn chain(length: Int) -> Text {
+  files = List.filled_by(
+    length,
+    at => ("f{at}.yaml", if at + 1 < length { "include: f{at + 1}" } else { "x: 1" }),
+  )
+  linked(files.map(((name, text)) => (name[..], text[..])))
+}
+
+test "a chain of includes may be 200 deep" {
+  expect chain(200) == "f1.yaml"
+  expect chain(201) == "f0.yaml: includes go too deep to follow"
+}

@@ -19,6 +19,9 @@ test "a vague key is an amount only in a block that's about money" {
   expect role_of("fixed", "0.30", Surroundings { is_beside_money: true }) == :amount
   expect role_of("max", "5", Surroundings { has_currency: true }) == :maybe_amount
   expect role_of("max", "5") == :other
+  sum = each("total", "net", "gross")
+  expect role_of(sum, "5", Surroundings { is_beside_money: true, is_beside_ratio: true }) == :amount
+  expect role_of(sum, "5", Surroundings { is_beside_ratio: true }) == :other
 }
 
 test "a limit beside a percentage may be a limit on the percentage" {

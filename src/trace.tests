@@ -79,6 +79,18 @@ test "aliases that multiply don't take long" {
   expect uses_in(text) == "1=USD"
 }
 
+test "aliases that stack too deep are refused" {
+  var text = "a0: &a0 \{fee: 1}\n"
+  for n in 1..=11 {
+    text.add("a{n}: &a{n} {"\{x: ".repeat(100)}*a{n - 1}{"}".repeat(100)}\n")
+  }
+
+  expect uses_in("{text}USD: *a9") == "1= 1=USD"
+  expect uses_in("{text}USD: *a11") fails tree.BadInput {
+    message: "a.yaml:1: this is nested too deeply to follow",
+  }
+}
+
 test "a merged mapping gives its currency, unless that's overridden" {
   bases = "- &us \{currency: USD}\n- &jp \{currency: JPY}\n"
   expect uses_in("{bases}- \{<<: *us, fee: 1}") == "1=USD"
