@@ -39,6 +39,10 @@ const write_failed: u8 = 3
 type SaveFailed { cause: io.Error }
 
 fn main() -> u8 {
+  claim if result == 0 {
+    every report.make(_, _, _) returned made { made.left <= 0 }
+  }
+
   options = cli.read<Options>("minor-units") catch e { return cli.report(e) }
   (found, file_count) = run(options) catch e {
     return match e {

@@ -11,9 +11,29 @@ pub data Report { lines: List<Text>, converted: Int, left: Int }
 
 // There's a line for each amount under each of its keys, in the order of the files.
 pub fn make(tree: Tree, traced: Traced, plan: Plan) -> Report {
+  // The report can't say that there's nothing to look at if an amount, or a doubtful one, stays.
+  claim every value, uses in traced.uses {
+    if needs_telling(uses) and not plan.values.has(value) { result.left > 0 }
+  }
+
+  claim result.lines.size == result.converted + result.left
+
   var found = List<(Id, Text)>(), converted = 0, left = 0
   for value, uses in traced.uses {
-    for key, own in uses.group_by(use => use.key) {
+    invariant left >= 0
+    invariant left > 0 or every done, its_uses in traced.uses {
+      _rest.has(done) or plan.values.has(done) or not needs_telling(its_uses)
+    }
+
+    by_key = uses.group_by(use => use.key)
+    prove every use in uses { by_key.get(use.key) is some(own) and own.has(use) }
+    spec left_before = left
+    for key, own in by_key {
+      invariant left >= left_before
+      invariant left > 0
+        or plan.values.has(value)
+        or every done, its_uses in by_key { _rest.has(done) or not needs_telling(its_uses) }
+
       // An alias is reported where it's used, and an item of a list on its own line.
       at = if tree.nodes[value].file == tree.nodes[key].file and value > key { value } else { key }
       before = "{tree.position(at)}: {tree.text(key)}: {tree.text(value)}"
@@ -33,8 +53,14 @@ pub fn make(tree: Tree, traced: Traced, plan: Plan) -> Report {
   Report { lines: found.map(((_, line)) => printf.replace_control_chars(line)), converted, left }
 }
 
+spec fn needs_telling(uses: [Use]) -> Bool {
+  any use in uses { use.role is not :ratio | :minor | :ignored | :other }
+}
+
 // There's nothing to say of a value that is plainly not an amount under this key.
 fn why_left(tree: Tree, plan: Plan, value: Id, uses: [Use]) -> Text? {
+  claim (result is not none) == needs_telling(uses)
+
   for use in uses {
     if use.role.problem is some(problem) { return problem }
   }
