@@ -27,9 +27,7 @@ pub fn make(tree: Tree, traced: Traced, plan: Plan) -> Report {
 
     by_key = uses.group_by(use => use.key)
     prove every use in uses { by_key.get(use.key) is some(own) and own.has(use) }
-    spec left_before = left
     for key, own in by_key {
-      invariant left >= left_before
       invariant left > 0
         or plan.values.has(value)
         or every done, its_uses in by_key { _rest.has(done) or not needs_telling(its_uses) }

@@ -105,6 +105,7 @@ fn apply(text: Str, edits: [Edit]) -> Text {
 
   var edited = "", copied = 0
   for done, each in edits {
+    // The text is copied as far as the end of the last edit that was made.
     invariant copied == end_of(edits[..done]) and are_in_order(edits[..done])
     invariant every end in copied..=text.size {
       spliced(text.bytes[..end], edits[..done]) == edited.bytes + text.bytes[copied..end]

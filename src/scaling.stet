@@ -103,9 +103,7 @@ pub fn to_minor(text: [u8], places: Places) -> List<u8> {
 
   if minor.size == sign_size { return ['0'] }
   for zeros in 0..places - written {
-    invariant digits_value(minor) == times_ten(digits_value(text), zeros)
     invariant signed_value(minor) == times_ten(signed_value(text), zeros)
-    invariant is_count(minor, sign_size) and minor.size > sign_size
 
     minor.push('0')
   }

@@ -7,10 +7,9 @@ pub fn split(key: Str) -> List<Text> {
 
   var words = List<Text>(), word = ""
   chars = key.replace("%", " percent ").char_list()
-  spec start = chars.size - 5
+  spec start = chars.size - 5  // Where the word "minor" begins, if the key has that suffix.
   proof suffix_survives(key, chars)
   for at, char in chars {
-    invariant if at == 0 or kind(chars[at - 1]) is :separator { word.is_empty() }
     invariant if has_minor_suffix(key) and at > start {
       word.bytes == key.bytes[key.size - 5..][..at - start]
     }

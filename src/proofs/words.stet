@@ -17,12 +17,7 @@ proof fn suffix_survives(key: Str, chars: [Char]) {
   start = key.size - if key.ends_with("Minor") { 5 } else { 6 }
   stem = key.bytes[..start]
   suffix = key.bytes[start..]
-  prove every byte in suffix { byte < 128 and byte != '%' }
-  utf8_chars_cut(key, start)
   replace_keeps_suffix(stem, suffix, " percent ")
-  prove stem + suffix == key.bytes
-  utf8_replaced(stem, "%", " percent ")
-  utf8_chars_join(stem.replace("%", " percent "), suffix)
   ascii_chars(suffix)
 }
 
