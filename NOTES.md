@@ -3,6 +3,8 @@
 ## Open questions
 - **Should a heading above a file's second YAML document cover that document?** It doesn't here,
   since it isn't before the file's first entry. It's only about the line directly below it.
+- **Does `settlement_currency: null` mean "the same as `currency`"?** It does here, so
+  `settlement_amount` is converted in that currency. A plain `currency: null` makes amounts unclear.
 
 ## Rules that must always hold
 1. A converted amount is worth exactly what it was. One with too many decimal places is refused, and
@@ -22,7 +24,8 @@
 - The suffix follows the key's style: `fee_minor`, `fixedFeeMinor`, `fixed-fee-minor`, `FEE_MINOR`.
   Text that mentions a key, such as `sort_by: fee`, isn't changed.
 - A quoted amount stays quoted. Negative amounts are converted, and a null is left as it is.
-- Only plain decimals are converted. `1,000`, `1e3`, `012`, `$5` and tagged values are reported.
+- Only plain decimals are converted. `1,000`, `1e3`, `012`, `$5` and values with any tag but
+  `!!str` are reported.
 - The table gives a currency from 0 to 30 places. An amount in a currency that it lacks is left.
 - An amount that's shared under two currencies is left even if they have the same places.
 - Currencies that are equally near and differ make an amount unclear. So does one that can't be

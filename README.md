@@ -87,27 +87,62 @@ of a comment.
 
 ## What's proved
 
-- Scaling a decimal is exact, at any size, and gives a whole number. It's refused just when the
-  text isn't a plain decimal, or has more places than the currency. Telling a plain decimal from
-  other text is only tested.
-- Given the uses that were found for a value, it's approved only if each is as an amount in the same
-  single currency, and it's then scaled by that currency's places in the table. A value that meets
-  those conditions, and fits, is always approved.
-- A number isn't taken for an amount once its key has been recognized as a percentage, a rate or
-  minor units, or its block as definitely one of those. Recognizing them is only tested.
+The proofs start from the keys and values that were read, and from the uses that were found for each
+value. They're about runs that don't crash.
+
+**Exact amounts**
+- Scaling a decimal is exact, at any size, and gives a whole number with no zero in front. It's
+  refused just when the text isn't a plain decimal, or has more places than the currency. A plain
+  decimal is an optional sign, then digits with at most one point. It ends in a digit, and doesn't
+  begin like `012`.
+- A value changes only if each of its uses is as an amount in the same single currency. It's then
+  scaled by that currency's places in the table, and keeps any code that's written beside it.
+
+**Nothing twice**
+- Every renamed key is read as minor units, whatever the table and the options. A key with such a
+  suffix isn't renamed again, and no value that was found under it changes, even a shared one.
+- A key changes just when all of its values do, and they're in the same file. Keys that were found
+  to override one another change together. No key gets the name of one beside it in its mapping.
+- Nothing else holds an amount back, except an anchor with no key in force. If an amount and all
+  that's tied to it meet these conditions, they're converted.
+
+**Percentages and rates**
+- A key that's read as a percentage or a rate, or as ignored, stays with all the values found under
+  it. A key is never read as money if its words end in `percent`, `percentage`, `pct` or `bps`, are
+  just `rate` or `rates`, or name an exchange or fx rate. With any of those words elsewhere, it's
+  only money if it's given with `--amount`. Splitting a key into words, and the rest of the word
+  lists, are only tested.
+- A number isn't taken for an amount once its block has been recognized as definitely percentages,
+  rates or minor units. In a doubtful block, such as `rates` or `fx`, it is only under a name for
+  money that has `fixed` or `flat` in it. Recognizing the blocks is only tested.
 - A number isn't taken for an amount once a mark has been found for it in a comment. If only a
   comment keeps it from being one, it's given one of the two reasons above. Comments make no
   difference to how a converted key is judged. Finding the marks and the numbers that they're about,
   and printing the reason, are only tested.
+
+**Your files**
+- A file's new text is its old one, with a suffix after each key that changes and the new text in
+  place of each value that does. No other byte changes, and nothing else is saved. Finding where a
+  key or a value is written is only tested.
 - A dry run saves no file.
+- The exit code isn't 0 if a number that was taken for an amount, or for a doubtful one, is left.
+
+## What's checked as it runs
+
+- Edits mustn't overlap. That's checked before the first file is saved.
+- A file that has been edited since it was read isn't overwritten. That's checked just before each
+  save. An edit that lands during the save itself is lost, since editors don't take the folder's lock.
 
 ## What's only tested
 
-Reading the files, recognizing names, finding the uses and their currencies, keeping keys and values
-together, and writing the result are tested. That includes generated folders and generated comments,
-which are compared with simple models. That nothing is converted twice is tested by second runs, by
-two runs at once, and by simulated kills, power cuts and disk failures. test/large.sh converts
-200,000 amounts, which takes a few seconds, and test/comments.sh leaves 100,000 marked ones.
+Reading the files, and finding each value's uses, their currencies and the keys that override one
+another, are tested. So are the report's wording, and that a rewritten file is saved and reads back
+with its new keys. Three kinds of generated input are compared with simple models:
+- folders of files that include one another
+- folders of YAML and JSON, with nested blocks, lists, aliases, merges, templates and qualified
+  currencies such as `settlement_currency`
+- comments of every kind
 
-That a file which is edited during a run isn't overwritten is checked just before each save. An edit
-that lands during the save itself is lost, since editors don't take the folder's lock.
+Whole runs are tested by second runs, by two runs at once, and by simulated kills, power cuts and
+disk failures. test/large.sh converts 200,000 amounts, which takes a few seconds, and
+test/comments.sh leaves 100,000 marked ones.
