@@ -40,7 +40,7 @@ type SaveFailed { cause: io.Error }
 
 fn main() -> u8 {
   claim if result == 0 {
-    every report.make(_, _, _) returned made { made.left <= 0 }
+    run never failed and every report.make(_, _, _) returned made { made.left <= 0 }
   }
 
   options = cli.read<Options>("minor-units") catch e { return cli.report(e) }
@@ -90,6 +90,13 @@ fn run(options: Options) -> (Report, Int) {
   }
 
   claim never uses io.Folder.save except [save_all]
+
+  // And the report is on that same plan.
+  claim if succeeds { report.make returned _ }
+  claim before report.make(_, reported_uses, given) {
+    last plan.make(_, _, planned_uses) returned made
+      and identical((planned_uses, made), (reported_uses, given))
+  }
 
   vocabulary = read_vocabulary(options)
   opened = open(options)
