@@ -151,3 +151,8 @@ test "an amount stays if its currency depends on how deeply includes are merged"
 test "a value stays if its key is in another file" {
   expect all_stay(["currency: USD\nfee: !include b", each("1", "[1]", "USD: 1")])
 }
+
+test "an include that's merged in doesn't override a block's own" {
+  blocks = "us: &us \{include: b}\njp: \{<<: *us, include: c, fee: 50}"
+  expect all_stay([blocks, "currency: USD", "currency: JPY"])
+}
