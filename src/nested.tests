@@ -97,7 +97,7 @@ fn Sketch.included(self, block: Int, link: Link) -> Int? {
   if file_of(block) < pick < file_count { root_of(pick) } else { none }
 }
 
-// A block and those that are merged into it. The earlier ones override the later.
+// A block and those that are merged into it.
 fn Sketch.members(self, block: Int) -> List<Int> {
   var members: List<Int> = [block]
   if @aliased(block, :merged) is some(other) { members += @members(other) }
@@ -105,29 +105,42 @@ fn Sketch.members(self, block: Int) -> List<Int> {
   members
 }
 
+// The members whose statement may be in force. What's written in the block's own file overrides an
+// include, but no include overrides another.
+fn Sketch.stating(self, block: Int, statement: fn(Block) -> Currency?) -> List<Int> {
+  if statement(@blocks[block]) is not none { return [block] }
+  var found = List<Int>()
+  if @aliased(block, :merged) is some(other) { found = @stating(other, statement) }
+  if not found.is_empty() and found.all(other => file_of(other) == file_of(block)) { return found }
+  if @included(block, :merged) is some(other) { found += @stating(other, statement) }
+  found
+}
+
+fn Sketch.stated(self, block: Int, statement: fn(Block) -> Currency?) -> List<Currency?> {
+  @stating(block, statement).map(member => statement(@blocks[member]))
+}
+
 // One key on the way down to an amount, with what's stated beside it.
-data Step { key: Kind, currency: Currency?, settlement: Currency? }
+data Step { key: Kind, currency: List<Currency?>, settlement: List<Currency?> }
 
 // The currencies that might govern the last key, by README.md and NOTES.md. None is an unknown one.
 fn candidates(path: [Step]) -> List<Currency?> {
   step = path.last() else return []
   above = path[..path.size - 1]
   if step.key is :coded(code) { return [code] }
-  if step.key is :settlement and step.settlement is some(own) { return [own] }
+  if step.key is :settlement and not step.settlement.is_empty() { return step.settlement }
 
-  var found: List<Currency?> = if step.currency is none {
-    candidates(above)
-  } else {
-    [step.currency]
-  }
-
+  var found = if step.currency.is_empty() { candidates(above) } else { step.currency }
   if above.last()?.key is some(:coded(code)) { found.push(code) }
   for outer in above {
-    if step.key is :settlement and outer.settlement is some(other) { found.push(other) }
+    if step.key is :settlement { found += outer.settlement }
   }
 
-  if step.settlement is none or (step.key is :amount and step.currency is not none) { return found }
-  if found.is_empty() { [none] } else { found + [step.settlement] }
+  if step.settlement.is_empty() or (step.key is :amount and not step.currency.is_empty()) {
+    return found
+  }
+
+  if found.is_empty() { [none] } else { found + step.settlement }
 }
 
 // Follows every path from a block, and lists each amount with each currency that it's met under.
@@ -136,8 +149,8 @@ fn Sketch.meetings(self, block: Int, path: [Step], template: Int?) -> List<Meeti
   members = @members(block)
   beside = Step {
     key: :plain,
-    currency: members.filter_map(member => @blocks[member].currency).first(),
-    settlement: members.filter_map(member => @blocks[member].settles_in()).first(),
+    currency: @stated(block, drawn => drawn.currency),
+    settlement: @stated(block, drawn => drawn.settles_in()),
   }
 
   var met = List<Meeting>()

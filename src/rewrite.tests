@@ -156,3 +156,20 @@ test "an include that's merged in doesn't override a block's own" {
   blocks = "us: &us \{include: b}\njp: \{<<: *us, include: c, fee: 50}"
   expect all_stay([blocks, "currency: USD", "currency: JPY"])
 }
+
+const ways_to_merge: List<Text> = [
+  "include: FILE",
+  "extends: [FILE]",
+  "<<: !include FILE",
+  "<<: *FILE",
+  "<<: \{<<: *FILE}",
+]
+
+test "two files have to agree on the currency, however each is merged in" {
+  one = each(ways_to_merge).replace("FILE", "b")
+  other = each(ways_to_merge).replace("FILE", "c")
+  code = each("USD", "JPY")
+  above = "- &b \{include: b}\n- &c \{include: c}\n- {one}\n  {other}\n  "
+  expect converted_files(["{above}fee: 50", "currency: USD", "currency: {code}"])[0]
+    == above + if code == "USD" { "fee_minor: 5000" } else { "fee: 50" }
+}
