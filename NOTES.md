@@ -47,7 +47,8 @@
   of its own. Any other anchor does. A number stays if its anchor has no key, or only one that's
   overridden everywhere.
 - Where two includes have the same key, or a mapping overrides an included one, an amount is
-  converted only if its currency is the same whichever wins, and however deeply they're merged.
+  converted only if its currency is the same whichever wins, and however deeply they're merged. An
+  include that comes through `<<` counts as one of the two.
 - Under a doubtful name such as `rates` or `fx`, only keys such as `fixed_fee` are converted, unless
   that name is given with `--amount`. Even then, a number right under `rate`, `rates` or `fx` isn't
   scaled. `--amount` refuses a name that's plainly a percentage or a rate.

@@ -1,6 +1,6 @@
 // Works out what a mapping holds once other mappings are merged into it.
 import ./names
-import ./tree { Entry, Id, Tree }
+import ./tree { Entry, FileId, Id, Tree }
 
 // The settings that are in force, by `names.setting_name`.
 pub data Block { settings: Map<Text, Setting> = Map() }
@@ -25,6 +25,15 @@ fn Block.add_all(edit self, other: Block) {
     edit own = @settings.get_or_insert(name, Setting {})
     for entry in setting.entries { own.entries.push_unique(entry) }
     for id in setting.covered { own.covered.push_unique(id) }
+  }
+}
+
+// A setting that `<<` brought from another file was included too, so it overrides no include.
+fn Block.add_beside_included(edit self, tree: Tree, file: FileId, included: Block) {
+  for name, setting in included.settings {
+    edit own = @settings.get(name) else continue
+    if own.entries.all(entry => tree.nodes[entry.key].file == file) { continue }
+    for entry in setting.entries { own.entries.push_unique(entry) }
   }
 }
 
@@ -60,7 +69,9 @@ pub fn Merger.block(edit self, tree: Tree, id: Id) -> Block {
   }
 
   @inherit(tree, edit block, @sum(tree, merged), :replaces)
-  @inherit(tree, edit block, @sum(tree, mapping.included), :covers)
+  included = @sum(tree, mapping.included)
+  block.add_beside_included(tree, tree.nodes[id].file, included)
+  @inherit(tree, edit block, included, :covers)
   block
 }
 
