@@ -173,3 +173,7 @@ test "two files have to agree on the currency, however each is merged in" {
   expect converted_files(["{above}fee: 50", "currency: USD", "currency: {code}"])[0]
     == above + if code == "USD" { "fee_minor: 5000" } else { "fee: 50" }
 }
+
+test "base_fee stays if a file with no currency includes it" {
+  expect all_stay(["currency: USD\ninclude: c", "include: c", "base_fee: 50"])
+}
