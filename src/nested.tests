@@ -144,8 +144,8 @@ fn candidates(path: [Step]) -> List<Currency?> {
 }
 
 // Follows every path from a block, and lists each amount with each currency that it's met under.
-// An amount that's written within `template` needs no currency there.
-fn Sketch.meetings(self, block: Int, path: [Step], template: Int?) -> List<Meeting> {
+// `templates` are the blocks on the path that are under a key for one.
+fn Sketch.meetings(self, block: Int, path: [Step], templates: [Int]) -> List<Meeting> {
   members = @members(block)
   beside = Step {
     key: :plain,
@@ -161,7 +161,8 @@ fn Sketch.meetings(self, block: Int, path: [Step], template: Int?) -> List<Meeti
     ] {
       amount = drawn else continue
       currencies = candidates(path + [Step { ..beside, key: @blocks[amount].own_code() else key }])
-      is_in_template = key is :defaults or (template is some(outer) and @is_within(amount, outer))
+      is_in_template = (key is :defaults and @has_amount_alias(amount))
+        or templates.any(template => @is_lent_by(template, amount))
       if not (is_in_template and currencies.is_empty()) { met.push(Meeting { amount, currencies }) }
     }
 
@@ -170,16 +171,28 @@ fn Sketch.meetings(self, block: Int, path: [Step], template: Int?) -> List<Meeti
       met += @meetings(
         child,
         path + [Step { ..beside, key }],
-        if key is :defaults { child } else { template },
+        if key is :defaults { templates + [child] } else { copy templates },
       )
     }
 
     for linked in [@aliased(member, :nested), @included(member, :nested)] {
-      if linked is some(other) { met += @meetings(other, path + [beside], template) }
+      if linked is some(other) { met += @meetings(other, path + [beside], templates) }
     }
   }
 
   met
+}
+
+fn Sketch.has_amount_alias(self, amount: Int) -> Bool {
+  numbers(0, block_count).any(block => @aliased_amount(block) == amount)
+}
+
+// Whether an alias leads to the amount through an anchor that's within the template.
+fn Sketch.is_lent_by(self, template: Int, amount: Int) -> Bool {
+  if @has_amount_alias(amount) { return @is_within(amount, template) }
+  numbers(0, block_count)
+    .filter_map(block => @aliased(block, :nested) else @aliased(block, :merged))
+    .any(anchor => @is_within(amount, anchor) and @is_within(anchor, template))
 }
 
 data Meeting { amount: Int, currencies: List<Currency?> }
@@ -200,7 +213,7 @@ fn Sketch.minor_amounts(self) -> List<Int?> {
     root = root_of(file)
     is_included = numbers(0, root)
       .any(block => (@included(block, :nested) else @included(block, :merged)) == root)
-    for meeting in @meetings(root, [], none) {
+    for meeting in @meetings(root, [], []) {
       edit currencies = met_under[meeting.amount]
       if meeting.currencies.is_empty() and not is_included { currencies.push_unique(none) }
       for currency in meeting.currencies { currencies.push_unique(currency) }

@@ -3,6 +3,7 @@ import ./names { Vocabulary }
 import ./places
 import ./reader
 import ./trace
+import ./words
 
 fn rewritten_tree(read: Tree) -> List<(FileId, Text)> {
   table = places.read_table("t.yaml", "\{USD: 2, EUR: 2, JPY: 0, KWD: 3}")
@@ -176,4 +177,14 @@ test "two files have to agree on the currency, however each is merged in" {
 
 test "base_fee stays if a file with no currency includes it" {
   expect all_stay(["currency: USD\ninclude: c", "include: c", "base_fee: 50"])
+}
+
+test "no name spares an amount from needing a currency, unless it's aliased from there" {
+  word = each(words.template.keys() + ["card"])
+  number = each("50", "&unused 50")
+  shared = each("\{{word}_fee: {number}}", "\{{word}: \{fee: {number}}}")
+  expect all_stay(["currency: USD\ninclude: c", "include: c", shared])
+  expect all_stay(["currency: USD\nx: !include c", "x: !include c", shared])
+  expect stays("defaults: &a {shared}\nus: \{currency: USD, <<: *a}\nother: *a")
+  expect not stays("defaults: &a {shared}\nus: \{currency: USD, <<: *a}")
 }
