@@ -44,8 +44,8 @@
   A value in another file than its key stays.
 - `fee` is left if `fee_minor` is beside it.
 - An included file, or an anchor under a key such as `defaults`, `shared` or `x-…`, needs no currency
-  of its own. Any other anchor does. A number stays if its anchor has no key, or only one that's
-  overridden everywhere.
+  of its own. Any other anchor does, and so does an amount such as `base_fee` that has no alias. A
+  number stays if its anchor has no key, or only one that's overridden everywhere.
 - Where two includes have the same key, or a mapping overrides an included one, an amount is
   converted only if its currency is the same whichever wins, and however deeply they're merged. An
   include that comes through `<<` counts as one of the two.

@@ -44,7 +44,10 @@ fn Reader.apply(edit self, marks: Marks, id: Id) -> Id {
 
 fn Reader.alias(edit self, marks: Marks) -> Id {
   if not marks.is_empty() { fail @error("an alias can't have an anchor or a tag") }
+  start = @at
   @at += 1
   name = @mark_name()
-  @anchors.get(name) else fail @error("*{name} has no anchor that ends before it")
+  id = @anchors.get(name) else fail @error("*{name} has no anchor that ends before it")
+  @tree.aliases.get_or_insert(id, []).push(Span { start, end: @at })
+  id
 }

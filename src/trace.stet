@@ -24,7 +24,7 @@ type Context {
   commented: Unit = :major,
   parent: Meaning = :unknown,
   is_in_included_file: Bool = false,  // The file is being read by itself, as a template.
-  template: Id? = none,  // A key such as `defaults`, whose values are there to be used elsewhere.
+  template: Id? = none,  // The outermost key such as `defaults`, whose anchors are used elsewhere.
 }
 
 type Tracer {
@@ -32,6 +32,7 @@ type Tracer {
   vocabulary: read Vocabulary,
   key_names: read Map<Text, Name>,
   marked: Marked,
+  anchors: Map<Id, Id>,  // See `Tree.nearest_anchors`.
   merger: Merger = Merger(),
   uses: UseLog = UseLog(),
 
@@ -64,7 +65,7 @@ pub fn trace(tree: Tree, vocabulary: Vocabulary) -> Traced {
 
   key_names = name_keys(tree, vocabulary)
   marked = comments.find_marked(tree, vocabulary.table)
-  var tracer = Tracer { tree, vocabulary, key_names, marked }
+  var tracer = Tracer { tree, vocabulary, key_names, marked, anchors: tree.nearest_anchors() }
   for file in tree.files {
     context = Context {
       unit: unit_of_path(file.name, vocabulary),
@@ -174,13 +175,14 @@ fn Tracer.enter(
   context: Context,
 ) -> Context {
   name = name_of(@key_names, @tree, key)
+  is_below_template = context.template is some(outer) and @tree.is_before(outer, key)
   Context {
     ..context,
     scope: context.scope.for_key(stated, name, key),
     unit: around.unit.with_another(roles.unit_of(name)),
     commented: around.commented,
     parent: if name.words.is_empty() { context.parent } else { name.meaning },
-    template: if name.is_template { key } else { context.template },
+    template: if name.is_template and not is_below_template { key } else { context.template },
   }
 }
 
@@ -275,10 +277,13 @@ fn Tracer.record(edit self, id: Id, take use: Use, context: Context) {
   @uses.add(id, use, is_in_template: @is_in_template(id, context))
 }
 
-// What a template has only by an alias was written before it, and isn't its own.
+// A template only lends what's anchored after its key. An anchor before the key either takes the
+// key along to each of its uses, as in `&a {base_fee: 1}`, or is one that the template borrows.
 fn Tracer.is_in_template(self, id: Id, context: Context) -> Bool {
   if context.is_in_included_file { return true }
-  context.template is some(key) and @tree.nodes[key].file == @tree.nodes[id].file and key < id
+  context.template is some(key)
+    and @anchors.get(id) is some(anchor)
+    and @tree.is_before(key, anchor)
 }
 
 fn name_of(key_names: Map<Text, Name>, tree: Tree, key: Id) -> read Name {

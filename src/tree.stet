@@ -8,6 +8,7 @@ pub data Tree {
   files: List<File> = [],
   nodes: List<Node> = [],
   includes: Map<Id, Id> = Map(),  // From each scalar that includes a file, to that file's root.
+  aliases: Map<Id, List<Span>> = Map(),  // From each node that has aliases, to where they are.
 }
 
 // `name` is the path below the folder, and there's one root for each document in the file.
@@ -77,6 +78,26 @@ pub spec fn Tree.spelling(self, id: Id) -> Text {
 // The items of a list, or else the node by itself.
 pub fn Tree.items(self, id: Id) -> List<Id> {
   if @nodes[id].value is :list(items) { items } else { [id] }
+}
+
+pub fn Tree.is_before(self, one: Id, other: Id) -> Bool {
+  @nodes[one].file == @nodes[other].file and @nodes[one].start < @nodes[other].start
+}
+
+// From each node that's written within one that has aliases, to the innermost of those.
+pub fn Tree.nearest_anchors(self) -> Map<Id, Id> {
+  var nearest = Map<Id, Id>()
+
+  // A node is numbered straight after all that's written within it.
+  for anchor in @aliases.keys().sorted() {
+    for at in reverse 0..=Int(anchor) {
+      id = Id.at(@nodes, at)
+      if @nodes[id].file != @nodes[anchor].file or @is_before(id, anchor) { break }
+      if not nearest.has(id) { nearest[id] = anchor }
+    }
+  }
+
+  nearest
 }
 
 // The line that an offset is on, counted from 1.
