@@ -188,3 +188,8 @@ test "no name spares an amount from needing a currency, unless it's aliased from
   expect stays("defaults: &a {shared}\nus: \{currency: USD, <<: *a}\nother: *a")
   expect not stays("defaults: &a {shared}\nus: \{currency: USD, <<: *a}")
 }
+
+test "fees_minor doesn't hide a merged block called fees" {
+  base = "- &us \{currency: USD, fees: \{card_fee: 1}}\n"
+  expect stays("{base}- \{<<: *us, currency: JPY, fees_minor: \{ach: 5}}")
+}
