@@ -114,3 +114,19 @@ test "merges that multiply don't take long" {
   for n in 1..60 { text.add("a{n}: &a{n} \{<<: [*a{n - 1}, *a{n - 1}]}\n") }
   expect uses_in(text) == "1=USD"
 }
+
+test "a key with a suffix hides just the merged key that gets its name" {
+  (key, value, new_key) = each(
+    ("fee", "1", "fee_minor"),
+    ("unitPrices", "[1]", "unitPricesMinor"),
+    ("fees", "\{fee: 1}", "fees"),
+    ("fees", "[\{fee: 1}]", "fees"),
+    ("card", "\{fee: 1}", "card"),
+    ("to", "EUR", "to"),
+    ("type", "percent", "type"),
+  )
+  own = key + each("_minor", "Minor", "-minor", " minor", "_MINOR")
+  text = "- &a \{currency: USD, {key}: {value}}\n- \{<<: *a, currency: JPY, cost: 2, KEY: null}"
+  expect uses_in(text.replace("KEY", own))
+    == uses_in(text.replace("KEY", if own == new_key { key } else { "unrelated" }))
+}
