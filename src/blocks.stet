@@ -1,5 +1,6 @@
 // Works out what a mapping holds once other mappings are merged into it.
-import ./names
+import ./names { Vocabulary }
+import ./places { Table }
 import ./tree { Entry, FileId, Id, Tree }
 
 // The settings that are in force, by `names.setting_name`.
@@ -38,13 +39,14 @@ fn Block.add_beside_included(edit self, tree: Tree, file: FileId, included: Bloc
 }
 
 pub type Merger {
+  vocabulary: Vocabulary,
   bases: Map<Id, Block> = Map(),
 
   // Pairs of keys of which one may override the other, so that they have to keep the same name.
   pub readonly rivals: Set<(Id, Id)> = Set(),
 }
 
-pub fn Merger.new() -> Merger { Merger {} }
+pub fn Merger.new(vocabulary: Vocabulary) -> Merger { Merger { vocabulary } }
 
 const max_merge_depth = 1000
 
@@ -105,10 +107,23 @@ fn Merger.inherit(edit self, tree: Tree, edit block: Block, lower: Block, overri
     }
 
     @add_rivals(tree, copy own.entries + setting.entries)
+    kept = setting.entries.filter(
+      entry => not own.entries.any(upper => @overrides(tree, upper.key, entry))
+    )
+    own.entries += kept
     if override is :covers {
       for id in setting.mappings(tree) + setting.covered { own.covered.push_unique(id) }
     }
   }
+}
+
+// fee_minor overrides a `fee` that's yet to be converted, but no key that will keep its name.
+fn Merger.overrides(self, tree: Tree, key: Id, lower: Entry) -> Bool {
+  name = tree.text(lower.key)
+  if tree.text(key) == name { return true }
+  tree.text(key) == names.renamed(name)
+    and @vocabulary.name(name).meaning is :money | :vague
+    and is_values(tree, @vocabulary.table, lower.value)
 }
 
 // A key that has been converted has the name that the others will get, so it's nobody's rival.
@@ -120,3 +135,17 @@ fn Merger.add_rivals(edit self, tree: Tree, entries: [Entry]) {
 }
 
 fn is_merge_key(tree: Tree, key: Id) -> Bool { tree.text(key) == "<<" }
+
+// Whether a node is just the values of one key: a scalar, a list of them, or either of those for
+// each of several currencies.
+pub fn is_values(tree: Tree, table: Table, id: Id) -> Bool {
+  :mapping(mapping) = tree.nodes[id].value else return tree.is_scalars(id)
+  mapping.included.is_empty()
+    and mapping.entries.all(
+      entry => is_currency_key(tree, table, entry.key) and tree.is_scalars(entry.value)
+    )
+}
+
+pub fn is_currency_key(tree: Tree, table: Table, key: Id) -> Bool {
+  table.is_currency(tree.text(key).upper_ascii())
+}

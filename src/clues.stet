@@ -33,14 +33,14 @@ fn Tracer.stated_by(self, entry: Entry, name: Name, is_plain: Bool) -> List<Sour
         or (scaling.is_decimal(scalar.text) and not @is_numeric_code(name, scalar.text))
       if is_flag or (is_absent and not is_plain) { [] } else { [@source(entry.value)] }
     }
-    :list(items) if not items.is_empty() and @is_scalars(entry.value) =>
+    :list(items) if not items.is_empty() and @tree.is_scalars(entry.value) =>
       items.map(item => @source(item))
     :list(_) => if name.words.has("currencies") { [] } else { [@source(entry.value)] }
     :mapping(mapping) => {
       codes = mapping.entries.filter(each => @tree.text(each.key) == "code")
       if not codes.is_empty() { return codes.map(code => @source(code.value)) }
-      is_catalog =
-        name.words.has("currencies") or mapping.entries.any(each => @is_currency_key(each.key))
+      is_catalog = name.words.has("currencies")
+        or mapping.entries.any(each => blocks.is_currency_key(@tree, @vocabulary.table, each.key))
       if is_catalog { [] } else { [Source { code: none, at: entry.key }] }
     }
   }

@@ -33,7 +33,7 @@ type Tracer {
   key_names: read Map<Text, Name>,
   marked: Marked,
   anchors: Map<Id, Id>,  // See `Tree.nearest_anchors`.
-  merger: Merger = Merger(),
+  merger: Merger,
   uses: UseLog = UseLog(),
 
   // Aliases can lead to a node in exponentially many ways, but only in a few contexts.
@@ -65,7 +65,15 @@ pub fn trace(tree: Tree, vocabulary: Vocabulary) -> Traced {
 
   key_names = name_keys(tree, vocabulary)
   marked = comments.find_marked(tree, vocabulary.table)
-  var tracer = Tracer { tree, vocabulary, key_names, marked, anchors: tree.nearest_anchors() }
+  var tracer = Tracer {
+    tree,
+    vocabulary,
+    key_names,
+    marked,
+    anchors: tree.nearest_anchors(),
+    merger: Merger(vocabulary),
+  }
+
   for file in tree.files {
     context = Context {
       unit: unit_of_path(file.name, vocabulary),
@@ -199,25 +207,7 @@ fn Tracer.visit_layers(edit self, setting: Setting, context: Context) {
   @visit_block(@merger.layered(tree, mappings, setting.covered), context)
 }
 
-// Whether a node is just the values of one key: a scalar, a list of them, or either of those for
-// each of several currencies.
-fn Tracer.is_values(self, id: Id) -> Bool {
-  :mapping(mapping) = @tree.nodes[id].value else return @is_scalars(id)
-  mapping.included.is_empty()
-    and mapping.entries.all(entry => @is_currency_key(entry.key) and @is_scalars(entry.value))
-}
-
-fn Tracer.is_scalars(self, id: Id) -> Bool {
-  match @tree.nodes[id].value {
-    :scalar(_) => true
-    :list(items) => items.all(item => @tree.scalar(item) is not none)
-    :mapping(_) => false
-  }
-}
-
-fn Tracer.is_currency_key(self, key: Id) -> Bool {
-  @vocabulary.table.is_currency(@tree.text(key).upper_ascii())
-}
+fn Tracer.is_values(self, id: Id) -> Bool { blocks.is_values(@tree, @vocabulary.table, id) }
 
 // In `fee: {USD: 1}`, the `key` is fee and the `nearest_key` is USD.
 fn Tracer.visit_values(

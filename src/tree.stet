@@ -80,6 +80,15 @@ pub fn Tree.items(self, id: Id) -> List<Id> {
   if @nodes[id].value is :list(items) { items } else { [id] }
 }
 
+// Whether a node is a scalar or a list of them.
+pub fn Tree.is_scalars(self, id: Id) -> Bool {
+  match @nodes[id].value {
+    :scalar(_) => true
+    :list(items) => items.all(item => @scalar(item) is not none)
+    :mapping(_) => false
+  }
+}
+
 pub fn Tree.is_before(self, one: Id, other: Id) -> Bool {
   @nodes[one].file == @nodes[other].file and @nodes[one].start < @nodes[other].start
 }
