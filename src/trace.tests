@@ -130,3 +130,7 @@ test "a key with a suffix hides just the merged key that gets its name" {
   expect uses_in(text.replace("KEY", own))
     == uses_in(text.replace("KEY", if own == new_key { key } else { "unrelated" }))
 }
+
+test "a code in small letters states a currency too" {
+  expect uses_in("currency: USD\njapan: \{unit: jpy, amount: 500}") == "500=JPY"
+}
