@@ -134,3 +134,38 @@ test "a key with a suffix hides just the merged key that gets its name" {
 test "a code in small letters states a currency too" {
   expect uses_in("currency: USD\njapan: \{unit: jpy, amount: 500}") == "500=JPY"
 }
+
+fn takes_parents_currency(entry: Str) -> Bool {
+  uses_in("currency: USD\njapan:\n  {entry}\n  fee: 50").words().has("50=USD")
+}
+
+test "a parent's currency doesn't govern a block that names another, however it does" {
+  key = each("currency", "currencies", "currency_id", "fee_currency", "unit", "code", "cur", "to")
+  code = each("JPY", "jpy")
+  expect not takes_parents_currency(
+    "{key}: {each("{code}", "'{code}'", "[{code}]", "[USD, {code}]")}"
+  )
+}
+
+test "nor one that has a currency which can't be read" {
+  key = each("", "fee_")
+    + each("currency", "ccy")
+    + each("", "_id", "_name", "_symbol", "_code_numeric", "_iso4217", "Alpha3")
+  value = each("392", "48", "try", "yen", "¥", "$\{CUR}", "!env NO", "\{default: JPY, USD: x}")
+  expect not takes_parents_currency("{key}: {value}")
+}
+
+test "a unit that's both a word and a code is unclear, and other such words say nothing" {
+  expect uses_in("currency: USD\na: \{unit: {each("try", "php")}, fee: 1}") == "1=?"
+  expect takes_parents_currency(each("scope: all", "name: Ron", "unit: month", "currency_id: null"))
+}
+
+test "a currency's symbol or name casts no doubt on the code beside it" {
+  expect uses_in("currency: JPY\n{each("currency_symbol: ¥", "currency_name: yen")}\nfee: 1")
+    == "1=JPY"
+}
+
+test "a key that's a pair of currencies has both, however they're joined" {
+  expect uses_in("currency: USD\n{each("USD/JPY", "usd_jpy", "USDJPY", "usdjpy")}: \{price: 150}")
+    == "150=USD/JPY"
+}
