@@ -31,10 +31,14 @@
 - Currencies that are equally near and differ make an amount unclear. So does one that can't be
   read, such as `${CURRENCY}`. The parent's currency doesn't stand in for it.
 - A flag such as `currency: false` states no currency, and nor does a catalog such as
-  `currency: {USD: …, JPY: …}`. `settlement_currency` states none if it's null or a number, unless
-  that has three digits, like the code 392.
+  `currency: {USD: …, JPY: …}`, unless it has an entry such as `default: JPY`, which makes amounts
+  unclear. `settlement_currency` states none if it's null or a number, unless that's from 2 to 999,
+  like the codes 48 and 392.
+- `currency_symbol`, `currency_name`, `currency_id` and the like make amounts unclear, unless
+  `currency` is beside them. So does `unit: try`, and a key that's a pair, such as `USDJPY`.
 - Beside `currency: USD` and `settlement_currency: EUR`, `amount` is in USD, keys with `settlement`
-  in them are in EUR, and the rest are unclear. An entry such as `to: EUR` counts as a currency too.
+  in them are in EUR, and the rest are unclear. An entry such as `to: EUR` counts as a currency too,
+  and so do `to: eur` and `to: [EUR]`.
 - That doubt passes down to a block with no currency of its own, and to every amount in it. In a
   block with its own `currency: USD`, only the keys with `settlement` in them are still unclear.
 , such as `all`, `top` or `try`, has to stand out in capitals. Otherwise

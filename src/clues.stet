@@ -2,16 +2,19 @@
 part of trace
 
 fn Tracer.statements(self, entries: [Entry]) -> Statements {
-  var stated = Statements {}
+  var stated = Statements {}, hints = List<(List<Text>, Id)>()
   for entry in entries {
     name = name_of(@key_names, @tree, entry.key)
-    words = scope.qualifier(name) else @implied_qualifier(name, entry.value) else continue
-    sources = @stated_by(entry, name, is_plain: words.is_empty())
-    if words.is_empty() {
-      stated.plain += sources
-    } else if not sources.is_empty() {
-      stated.qualified.push(Qualified { words, sources })
+    if name.meaning is :ignored { continue }
+    if (scope.qualifier(name) else @implied_qualifier(name, entry.value)) is some(words) {
+      stated.add(words, @stated_by(entry, name, is_plain: words.is_empty()))
+    } else if @hinted_qualifier(name, entry.value) is some(words) {
+      hints.push((words, entry.key))
     }
+  }
+
+  for (words, key) in hints {
+    if not stated.has(words) { stated.add(words, [Source { code: none, at: key }]) }
   }
 
   stated
@@ -19,16 +22,36 @@ fn Tracer.statements(self, entries: [Entry]) -> Statements {
 
 // A key that doesn't say "currency" still states one if its value is a code, as in `to: EUR`.
 fn Tracer.implied_qualifier(self, name: Name, value: Id) -> List<Text>? {
-  text = (try @tree.scalar(value)).text
-  if name.meaning is :ignored or not @vocabulary.table.is_currency(text) { return none }
-  scope.implied_qualifier(name)
+  if @has_code(value) { scope.implied_qualifier(name) } else { none }
+}
+
+// Whether a scalar, or an item of a list, is plainly a currency's code. `all` and `Ron` aren't.
+fn Tracer.has_code(self, value: Id) -> Bool {
+  @tree.items(value).any(item => {
+    text = @tree.scalar(item)?.text else ""
+    code = text.upper_ascii()
+    @vocabulary.table.is_currency(code)
+      and (text == code or (text == text.lower_ascii() and not words.ambiguous_codes.has(text)))
+  })
+}
+
+// `currency_symbol: ¥` and `unit: try` show that there's a currency, but don't settle which.
+fn Tracer.hinted_qualifier(self, name: Name, value: Id) -> List<Text>? {
+  if @tree.scalar(value) is some(scalar) {
+    if scalar.is_null() { return none }
+    if scope.is_unit(name) and @vocabulary.table.is_currency(scalar.text.upper_ascii()) {
+      return []
+    }
+  }
+
+  scope.detail_qualifier(name)
 }
 
 // The currencies that an entry states. There are none if it turns out to be something else.
 fn Tracer.stated_by(self, entry: Entry, name: Name, is_plain: Bool) -> List<Source> {
   match @tree.nodes[entry.value].value {
     :scalar(scalar) => {
-      is_flag = scalar.text.lower_ascii() is "true" | "false" | "yes" | "no"
+      is_flag = scalar.is_literal() and scalar.text.lower_ascii() is "true" | "false" | "yes" | "no"
       is_absent = scalar.is_null()
         or (scaling.is_decimal(scalar.text) and not @is_numeric_code(name, scalar.text))
       if is_flag or (is_absent and not is_plain) { [] } else { [@source(entry.value)] }
@@ -39,18 +62,21 @@ fn Tracer.stated_by(self, entry: Entry, name: Name, is_plain: Bool) -> List<Sour
     :mapping(mapping) => {
       codes = mapping.entries.filter(each => @tree.text(each.key) == "code")
       if not codes.is_empty() { return codes.map(code => @source(code.value)) }
-      is_catalog = name.words.has("currencies")
-        or mapping.entries.any(each => blocks.is_currency_key(@tree, @vocabulary.table, each.key))
+      others = mapping.entries.filter(
+        each => not blocks.is_currency_key(@tree, @vocabulary.table, each.key)
+      )
+      is_catalog = (name.words.has("currencies") or others.size < mapping.entries.size)
+        and not others.any(each => @has_code(each.value))
       if is_catalog { [] } else { [Source { code: none, at: entry.key }] }
     }
   }
 }
 
-// `settlement_currency: 392` means yen, even if the table only has JPY.
+// `settlement_currency: 392` means yen, even if the table only has JPY. But 0 and 1 are flags.
 fn Tracer.is_numeric_code(self, name: Name, number: Str) -> Bool {
   if @vocabulary.table.is_currency(number) { return true }
   is_quantity = name.meaning is :money | :counting or name.is_minor or name.words.has("currencies")
-  number.size == 3 and places.is_code(number) and not is_quantity
+  number.parse_digits(10) is some(2..=999) and not is_quantity
 }
 
 fn Tracer.source(self, id: Id) -> Source {

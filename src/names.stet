@@ -64,6 +64,8 @@ pub fn Vocabulary.name(self, key: Str) -> Name {
     stands_out = word == code and (written.size == 1 or key != key.upper_ascii())
     if @table.is_currency(code) and (stands_out or not words.ambiguous_codes.has(lower)) {
       codes.push(code)
+    } else if @table.is_pair(code) {
+      codes += [code[..3], code[3..]]
     } else {
       if @table.places.has(code) { has_ambiguous_code = true }
       rest.push(lower)

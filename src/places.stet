@@ -40,6 +40,11 @@ pub fn is_code(text: Str) -> Bool {
 // or the amounts under a key such as JPY would take the currency of their parent.
 pub fn Table.is_currency(self, word: Str) -> Bool { @places.has(word) or known_codes.has(word) }
 
+// Such as USDJPY.
+pub fn Table.is_pair(self, word: Str) -> Bool {
+  word.size == 6 and is_code(word) and @is_currency(word[..3]) and @is_currency(word[3..])
+}
+
 // ISO 4217, with some codes that were withdrawn lately, and a few digital currencies.
 const known_codes: Set<Text> = Set.of(known_codes_text.words().map(code => "{code}"))
 

@@ -2,6 +2,7 @@
 // statements that are equally near have to agree.
 import ./names { Name }
 import ./tree { Id }
+import ./words { currency_details }
 
 // A place that states a currency. There's no code if it can't be told which one is meant.
 pub data Source { code: Text?, at: Id }
@@ -12,6 +13,18 @@ pub data Qualified { words: List<Text>, sources: List<Source> }
 // What one block says of currencies. `currency: USD` is plain.
 pub data Statements { plain: List<Source> = [], qualified: List<Qualified> = [] }
 
+pub fn Statements.add(edit self, words: [Text], sources: [Source]) {
+  if words.is_empty() {
+    @plain.extend(sources)
+  } else if not sources.is_empty() {
+    @qualified.push(Qualified { words, sources })
+  }
+}
+
+pub fn Statements.has(self, words: [Text]) -> Bool {
+  if words.is_empty() { not @plain.is_empty() } else { @qualified.any(each => each.words == words) }
+}
+
 pub data Scope {
   sources: List<Source> = [],
   is_from_key: Bool = false,  // The block's own key named the currency, as in `USD: {…}`.
@@ -20,16 +33,25 @@ pub data Scope {
 
 // If a key states a currency, returns the words that narrow it, which are none for `currency`.
 pub fn qualifier(name: Name) -> List<Text>? {
-  if name.meaning is :ignored { return none }
   kept = name.words.filter(word => word is not "default" | "code" | "codes" | "iso")
   if kept.last() is not some("currency" | "currencies" | "ccy") { return none }
   kept[..kept.size - 1].map(word => singular(word))
 }
 
+// The same for a key that gives some detail of a currency, such as fee_currency_symbol.
+pub fn detail_qualifier(name: Name) -> List<Text>? {
+  last = try name.words.find_last_where(word => not currency_details.has(word))
+  if name.words[last] is not "currency" | "ccy" { return none }
+  qualifier(Name { ..name, words: name.words[..=last] })
+}
+
 // The same for a key whose value happens to be a code, as in `unit: EUR` or `to: EUR`.
 pub fn implied_qualifier(name: Name) -> List<Text> {
-  if name.words is ["code" | "unit" | "cur" | "curr" | "denomination"] { return [] }
-  name.words.map(word => singular(word))
+  if is_unit(name) { [] } else { name.words.map(word => singular(word)) }
+}
+
+pub fn is_unit(name: Name) -> Bool {
+  name.words is ["code" | "unit" | "cur" | "curr" | "denomination"]
 }
 
 fn singular(word: Str) -> Text { word.trim_suffix("s") }
