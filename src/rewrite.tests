@@ -193,3 +193,7 @@ test "fees_minor doesn't hide a merged block called fees" {
   base = "- &us \{currency: USD, fees: \{card_fee: 1}}\n"
   expect stays("{base}- \{<<: *us, currency: JPY, fees_minor: \{ach: 5}}")
 }
+
+test "a value that's named as cents isn't converted again" {
+  expect stays("currency: USD\nfees:\n- \{name: min_fee_cents, value: 30}")
+}
