@@ -197,3 +197,21 @@ test "fees_minor doesn't hide a merged block called fees" {
 test "a value that's named as cents isn't converted again" {
   expect stays("currency: USD\nfees:\n- \{name: min_fee_cents, value: 30}")
 }
+
+test "a word that holds a number back in its key does so in every kind of label" {
+  word = each(
+    words.percent.keys() + words.minor.keys() + words.exchange.keys() + words.proportional.keys()
+  )
+  label = each(
+    "name: fee_WORD",
+    "key: WORD_fee",
+    "id: WORD",
+    "type: WORD",
+    "units: [WORD]",
+    "is_WORD: true",
+    "is_WORD: Y",
+    "fee_is_WORD: 1",
+  )
+  expect stays("currency: USD\nfees:\n- \{{label.replace("WORD", word)}, value: 30}")
+  expect not stays("currency: USD\nfees:\n- \{{label.replace("WORD", "card")}, value: 30}")
+}
