@@ -103,13 +103,16 @@ fn Tracer.surroundings(
     is_beside_money: not stated.plain.is_empty(),
   }
 
+  is_beside_value = entries.any(entry => name_of(@key_names, @tree, entry.key).words is ["value"])
   for entry in entries {
     if not @is_values(entry.value) { continue }
     name = name_of(@key_names, @tree, entry.key)
     if name.meaning is :money { around.is_beside_money = true }
     if name.meaning is :ratio | :maybe_ratio { around.is_beside_ratio = true }
-    if @tree.scalar(entry.value) is some(scalar) {
-      around.unit = around.unit.with_another(roles.unit_of_label(name, scalar.text, @vocabulary))
+    for item in @tree.items(entry.value) {
+      label = @tree.scalar(item) else continue
+      unit = roles.unit_of_label(name, label.text, @vocabulary, is_beside_value)
+      around.unit = around.unit.with_another(unit)
     }
   }
 

@@ -61,7 +61,7 @@ test "minor units are passed over" {
 }
 
 fn label(key: Str, value: Str) -> Unit {
-  unit_of_label(vocabulary().name(key), value, vocabulary())
+  unit_of_label(vocabulary().name(key), value, vocabulary(), is_beside_value: false)
 }
 
 test "a label gives its block a unit" {
@@ -72,7 +72,8 @@ test "a label gives its block a unit" {
   expect label("name", "card_percent") == :maybe_ratio
   expect label("name", "percentage fee on a refund") == :major
   expect label("unit", "cents") == :minor
-  expect label("in_minor_units", "true") == :minor
+  expect label("in_minor_units", each("true", "1")) == :minor
+  expect label(each("percent", "fee_minor"), "1") == :major
   expect label("type", each("fixed", "flat_rate")) == :major
   expect label(each("description", "is_percent"), "percent") == :major
 }
