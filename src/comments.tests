@@ -107,3 +107,7 @@ test "a mark above aliases that multiply doesn't take long" {
 
   expect yaml(text) == "fee¢"
 }
+
+test "an anchor doesn't part a key from its comment" {
+  expect yaml("fees: &a  # in percent\n  card_fee: 2.9") == "card_fee%"
+}
