@@ -111,3 +111,29 @@ test "a mark above aliases that multiply doesn't take long" {
 test "an anchor doesn't part a key from its comment" {
   expect yaml("fees: &a  # in percent\n  card_fee: 2.9") == "card_fee%"
 }
+
+test "a comment's first word counts after a key or a value, however that's written" {
+  shape = each(
+    "x: COMMENT\n  fee: 2",
+    "x: &x COMMENT\n  fee: 2",
+    "x: &x [ COMMENT\n  \{fee: 2}]",
+    "fee: &x !!str COMMENT\n  2",
+    "flat_fee: 2 COMMENT",
+    "x:\n- \{fee: 2} COMMENT",
+    "x: [\n  \{fee: 2}, COMMENT\n]",
+    "fee:\n  USD: [2] COMMENT",
+    "fee:\n  USD: COMMENT\n    2",
+    "a: &a \{fee: 2}\nx: *a COMMENT",
+    "a: &a \{fee: 2}\nx:\n- *a COMMENT",
+    "a: &a \{fee: 2}\nx:\n  <<: *a COMMENT",
+    "a: &a \{fee: 2}\nx:\n  <<: [*a] COMMENT",
+    "cost: &a 2\nfee: *a COMMENT",
+    "x: !include b COMMENT",
+    "x:\n- !include b COMMENT",
+    "x:\n  include: 'b' COMMENT",
+  )
+  included = if shape.contains("include") { "fee: 2" } else { "" }
+  (comment, expected) = each(("# in percent", "fee%"), ("# markup", "fee%"), ("# agreed", "fee+"))
+  expect outcome(["currency: USD\n{shape.replace("COMMENT", comment)}", included])
+    .ends_with(expected)
+}
