@@ -66,6 +66,8 @@
   marks only itself.
 - A key's comments count for its one number, even if that's on the next line or is an alias. A JSON
   comment in the middle of a line is about the entries that it stands by.
+- A comment's first word counts after an alias or an include too, and after a key's anchor. It covers
+  all that those lead to, even what's overridden there.
 - A list item's dash and an opening bracket make a parent's line, and so do `<<` and `include`. So in
   `- fee: 30  # in cents`, the whole item is covered. A parent's mark follows aliases and includes.
   A heading doesn't, even directly above `include`.

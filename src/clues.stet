@@ -1,4 +1,4 @@
-// What a block's entries and comments say about the numbers in it.
+// What a block's entries say about the numbers in it.
 part of trace
 
 fn Tracer.statements(self, entries: [Entry]) -> Statements {
@@ -98,7 +98,6 @@ fn Tracer.surroundings(
 ) -> Surroundings {
   var around = Surroundings {
     unit: context.unit,
-    commented: context.commented,
     parent: context.parent,
     is_beside_money: not stated.plain.is_empty(),
   }
@@ -117,23 +116,4 @@ fn Tracer.surroundings(
   }
 
   around
-}
-
-const before_comment = ascii_set("\"':,[\{ \t")
-
-// The unit that's given by a comment right after a key, a value or a closing bracket.
-fn Tracer.unit_in_comment(self, id: Id) -> Unit {
-  node = @tree.nodes[id]
-  text = @tree.files[node.file].text
-  if node.value is not :scalar(_) and text[node.start] is not '[' | '{' { return :major }
-  rest = text[text.bytes.skip(node.end, before_comment)..]
-  comment = rest.strip_prefix("#")
-    else rest.strip_prefix("//")
-    else rest.strip_prefix("/*")
-    else return :major
-  roles.unit_of_comment(
-    comment.first_bytes(80).cut('\n').0,
-    @tree.scalar(id)?.text else "",
-    @vocabulary,
-  )
 }

@@ -1,6 +1,7 @@
 // Walks down from each document, and records every use of every value.
 import ./blocks { Block, Merger, Setting }
 import ./comments { Marked }
+import ./first_words { FirstWords }
 import ./names { Meaning, Name, Vocabulary }
 import ./places
 import ./roles { Role, Surroundings, Unit }
@@ -21,7 +22,6 @@ pub data Traced { uses: Map<Id, List<Use>>, rivals: Set<(Id, Id)> }
 type Context {
   scope: Scope = Scope {},
   unit: Unit = :major,
-  commented: Unit = :major,
   parent: Meaning = :unknown,
   is_in_included_file: Bool = false,  // The file is being read by itself, as a template.
   template: Id? = none,  // The outermost key such as `defaults`, whose anchors are used elsewhere.
@@ -32,6 +32,7 @@ type Tracer {
   vocabulary: read Vocabulary,
   key_names: read Map<Text, Name>,
   marked: Marked,
+  first_words: FirstWords,
   anchors: Map<Id, Id>,  // See `Tree.nearest_anchors`.
   merger: Merger,
   uses: UseLog = UseLog(),
@@ -70,6 +71,7 @@ pub fn trace(tree: Tree, vocabulary: Vocabulary) -> Traced {
     vocabulary,
     key_names,
     marked,
+    first_words: first_words.find(tree, vocabulary),
     anchors: tree.nearest_anchors(),
     merger: Merger(vocabulary),
   }
@@ -130,12 +132,7 @@ fn Tracer.visit(edit self, id: Id, key: Id?, context: Context) {
     :mapping(_) => @visit_block(@merger.block(tree, id), context)
     :list(items) => for item in items { @visit(item, key, context) }
     :scalar(_) => if key is some(above) {
-      around = Surroundings {
-        unit: context.unit,
-        commented: context.commented,
-        marked: @marked.unit(id, above),
-      }
-
+      around = Surroundings { unit: context.unit, marked: @marked.unit(id, above) }
       role = @role(id, above, context.scope, around)
       use = Use {
         key: above,
@@ -151,7 +148,7 @@ fn Tracer.visit(edit self, id: Id, key: Id?, context: Context) {
 fn Tracer.visit_block(edit self, block: Block, context: Context) {
   entries = block.entries()
   stated = @statements(entries)
-  common = @surroundings(entries, stated, context)
+  around = @surroundings(entries, stated, context)
   for _, setting in block.settings {
     for entry in setting.entries {
       // Working out a scope for each line of a long table of codes would take quadratic time.
@@ -160,8 +157,6 @@ fn Tracer.visit_block(edit self, block: Block, context: Context) {
         continue
       }
 
-      commented = @unit_in_comment(entry.key).with_another(@unit_in_comment(entry.value))
-      around = Surroundings { ..common, commented: common.commented.with_another(commented) }
       inner = @enter(entry.key, stated, around, context)
       if @is_values(entry.value) {
         @visit_values(entry.value, entry.key, entry.key, inner, around)
@@ -188,7 +183,6 @@ fn Tracer.enter(
     ..context,
     scope: context.scope.for_key(stated, name, key),
     unit: around.unit.with_another(roles.unit_of(name)),
-    commented: around.commented,
     parent: if name.words.is_empty() { context.parent } else { name.meaning },
     template: if name.is_template and not is_below_template { key } else { context.template },
   }
@@ -242,8 +236,10 @@ fn Tracer.visit_values(
 fn Tracer.role(self, id: Id, key: Id, scope: Scope, around: Surroundings) -> Role {
   claim if result == :amount { @may_hold_amount(key) }
 
-  commented = around.commented.with_another(@unit_in_comment(id))
-  here = Surroundings { ..around, commented, has_currency: not scope.sources.is_empty() }
+  // A doubtful word above a flat_fee doesn't hold it back, but one right after it does.
+  marked = around.marked.with_another(@first_words.own_unit(id))
+  commented = @first_words.unit(id)
+  here = Surroundings { ..around, commented, marked, has_currency: not scope.sources.is_empty() }
   roles.role(name_of(@key_names, @tree, key), here, @written(id))
 }
 
