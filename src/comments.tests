@@ -137,3 +137,7 @@ test "a comment's first word counts after a key or a value, however that's writt
   expect outcome(["currency: USD\n{shape.replace("COMMENT", comment)}", included])
     .ends_with(expected)
 }
+
+test "a heading may follow a directive" {
+  expect outcome(["%YAML 1.2 # All in cents\n---\nfee: 30 USD"]) == "fee¢"
+}
