@@ -125,6 +125,30 @@ test "each comment is noted once, and text that only looks like one isn't" {
   expect comments("a.json", `/* 1 *//* 2 */ ["// x"] // 3`) == "/* 1 */|/* 2 */|// 3"
 }
 
+test "a comment is noted at the end of every kind of line" {
+  sample = """
+    %YAML 1.2
+    ---
+    a: &x
+    - b: |
+        text
+      c: >-
+        text
+    -
+    d: [
+      1,
+    ]
+    e: !t 'x'
+    f: *x
+    ...
+    """
+  var lines = sample.lines().map(line => "{line}")
+  at = each(0..lines.size)
+  expected = if lines[at].trim() == "text" { "" } else { "# note" }
+  lines[at] += each(" # note", "\t# note")
+  expect comments("a.yaml", lines.join("\n")) == expected
+}
+
 test "a value is mentioned by its key, dash, bracket or alias, and a scalar by itself" {
   var read = Tree {}
   text = "a: &x 1\nb:\n- c: *x\n- [*x]"
