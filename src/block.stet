@@ -10,7 +10,7 @@ fn Reader.yaml_documents(edit self) -> List<Id> {
     @skip_blank()
     if @peek() is none { return roots }
     if @sees("%") or @sees_marker("...") {
-      @skip_line()
+      @skip_line_and_comment()
       continue
     }
 
@@ -150,7 +150,7 @@ fn Reader.key_scalar(edit self) -> Id {
 // Reads the lines after | or >. They're prose or code, so they are kept just as they're written.
 fn Reader.block_text(edit self, parent_column: Int) -> Id {
   start = @at
-  @skip_line()
+  @skip_line_and_comment()
   var end = @at
   loop {
     @at = @text.bytes.skip(end, white_space)
@@ -161,6 +161,18 @@ fn Reader.block_text(edit self, parent_column: Int) -> Id {
 
   @at = end
   @add(start, end, :scalar(Scalar { text: @text[start..end], is_quoted: true }))
+}
+
+// Skips a line that holds no value, such as a directive, and notes the comment that it may end in.
+fn Reader.skip_line_and_comment(edit self) {
+  start = @at
+  @skip_line()
+  for at in start + 1..@at {
+    if @text[at] == '#' and spaces.has(@text[at - 1]) {
+      @add_comment(at)
+      return
+    }
+  }
 }
 
 fn Reader.sees_dash(self) -> Bool { @sees("-") and @is_blank(1) }
