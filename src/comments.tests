@@ -141,3 +141,7 @@ test "a comment's first word counts after a key or a value, however that's writt
 test "a heading may follow a directive" {
   expect outcome(["%YAML 1.2 # All in cents\n---\nfee: 30 USD"]) == "fee¢"
 }
+
+test "a year at the end of a comment's line isn't the next line's figure" {
+  expect json("/* Agreed in 2024\n   Percent of the total */\n\"fee\": 2.9") == "fee%"
+}
