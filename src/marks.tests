@@ -47,4 +47,9 @@ test "a mark with no figure straight before it is about any number" {
   expect unit("# since 2024\n# percent of it") == :ratio
 }
 
+test "only a space joins a figure to its mark" {
+  gap = Char(u8(each(0..128)))
+  expect unit("2024{gap} percent") == if gap is ' ' | '\t' | '0'..='9' { :major } else { :ratio }
+}
+
 test "no text makes it panic" (comment: Text) { _ = unit(comment) }
