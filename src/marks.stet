@@ -72,7 +72,8 @@ fn Marks.add(edit self, mark: Mark, before: Str) {
 
 // The readings of the figure that a text ends in. A comma may group thousands or be a point.
 fn last_figure(text: Str) -> List<Figure> {
-  (trimmed, _) = unicode.split_suffix_where(text, char => char.is_space())
+  (trimmed, _) =
+    unicode.split_suffix_where(text, char => char.is_space() and char is not '\n'..='\r')
   (before, run) = unicode.split_suffix_where(trimmed, char => char is '0'..='9' | '.' | ',')
 
   // The 2 of tier2 is part of a word.
