@@ -90,6 +90,14 @@ test "hidden, excluded and other files are passed over, but a table among them i
   })
 }
 
+test "a path to exclude has to be one below the folder" with scenarios {
+  with_tool(() => {
+    expect run_command("{convert} --exclude d/fees.yaml")
+      == refused("--exclude d/fees.yaml matches nothing. Give its path from inside the folder.")
+    expect read_file("d/fees.yaml") == fees
+  })
+}
+
 test "bad input stops the run before anything changes" with scenarios {
   with_tool(() => {
     expect run_command("d -t x") == refused("x: no such file or folder")
