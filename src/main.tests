@@ -98,6 +98,27 @@ test "a path to exclude has to be one below the folder" with scenarios {
   })
 }
 
+test "however a path to exclude is spelled, it's obeyed or refused" with scenarios {
+  with_tool(() => {
+    write_file("d/old/a.yaml", fees)
+    start = each("", "./", "d/", "/", "../d/")
+    path = each("old", "old/", "old/a.yaml", "old//", "Old", "old/a", "old/*", "a.yaml", ".", "")
+    is_understood = start is "" | "./" and path is "old" | "old/" | "old/a.yaml"
+    expect run_command("{convert} --exclude={start}{path}").exit_code
+      == if is_understood { 0 } else { 2 }
+    expect read_file("d/old/a.yaml") == fees
+    expect read_file("d/fees.yaml") == if is_understood { converted_fees } else { fees }
+  })
+}
+
+test "what's hidden or excluded already may be excluded again" with scenarios {
+  with_tool(() => {
+    for name in ["d/.git/a.yaml", "d/old/a.yaml"] { write_file(name, "[") }
+    again = each("old", "old/a.yaml", ".git", ".git/a.yaml")
+    expect run_command("{convert} --exclude old --exclude {again}").exit_code == 0
+  })
+}
+
 test "bad input stops the run before anything changes" with scenarios {
   with_tool(() => {
     expect run_command("d -t x") == refused("x: no such file or folder")
