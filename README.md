@@ -28,7 +28,7 @@ that's called `fee`, with nothing to mark it, looks just like money.
 | `-n`, `--dry-run` | Report, and change nothing |
 | `--amount KEY` | Another key that holds money, such as `chargeback` |
 | `--ignore KEY` | A key to leave alone, with all that's below it |
-| `--exclude PATH` | A file or folder below the folder that isn't to be read |
+| `--exclude PATH` | A file or folder that isn't to be read, by its path from inside the folder. It has to be there |
 
 The last three can be repeated. The exit code is 0 if nothing is left to look at, and 1 if something
 is. It's 2 for bad input, and then no file has changed. It's 3 if a file or the report couldn't be

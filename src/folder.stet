@@ -2,7 +2,7 @@
 import io
 import ./includes
 import ./reader
-import ./tree { File, Tree }
+import ./tree { BadInput, File, Tree }
 
 pub const extensions: List<Text> = [".yaml", ".yml", ".json"]
 
@@ -14,9 +14,20 @@ pub fn has_extension(name: Str) -> Bool {
 pub data Listing { files: List<Text> = [], links: List<Text> = [] }
 
 // Lists the YAML and JSON files, apart from those that are hidden or at or below an excluded path.
-pub fn list(folder: io.Folder, excluded: [Text]) -> Listing {
+pub fn list(folder: io.Folder, to_exclude: [Text]) -> Listing {
+  excluded = to_exclude.map(path => "{path.trim_prefix("./").trim_suffix("/")}")
+  entries = folder.walk("", below => is_wanted(below, excluded))
+  unwanted = entries.map(entry => entry.name).filter(name => not is_wanted(name, excluded))
+  for at, path in excluded {
+    if not unwanted.any(name => path == name or path.starts_with("{name}/")) {
+      fail BadInput {
+        message: "--exclude {to_exclude[at]} matches nothing. Give its path from inside the folder.",
+      }
+    }
+  }
+
   var listing = Listing {}
-  for entry in folder.walk("", below => is_wanted(below, excluded)) {
+  for entry in entries {
     if not is_wanted(entry.name, excluded) { continue }
     if entry.stat.kind is :link { listing.links.push(entry.name) }
     if entry.stat.kind is :file and has_extension(entry.name) { listing.files.push(entry.name) }
@@ -26,8 +37,7 @@ pub fn list(folder: io.Folder, excluded: [Text]) -> Listing {
 }
 
 fn is_wanted(path: Str, excluded: [Text]) -> Bool {
-  not path.split('/').any(name => name.starts_with("."))
-    and not excluded.any(each => each.trim_prefix("./").trim_suffix("/") == path)
+  not path.split('/').any(name => name.starts_with(".")) and not excluded.any(each => each == path)
 }
 
 pub fn read_all(folder: io.Folder, names: [Text]) -> Tree {
