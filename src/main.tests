@@ -119,6 +119,15 @@ test "what's hidden or excluded already may be excluded again" with scenarios {
   })
 }
 
+test "an include of an excluded file stops the run, even with no extension" with scenarios {
+  with_tool(() => {
+    write_file("d/fees.yaml", "currency: USD\njapan: \{include: yen, fee: 50}")
+    write_file("d/yen.yaml", "currency: JPY")
+    expect run_command("{convert} --exclude yen.yaml")
+      == refused("fees.yaml:2: yen isn't one of the files being read")
+  })
+}
+
 test "bad input stops the run before anything changes" with scenarios {
   with_tool(() => {
     expect run_command("d -t x") == refused("x: no such file or folder")

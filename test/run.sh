@@ -35,6 +35,11 @@ expect_text err 'link.yaml is a link'
 ls -l settings/fees.yaml > listing
 expect_text listing '-rw-r-----'
 
+# Nor is an include of that link passed over.
+printf 'include: link\n' > settings/user.yaml
+expect_exit 2 "$PROGRAM" settings --table places.yaml
+expect_text err "link isn't one of the files being read"
+
 expect_exit 2 "$PROGRAM" missing --table places.yaml
 expect_text err 'no such file or folder'
 
