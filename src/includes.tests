@@ -38,6 +38,16 @@ test "an include that can't be followed is refused" {
     == "a/main.yaml:1: !load may include a file, but only !include can be followed"
 }
 
+test "what doesn't end in a name isn't the file that's named like a folder" {
+  path = each("", "''", ".", "../a/", "b/..")
+  expect linked([("a/main.yaml", "include: {path}"), ("a.yaml", "x: 1")])
+    == if path is "" | "''" {
+      "a/main.yaml"
+    } else {
+      "a/main.yaml:1: {path} isn't one of the files being read"
+    }
+}
+
 test "a circle of includes is refused" {
   expect linked([("a.yaml", "include: b.yaml"), ("b.yaml", "x: !include a.yaml")])
     == "b.yaml:1: a.yaml ends up including itself"

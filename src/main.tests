@@ -128,6 +128,24 @@ test "an include of an excluded file stops the run, even with no extension" with
   })
 }
 
+test "an include's currency comes from the file that it names, or nothing changes" with scenarios {
+  with_tool(() => {
+    file = "yen.{each("yaml", "yml", "json")}"
+    text = "currency: USD\njapan: \{include: {each("yen", "[yen]", "./yen", file)}, fee: 50}"
+    write_file("d/shop/a.yaml", text)
+    write_file("d/shop/{file}", `{"currency": "JPY"}`)
+    has_namesake = each(false, true) and file != "yen.yaml"
+    if has_namesake { write_file("d/shop/yen.yaml", "currency: KWD") }
+
+    expect run_command("{convert} --exclude shop/{file}").exit_code == 2
+    expect read_file("d/shop/a.yaml") == text
+    is_clear = not has_namesake or text.contains(file)
+    expect run_command(convert).exit_code == if is_clear { 0 } else { 2 }
+    expect read_file("d/shop/a.yaml")
+      == if is_clear { text.replace("fee", "fee_minor") } else { text }
+  })
+}
+
 test "bad input stops the run before anything changes" with scenarios {
   with_tool(() => {
     expect run_command("d -t x") == refused("x: no such file or folder")
