@@ -10,8 +10,8 @@ pub fn has_extension(name: Str) -> Bool {
   extensions.any(each => name.lower_ascii().ends_with(each))
 }
 
-// `links` are the symbolic links that were passed over.
-pub data Listing { files: List<Text> = [], links: List<Text> = [] }
+// `links` are the symbolic links that were passed over, and `unread` has those and what's unwanted.
+pub data Listing { files: List<Text> = [], links: List<Text> = [], unread: Set<Text> }
 
 // Lists the YAML and JSON files, apart from those that are hidden or at or below an excluded path.
 pub fn list(folder: io.Folder, to_exclude: [Text]) -> Listing {
@@ -26,13 +26,14 @@ pub fn list(folder: io.Folder, to_exclude: [Text]) -> Listing {
     }
   }
 
-  var listing = Listing {}
+  var listing = Listing { unread: Set.of(unwanted) }
   for entry in entries {
     if not is_wanted(entry.name, excluded) { continue }
     if entry.stat.kind is :link { listing.links.push(entry.name) }
     if entry.stat.kind is :file and has_extension(entry.name) { listing.files.push(entry.name) }
   }
 
+  listing.unread.extend(listing.links)
   listing
 }
 
@@ -40,13 +41,13 @@ fn is_wanted(path: Str, excluded: [Text]) -> Bool {
   not path.split('/').any(name => name.starts_with(".")) and not excluded.any(each => each == path)
 }
 
-pub fn read_all(folder: io.Folder, names: [Text]) -> Tree {
+pub fn read_all(folder: io.Folder, listing: Listing) -> Tree {
   var read = Tree {}
-  for name in names {
+  for name in listing.files {
     _ = reader.read_file(edit read, name, folder.read_text(name))
   }
 
-  includes.link(edit read)
+  includes.link(edit read, listing.unread)
   read
 }
 

@@ -8,15 +8,15 @@ const include_keys: List<Text> = [
 ]
 
 // Replaces each `!include` with the file's root, and moves each entry such as `include: a.yaml` to
-// its mapping's `included`.
-pub fn link(edit tree: Tree) {
+// its mapping's `included`. `unread` are the paths in the folder that were passed over.
+pub fn link(edit tree: Tree, unread: Set<Text> = Set()) {
   var by_name = Map<Text, FileId>(), nodes = Map<FileId, List<Id>>()
   for id: FileId, file in tree.files { by_name[file.name] = id }
   for id: Id, node in tree.nodes {
     if node.value is not :scalar(_) { nodes.get_or_insert(node.file, []).push(id) }
   }
 
-  var linker = Linker { by_name, nodes }
+  var linker = Linker { by_name, unread, nodes }
   for file in linker.by_name.values() {
     linker.link_file(edit tree, file) catch TooDeep(_) {
       fail tree.BadInput { message: "{tree.files[file].name}: includes go too deep to follow" }
@@ -26,6 +26,7 @@ pub fn link(edit tree: Tree) {
 
 type Linker {
   by_name: Map<Text, FileId>,
+  unread: Set<Text>,
   nodes: Map<FileId, List<Id>>,  // The lists and mappings of each file.
   started: Set<FileId> = Set(),
   finished: Set<FileId> = Set(),
@@ -96,8 +97,8 @@ fn Linker.follow_tag(edit self, edit tree: Tree, id: Id) -> Id {
 fn Linker.follow(edit self, edit tree: Tree, id: Id) -> Id {
   path = copy (tree.scalar(id) else fail tree.bad_input(id, "expected the name of a file")).text
   file = match @candidates(tree, id) {
-    [] => fail tree.bad_input(id, "{path} isn't one of the files being read")
-    [only] => only
+    [only] if @by_name.has(only) => @by_name[only]
+    [] | [_] => fail tree.bad_input(id, "{path} isn't one of the files being read")
     else => fail tree.bad_input(id, "{path} could be more than one file")
   }
 
@@ -112,16 +113,19 @@ fn Linker.follow(edit self, edit tree: Tree, id: Id) -> Id {
   root
 }
 
-// The files that a scalar may name. It can leave out the extension.
-fn Linker.candidates(self, tree: Tree, id: Id) -> List<FileId> {
+// The files that a scalar may name, read or not. It can leave out the extension.
+fn Linker.candidates(self, tree: Tree, id: Id) -> List<Text> {
   path = resolve(tree.files[tree.nodes[id].file].name, tree.text(id)) else return []
-  if @by_name.get(path) is some(file) { return [file] }
-  folder.extensions.filter_map(extension => @by_name.get(path + extension))
+  if @by_name.has(path) { return [path] }
+  folder.extensions
+    .map(extension => path + extension)
+    .filter(name => @by_name.has(name) or @unread.has(name))
 }
 
 // The path below the folder that `reference` means in the file `from`, if it stays in the folder.
 fn resolve(from: Str, reference: Str) -> Text? {
-  if reference.starts_with("/") { return none }
+  names_a_folder = reference.split('/').last() is some("" | "." | "..")
+  if names_a_folder or reference.starts_with("/") { return none }
   var names = from.split('/').list()
   _ = names.pop()
   for name in reference.split('/') {

@@ -127,13 +127,13 @@ fn open(options: Options) -> io.Folder {
   if options.is_dry_run { io.Folder.open_to_read(path) } else { io.Folder.open_to_edit(path) }
 }
 
-fn files_to_read(opened: io.Folder, options: Options) -> List<Text> {
+fn files_to_read(opened: io.Folder, options: Options) -> folder.Listing {
   listing = folder.list(opened, options.excluded)
   for link in listing.links {
     io.print_error("minor-units: {link} is a link, and isn't followed")
   }
 
-  listing.files
+  listing
 }
 
 // A key is always in the same file as its values, so stopping between two files does no harm.
