@@ -70,6 +70,14 @@ test "--amount and --ignore settle the keys that are in doubt" with scenarios {
   })
 }
 
+test "--amount limit_usd doesn't make every limit money" with scenarios {
+  with_tool(() => {
+    write_file("d/fees.yaml", "currency: USD\nlimit_usd: 100\npage: \{limit: 20}")
+    expect run_command("{convert} --amount limit_usd").exit_code == 0
+    expect read_file("d/fees.yaml") == "currency: USD\nlimit_usd_minor: 10000\npage: \{limit: 20}"
+  })
+}
+
 test "--amount can lift the doubt from a block called rates, but scales no rate" with scenarios {
   with_tool(() => {
     write_file("d/fees.yaml", "currency: USD\ncard: \{rates: \{fee: 1}}\nrates: \{EUR: 0.92}\n")
