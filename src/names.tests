@@ -34,6 +34,19 @@ test "the user can give a key a meaning, but can't make a percentage money" {
   expect name("tax_percent").meaning == :ratio
 }
 
+test "an option covers just the keys that have all that its own key has" {
+  (given_code, given_unit) = (each("", "_usd", "_jpy"), each("", "_cents"))
+  (code, unit) = (each("", "_usd", "_jpy"), each("", "_cents"))
+  given = "limit{given_code}{given_unit}"
+  key = "limit{code}{unit}"
+  meanings = (
+    vocabulary(sample().table, [given], []).name(key).meaning,
+    vocabulary(sample().table, [], [given]).name(key).meaning,
+  )
+  is_covered = code.contains(given_code) and unit.contains(given_unit)
+  expect meanings == if is_covered { (:money, :ignored) } else { (:unknown, :unknown) }
+}
+
 test "a key may name a currency" {
   expect name(each("fee_usd", "USDFee", "fee_in_usd"))
     is Name { meaning: :money, codes: ["USD"], .. }
