@@ -57,7 +57,8 @@
   that name is given with `--amount`. Even then, a number right under `rate`, `rates` or `fx` isn't
   scaled. `--amount` refuses a name that's plainly a percentage or a rate.
 - `--amount` and `--ignore` match by words, so `flat_rate` also matches `flatRate` and
-  `flat_rate_usd`. They match the names of files and folders too.
+  `flat_rate_usd`. But `fee_usd` and `fee_cents` don't match `fee`. They match the names of files
+  and folders too.
 - A mark changes only what's said of an amount. Any other number is reported, or passed over, as it
   would be without it. An amount with both kinds of mark is reported as in minor units.
 - Only spaces may stand between a figure and its mark. The 2 of `tier2` is no figure. A comma is read

@@ -21,8 +21,22 @@ pub data Name {
   is_template: Bool,
 }
 
-// The table, and the keys that the user has given a meaning, as `Name.words`.
-pub data Vocabulary { table: Table, amounts: List<List<Text>> = [], ignored: List<List<Text>> = [] }
+// The table, and the keys that the user has given a meaning.
+pub data Vocabulary { table: Table, amounts: List<Parts> = [], ignored: List<Parts> = [] }
+
+// What a key is matched by, as in its `Name`.
+pub data Parts { words: List<Text>, codes: List<Text> = [], is_minor: Bool = false }
+
+fn Name.parts(self) -> Parts { Parts { words: @words, codes: @codes, is_minor: @is_minor } }
+
+// An option's `limit` covers limit_usd, but its limit_usd doesn't cover `limit`.
+fn Parts.is_among(self, given: [Parts]) -> Bool {
+  given.any(each => {
+    each.words == @words
+      and (each.codes.is_empty() or each.codes == @codes)
+      and (@is_minor or not each.is_minor)
+  })
+}
 
 // Takes the keys that were given with --amount and with --ignore.
 pub fn vocabulary(table: Table, amounts: [Text], ignored: [Text]) -> Vocabulary {
@@ -41,8 +55,8 @@ pub fn vocabulary(table: Table, amounts: [Text], ignored: [Text]) -> Vocabulary 
 
   Vocabulary {
     table,
-    amounts: amounts.map(key => plain.name(key).words),
-    ignored: ignored.map(key => plain.name(key).words),
+    amounts: amounts.map(key => plain.name(key).parts()),
+    ignored: ignored.map(key => plain.name(key).parts()),
   }
 }
 
@@ -72,31 +86,33 @@ pub fn Vocabulary.name(self, key: Str) -> Name {
     }
   }
 
-  if @amounts.has(rest) { has_ambiguous_code = false }
+  parts = Parts { words: rest, codes, is_minor }
+  if parts.is_among(@amounts) { has_ambiguous_code = false }
   is_template = has_any(rest, words.template) or key.starts_with(".") or key.starts_with("x-")
-  Name { meaning: @meaning(rest), words: rest, is_minor, codes, has_ambiguous_code, is_template }
+  Name { meaning: @meaning(parts), words: rest, is_minor, codes, has_ambiguous_code, is_template }
 }
 
-fn Vocabulary.meaning(self, name: [Text]) -> Meaning {
+fn Vocabulary.meaning(self, parts: Parts) -> Meaning {
   // Whatever is given with --amount, a percentage, a bare rate or an exchange rate isn't money.
   // The words are spelled out here, so that dropping one from a list breaks the proof.
-  claim if result is :money | :vague and name.last() is some(last) {
+  claim if result is :money | :vague and parts.words.last() is some(last) {
     last is not "percent" | "percentage" | "pct" | "bps"
       and if last is "rate" | "rates" {
-        name.size > 1 and not name.has("exchange") and not name.has("fx")
+        parts.words.size > 1 and not parts.words.has("exchange") and not parts.words.has("fx")
       }
   }
 
   // And a key that has such a word anywhere is only money if the user says so.
-  claim if result is :money | :vague and not @amounts.any(given => given == name) {
-    every word in name {
+  claim if result is :money | :vague and not @amounts.any(given => given.words == parts.words) {
+    every word in parts.words {
       word is not "percent" | "percentage" | "pct" | "bps" | "rate" | "rates" | "exchange" | "fx"
     }
   }
 
-  if @ignored.any(given => given == name) { return :ignored }
+  name = parts.words
+  if parts.is_among(@ignored) { return :ignored }
   if is_ratio(name) { return :ratio }
-  if @amounts.any(given => given == name) {
+  if parts.is_among(@amounts) {
     // `--amount rates` lifts the doubt from the fees below it. `rates: {EUR: 0.92}` is still rates.
     is_just_a_rate = name is [word] and (words.exchange.has(word) or words.proportional.has(word))
     return if is_just_a_rate { :unknown } else { :money }

@@ -1,8 +1,12 @@
 fn sample() -> Vocabulary {
   Vocabulary {
     table: Table { places: Map.of_pairs([("USD", 2), ("TOP", 2)]) },
-    amounts: [["chargeback"], ["flat", "rate"], ["tax", "percent"]],
-    ignored: [["balance"]],
+    amounts: [
+      Parts { words: ["chargeback"] },
+      Parts { words: ["flat", "rate"] },
+      Parts { words: ["tax", "percent"] },
+    ],
+    ignored: [Parts { words: ["balance"] }],
   }
 }
 
