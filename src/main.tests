@@ -78,6 +78,25 @@ test "--amount limit_usd doesn't make every limit money" with scenarios {
   })
 }
 
+test "--amount doesn't settle the currency of price_php" with scenarios {
+  with_tool(() => {
+    write_file("t.yaml", "JPY: 0\nPHP: 2")
+    write_file("d/fees.yaml", "currency: JPY\nprice_php: 500")
+    expect run_command("{convert} --amount price_php").exit_code == 1
+    expect read_file("d/fees.yaml") == "currency: JPY\nprice_php: 500"
+  })
+}
+
+test "svc_fee isn't taken to be in Salvadoran colones" with scenarios {
+  with_tool(() => {
+    write_file("t.yaml", "JPY: 0\nSVC: 2")
+    write_file("d/fees.yaml", "currency: JPY\nsvc_fee: 500")
+    expect run_command(convert).exit_code == 1
+    expect run_command("{convert} --amount svc_fee").exit_code == 0
+    expect read_file("d/fees.yaml") == "currency: JPY\nsvc_fee_minor: 500"
+  })
+}
+
 test "--amount can lift the doubt from a block called rates, but scales no rate" with scenarios {
   with_tool(() => {
     write_file("d/fees.yaml", "currency: USD\ncard: \{rates: \{fee: 1}}\nrates: \{EUR: 0.92}\n")
