@@ -60,6 +60,21 @@ test "a key may name a currency" {
   expect name(each("all_fees", "php")) is Name { codes: [], has_ambiguous_code: false, .. }
 }
 
+test "--amount says that a key is money, or else that its code is a word, but never both" {
+  word = each(words.ambiguous_codes.keys())
+  (shape, is_plainly_money) = each(("price_X", false), ("X_deposit", false), ("X_fee", true))
+  key = shape.replace("X", word)
+  table = Table { places: Map.of_pairs([(word.upper_ascii(), 2)]) }
+  expect vocabulary(table, [], []).name(key).has_ambiguous_code
+  named = vocabulary(table, [key], []).name(key)
+  expect named.meaning == :money
+  expect named.has_ambiguous_code != is_plainly_money
+}
+
+test "a word that's given with --amount by itself is no code" {
+  expect not vocabulary(sample().table, ["top"], []).name("top").has_ambiguous_code
+}
+
 test "minor units are recognized" {
   expect name(each("fee_minor", "feeCents", "fee_in_minor_units"))
     is Name { meaning: :money, is_minor: true, .. }
