@@ -41,8 +41,9 @@
   and so do `to: eur` and `to: [EUR]`.
 - That doubt passes down to a block with no currency of its own, and to every amount in it. In a
   block with its own `currency: USD`, only the keys with `settlement` in them are still unclear.
-, such as `all`, `top` or `try`, has to stand out in capitals. Otherwise
-  it makes the currency unclear if the table has it, until its key is named with `--amount`.
+- A code that's also a word, such as `all`, `top`, `try` or `svc`, has to stand out in capitals.
+  Otherwise it makes the currency unclear if the table has it. `--amount` lifts that doubt from a key
+  that's just that word, or is money anyway like `top_up_fee`, but not from one like `price_php`.
 - A key changes with all of its values, and with every key that it overrides or that overrides it.
   That includes a key that's written twice in one mapping. If one of them has to stay, they all do.
   A value in another file than its key stays.

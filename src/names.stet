@@ -87,9 +87,16 @@ pub fn Vocabulary.name(self, key: Str) -> Name {
   }
 
   parts = Parts { words: rest, codes, is_minor }
-  if parts.is_among(@amounts) { has_ambiguous_code = false }
+  if has_ambiguous_code and @is_given_as_word(parts) { has_ambiguous_code = false }
   is_template = has_any(rest, words.template) or key.starts_with(".") or key.starts_with("x-")
   Name { meaning: @meaning(parts), words: rest, is_minor, codes, has_ambiguous_code, is_template }
+}
+
+// `--amount top` and `--amount top_up_fee` can only mean that top is a word. But price_php needs
+// the option just to be money, and may still be in pesos.
+fn Vocabulary.is_given_as_word(self, parts: Parts) -> Bool {
+  parts.is_among(@amounts)
+    and (parts.words.size == 1 or Vocabulary { table: @table }.meaning(parts) is :money)
 }
 
 fn Vocabulary.meaning(self, parts: Parts) -> Meaning {
