@@ -52,3 +52,14 @@ test "each amount that's left has its reason" {
 test "a file can't put control characters on the terminal" {
   expect not reported("fee: \"1\u{1b}[2J\n2\"").bytes.any(byte => byte < ' ')
 }
+
+test "a minimum below a percentage is reported, even as a value and a currency" {
+  expect reported(
+    "fee:\n  type: percent\n  value: 2.9\n  min_amount: \{value: 0.50, currency: USD}"
+  ) == "a.yaml:4: value: 0.50 is left, because it may be a percentage or a rate"
+}
+
+test "an amount that's joined to its code is reported" {
+  expect reported("fee: JPY500")
+    == "a.yaml:1: fee: JPY500 is left, because it isn't a plain decimal"
+}
