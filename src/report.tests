@@ -63,3 +63,15 @@ test "an amount that's joined to its code is reported" {
   expect reported("fee: JPY500")
     == "a.yaml:1: fee: JPY500 is left, because it isn't a plain decimal"
 }
+
+test "what's plainly money gets a line, however it's written and whatever is above it" {
+  above = each("note: x", "type: percent", "show_percent: true", "type: rate", "unit: cents")
+  money = each("5 USD", "USD5", "5USD", "USD 1,500.00", "$15.00", "-€5", "5,50 €", "¥500", "£ 5")
+  entry = each("price: 5", "price: \{value: 5}", "price: '{money}'", "deposit: '{money}'")
+  expect reported("currency: USD\n{above}\n{entry}").starts_with("a.yaml:3: ")
+}
+
+test "an id, a date or a variable isn't money" {
+  value = each("ch_123", "TOP10", "2024-01-05", "$\{V2}", "$", "USD", "1,000")
+  expect reported("currency: USD\nreference: '{value}'") == ""
+}
