@@ -112,6 +112,7 @@ fn Tracer.surroundings(
       label = @tree.scalar(item) else continue
       unit = roles.unit_of_label(name, label.text, @vocabulary, is_beside_value)
       around.unit = around.unit.with_another(unit)
+      if unit is :ratio { around.is_labeled_ratio = true }
     }
   }
 

@@ -77,6 +77,7 @@ pub data Surroundings {
   parent: Meaning = :unknown,     // Of the nearest key above that is more than a currency code.
   is_beside_money: Bool = false,  // The block has a currency or an amount.
   is_beside_ratio: Bool = false,
+  is_labeled_ratio: Bool = false,  // The block itself has a label such as `type: percent`.
   has_currency: Bool = false,
   is_per_currency: Bool = false,  // As in `limit: {USD: 5, EUR: 4}`.
 }
@@ -123,7 +124,12 @@ pub fn role(name: Name, around: Surroundings, value: Written) -> Role {
     :minor if name.is_minor => if is_money and has_point(value) { :split_minor } else { :minor }
     :minor => if is_suspect { :maybe_minor } else { :minor }
     :ratio if is_money and named_unit is :major => :maybe_ratio  // Only a comment says so.
-    :ratio => if is_money and name.words is not ["value"] { :maybe_ratio } else { :ratio }
+    :ratio => {
+      // `value` is the ratio itself, except in a block of money that's only below the ratio's.
+      is_the_ratio =
+        name.words is ["value"] and (around.is_labeled_ratio or around.parent is not :money)
+      if value.has_currency() or (is_money and not is_the_ratio) { :maybe_ratio } else { :ratio }
+    }
     :maybe_ratio if not name.is_fixed_amount() => {
       is_just_a_rate = name.meaning is :maybe_ratio and name.words.size == 1
       if is_suspect and not is_just_a_rate { :maybe_ratio } else { :ratio }
@@ -170,8 +176,8 @@ fn is_vague_amount(name: Name, around: Surroundings) -> Bool {
 
 // Whether a number under an unknown key is worth telling the user about.
 fn looks_like_money(name: Name, around: Surroundings, value: Written) -> Bool {
-  :number(number) = value else return false
-  if number.code is not none { return true }
+  if value.has_currency() { return true }
+  if value is not :number(_) { return false }
   if name.meaning is :counting or around.parent is :counting { return false }
   name.mentions_money()
     or around.parent is :money

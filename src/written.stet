@@ -7,10 +7,15 @@ pub type Written =
   | number(Number)
   | percentage  // 2.9%
   | word        // waived, or an id such as ch_123
-  | odd         // $12.50, 1,000 or ${FEE}, which may be an amount that we can't read
+  | price       // $12.50 or JPY500, which is money that we can't read
+  | odd         // 1,000 or ${FEE}, which may be an amount that we can't read
 
 // A decimal, with the currency code that's written before or after it, as in "12.50 USD".
 pub data Number { digits: Text, code: Text? = none, before: Text = "", after: Text = "" }
+
+pub fn Written.has_currency(self) -> Bool {
+  self is :price or (self is :number(number) and number.code is not none)
+}
 
 pub spec fn spells(number: Number, text: Str) -> Bool {
   beside = number.before.bytes + number.after.bytes
@@ -35,6 +40,7 @@ pub fn read(scalar: Scalar, table: Table) -> Written {
     return :percentage
   }
 
+  if is_price(text, table) { return :price }
   is_id = text.get(0) is some(first)
     and first.is_letter()
     and text.bytes.all(byte => byte.is_letter() or byte.is_digit() or byte == '_')
@@ -43,6 +49,14 @@ pub fn read(scalar: Scalar, table: Table) -> Written {
   } else {
     :odd
   }
+}
+
+const figure_chars = ascii_set("0123456789.,+- ")
+
+fn is_price(text: Str, table: Table) -> Bool {
+  unit = text.trim_chars(figure_chars)
+  text.bytes.any(byte => byte.is_digit())
+    and (unit is "$" | "€" | "£" | "¥" or table.places.has(unit))
 }
 
 fn read_number(text: Str, table: Table) -> Number? {
