@@ -12,6 +12,19 @@ pub type UseLog {
   lacking: List<(Id, Use)> = [],
   seen: Set<(Id, Id, Role, List<Text?>, Bool)> = Set(),
 }
+  claim every each in @seen { each.4 or has_use(@firm, each.0, each.1, each.2, each.3) }
+
+spec fn has_use(uses: Map<Id, List<Use>>, value: Id, key: Id, role: Role, codes: [Text?]) -> Bool {
+  uses.get(value) is some(own) and any use in own {
+    use.key == key and use.role == role and use.sources.map(source => source.code) == codes
+  }
+}
+
+spec fn keeps_all(before: Map<Id, List<Use>>, after: Map<Id, List<Use>>) -> Bool {
+  every value, own in before {
+    after.get(value) is some(now) and own.size <= now.size and now[..own.size] == own
+  }
+}
 
 pub spec fn has_amount_under(uses: Map<Id, List<Use>>, key: Id) -> Bool {
   any _, own in uses {
@@ -33,6 +46,14 @@ pub fn UseLog.add(edit self, value: Id, take use: Use, is_in_template: Bool) {
     }
   }
 
+  // No use is lost, except a template's that lacks a currency or a meaning.
+  claim keeps_all(old @firm, @firm)
+  claim if not is_in_template
+      or use.role is not :amount | :maybe_amount | :other
+      or (use.role is :amount and use.sources.size > 0) {
+    has_use(@firm, value, use.key, use.role, use.sources.map(source => source.code))
+  }
+
   is_lacking = is_in_template
     and (use.role is :maybe_amount | :other or (use.role is :amount and use.sources.is_empty()))
   summary = (value, use.key, use.role, use.sources.map(source => source.code), is_lacking)
@@ -42,6 +63,7 @@ pub fn UseLog.add(edit self, value: Id, take use: Use, is_in_template: Bool) {
 }
 
 pub fn UseLog.finish(self) -> Map<Id, List<Use>> {
+  claim keeps_all(@firm, result)
   claim every key: Id {
     if has_amount_under(result, key) { @has_amount_under(key) }
   }
