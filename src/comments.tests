@@ -145,3 +145,17 @@ test "a heading may follow a directive" {
 test "a year at the end of a comment's line isn't the next line's figure" {
   expect json("/* Agreed in 2024\n   Percent of the total */\n\"fee\": 2.9") == "fee%"
 }
+
+test "a comment's first word covers the included block that its own is merged with" {
+  (comment, expected) = each(
+    ("# in percent", "fee% cost%"),
+    ("# markup", "fee% cost%"),
+    ("# in cents", "fee¢ cost¢"),
+    ("# agreed", "fee+ cost+"),
+  )
+  nest = each("", "\n  visa:")
+  upper = "card: {comment}{nest}\n    fee: 1"
+  lower = "card:{nest}\n    cost: 2"
+  expect outcome(["currency: USD\ninclude: b\n{upper}", lower]) == expected
+  expect outcome(["currency: USD\ninclude: [b, c]", upper, lower]) == expected
+}
