@@ -98,6 +98,7 @@ fn Tracer.surroundings(
 ) -> Surroundings {
   var around = Surroundings {
     unit: context.unit,
+    commented: context.commented,
     parent: context.parent,
     is_beside_money: not stated.plain.is_empty(),
   }

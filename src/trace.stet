@@ -22,6 +22,7 @@ pub data Traced { uses: Map<Id, List<Use>>, rivals: Set<(Id, Id)> }
 type Context {
   scope: Scope = Scope {},
   unit: Unit = :major,
+  commented: Unit = :major,  // A merge can put a node below a comment that it isn't written under.
   parent: Meaning = :unknown,
   is_in_included_file: Bool = false,  // The file is being read by itself, as a template.
   template: Id? = none,  // The outermost key such as `defaults`, whose anchors are used elsewhere.
@@ -132,7 +133,12 @@ fn Tracer.visit(edit self, id: Id, key: Id?, context: Context) {
     :mapping(_) => @visit_block(@merger.block(tree, id), context)
     :list(items) => for item in items { @visit(item, key, context) }
     :scalar(_) => if key is some(above) {
-      around = Surroundings { unit: context.unit, marked: @marked.unit(id, above) }
+      around = Surroundings {
+        unit: context.unit,
+        commented: context.commented,
+        marked: @marked.unit(id, above),
+      }
+
       role = @role(id, above, context.scope, around)
       use = Use {
         key: above,
@@ -157,7 +163,7 @@ fn Tracer.visit_block(edit self, block: Block, context: Context) {
         continue
       }
 
-      inner = @enter(entry.key, stated, around, context)
+      inner = @enter(entry, stated, around, context)
       if @is_values(entry.value) {
         @visit_values(entry.value, entry.key, entry.key, inner, around)
       } else {
@@ -172,17 +178,19 @@ fn Tracer.visit_block(edit self, block: Block, context: Context) {
 // The context of a key's value.
 fn Tracer.enter(
   self,
-  key: Id,
+  entry: Entry,
   stated: Statements,
   around: Surroundings,
   context: Context,
 ) -> Context {
+  key = entry.key
   name = name_of(@key_names, @tree, key)
   is_below_template = context.template is some(outer) and @tree.is_before(outer, key)
   Context {
     ..context,
     scope: context.scope.for_key(stated, name, key),
     unit: around.unit.with_another(roles.unit_of(name)),
+    commented: context.commented.with_another(@first_words.own_unit(entry.value)),
     parent: if name.words.is_empty() { context.parent } else { name.meaning },
     template: if name.is_template and not is_below_template { key } else { context.template },
   }
@@ -238,7 +246,7 @@ fn Tracer.role(self, id: Id, key: Id, scope: Scope, around: Surroundings) -> Rol
 
   // A doubtful word above a flat_fee doesn't hold it back, but one right after it does.
   marked = around.marked.with_another(@first_words.own_unit(id))
-  commented = @first_words.unit(id)
+  commented = around.commented.with_another(@first_words.unit(id))
   here = Surroundings { ..around, commented, marked, has_currency: not scope.sources.is_empty() }
   roles.role(name_of(@key_names, @tree, key), here, @written(id))
 }
