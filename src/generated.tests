@@ -132,6 +132,10 @@ const lines: List<Text> = [
   "card: \{fee: 2}",
   "card: \{currency: JPY, fee: 3}",
   "card: *block",
+  "card: \{fee: 2} # markup",
+  "base_fee: 5",
+  "fee_minor: \{max: 3}",
+  "<<: !include NEXT",
   "include: NEXT",
   "include: LAST",
   "card: !include NEXT",

@@ -175,6 +175,21 @@ test "two files have to agree on the currency, however each is merged in" {
     == above + if code == "USD" { "fee_minor: 5000" } else { "fee: 50" }
 }
 
+test "a block's own amount overrides two included ones, whichever a run had saved" {
+  blocks = "currency: JPY\n<<: !include b\ninclude: c"
+  before: List<Text> = ["{blocks}\nfee: 50", "currency: USD\nfee: 1", "currency: USD\nfee: 2"]
+  after: List<Text> = [
+    "{blocks}\nfee_minor: 50",
+    "currency: USD\nfee_minor: 100",
+    "currency: USD\nfee_minor: 200",
+  ]
+  expect converted_files([
+    each(before[0], after[0]),
+    each(before[1], after[1]),
+    each(before[2], after[2]),
+  ]) == after
+}
+
 test "base_fee stays if a file with no currency includes it" {
   expect all_stay(["currency: USD\ninclude: c", "include: c", "base_fee: 50"])
 }
