@@ -29,15 +29,6 @@ fn Block.add_all(edit self, other: Block) {
   }
 }
 
-// A setting that `<<` brought from another file was included too, so it overrides no include.
-fn Block.add_beside_included(edit self, tree: Tree, file: FileId, included: Block) {
-  for name, setting in included.settings {
-    edit own = @settings.get(name) else continue
-    if own.entries.all(entry => tree.nodes[entry.key].file == file) { continue }
-    for entry in setting.entries { own.entries.push_unique(entry) }
-  }
-}
-
 pub type Merger {
   vocabulary: Vocabulary,
   bases: Map<Id, Block> = Map(),
@@ -72,7 +63,7 @@ pub fn Merger.block(edit self, tree: Tree, id: Id) -> Block {
 
   @inherit(tree, edit block, @sum(tree, merged), :replaces)
   included = @sum(tree, mapping.included)
-  block.add_beside_included(tree, tree.nodes[id].file, included)
+  @add_beside_included(tree, edit block, tree.nodes[id].file, included)
   @inherit(tree, edit block, included, :covers)
   block
 }
@@ -95,6 +86,15 @@ fn Merger.sum(edit self, tree: Tree, bases: [Id]) -> Block {
   sum
 }
 
+// An entry that `<<` brought from another file was included too, so it overrides no include.
+fn Merger.add_beside_included(self, tree: Tree, edit block: Block, file: FileId, included: Block) {
+  for name, setting in included.settings {
+    edit own = block.settings.get(name) else continue
+    local = own.entries.filter(entry => tree.nodes[entry.key].file == file)
+    for entry in @not_overridden(tree, setting.entries, local) { own.entries.push_unique(entry) }
+  }
+}
+
 type Override = replaces | covers
 
 // Gives a block the settings that it doesn't override.
@@ -107,14 +107,15 @@ fn Merger.inherit(edit self, tree: Tree, edit block: Block, lower: Block, overri
     }
 
     @add_rivals(tree, copy own.entries + setting.entries)
-    kept = setting.entries.filter(
-      entry => not own.entries.any(upper => @overrides(tree, upper.key, entry))
-    )
-    own.entries += kept
+    own.entries += @not_overridden(tree, setting.entries, own.entries)
     if override is :covers {
       for id in setting.mappings(tree) + setting.covered { own.covered.push_unique(id) }
     }
   }
+}
+
+fn Merger.not_overridden(self, tree: Tree, lower: [Entry], upper: [Entry]) -> List<Entry> {
+  lower.filter(entry => not upper.any(each => @overrides(tree, each.key, entry)))
 }
 
 // fee_minor overrides a `fee` that's yet to be converted, but no key that will keep its name.
