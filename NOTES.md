@@ -2,9 +2,21 @@
 
 ## Open questions
 - **Should a heading above a file's second YAML document cover that document?** It doesn't here,
-  since it isn't before the file's first entry. It's only about the line directly below it.
+  since it isn't before the file's first entry. It's only about the line directly below it. So
+  under `# All amounts in cents` there, `fee: 30` becomes 3000. Covering it would be safer.
 - **Does `settlement_currency: null` mean "the same as `currency`"?** It does here, so
-  `settlement_amount` is converted in that currency. A plain `currency: null` makes amounts unclear.
+  `settlement_amount` is converted in that currency. A plain `currency: null` makes amounts unclear,
+  and this one could too.
+- **Should a currency in a sibling block cast doubt?** It doesn't here. Under `currency: USD`, a case
+  with `input: {amount: 500, currency: JPY}` has its `expected: {fee: 15}` converted as dollars. Doubt
+  would leave that, but also every dollar block that stands beside one for another country.
+- **Should a code in a key outrank the `currency` beside it?** It does here, as `fee_eur` needs. So
+  beside `currency: JPY`, `non_usd_fee` is in dollars, and `ron: {balance: 5}` is in lei. All such
+  conflicts could be reported instead.
+- **Should every whole number near a currency be reported?** Under an unknown key, `deposit: 15.00`
+  is, but `deposit: 1500` isn't, even in yen. Reporting it would list every port and size too.
+- **Is it enough not to edit the files during a run?** An edit that lands while its file is being
+  saved is lost. Keeping each replaced file as a backup would save it, and leave more to clear away.
 
 ## Rules that must always hold
 1. A converted amount is worth exactly what it was. One with too many decimal places is refused, and
@@ -59,7 +71,7 @@
   scaled. `--amount` refuses a name that's plainly a percentage or a rate.
 - `--amount` and `--ignore` match by words, so `flat_rate` also matches `flatRate` and
   `flat_rate_usd`. But `fee_usd` and `fee_cents` don't match `fee`. They match the names of files
-  and folders too.
+  and folders too. An ignored key states no currency, and is no label.
 - A mark changes only what's said of an amount. Any other number is reported, or passed over, as it
   would be without it. An amount with both kinds of mark is reported as in minor units.
 - Only spaces may stand between a figure and its mark. The 2 of `tier2` is no figure. A comma is read
@@ -81,4 +93,5 @@
   mappings, and keys with no colon in braces are refused. So are nests and chains of includes more
   than 200 deep, and those that aliases and includes stack more than 1,000 deep.
 - Each file is replaced in one step. A run that's cut short may have converted only some files, and
-  the next run finishes the job. A file that was edited during the run isn't overwritten.
+  the next run finishes the job. A file that was edited during the run isn't overwritten, unless
+  the edit comes after the last look at it, just before it's saved.

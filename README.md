@@ -32,7 +32,7 @@ that's called `fee`, with nothing to mark it, looks just like money.
 
 The last three can be repeated. The exit code is 0 if nothing is left to look at, and 1 if something
 is. It's 2 for bad input, and then no file has changed. It's 3 if a file or the report couldn't be
-written. It's always safe to run the command again.
+written, though a closed pipe gives 141. It's always safe to run the command again.
 
 ## How it decides
 
@@ -95,6 +95,8 @@ value. They're about runs that don't crash.
   refused just when the text isn't a plain decimal, or has more places than the currency. A plain
   decimal is an optional sign, then digits with at most one point. It ends in a digit, and doesn't
   begin like `012`.
+- No use that was found is dropped, unless it has no currency or isn't known to be money, and is in a
+  template or in an included file that's read by itself. Recognizing those is only tested.
 - A value changes only if each of its uses is as an amount in the same single currency. It's then
   scaled by that currency's places in the table, and keeps any code that's written beside it.
 
@@ -143,6 +145,12 @@ with its new keys. Three kinds of generated input are compared with simple model
   currencies such as `settlement_currency`
 - comments of every kind
 
+Other tests try every combination of some ways to write an include, a currency, a label, a comment's
+first word or an option.
+
 Whole runs are tested by second runs, by two runs at once, and by simulated kills, power cuts and
 disk failures. test/large.sh converts 200,000 amounts, which takes a few seconds, and
 test/comments.sh leaves 100,000 marked ones.
+
+A block with thousands of entries like `settlement_currency` is slow: 4,000 of them beside 4,000
+amounts take 2 seconds. If aliases branch through such entries, each level doubles the time.

@@ -38,7 +38,8 @@ type Tracer {
   merger: Merger,
   uses: UseLog = UseLog(),
 
-  // Aliases can lead to a node in exponentially many ways, but only in a few contexts.
+  // Aliases can lead to a node in exponentially many ways, but only in a few contexts, unless
+  // each way has qualified currencies of its own.
   visited: Set<(Id, Id?, Context)> = Set(),
   visited_layers: Set<(List<Id>, List<Id>, Context)> = Set(),
 }
