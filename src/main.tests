@@ -395,3 +395,21 @@ test "an amount under the key `value` is reported if only a comment holds it bac
     ])
   })
 }
+
+test "non_usd_fee isn't in dollars" with scenarios {
+  with_tool(() => {
+    write_file(
+      "d/a.yaml",
+      "currency: JPY\nnon_usd_fee: 50\nnon_usd:\n  fee: 60\nexceptKWD: \{fee: 70}\nfee_eur: 0.50\n",
+    )
+    write_file("d/fees.yaml", "non_usd_fee: 50\n")
+    expect run_command(convert) == printed(1, [
+      "a.yaml:2: non_usd_fee: 50 -> non_usd_fee_minor: 50, in JPY (a.yaml:1)",
+      "a.yaml:4: fee: 60 -> fee_minor: 60, in JPY (a.yaml:1)",
+      "a.yaml:5: fee: 70 -> fee_minor: 70, in JPY (a.yaml:1)",
+      "a.yaml:6: fee_eur: 0.50 -> fee_eur_minor: 50, in EUR (a.yaml:6)",
+      "fees.yaml:1: non_usd_fee: 50 is left, because no currency governs it",
+      "Converted 4 amounts in 1 file, leaving 1 to look at.",
+    ])
+  })
+}
