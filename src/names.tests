@@ -60,6 +60,24 @@ test "a key may name a currency" {
   expect name(each("all_fees", "php")) is Name { codes: [], has_ambiguous_code: false, .. }
 }
 
+test "a key has each of its codes, except one that comes straight after a negation" {
+  negation = each("non", "not", "except", "excluding", "Non", "NOT")
+  key = each("", "card_") + negation + each("_", "-", " ") + each("usd", "USD", "JPY", "top", "TOP")
+  expect name(key + each("", "_fee", "_fee_minor"))
+    is Name { codes: [], has_ambiguous_code: false, .. }
+  expect name(each("eur_{key}", "{key}_fee_eur", "{key}_eur")).codes == ["EUR"]
+}
+
+test "a code counts if the word before it is no negation" {
+  expect name(each("non_card_usd", "not_in_usd", "canon_usd", "usd_non_fee")).codes == ["USD"]
+}
+
+test "an option tells one negated code from another" {
+  given = vocabulary(sample().table, ["non_usd_limit"], [])
+  expect given.name("nonUsdLimit").meaning == :money
+  expect given.name("non_eur_limit").meaning == :unknown
+}
+
 test "--amount says that a key is money, or else that its code is a word, but never both" {
   word = each(words.ambiguous_codes.keys())
   (shape, is_plainly_money) = each(("price_X", false), ("X_deposit", false), ("X_fee", true))

@@ -26,7 +26,7 @@ table Figure | text: Str | digits: Int | places: Int {
 }
 
 type Syntax = indented | braces | json
-type Kind = plain | amount | settlement | defaults | coded(Currency)
+type Kind = plain | amount | settlement | defaults | coded(Currency) | negated(Currency)
 
 // How a block takes in another: under a key, or merged with its own entries.
 type Link = apart | nested | merged
@@ -238,6 +238,7 @@ fn key_text(kind: Kind, number: Int) -> Text {
     :settlement => "n{number}_settlement_fee"
     :defaults => "n{number}_default_fee"
     :coded(currency) => "n{number}_fee_{currency.name}"
+    :negated(currency) => "n{number}_non_{currency.name}_fee"
   }
 }
 
