@@ -10,9 +10,6 @@
 - **Should a currency in a sibling block cast doubt?** It doesn't here. Under `currency: USD`, a case
   with `input: {amount: 500, currency: JPY}` has its `expected: {fee: 15}` converted as dollars. Doubt
   would leave that, but also every dollar block that stands beside one for another country.
-- **Should a code in a key outrank the `currency` beside it?** It does here, as `fee_eur` needs. So
-  beside `currency: JPY`, `non_usd_fee` is in dollars, and `ron: {balance: 5}` is in lei. All such
-  conflicts could be reported instead.
 - **Should every whole number near a currency be reported?** Under an unknown key, `deposit: 15.00`
   is, but `deposit: 1500` isn't, even in yen. Reporting it would list every port and size too.
 - **Is it enough not to edit the files during a run?** An edit that lands while its file is being
@@ -56,6 +53,8 @@
 - A code that's also a word, such as `all`, `top`, `try` or `svc`, has to stand out in capitals.
   Otherwise it makes the currency unclear if the table has it. `--amount` lifts that doubt from a key
   that's just that word, or is money anyway like `top_up_fee`, but not from one like `price_php`.
+- A negated code is an ordinary word of its key, so `--ignore non_usd_fee` doesn't match
+  `non_eur_fee`, and `non_php_fee` casts no doubt.
 - A key changes with all of its values, and with every key that it overrides or that overrides it.
   That includes a key that's written twice in one mapping. If one of them has to stay, they all do.
   A value in another file than its key stays.

@@ -43,7 +43,8 @@ that's about money. The key may hold one number, a list, or a number for each cu
 the word lists.
 
 **Its currency** is the nearest of these:
-1. A code in its value or its key, as in `12.50 USD` or `fee_usd`.
+1. A code in its value or its key, as in `12.50 USD` or `fee_usd`. In a key, a code straight after
+   `non`, `not`, `except` or `excluding` doesn't count, so `non_usd_fee` goes by the rules below.
 2. An entry beside it, such as `currency: USD`, or `settlement_currency: EUR` for
    `settlement_amount`. That entry may come from an included file or a YAML merge (`<<`).
 3. The same on a parent, or a parent's key, as in `EUR: {…}`.

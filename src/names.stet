@@ -74,6 +74,12 @@ pub fn Vocabulary.name(self, key: Str) -> Name {
       continue
     }
 
+    // A negated code is just a word, so it still tells non_usd_fee from non_eur_fee.
+    if at > 0 and words.negations.has(written[at - 1].lower_ascii()) and @table.is_currency(code) {
+      rest.push(lower)
+      continue
+    }
+
     // TOP stands out as a code by itself and in fee_TOP, but not in top_up_fee or TOP_UP_FEE.
     stands_out = word == code and (written.size == 1 or key != key.upper_ascii())
     if @table.is_currency(code) and (stands_out or not words.ambiguous_codes.has(lower)) {

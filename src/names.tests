@@ -72,6 +72,10 @@ test "a code counts if the word before it is no negation" {
   expect name(each("non_card_usd", "not_in_usd", "canon_usd", "usd_non_fee")).codes == ["USD"]
 }
 
+test "a pair keeps both of its codes after a negation, since it may hold a rate" {
+  expect name("non_USDJPY").codes == ["USD", "JPY"]
+}
+
 test "an option tells one negated code from another" {
   given = vocabulary(sample().table, ["non_usd_limit"], [])
   expect given.name("nonUsdLimit").meaning == :money

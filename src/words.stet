@@ -83,6 +83,9 @@ pub const counting = set_of("""
 // Currency codes that are just as likely to be ordinary words, as in top_up_fee.
 pub const ambiguous_codes = set_of("all top try cup pen mad bob gel mop rub sos php amd svc")
 
+// A code straight after one of these isn't the key's currency, as in non_usd_fee.
+pub const negations = set_of("non not except excluding")
+
 // These may follow the word currency in a key that says which one is meant, as in currency_id.
 pub const currency_details = set_of("id name symbol sign code iso num number numeric alpha 3 4217")
 
