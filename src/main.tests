@@ -413,3 +413,34 @@ test "non_usd_fee isn't in dollars" with scenarios {
     ])
   })
 }
+
+test "a later document's heading marks that document's amounts" with scenarios {
+  with_tool(() => {
+    write_file(
+      "d/fees.yaml",
+      """
+        currency: USD
+        fee: 0.30
+        ---
+        # All amounts in cents
+        currency: USD
+        fee: 30
+        ---
+        currency: USD
+        fee: 0.40
+
+        # Stored as minor units
+        ---
+        currency: EUR
+        card: \{fee: 25}
+        """,
+    )
+    expect run_command(convert) == printed(1, [
+      "fees.yaml:2: fee: 0.30 -> fee_minor: 30, in USD (fees.yaml:1)",
+      "fees.yaml:6: fee: 30 {as_minor}",
+      "fees.yaml:9: fee: 0.40 -> fee_minor: 40, in USD (fees.yaml:8)",
+      "fees.yaml:14: fee: 25 {as_minor}",
+      "Converted 2 amounts in 1 file, leaving 2 to look at.",
+    ])
+  })
+}
