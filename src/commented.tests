@@ -42,9 +42,14 @@ data Comment { word: Word, figure: Figure?, sentence: Sentence, is_loud: Bool }
 data Comments { apart: Comment?, above: Comment?, beside: Comment? }
 
 data Line { figure: Figure, comments: Comments }
-data Parent { comments: Comments, lines: [Line; 2] }
+
+// The comments on a `---` line, and one between it and the document's first entry.
+data Document { comments: Comments, below: Comment? }
+
+// In YAML, any parent but the first may start a new document.
+data Parent { document: Document?, comments: Comments, lines: [Line; 2] }
 type Syntax = yaml | yaml_list | json
-data Sketch { syntax: Syntax, is_crlf: Bool, heading: Comment?, parents: [Parent; 2] }
+data Sketch { syntax: Syntax, is_crlf: Bool, heading: Comment?, parents: [Parent; 3] }
 
 const keys: List<Text> = ["price", "fixed_fee"]
 
@@ -55,9 +60,19 @@ fn is_about(drawn: Comment?, number: Figure, is_minor: Bool) -> Bool {
   [number.hundredths, number.hundredths * comment.word.parts].has(figure.hundredths)
 }
 
-fn Sketch.why_left(self, parent: Parent, line: Line) -> Text? {
+fn Sketch.why_left(self, document: Document?, parent: Parent, line: Line) -> Text? {
   own = [line.comments.above, line.comments.beside]
-  reaching = [own[0], own[1], parent.comments.above, parent.comments.beside, @heading]
+  var reaching: List<Comment?> = [
+    own[0],
+    own[1],
+    parent.comments.above,
+    parent.comments.beside,
+    @heading,
+  ]
+  if document is some(later) {
+    reaching += [later.comments.above, later.comments.beside, later.below]
+  }
+
   if reaching.any(comment => is_about(comment, line.figure, is_minor: true)) {
     return "it may be in minor units already"
   }
@@ -96,7 +111,16 @@ fn Sketch.write(self, is_converted: Bool) -> (Text, List<Text>) {
   if @heading is some(heading) { lines += [@worded(heading), ""] }
   lines += if is_json { [`{`, `"currency": "USD",`] } else { ["---", "currency: USD"] }
   if @syntax is :yaml_list { lines.push("cases:") }
+  var document: Document? = none
   for index, parent in @parents {
+    if index > 0 and not is_json and parent.document is some(later) {
+      document = later
+      lines += @commented("---", later.comments)
+      if later.below is some(below) { lines += ["", @worded(below), ""] }
+      lines.push("currency: USD")
+      if @syntax is :yaml_list { lines.push("cases:") }
+    }
+
     opening = match @syntax {
       :yaml => "part{index}:"
       :yaml_list => "- name: a"
@@ -105,7 +129,7 @@ fn Sketch.write(self, is_converted: Bool) -> (Text, List<Text>) {
 
     lines += @commented(opening, parent.comments)
     for at, line in parent.lines {
-      why = @why_left(parent, line)
+      why = @why_left(document, parent, line)
       var key = keys[at], number = "{line.figure.text}"
       if is_converted and why is none {
         key += "_minor"

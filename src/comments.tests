@@ -99,6 +99,33 @@ test "a heading covers just its own file, wherever that's included" {
   expect outcome(["// All in cents\n\{\"include\": \"b\"}", `{"cost": "2 USD"}`], "json") == "cost+"
 }
 
+test "a document's heading covers just that document, however it starts" {
+  start = each(
+    "---\n# All in cents\n",
+    "--- # All in cents\n",
+    "  # All in cents\n---\n",
+    "--- &a\n# All in cents\n",
+    "---\n# All in cents\n---\n",
+    "...\n%YAML 1.2\n# All in cents\n---\n",
+    "...\n# All in cents\n",
+  )
+  body = each("a: b\ncost: 2 USD", "- a\n- cost: 2 USD", "\{\na: b,\ncost: 2 USD}")
+  expect yaml("fee: 1\n{start}{body}\n{each("---", "...")}\nprice: 3 USD") == "fee+ cost¢ price+"
+}
+
+test "a comment that's only near a document's start isn't its heading" {
+  start = each("a: b # all in cents\n---", "--- # all in cents\n---", "---\na: b\n# all in cents")
+  expect yaml("{start}\ncurrency: USD\nfee: 1") == "fee+"
+}
+
+test "a document's heading doesn't cover a file that it includes" {
+  start = each(
+    "---\n# All in cents\ninclude: b\nfee: 1 USD",
+    "# All in cents\n--- \{include: b, fee: 1 USD}",
+  )
+  expect outcome(["a: b\n{start}", "cost: 2 USD"]) == "fee¢ cost+"
+}
+
 test "a mark above aliases that multiply doesn't take long" {
   var text = "a0: &a0 \{fee: 1}\n"
   for n in 1..60 {
