@@ -1,9 +1,6 @@
 # Notes
 
 ## Open questions
-- **Should a heading above a file's second YAML document cover that document?** It doesn't here,
-  since it isn't before the file's first entry. It's only about the line directly below it. So
-  under `# All amounts in cents` there, `fee: 30` becomes 3000. Covering it would be safer.
 - **Does `settlement_currency: null` mean "the same as `currency`"?** It does here, so
   `settlement_amount` is converted in that currency. A plain `currency: null` makes amounts unclear,
   and this one could too.
@@ -83,7 +80,8 @@
   all that those lead to, even what's overridden there.
 - A list item's dash and an opening bracket make a parent's line, and so do `<<` and `include`. So in
   `- fee: 30  # in cents`, the whole item is covered. A parent's mark follows aliases and includes.
-  A heading doesn't, even directly above `include`.
+  A file's or a document's heading doesn't, even directly above `include`.
+- A document that follows `...` with no `---` has a heading too: the comments before its first entry.
 - Files that end in .yaml, .yml or .json are read. Hidden ones aren't, and links aren't followed. Uses
   in a file that isn't read can't be seen, and nor can those through other keys, as in `parent: a.yaml`.
 - A file that can't be read stops the run. So does an include that's circular, that isn't among the

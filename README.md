@@ -74,8 +74,11 @@ This rule holds for YAML and JSON alike.
 - **A number's comments** are the one at the end of its line, and the comment lines directly above
   that line, up to a blank line or a line with anything else on it.
 - **A mark of minor units reaches further.** On or directly above a parent's line, it covers all
-  that's below that parent. Before a file's first entry, it covers that file's own amounts. A mark
-  of a percentage or a rate has no such reach, since headings often mention them.
+  that's below that parent. Before a file's first entry, it covers that file's own amounts. In a later
+  YAML document's heading, it covers just that document's own. A mark of a percentage or a rate has
+  no such reach, since headings often mention them.
+- **A document's heading** is the comments from its `---` line to its first entry, and the comment
+  lines directly above that `---`.
 
 The first word of a comment right after a key, a value or a closing bracket also counts, as it would
 in a key. So `fee: 1.5  # markup` is left, and so is all that's below `fees:  # in percent`.
@@ -151,7 +154,7 @@ first word or an option.
 
 Whole runs are tested by second runs, by two runs at once, and by simulated kills, power cuts and
 disk failures. test/large.sh converts 200,000 amounts, which takes a few seconds, and
-test/comments.sh leaves 100,000 marked ones.
+test/comments.sh leaves 125,000 marked ones.
 
 A block with thousands of entries like `settlement_currency` is slow: 4,000 of them beside 4,000
 amounts take 2 seconds. If aliases branch through such entries, each level doubles the time.

@@ -5,22 +5,29 @@ part of reader
 type Lead = document_start | key | dash
 
 fn Reader.yaml_documents(edit self) -> List<Id> {
-  var roots = List<Id>()
+  var roots = List<Id>(), start = 0
   loop {
     @skip_blank()
     if @peek() is none { return roots }
     if @sees("%") or @sees_marker("...") {
       @skip_line_and_comment()
+      start = @at
       continue
     }
 
-    if @sees_marker("---") { @at += 3 }
+    if @sees_marker("---") {
+      start = @at
+      @at += 3
+    }
+
     @anchors = Map()
     roots.push(@block_node(-1, :document_start))
     @skip_blank()
     if not @ends_document() {
       fail @error("this doesn't line up with what comes before it")
     }
+
+    @tree.files[@file].yaml_documents.push(Span { start, end: @at })
   }
 }
 

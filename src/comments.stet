@@ -15,39 +15,53 @@ pub fn Marked.unit(self, value: Id, nearest_key: Id) -> Unit {
 }
 
 pub fn find_marked(tree: Tree, table: Table) -> Marked {
-  var marker = Marker { tree, table }
+  var marker = Marker { tree, table, roots: Set.of(tree.files.flat_map(file => file.roots)) }
   for file in tree.files { marker.mark_file(file) }
   marker.marked
 }
 
-type Marker { tree: read Tree, table: read Table, marked: Marked = Marked {} }
+type Marker { tree: read Tree, table: read Table, roots: Set<Id>, marked: Marked = Marked {} }
 
 fn Marker.mark_file(edit self, file: File) {
-  first_entry =
-    file.mentions.first_where(each => not file.roots.has(each.value))?.at else file.text.size
-  var heading = ""
+  whole = Span { start: 0, end: file.text.size }
+  first_entry = @first_entry(file, whole)
+  var headings = Map<Span, Text>()  // By the text that each one covers.
   for passage in passages(file) {
     text = file.text[passage.start..passage.end]
-    is_heading = passage.start < first_entry
-    if is_heading { heading.add("{text}\n") }
+    headed = if passage.start < first_entry { some(whole) } else { @headed_document(file, passage) }
+    if headed is some(covered) { headings.get_or_insert(covered, "").add("{text}\n") }
     found = marks.read(text)
     if found.is_empty() { continue }
     for mention in mentions_in(file, subject(file, passage)) {
-      if not (is_heading and @is_whole_file(file, mention.value)) { @mark(mention, found) }
+      if headed is none or not @is_whole_document(mention.value) { @mark(mention, found) }
     }
   }
 
-  found = marks.read(heading)
-  if found.is_empty() { return }
-  for mention in file.mentions {
-    if @unit_for(mention.value, found) is :minor { @add(mention.value, none, :minor) }
+  for covered, heading in headings {
+    found = marks.read(heading)
+    if found.is_empty() { continue }
+    for mention in mentions_in(file, covered) {
+      if @unit_for(mention.value, found) is :minor { @add(mention.value, none, :minor) }
+    }
   }
 }
 
-// Whether this is the file's root, or names a file to merge into it. A heading may stand directly
-// above either, and is still only about the file's own amounts.
-fn Marker.is_whole_file(self, file: File, id: Id) -> Bool {
-  file.roots.has(id)
+// The document whose heading a passage is part of. One directly above `---` is about that line.
+fn Marker.headed_document(self, file: File, passage: Span) -> Span? {
+  about = subject(file, passage).start
+  started = file.yaml_documents.partition_point(each => each.start <= about)
+  document = try file.yaml_documents.get(started - 1)
+  if passage.start < @first_entry(file, document) { document } else { none }
+}
+
+fn Marker.first_entry(self, file: File, span: Span) -> Int {
+  mentions_in(file, span).first_where(each => not @roots.has(each.value))?.at else span.end
+}
+
+// Whether this is a document's root, or names a file to merge into it. A heading may stand directly
+// above either, and is still only about the amounts that are written below it.
+fn Marker.is_whole_document(self, id: Id) -> Bool {
+  @roots.has(id)
     or @tree.items(id).any(item => @tree.includes.has(item) and @tree.scalar(item)?.tag is none)
 }
 

@@ -19,7 +19,9 @@ pub data File {
   roots: List<Id> = [],
   is_included: Bool = false,
 
-  // Both are in the order of the text.
+  // These are in the order of the text. A YAML document starts at its `---`, or without one, where
+  // the document before it ended.
+  yaml_documents: List<Span> = [],
   comments: List<Span> = [],
   mentions: List<Mention> = [],
 }

@@ -16,6 +16,10 @@ awk -v count=25000 'BEGIN {
 
   for (n = 1; n <= count; n++) printf "- fee: %d USD  # or %d%%\n", n, n > "settings/lines.yaml"
 
+  file = "settings/documents.yaml"
+  print "note: none" > file
+  for (n = 1; n <= count; n++) printf "---\n# All in cents\ncurrency: USD\nfee: %d\n", n > file
+
   file = "settings/one_line.json"
   printf "[" > file
   for (n = 1; n <= count; n++) printf "{\"fee\": \"%d USD\" /* or %d%% */}, ", n, n > file
@@ -28,4 +32,4 @@ status=0
 "$PROGRAM" settings --table places.yaml > report || status=$?
 test "$status" = 1
 diff -r expected settings
-test "$(tail -n 1 report)" = "Converted 0 amounts in 0 files, leaving 100,000 to look at."
+test "$(tail -n 1 report)" = "Converted 0 amounts in 0 files, leaving 125,000 to look at."
