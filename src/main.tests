@@ -444,3 +444,66 @@ test "a later document's heading marks that document's amounts" with scenarios {
     ])
   })
 }
+
+const as_unclear = "is left, because its currency is unclear:"
+
+test "a result is left if the rest of its example states another currency" with scenarios {
+  with_tool(() => {
+    write_file(
+      "d/fees.yaml",
+      "currency: USD\ntokyo:\n  settings: !include jp.yaml\n  expected_fee: 15\n",
+    )
+    write_file("d/jp.yaml", "currency: JPY\nfixed_fee: 10\n")
+    write_file(
+      "d/pay.json",
+      """
+        \{"currency": "USD",
+         "request": \{"body": \{"amount": 1.250, "currency": "KWD"}},
+         "response": \{"lines": [\{"amount": 0.05}]}}
+        """,
+    )
+    expect run_command(convert) == printed(1, [
+      "fees.yaml:4: expected_fee: 15 {as_unclear} USD (fees.yaml:1) or JPY (jp.yaml:1)",
+      "jp.yaml:2: fixed_fee: 10 -> fixed_fee_minor: 10, in JPY (jp.yaml:1)",
+      "pay.json:2: amount: 1.250 -> amount_minor: 1250, in KWD (pay.json:2)",
+      "pay.json:3: amount: 0.05 {as_unclear} USD (pay.json:1) or KWD (pay.json:2)",
+      "Converted 2 amounts in 2 files, leaving 2 to look at.",
+    ])
+  })
+}
+
+test "an example casts no doubt on a result's own currency, or on another block" with scenarios {
+  with_tool(() => {
+    write_file(
+      "d/a.yaml",
+      """
+        currency: USD
+        cases:
+          - input: \{amount: 500, currency: JPY}
+            expected: \{fee: 0.15, currency: USD}
+          - input: \{amount: 700, currency: JPY}
+            expected_currency: EUR
+            expected_fee: 0.20
+          - input: \{amount: 5.00, currency: USD}
+            expected: \{fee: 0.45}
+        countries:
+          us: \{fee: 0.30}
+          jp: \{fee: 40, currency: JPY}
+        """,
+    )
+    write_file("d/fees.yaml", "input: \{amount: 500, currency: JPY}\nexpected: \{fee: 15}\n")
+    expect run_command(convert) == printed(1, [
+      "a.yaml:3: amount: 500 -> amount_minor: 500, in JPY (a.yaml:3)",
+      "a.yaml:4: fee: 0.15 -> fee_minor: 15, in USD (a.yaml:4)",
+      "a.yaml:5: amount: 700 -> amount_minor: 700, in JPY (a.yaml:5)",
+      "a.yaml:7: expected_fee: 0.20 -> expected_fee_minor: 20, in EUR (a.yaml:6)",
+      "a.yaml:8: amount: 5.00 -> amount_minor: 500, in USD (a.yaml:8)",
+      "a.yaml:9: fee: 0.45 -> fee_minor: 45, in USD (a.yaml:1)",
+      "a.yaml:11: fee: 0.30 -> fee_minor: 30, in USD (a.yaml:1)",
+      "a.yaml:12: fee: 40 -> fee_minor: 40, in JPY (a.yaml:12)",
+      "fees.yaml:1: amount: 500 -> amount_minor: 500, in JPY (fees.yaml:1)",
+      "fees.yaml:2: fee: 15 is left, because no currency governs it",
+      "Converted 9 amounts in 2 files, leaving 1 to look at.",
+    ])
+  })
+}
