@@ -26,7 +26,7 @@ table Figure | text: Str | digits: Int | places: Int {
 }
 
 type Syntax = indented | braces | json
-type Kind = plain | amount | settlement | defaults | coded(Currency) | negated(Currency)
+type Kind = plain | amount | settlement | defaults | expected | coded(Currency) | negated(Currency)
 
 // How a block takes in another: under a key, or merged with its own entries.
 type Link = apart | nested | merged
@@ -120,8 +120,52 @@ fn Sketch.stated(self, block: Int, statement: fn(Block) -> Currency?) -> List<Cu
   @stating(block, statement).map(member => statement(@blocks[member]))
 }
 
-// One key on the way down to an amount, with what's stated beside it.
-data Step { key: Kind, currency: List<Currency?>, settlement: List<Currency?> }
+// What a key holds: a block's amount, a child block, or one that's aliased or included.
+type Held = amount(Int) | child(Int) | linked(Int)
+
+// The keys that lead to amounts, in a block and those that are merged into it.
+fn Sketch.keys(self, block: Int) -> List<(Kind, Held)> {
+  var keys = List<(Kind, Held)>()
+  for member in Set.of(@members(block)) {
+    keys.push((@blocks[member].amount_key, :amount(member)))
+    if @aliased_amount(member) is some(other) { keys.push((:plain, :amount(other))) }
+    for child in @children(member) { keys.push((@blocks[child].key, :child(child))) }
+    for linked in [@aliased(member, :nested), @included(member, :nested)] {
+      if linked is some(other) { keys.push((:plain, :linked(other))) }
+    }
+  }
+
+  keys
+}
+
+// Every currency that's stated anywhere in a block, leaving out one of its `keys`.
+fn Sketch.stated_within(self, block: Int, skipped: Int? = none) -> List<Currency?> {
+  var found = @stated(block, drawn => drawn.currency) + @stated(block, drawn => drawn.settles_in())
+  for at, (key, held) in @keys(block) {
+    if skipped != at { found += @stated_by(key, held) }
+  }
+
+  found
+}
+
+fn Sketch.stated_by(self, key: Kind, held: Held) -> List<Currency?> {
+  var found = List<Currency?>()
+  if key is :coded(code) { found.push(code) }
+  match held {
+    :amount(block) => if @blocks[block].own_code() is some(:coded(code)) { found.push(code) }
+    :child(block) | :linked(block) => found += @stated_within(block)
+  }
+
+  found
+}
+
+// One key on the way down to an amount, with what's stated beside it, and within what's beside it.
+data Step {
+  key: Kind,
+  currency: List<Currency?>,
+  settlement: List<Currency?>,
+  within_others: List<Currency?>,
+}
 
 // The currencies that might govern the last key, by README.md and NOTES.md. None is an unknown one.
 fn candidates(path: [Step]) -> List<Currency?> {
@@ -136,6 +180,7 @@ fn candidates(path: [Step]) -> List<Currency?> {
     if step.key is :settlement { found += outer.settlement }
   }
 
+  if step.key is :expected and not found.is_empty() { found += step.within_others }
   if step.settlement.is_empty() or (step.key is :amount and not step.currency.is_empty()) {
     return found
   }
@@ -146,37 +191,30 @@ fn candidates(path: [Step]) -> List<Currency?> {
 // Follows every path from a block, and lists each amount with each currency that it's met under.
 // `templates` are the blocks on the path that are under a key for one.
 fn Sketch.meetings(self, block: Int, path: [Step], templates: [Int]) -> List<Meeting> {
-  members = @members(block)
-  beside = Step {
-    key: :plain,
-    currency: @stated(block, drawn => drawn.currency),
-    settlement: @stated(block, drawn => drawn.settles_in()),
-  }
-
   var met = List<Meeting>()
-  for member in members {
-    for (drawn, key) in [
-      (some(member), @blocks[member].amount_key),
-      (@aliased_amount(member), Kind.plain),
-    ] {
-      amount = drawn else continue
-      currencies = candidates(path + [Step { ..beside, key: @blocks[amount].own_code() else key }])
-      is_in_template = (key is :defaults and @has_amount_alias(amount))
-        or templates.any(template => @is_lent_by(template, amount))
-      if not (is_in_template and currencies.is_empty()) { met.push(Meeting { amount, currencies }) }
+  for at, (key, held) in @keys(block) {
+    step = Step {
+      key,
+      currency: @stated(block, drawn => drawn.currency),
+      settlement: @stated(block, drawn => drawn.settles_in()),
+      within_others: @stated_within(block, skipped: at),
     }
 
-    for child in @children(member) {
-      key = @blocks[child].key
-      met += @meetings(
+    match held {
+      :amount(amount) => {
+        currencies = candidates(path + [Step { ..step, key: @blocks[amount].own_code() else key }])
+        is_in_template = (key is :defaults and @has_amount_alias(amount))
+          or templates.any(template => @is_lent_by(template, amount))
+        if not (is_in_template and currencies.is_empty()) {
+          met.push(Meeting { amount, currencies })
+        }
+      }
+      :child(child) => met += @meetings(
         child,
-        path + [Step { ..beside, key }],
+        path + [step],
         if key is :defaults { templates + [child] } else { copy templates },
       )
-    }
-
-    for linked in [@aliased(member, :nested), @included(member, :nested)] {
-      if linked is some(other) { met += @meetings(other, path + [beside], templates) }
+      :linked(other) => met += @meetings(other, path + [step], templates)
     }
   }
 
@@ -237,6 +275,7 @@ fn key_text(kind: Kind, number: Int) -> Text {
     :amount => "amount{"_".repeat(number)}"
     :settlement => "n{number}_settlement_fee"
     :defaults => "n{number}_default_fee"
+    :expected => "n{number}_expected_fee"
     :coded(currency) => "n{number}_fee_{currency.name}"
     :negated(currency) => "n{number}_non_{currency.name}_fee"
   }

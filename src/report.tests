@@ -75,3 +75,16 @@ test "an id, a date or a variable isn't money" {
   value = each("ch_123", "TOP10", "2024-01-05", "$\{V2}", "$", "USD", "1,000")
   expect reported("currency: USD\nreference: '{value}'") == ""
 }
+
+test "a result's own currency is named first, then each other where it's first stated" {
+  text = """
+    first:
+      note: 1 KWD
+      to: JPY
+    expected_fee: 15
+    second: \{currency: [EUR, JPY, KWD, USD]}
+    currency: USD
+    """
+  expect reported(text)
+    .ends_with("unclear: USD (a.yaml:6) or KWD (a.yaml:2) or JPY (a.yaml:3) or EUR (a.yaml:5)")
+}

@@ -230,3 +230,10 @@ test "a word that holds a number back in its key does so in every kind of label"
   expect stays("currency: USD\nfees:\n- \{{label.replace("WORD", word)}, value: 30}")
   expect not stays("currency: USD\nfees:\n- \{{label.replace("WORD", "card")}, value: 30}")
 }
+
+test "a result stays if its input has another currency once includes are deeply merged" {
+  example = "currency: USD\ninclude: b\ninput: \{body: \{OWN}}\nexpected_fee: 15"
+  base = "input: \{body: \{currency: JPY}}"
+  expect all_stay([example.replace("OWN", "card: visa"), base])
+  expect not all_stay([example.replace("OWN", "currency: USD"), base])
+}

@@ -169,3 +169,88 @@ test "a key that's a pair of currencies has both, however they're joined" {
   expect uses_in("currency: USD\n{each("USD/JPY", "usd_jpy", "USDJPY", "usdjpy")}: \{price: 150}")
     == "150=USD/JPY"
 }
+
+// The currencies in question for the amount 15, in an example that's under dollars.
+fn candidates(example: Str) -> Text {
+  uses_in("currency: USD\njp: &jp \{currency: JPY}\ncase: \{{example}}")
+    .words()
+    .filter_map(use => use.strip_prefix("15="))
+    .join(" ")
+}
+
+test "a result is known by a whole word, and its amounts may be at any depth" {
+  shape = each("KEY_fee: 15", "KEY: \{fee: 15}", "the-KEY: [\{lines: \{fees: [15]}}]")
+  example = "input: \{currency: JPY}, {shape}"
+  word = each("expected", "expect", "output", "Result", "RESPONSE")
+  expect candidates(example.replace("KEY", word)) == "USD/JPY"
+  expect candidates(example.replace("KEY", each("unexpected", "results", "us"))) == "USD"
+}
+
+const ways_to_state_yen: List<Text> = [
+  "currency: JPY",
+  "currency: \{code: jpy}",
+  "settlement_currency: JPY",
+  "to: [JPY]",
+  "args: [[500, JPY]]",
+  "price: 500 JPY",
+  "price_minor: JPY 500",
+  "price: JPY500",
+  "price: '1,000 jpy'",
+  "price_jpy: 500",
+  "price: \{JPY: 500}",
+  "JPY: \{price: 500}",
+  "<<: *jp",
+  "settings: *jp",
+]
+
+test "a currency that's stated beside a result casts doubt, however and however deep" {
+  place = each("\{ENTRY}", "\{body: \{ENTRY}}", "[x, [\{ENTRY}]]", "\{currency: USD, a: \{ENTRY}}")
+  other = "{each("input", "response")}: {place.replace("ENTRY", each(ways_to_state_yen))}"
+  expect candidates(
+    each("{other}, expected: \{fee: 15}", "expected_fee: 15, currency: USD, {other}")
+  ) == "USD/JPY"
+}
+
+test "so does one that can't be read" {
+  entry = each("currency: !env CUR", "currency_symbol: ¥", "price: ¥500")
+  expect candidates("input: \{{entry}}, expected_fee: 15") == "USD/?"
+}
+
+test "what states no other currency casts no doubt on a result" {
+  entry =
+    each("currency: USD", "non_jpy_fee: 1", "scope: all", "id: TOP10", "<<: *jp, currency: USD")
+  expect candidates("input: \{{entry}}, expected_fee: 15") == "USD"
+  expect candidates("expected: \{fee: 15, other: *jp}") == "USD"
+}
+
+test "a result may state its own currency" {
+  own = each(
+    "expected: \{currency: USD, a: \{fee: 15}}",
+    "expected: \{fee_currency: USD, fee: 15}",
+    "expected: \{fee_usd: 15}",
+    "expected: \{fee: \{USD: 15}}",
+    "expected_usd: \{fee: 15}",
+    "expected_currency: USD, expected: \{fee: 15}",
+    "output_fee_currency: USD, output_fee: 15",
+  )
+  expect candidates("input: *jp, {own}") == "USD"
+}
+
+test "a currency that's stated for more than the result comes from outside it" {
+  example = each(
+    "input: *jp, fee_currency: USD, expected_fee: 15",
+    "USD: \{input: *jp, expected_fee: 15}",
+    "expected_currency: USD, a: \{input: *jp, expected_fee: 15}",
+    "expected: \{currency: USD, request: *jp, response: \{fee: 15}}",
+  )
+  expect candidates(example) == "USD/JPY"
+}
+
+test "a result beside aliases that multiply doesn't take long" {
+  var text = "a0: &a0 [*jp]"
+  for n in 1..60 {
+    text.add(", a{n}: &a{n} \{input: *a{n - 1}, output: *a{n - 1}}")
+  }
+
+  expect candidates("{text}, expected_fee: 15") == "USD/JPY"
+}
