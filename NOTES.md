@@ -4,9 +4,6 @@
 - **Does `settlement_currency: null` mean "the same as `currency`"?** It does here, so
   `settlement_amount` is converted in that currency. A plain `currency: null` makes amounts unclear,
   and this one could too.
-- **Should a currency in a sibling block cast doubt?** It doesn't here. Under `currency: USD`, a case
-  with `input: {amount: 500, currency: JPY}` has its `expected: {fee: 15}` converted as dollars. Doubt
-  would leave that, but also every dollar block that stands beside one for another country.
 - **Should every whole number near a currency be reported?** Under an unknown key, `deposit: 15.00`
   is, but `deposit: 1500` isn't, even in yen. Reporting it would list every port and size too.
 - **Is it enough not to edit the files during a run?** An edit that lands while its file is being
@@ -24,6 +21,8 @@
    which. A dry run changes nothing at all.
 6. A number that a comment marks as a percentage, a rate or minor units is never scaled. When an
    amount is left for that reason, I'm told.
+7. An example's result is never scaled in an inherited currency while the rest of that example
+   states another, and I'm told.
 
 ## Other rules
 - Zeros at the end count as decimal places, so 12.500 USD and 500.00 JPY are refused.
@@ -50,6 +49,13 @@
 - A code that's also a word, such as `all`, `top`, `try` or `svc`, has to stand out in capitals.
   Otherwise it makes the currency unclear if the table has it. `--amount` lifts that doubt from a key
   that's just that word, or is money anyway like `top_up_fee`, but not from one like `price_php`.
+- Beside a result, an entry states every currency that's in force within it: in its keys, including
+  its own and a catalog's, in values such as `500 JPY` or `JPY500`, and in entries such as `to: JPY`.
+  One that can't be read, such as `${CURRENCY}` or the symbol in `$5`, counts as a different one.
+- A code in a result's key is the result's own currency. So is one beside it whose key has the
+  result's word, such as `output_fee_currency`. `fee_currency` isn't, nor a parent's
+  `expected_currency`.
+- The currencies that cast doubt on a result are named in the order of their files and lines.
 - A negated code is an ordinary word of its key, so `--ignore non_usd_fee` doesn't match
   `non_eur_fee`, and `non_php_fee` casts no doubt.
 - A key changes with all of its values, and with every key that it overrides or that overrides it.

@@ -50,6 +50,12 @@ the word lists.
 3. The same on a parent, or a parent's key, as in `EUR: {…}`.
 4. The currency at the place where its file is included.
 
+**A result** is a key with the word `expected`, `expect`, `output`, `result` or `response` in it. An
+amount that it holds, at any depth, is unclear if it takes its currency from outside the result,
+while an entry beside the result states a different one anywhere within it, even through an include
+or an alias. So under USD, `expected: {fee: 15}` is left and reported beside `input: {currency: JPY}`.
+To settle it, state the currency inside the result, or put `expected_currency` beside it.
+
 **A file is included** by `key: !include a.yaml`, or merged in by `include: a.yaml`, which may be a
 list. `includes`, `$include`, `$ref`, `extends`, `import` and `imports` work like `include`. A path
 is relative to the file that it's in.

@@ -25,14 +25,16 @@ fn Tracer.implied_qualifier(self, name: Name, value: Id) -> List<Text>? {
   if @has_code(value) { scope.implied_qualifier(name) } else { none }
 }
 
-// Whether a scalar, or an item of a list, is plainly a currency's code. `all` and `Ron` aren't.
+// Whether a scalar, or an item of a list, is plainly a currency's code.
 fn Tracer.has_code(self, value: Id) -> Bool {
-  @tree.items(value).any(item => {
-    text = @tree.scalar(item)?.text else ""
-    code = text.upper_ascii()
-    @vocabulary.table.is_currency(code)
-      and (text == code or (text == text.lower_ascii() and not words.ambiguous_codes.has(text)))
-  })
+  @tree.items(value).any(item => @is_plainly_code(@tree.scalar(item)?.text else ""))
+}
+
+// JPY and jpy are, but `all` and `Ron` aren't.
+fn Tracer.is_plainly_code(self, text: Str) -> Bool {
+  code = text.upper_ascii()
+  @vocabulary.table.is_currency(code)
+    and (text == code or (text == text.lower_ascii() and not words.ambiguous_codes.has(text)))
 }
 
 // `currency_symbol: ¥` and `unit: try` show that there's a currency, but don't settle which.

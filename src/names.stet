@@ -19,6 +19,7 @@ pub data Name {
   codes: List<Text>,
   has_ambiguous_code: Bool,
   is_template: Bool,
+  is_result: Bool,
 }
 
 // The table, and the keys that the user has given a meaning.
@@ -95,7 +96,15 @@ pub fn Vocabulary.name(self, key: Str) -> Name {
   parts = Parts { words: rest, codes, is_minor }
   if has_ambiguous_code and @is_given_as_word(parts) { has_ambiguous_code = false }
   is_template = has_any(rest, words.template) or key.starts_with(".") or key.starts_with("x-")
-  Name { meaning: @meaning(parts), words: rest, is_minor, codes, has_ambiguous_code, is_template }
+  Name {
+    meaning: @meaning(parts),
+    words: rest,
+    is_minor,
+    codes,
+    has_ambiguous_code,
+    is_template,
+    is_result: has_any(rest, words.results),
+  }
 }
 
 // `--amount top` and `--amount top_up_fee` can only mean that top is a word. But price_php needs

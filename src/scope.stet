@@ -2,7 +2,7 @@
 // statements that are equally near have to agree.
 import ./names { Name }
 import ./tree { Id }
-import ./words { currency_details }
+import ./words { currency_details, results }
 
 // A place that states a currency. There's no code if it can't be told which one is meant.
 pub data Source { code: Text?, at: Id }
@@ -23,6 +23,15 @@ pub fn Statements.add(edit self, words: [Text], sources: [Source]) {
 
 pub fn Statements.has(self, words: [Text]) -> Bool {
   if words.is_empty() { not @plain.is_empty() } else { @qualified.any(each => each.words == words) }
+}
+
+pub fn Statements.sources(self) -> List<Source> {
+  @plain + @qualified.flat_map(each => each.sources)
+}
+
+// Whether an entry such as `expected_currency` is about this result.
+fn Statements.settles_result(self, name: Name) -> Bool {
+  @qualified.any(each => each.applies_to(name) and each.words.any(word => results.has(word)))
 }
 
 pub data Scope {
@@ -65,7 +74,13 @@ fn sources_for(qualified: [Qualified], name: Name) -> List<Source> {
 }
 
 // The scope of a key's value, where `self` is the scope of the block that the key is in.
-pub fn Scope.for_key(self, stated: Statements, name: Name, key: Id) -> Scope {
+// `in_others` is what's stated anywhere within that block's other entries.
+pub fn Scope.for_key(self, stated: Statements, name: Name, key: Id, in_others: [Source]) -> Scope {
+  // A result with no currency of its own never has just one while its example states another.
+  claim if name.is_result and name.codes.is_empty() and not stated.settles_result(name) {
+    result.sources.is_empty() or has_codes_of(result.sources, in_others)
+  }
+
   qualified = @qualified + stated.qualified
   if not name.codes.is_empty() {
     sources = name.codes.map(code => Source { code, at: key })
@@ -74,7 +89,31 @@ pub fn Scope.for_key(self, stated: Statements, name: Name, key: Id) -> Scope {
 
   var sources = @stated_for(stated, name, key)
   if name.has_ambiguous_code { sources.push(Source { code: none, at: key }) }
-  Scope { sources: one_for_each_code(sources), qualified }
+  var doubts = List<Source>()
+  if name.is_result and not stated.settles_result(name) { doubts.extend(in_others) }
+  Scope { sources: with_doubts(one_for_each_code(sources), doubts), qualified }
+}
+
+spec fn has_codes_of(sources: [Source], others: [Source]) -> Bool {
+  every other in others {
+    any source in sources { source.code == other.code }
+  }
+}
+
+fn with_doubts(take sources: List<Source>, doubts: [Source]) -> List<Source> {
+  // A doubt gives no amount a currency, and the one that would have governed stays first.
+  claim result.first() == (old sources).first()
+  claim result.is_empty() or (has_codes_of(result, old sources) and has_codes_of(result, doubts))
+
+  // Stating the same currency again changes nothing.
+  claim if result.first() is some(first) and doubts.all(doubt => doubt.code == first.code) {
+    result == old sources
+  }
+
+  governing = sources.first() else return sources
+  if doubts.all(doubt => doubt.code == governing.code) { return sources }
+  others = (sources + doubts).filter(source => source.code != governing.code)
+  [governing] + first_for_each_code(others)
 }
 
 fn Scope.stated_for(self, stated: Statements, name: Name, key: Id) -> List<Source> {
@@ -99,6 +138,11 @@ fn Scope.general(self, stated: Statements) -> List<Source> {
 // The sources for a value such as `12.50 EUR`, which only a code in its own key can contradict.
 pub fn Scope.with_own(self, own: Source) -> List<Source> {
   if @is_from_key { one_for_each_code(@sources + [own]) } else { [own] }
+}
+
+// Keeps the place where each code is first stated, in the order that the files were read.
+pub fn first_for_each_code(sources: [Source]) -> List<Source> {
+  one_for_each_code(sources.sorted_by(source => Int(source.at)))
 }
 
 // Keeps the first source of each code.

@@ -13,7 +13,7 @@ import ./verdict { Use }
 import ./words
 import ./written
 
-part clues
+part clues, nearby
 
 // `rivals` are pairs of keys of which one may override the other.
 pub data Traced { uses: Map<Id, List<Use>>, rivals: Set<(Id, Id)> }
@@ -42,6 +42,10 @@ type Tracer {
   // each way has qualified currencies of its own.
   visited: Set<(Id, Id?, Context)> = Set(),
   visited_layers: Set<(List<Id>, List<Id>, Context)> = Set(),
+
+  // The currencies within each node, and each set of layers, that has been searched for them.
+  searched: Map<Id, List<Source>> = Map(),
+  searched_layers: Map<(List<Id>, List<Id>), List<Source>> = Map(),
 }
   claim every key: Id {
     if @uses.has_amount_under(key) { @may_hold_amount(key) }
@@ -156,7 +160,8 @@ fn Tracer.visit_block(edit self, block: Block, context: Context) {
   entries = block.entries()
   stated = @statements(entries)
   around = @surroundings(entries, stated, context)
-  for _, setting in block.settings {
+  example = @example(block, entries, stated)
+  for name, setting in block.settings {
     for entry in setting.entries {
       // Working out a scope for each line of a long table of codes would take quadratic time.
       if @tree.scalar(entry.value) is not none and @written(entry.value) is :word {
@@ -164,7 +169,7 @@ fn Tracer.visit_block(edit self, block: Block, context: Context) {
         continue
       }
 
-      inner = @enter(entry, stated, around, context)
+      inner = @enter(entry, stated, example.stated_outside(name), around, context)
       if @is_values(entry.value) {
         @visit_values(entry.value, entry.key, entry.key, inner, around)
       } else {
@@ -181,6 +186,7 @@ fn Tracer.enter(
   self,
   entry: Entry,
   stated: Statements,
+  in_others: [Source],
   around: Surroundings,
   context: Context,
 ) -> Context {
@@ -189,7 +195,7 @@ fn Tracer.enter(
   is_below_template = context.template is some(outer) and @tree.is_before(outer, key)
   Context {
     ..context,
-    scope: context.scope.for_key(stated, name, key),
+    scope: context.scope.for_key(stated, name, key, in_others),
     unit: around.unit.with_another(roles.unit_of(name)),
     commented: context.commented.with_another(@first_words.own_unit(entry.value)),
     parent: if name.words.is_empty() { context.parent } else { name.meaning },

@@ -92,6 +92,9 @@ pub const currency_details = set_of("id name symbol sign code iso num number num
 // The last word of a key whose value may say what its block's numbers are counted in.
 pub const labels = set_of("type kind unit units mode method basis calculation format")
 
+// These mark a key that holds what a test example should give.
+pub const results = set_of("expected expect output result response")
+
 // These mark a key whose values are there to be used elsewhere, through anchors.
 pub const template =
   set_of("default defaults template templates shared common base anchors definitions")

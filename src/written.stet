@@ -53,8 +53,11 @@ pub fn read(scalar: Scalar, table: Table) -> Written {
 
 const figure_chars = ascii_set("0123456789.,+- ")
 
+// What's written around a figure, such as the JPY of 1,000 JPY.
+pub fn without_figure(text: Str) -> Str { text.trim_chars(figure_chars) }
+
 fn is_price(text: Str, table: Table) -> Bool {
-  unit = text.trim_chars(figure_chars)
+  unit = without_figure(text)
   text.bytes.any(byte => byte.is_digit())
     and (unit is "$" | "€" | "£" | "¥" or table.places.has(unit))
 }

@@ -1,0 +1,83 @@
+// Finds the currencies that are stated anywhere within the entries beside a key. They govern
+// nothing there, but may show that the currency which it inherits isn't the one that's meant.
+part of trace
+
+// A block that has a result. For each code, these are the places that state it, in order, each with
+// the setting that it's within, or with none if the block states it itself.
+type Example { by_code: Map<Text?, List<(Source, Text?)>> = Map() }
+
+fn Example.stated_outside(self, setting_name: Text) -> List<Source> {
+  @by_code.filter_map((_, found) => found.first_where(each => each.1 != setting_name)?.0)
+}
+
+fn Tracer.example(edit self, block: Block, entries: [Entry], stated: Statements) -> Example {
+  if not entries.any(entry => name_of(@key_names, @tree, entry.key).is_result) { return Example {} }
+  var found = List<(Source, Text?)>()
+  for source in stated.sources() { found.push((source, none)) }
+  for name, setting in block.settings {
+    for source in @stated_in_setting(setting) { found.push((source, name)) }
+  }
+
+  found.sort_by_int(each => Int(each.0.at))
+  Example { by_code: found.group_by(each => each.0.code) }
+}
+
+fn Tracer.stated_in_setting(edit self, setting: Setting) -> List<Source> {
+  var found = List<Source>()
+  for entry in setting.entries {
+    name = name_of(@key_names, @tree, entry.key)
+    if name.meaning is :ignored { return [] }
+    for code in name.codes { found.push(Source { code, at: entry.key }) }
+    if name.has_ambiguous_code { found.push(Source { code: none, at: entry.key }) }
+    found += @stated_in(entry.value)
+  }
+
+  scope.first_for_each_code(found + @stated_in_layers(setting))
+}
+
+fn Tracer.stated_in(edit self, id: Id) -> List<Source> {
+  max_depth max_trace_depth
+
+  tree = @tree
+  if @searched.get(id) is some(known) { return known }
+  var found = List<Source>()
+  match tree.nodes[id].value {
+    :scalar(_) => return @stated_in_scalar(id)
+    :list(items) => for item in items { found += @stated_in(item) }
+    :mapping(_) => found = @stated_in_block(@merger.block(tree, id))
+  }
+
+  @searched[id] = scope.first_for_each_code(found)
+  @searched[id]
+}
+
+// What a loader would see if it merged a setting's mappings key by key.
+fn Tracer.stated_in_layers(edit self, setting: Setting) -> List<Source> {
+  max_depth max_trace_depth
+
+  tree = @tree
+  mappings = setting.mappings(tree)
+  if mappings.is_empty() or mappings.size + setting.covered.size == 1 { return [] }
+  layers = (mappings, setting.covered)
+  if @searched_layers.get(layers) is some(known) { return known }
+  found =
+    scope.first_for_each_code(@stated_in_block(@merger.layered(tree, mappings, setting.covered)))
+  @searched_layers[layers] = found
+  found
+}
+
+fn Tracer.stated_in_block(edit self, block: Block) -> List<Source> {
+  var found = @statements(block.entries()).sources()
+  for _, setting in block.settings { found += @stated_in_setting(setting) }
+  found
+}
+
+// A code counts by itself, or with any figure. A symbol is an unknown currency, and TOP10 is an id.
+fn Tracer.stated_in_scalar(self, id: Id) -> List<Source> {
+  value = @written(id)
+  var unit = written.without_figure(@tree.text(id))
+  if value is :number(number) { unit = number.code else return [] }
+  if value is :word and words.ambiguous_codes.has(unit.lower_ascii()) { unit = @tree.text(id) }
+  if @is_plainly_code(unit) { return [Source { code: unit.upper_ascii(), at: id }] }
+  if value is :price { [Source { code: none, at: id }] } else { [] }
+}
