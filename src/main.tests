@@ -507,3 +507,41 @@ test "an example casts no doubt on a result's own currency, or on another block"
     ])
   })
 }
+
+test "a fee is left beside an amount in another currency, on every run" with scenarios {
+  with_tool(() => {
+    write_file(
+      "d/fees.yaml",
+      """
+        currency: USD
+        cases:
+          - input: \{amount: 500, currency: JPY}
+            expected: \{fee: 15}
+          - input: \{amount: 5.00}
+            expected: \{fee: 0.45}
+          - amount: 600 JPY
+            fee: 18
+          - amount: \{value: 1.250, currency: KWD}
+            fee: 0.05
+        """,
+    )
+    left: List<Text> = [
+      "fees.yaml:4: fee: 15 {as_unclear} USD (fees.yaml:1) or JPY (fees.yaml:3)",
+      "fees.yaml:8: fee: 18 {as_unclear} USD (fees.yaml:1) or JPY (fees.yaml:7)",
+      "fees.yaml:10: fee: 0.05 {as_unclear} USD (fees.yaml:1) or KWD (fees.yaml:9)",
+    ]
+    expect run_command(convert) == printed(1, [
+      "fees.yaml:3: amount: 500 -> amount_minor: 500, in JPY (fees.yaml:3)",
+      left[0],
+      "fees.yaml:5: amount: 5.00 -> amount_minor: 500, in USD (fees.yaml:1)",
+      "fees.yaml:6: fee: 0.45 -> fee_minor: 45, in USD (fees.yaml:1)",
+      "fees.yaml:7: amount: 600 JPY -> amount_minor: 600 JPY, in JPY (fees.yaml:7)",
+      left[1],
+      "fees.yaml:9: value: 1.250 -> value_minor: 1250, in KWD (fees.yaml:9)",
+      left[2],
+      "Converted 5 amounts in 1 file, leaving 3 to look at.",
+    ])
+    expect run_command(convert)
+      == printed(1, left + ["Converted 0 amounts in 0 files, leaving 3 to look at."])
+  })
+}
