@@ -148,6 +148,15 @@ fn Sketch.stated_within(self, block: Int, skipped: Int? = none) -> List<Currency
   found
 }
 
+fn Sketch.stated_by_amounts(self, block: Int, skipped: Int) -> List<Currency?> {
+  var found = List<Currency?>()
+  for at, (key, held) in @keys(block) {
+    if key is :amount and skipped != at { found += @stated_by(key, held) }
+  }
+
+  found
+}
+
 fn Sketch.stated_by(self, key: Kind, held: Held) -> List<Currency?> {
   var found = List<Currency?>()
   if key is :coded(code) { found.push(code) }
@@ -165,6 +174,7 @@ data Step {
   currency: List<Currency?>,
   settlement: List<Currency?>,
   within_others: List<Currency?>,
+  within_amount: List<Currency?> = [],
 }
 
 // The currencies that might govern the last key, by README.md and NOTES.md. None is an unknown one.
@@ -181,6 +191,7 @@ fn candidates(path: [Step]) -> List<Currency?> {
   }
 
   if step.key is :expected and not found.is_empty() { found += step.within_others }
+  if step.currency.is_empty() and not found.is_empty() { found += step.within_amount }
   if step.settlement.is_empty() or (step.key is :amount and not step.currency.is_empty()) {
     return found
   }
@@ -202,7 +213,13 @@ fn Sketch.meetings(self, block: Int, path: [Step], templates: [Int]) -> List<Mee
 
     match held {
       :amount(amount) => {
-        currencies = candidates(path + [Step { ..step, key: @blocks[amount].own_code() else key }])
+        last = Step {
+          ..step,
+          key: @blocks[amount].own_code() else key,
+          within_amount: @stated_by_amounts(block, skipped: at),
+        }
+
+        currencies = candidates(path + [last])
         is_in_template = (key is :defaults and @has_amount_alias(amount))
           or templates.any(template => @is_lent_by(template, amount))
         if not (is_in_template and currencies.is_empty()) {

@@ -254,3 +254,34 @@ test "a result beside aliases that multiply doesn't take long" {
 
   expect candidates("{text}, expected_fee: 15") == "USD/JPY"
 }
+
+test "a parent's currency is in doubt beside an `amount` that states another, however it does" {
+  amount = each("amount", "Amount", "amount_minor")
+    + ": "
+    + each("500 JPY", "[JPY 500]", "\{JPY: 500}", "\{value: 500, currency: JPY}", "\{<<: *jp}")
+  fee = each(
+    "fee: 15",
+    "fees: [15]",
+    "total: 15, cost: 1",
+    "fee: \{value: 15}",
+    "fee: \{fixed: 15}",
+  )
+  expect candidates(each("{amount}, {fee}", "USD: \{{fee}, {amount}}")) == "USD/JPY"
+}
+
+test "an `amount` casts no doubt on a currency that's stated beside it, or on another block" {
+  rest = each(
+    "currency: USD, fee: 15",
+    "fee_currency: USD, fee: 15",
+    "fee_usd: 15",
+    "us: \{fee: 15}",
+    "refund: \{fee: 15}",
+  )
+  expect candidates("amount: 500 JPY, {rest}") == "USD"
+  expect candidates("amount: [15, 500 JPY]") == "USD"
+}
+
+test "only a key that's just `amount` casts that doubt" {
+  other = each("amount: 5 USD", "max_amount: 500 JPY", "amount_jpy: 500", "price: 500 JPY")
+  expect candidates("{other}, fee: 15") == "USD"
+}
