@@ -55,7 +55,9 @@
 - A code in a result's key is the result's own currency. So is one beside it whose key has the
   result's word, such as `output_fee_currency`. `fee_currency` isn't, nor a parent's
   `expected_currency`.
-- The currencies that cast doubt on a result are named in the order of their files and lines.
+- `amount_minor` casts the same doubt as `amount`, but `amount_jpy` doesn't. That doubt covers
+  `fee: {value: 15}` and `fee: {fixed: 15}` as it does `fee: 15`, but not `refund: {fee: 15}`.
+- The currencies that cast either doubt are named in the order of their files and lines.
 - A negated code is an ordinary word of its key, so `--ignore non_usd_fee` doesn't match
   `non_eur_fee`, and `non_php_fee` casts no doubt.
 - A key changes with all of its values, and with every key that it overrides or that overrides it.

@@ -56,6 +56,9 @@ while an entry beside the result states a different one anywhere within it, even
 or an alias. So under USD, `expected: {fee: 15}` is left and reported beside `input: {currency: JPY}`.
 To settle it, state the currency inside the result, or put `expected_currency` beside it.
 
+Likewise, an amount that takes its currency from a parent is unclear beside a key that's just `amount`
+and states a different one, as `amount: 500 JPY` and `amount: {value: 500, currency: JPY}` do.
+
 **A file is included** by `key: !include a.yaml`, or merged in by `include: a.yaml`, which may be a
 list. `includes`, `$include`, `$ref`, `extends`, `import` and `imports` work like `include`. A path
 is relative to the file that it's in.

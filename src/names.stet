@@ -169,6 +169,9 @@ pub spec fn Name.may_hold_amount(self) -> Bool { @meaning is :money | :vague and
 
 pub fn Name.mentions_money(self) -> Bool { has_any(@words, words.money) }
 
+// amount_minor is too, so that a second run sees what the first did.
+pub fn Name.is_just_amount(self) -> Bool { @words is ["amount"] and @codes.is_empty() }
+
 // Such as fixed_fee, which is money even among rates.
 pub fn Name.is_fixed_amount(self) -> Bool {
   @meaning is :money and (@words.has("fixed") or @words.has("flat"))

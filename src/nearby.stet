@@ -2,24 +2,58 @@
 // nothing there, but may show that the currency which it inherits isn't the one that's meant.
 part of trace
 
-// A block that has a result. For each code, these are the places that state it, in order, each with
-// the setting that it's within, or with none if the block states it itself.
-type Example { by_code: Map<Text?, List<(Source, Text?)>> = Map() }
+// For each code, the places in a block that state it, in order. Each comes with the name of the
+// setting that it's within, or with none if the block states it itself.
+type Sightings { by_code: Map<Text?, List<(Source, Text?)>> = Map() }
 
-fn Example.stated_outside(self, setting_name: Text) -> List<Source> {
+fn sightings(found: [(Source, Text?)]) -> Sightings {
+  Sightings { by_code: found.sorted_by(each => Int(each.0.at)).group_by(each => each.0.code) }
+}
+
+fn Sightings.outside(self, setting_name: Text) -> List<Source> {
   @by_code.filter_map((_, found) => found.first_where(each => each.1 != setting_name)?.0)
 }
 
-fn Tracer.example(edit self, block: Block, entries: [Entry], stated: Statements) -> Example {
-  if not entries.any(entry => name_of(@key_names, @tree, entry.key).is_result) { return Example {} }
+// All that a block states, if it has a result.
+fn Tracer.search_example(
+  edit self,
+  block: Block,
+  entries: [Entry],
+  stated: Statements,
+) -> Sightings {
+  if not entries.any(entry => name_of(@key_names, @tree, entry.key).is_result) {
+    return Sightings {}
+  }
+
   var found = List<(Source, Text?)>()
   for source in stated.sources() { found.push((source, none)) }
   for name, setting in block.settings {
     for source in @stated_in_setting(setting) { found.push((source, name)) }
   }
 
-  found.sort_by_int(each => Int(each.0.at))
-  Example { by_code: found.group_by(each => each.0.code) }
+  sightings(found)
+}
+
+// What a block's key `amount` states.
+fn Tracer.search_amount(edit self, block: Block) -> Sightings {
+  var found = List<(Source, Text?)>()
+  for name, setting in block.settings {
+    if not name_of(@key_names, @tree, setting.entries[0].key).is_just_amount() { continue }
+    for source in @stated_in_setting(setting) { found.push((source, name)) }
+  }
+
+  sightings(found)
+}
+
+// Whether an entry is an amount itself, like `fee: 15` or `fee: {value: 15}`, and not a block that
+// only has some in it.
+fn Tracer.is_one_amount(edit self, entry: Entry) -> Bool {
+  tree = @tree
+  if @is_values(entry.value) { return true }
+  if name_of(@key_names, tree, entry.key).meaning is not :money { return false }
+  if tree.nodes[entry.value].value is not :mapping(_) { return false }
+  parts = @merger.block(tree, entry.value).entries()
+  parts.any(each => name_of(@key_names, tree, each.key).meaning is :vague)
 }
 
 fn Tracer.stated_in_setting(edit self, setting: Setting) -> List<Source> {

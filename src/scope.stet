@@ -29,10 +29,17 @@ pub fn Statements.sources(self) -> List<Source> {
   @plain + @qualified.flat_map(each => each.sources)
 }
 
+fn Statements.governs(self, name: Name) -> Bool {
+  not @plain.is_empty() or @qualified.any(each => each.applies_to(name))
+}
+
 // Whether an entry such as `expected_currency` is about this result.
 fn Statements.settles_result(self, name: Name) -> Bool {
   @qualified.any(each => each.applies_to(name) and each.words.any(word => results.has(word)))
 }
+
+// What's stated anywhere within the entries beside a key, and within one that's just `amount`.
+pub data Nearby { in_others: List<Source> = [], in_amount: List<Source> = [] }
 
 pub data Scope {
   sources: List<Source> = [],
@@ -74,11 +81,15 @@ fn sources_for(qualified: [Qualified], name: Name) -> List<Source> {
 }
 
 // The scope of a key's value, where `self` is the scope of the block that the key is in.
-// `in_others` is what's stated anywhere within that block's other entries.
-pub fn Scope.for_key(self, stated: Statements, name: Name, key: Id, in_others: [Source]) -> Scope {
+pub fn Scope.for_key(self, stated: Statements, name: Name, key: Id, nearby: Nearby) -> Scope {
   // A result with no currency of its own never has just one while its example states another.
   claim if name.is_result and name.codes.is_empty() and not stated.settles_result(name) {
-    result.sources.is_empty() or has_codes_of(result.sources, in_others)
+    result.sources.is_empty() or has_codes_of(result.sources, nearby.in_others)
+  }
+
+  // Nor does an amount that takes its parent's, while the `amount` beside it states another.
+  claim if name.codes.is_empty() and not stated.governs(name) {
+    result.sources.is_empty() or has_codes_of(result.sources, nearby.in_amount)
   }
 
   qualified = @qualified + stated.qualified
@@ -90,7 +101,8 @@ pub fn Scope.for_key(self, stated: Statements, name: Name, key: Id, in_others: [
   var sources = @stated_for(stated, name, key)
   if name.has_ambiguous_code { sources.push(Source { code: none, at: key }) }
   var doubts = List<Source>()
-  if name.is_result and not stated.settles_result(name) { doubts.extend(in_others) }
+  if name.is_result and not stated.settles_result(name) { doubts += nearby.in_others }
+  if not nearby.in_amount.is_empty() and not stated.governs(name) { doubts += nearby.in_amount }
   Scope { sources: with_doubts(one_for_each_code(sources), doubts), qualified }
 }
 

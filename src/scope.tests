@@ -20,7 +20,7 @@ fn governing(steps: [Str]) -> Text {
     var stated = Statements {}
     for word in step.words() {
       (key, some(code)) = word.cut('=') else {
-        scope = scope.for_key(stated, name(word), somewhere(), [])
+        scope = scope.for_key(stated, name(word), somewhere(), Nearby {})
         continue
       }
 

@@ -6,7 +6,7 @@ import ./names { Meaning, Name, Vocabulary }
 import ./places
 import ./roles { Role, Surroundings, Unit }
 import ./scaling
-import ./scope { Qualified, Scope, Source, Statements }
+import ./scope { Nearby, Qualified, Scope, Source, Statements }
 import ./tree { Entry, Id, Tree }
 import ./use_log { UseLog }
 import ./verdict { Use }
@@ -160,7 +160,8 @@ fn Tracer.visit_block(edit self, block: Block, context: Context) {
   entries = block.entries()
   stated = @statements(entries)
   around = @surroundings(entries, stated, context)
-  example = @example(block, entries, stated)
+  in_example = @search_example(block, entries, stated)
+  in_amount = @search_amount(block)
   for name, setting in block.settings {
     for entry in setting.entries {
       // Working out a scope for each line of a long table of codes would take quadratic time.
@@ -169,7 +170,13 @@ fn Tracer.visit_block(edit self, block: Block, context: Context) {
         continue
       }
 
-      inner = @enter(entry, stated, example.stated_outside(name), around, context)
+      var nearby = Nearby {
+        in_others: in_example.outside(name),
+        in_amount: in_amount.outside(name),
+      }
+
+      if not nearby.in_amount.is_empty() and not @is_one_amount(entry) { nearby.in_amount = [] }
+      inner = @enter(entry, stated, nearby, around, context)
       if @is_values(entry.value) {
         @visit_values(entry.value, entry.key, entry.key, inner, around)
       } else {
@@ -186,7 +193,7 @@ fn Tracer.enter(
   self,
   entry: Entry,
   stated: Statements,
-  in_others: [Source],
+  nearby: Nearby,
   around: Surroundings,
   context: Context,
 ) -> Context {
@@ -195,7 +202,7 @@ fn Tracer.enter(
   is_below_template = context.template is some(outer) and @tree.is_before(outer, key)
   Context {
     ..context,
-    scope: context.scope.for_key(stated, name, key, in_others),
+    scope: context.scope.for_key(stated, name, key, nearby),
     unit: around.unit.with_another(roles.unit_of(name)),
     commented: context.commented.with_another(@first_words.own_unit(entry.value)),
     parent: if name.words.is_empty() { context.parent } else { name.meaning },
