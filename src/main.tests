@@ -545,3 +545,18 @@ test "a fee is left beside an amount in another currency, on every run" with sce
       == printed(1, left + ["Converted 0 amounts in 0 files, leaving 3 to look at."])
   })
 }
+
+test "renaming an amount doesn't hide its currency from a second run" with scenarios {
+  with_tool(() => {
+    (entries, options) = each(
+      ("amount: 600 JPY", " --ignore amount_cents"),
+      ("<<: \{amount_minor: 600 JPY}, amount: 5 USD", ""),
+    )
+    write_file("d/fees.yaml", "currency: USD\ncase: \{{entries}, fee: 18}")
+    expect run_command(convert + options).exit_code == 1
+    expect run_command(convert + options) == printed(1, [
+      "fees.yaml:2: fee: 18 {as_unclear} USD (fees.yaml:1) or JPY (fees.yaml:2)",
+      "Converted 0 amounts in 0 files, leaving 1 to look at.",
+    ])
+  })
+}
