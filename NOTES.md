@@ -23,6 +23,8 @@
    amount is left for that reason, I'm told.
 7. An example's result is never scaled in an inherited currency while the rest of that example
    states another, and I'm told.
+8. What one run leaves because of its example, an `amount` beside it, a negated code or a heading, a
+   second run leaves too, though the amounts around it have been converted.
 
 ## Other rules
 - Zeros at the end count as decimal places, so 12.500 USD and 500.00 JPY are refused.
@@ -57,6 +59,8 @@
   `expected_currency`.
 - `amount_minor` casts the same doubt as `amount`, but `amount_jpy` doesn't. That doubt covers
   `fee: {value: 15}` and `fee: {fixed: 15}` as it does `fee: 15`, but not `refund: {fee: 15}`.
+- A merged key such as `amount_minor` casts doubt even where it's overridden, since renaming a key
+  may be what overrode it. So after a run that was cut short, the next may leave and report more.
 - The currencies that cast either doubt are named in the order of their files and lines.
 - A negated code is an ordinary word of its key, so `--ignore non_usd_fee` doesn't match
   `non_eur_fee`, and `non_php_fee` casts no doubt.

@@ -11,7 +11,10 @@ pub data Block { settings: Map<Text, Setting> = Map() }
 //
 // They also differ on a mapping that overrides an included one. Some replace it, and some merge the
 // two key by key. So `covered` keeps the included ones, and both readings count.
-pub data Setting { entries: List<Entry> = [], covered: List<Id> = [] }
+//
+// `converted` has the merged entries such as fee_minor, even if they're overridden. One of those
+// may have been in force until an earlier run renamed the `fee` above it.
+pub data Setting { entries: List<Entry> = [], covered: List<Id> = [], converted: List<Entry> = [] }
 
 pub fn Block.entries(self) -> List<Entry> {
   @settings.values().flat_map(setting => setting.entries)
@@ -26,6 +29,7 @@ fn Block.add_all(edit self, other: Block) {
     edit own = @settings.get_or_insert(name, Setting {})
     for entry in setting.entries { own.entries.push_unique(entry) }
     for id in setting.covered { own.covered.push_unique(id) }
+    for entry in setting.converted { own.converted.push_unique(entry) }
   }
 }
 
@@ -108,6 +112,10 @@ fn Merger.inherit(edit self, tree: Tree, edit block: Block, lower: Block, overri
 
     @add_rivals(tree, copy own.entries + setting.entries)
     own.entries += @not_overridden(tree, setting.entries, own.entries)
+    for entry in setting.entries + setting.converted {
+      if tree.text(entry.key) != name { own.converted.push_unique(entry) }
+    }
+
     if override is :covers {
       for id in setting.mappings(tree) + setting.covered { own.covered.push_unique(id) }
     }

@@ -53,20 +53,27 @@ fn Tracer.is_one_amount(edit self, entry: Entry) -> Bool {
   if name_of(@key_names, tree, entry.key).meaning is not :money { return false }
   if tree.nodes[entry.value].value is not :mapping(_) { return false }
   parts = @merger.block(tree, entry.value).entries()
-  parts.any(each => name_of(@key_names, tree, each.key).meaning is :vague)
+  parts.any(each => name_of(@key_names, tree, each.key).words is [word] and words.vague.has(word))
 }
 
 fn Tracer.stated_in_setting(edit self, setting: Setting) -> List<Source> {
+  entries = (setting.entries + setting.converted).filter(entry => not @is_set_aside(entry.key))
+  if entries.is_empty() { return [] }
   var found = List<Source>()
-  for entry in setting.entries {
+  for entry in entries {
     name = name_of(@key_names, @tree, entry.key)
-    if name.meaning is :ignored { return [] }
     for code in name.codes { found.push(Source { code, at: entry.key }) }
     if name.has_ambiguous_code { found.push(Source { code: none, at: entry.key }) }
     found += @stated_in(entry.value)
   }
 
   scope.first_for_each_code(found + @stated_in_layers(setting))
+}
+
+// `--ignore amount_cents` matches amount_minor, which an earlier run may have seen as `amount`.
+fn Tracer.is_set_aside(self, key: Id) -> Bool {
+  name_of(@key_names, @tree, key).meaning is :ignored
+    and @vocabulary.name(names.setting_name(@tree.text(key))).meaning is :ignored
 }
 
 fn Tracer.stated_in(edit self, id: Id) -> List<Source> {
