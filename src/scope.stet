@@ -154,11 +154,15 @@ pub fn Scope.with_own(self, own: Source) -> List<Source> {
 
 // Keeps the place where each code is first stated, in the order that the files were read.
 pub fn first_for_each_code(sources: [Source]) -> List<Source> {
+  claim has_codes_of(result, sources)
+
   one_for_each_code(sources.sorted_by(source => Int(source.at)))
 }
 
 // Keeps the first source of each code.
 pub fn one_for_each_code(sources: [Source]) -> List<Source> {
+  claim has_codes_of(result, sources)
+
   var kept = List<Source>()
   for source in sources {
     if not kept.any(earlier => earlier.code == source.code) { kept.push(source) }
