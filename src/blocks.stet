@@ -1,6 +1,7 @@
 // Works out what a mapping holds once other mappings are merged into it.
 import ./names { Vocabulary }
 import ./places { Table }
+import ./scaling
 import ./tree { Entry, FileId, Id, Tree }
 
 // The settings that are in force, by `names.setting_name`.
@@ -12,8 +13,8 @@ pub data Block { settings: Map<Text, Setting> = Map() }
 // They also differ on a mapping that overrides an included one. Some replace it, and some merge the
 // two key by key. So `covered` keeps the included ones, and both readings count.
 //
-// `converted` has the merged entries such as fee_minor, even if they're overridden. One of those
-// may have been in force until an earlier run renamed the `fee` above it.
+// `converted` has the merged entries such as `fee_minor: 50 JPY`, which may state a currency. It
+// keeps those that are overridden, since an earlier run may have done that by renaming a `fee`.
 pub data Setting { entries: List<Entry> = [], covered: List<Id> = [], converted: List<Entry> = [] }
 
 pub fn Block.entries(self) -> List<Entry> {
@@ -113,7 +114,8 @@ fn Merger.inherit(edit self, tree: Tree, edit block: Block, lower: Block, overri
     @add_rivals(tree, copy own.entries + setting.entries)
     own.entries += @not_overridden(tree, setting.entries, own.entries)
     for entry in setting.entries + setting.converted {
-      if tree.text(entry.key) != name { own.converted.push_unique(entry) }
+      is_bare_number = scaling.is_decimal(tree.scalar(entry.value)?.text else "")
+      if tree.text(entry.key) != name and not is_bare_number { own.converted.push_unique(entry) }
     }
 
     if override is :covers {
