@@ -1,13 +1,10 @@
 # Notes
 
 ## Open questions
-- **Does `settlement_currency: null` mean "the same as `currency`"?** It does here, so
-  `settlement_amount` is converted in that currency. A plain `currency: null` makes amounts unclear,
-  and this one could too.
-- **Should every whole number near a currency be reported?** Under an unknown key, `deposit: 15.00`
-  is, but `deposit: 1500` isn't, even in yen. Reporting it would list every port and size too.
-- **Is it enough not to edit the files during a run?** An edit that lands while its file is being
-  saved is lost. Keeping each replaced file as a backup would save it, and leave more to clear away.
+- **Should an ignored key still cast doubt on a result?** It doesn't here, since an ignored key states
+  no currency. So with `--ignore input`, a yen example's `expected: {fee: 15}` becomes 1500 under USD.
+- **Should a negation reach past the next word?** It doesn't here, as the rule says. So
+  `not_in_usd_fee` is in dollars, and `except_usd_eur_fee` is in euros. Both could be reported instead.
 
 ## Rules that must always hold
 1. A converted amount is worth exactly what it was. One with too many decimal places is refused, and
@@ -103,4 +100,4 @@
   than 200 deep, and those that aliases and includes stack more than 1,000 deep.
 - Each file is replaced in one step. A run that's cut short may have converted only some files, and
   the next run finishes the job. A file that was edited during the run isn't overwritten, unless
-  the edit comes after the last look at it, just before it's saved.
+  the edit comes after the last look at it, just before it's saved. No backups are kept.

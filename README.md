@@ -98,6 +98,16 @@ of a comment.
 
 **A comment that's worded any other way isn't understood.** `fee: 30  # in pennies` is converted.
 
+## Limits
+
+- A whole number under an unknown key, such as `deposit: 1500`, isn't reported, even in yen. Name its
+  key with `--amount`.
+- Results are known only by the five words `expected`, `expect`, `output`, `result` and `response`.
+  So `want` and `results` are ordinary blocks, and take their parent's currency whatever is beside
+  them. And only the entries beside a result are searched, not those beside its parent.
+- A code in a key, as in `usd_payouts`, outranks the `currency` beside it.
+- Don't edit the files during a run. No backups are kept.
+
 ## What's proved
 
 The proofs start from the keys and values that were read, and from the uses that were found for each
@@ -112,6 +122,12 @@ value. They're about runs that don't crash.
   template or in an included file that's read by itself. Recognizing those is only tested.
 - A value changes only if each of its uses is as an amount in the same single currency. It's then
   scaled by that currency's places in the table, and keeps any code that's written beside it.
+
+**Examples**
+- A result's key with no currency of its own is never given a single currency once a different one has
+  been found beside it. Nor is a key that takes its parent's, once a different one has been found in
+  the `amount` beside it. Recognizing those keys and their own currencies, finding the others,
+  passing the doubt down to each amount, and leaving it again on a second run are only tested.
 
 **Nothing twice**
 - Every renamed key is read as minor units, whatever the table and the options. A key with such a
@@ -154,16 +170,18 @@ Reading the files, and finding each value's uses, their currencies and the keys 
 another, are tested. So are the report's wording, and that a rewritten file is saved and reads back
 with its new keys. Three kinds of generated input are compared with simple models:
 - folders of files that include one another
-- folders of YAML and JSON, with nested blocks, lists, aliases, merges, templates and qualified
-  currencies such as `settlement_currency`
-- comments of every kind
+- folders of YAML and JSON, with nested blocks, lists, aliases, merges, templates, results, negated
+  codes and qualified currencies such as `settlement_currency`
+- comments of every kind, in files of one document or several
 
 Other tests try every combination of some ways to write an include, a currency, a label, a comment's
 first word or an option.
 
 Whole runs are tested by second runs, by two runs at once, and by simulated kills, power cuts and
-disk failures. test/large.sh converts 200,000 amounts, which takes a few seconds, and
-test/comments.sh leaves 125,000 marked ones.
+disk failures. test/large.sh converts 200,000 amounts, which takes a few seconds. test/comments.sh
+leaves 125,000 marked ones, and test/examples.sh 75,000 unclear ones.
 
 A block with thousands of entries like `settlement_currency` is slow: 4,000 of them beside 4,000
-amounts take 2 seconds. If aliases branch through such entries, each level doubles the time.
+amounts take 2 seconds. If aliases branch through such entries, each level doubles the time. So
+it does if they branch through results, with a new currency beside each. A long list with many aliases
+is slow too: 25,000 of each take 40 seconds.
