@@ -1,10 +1,13 @@
 # Notes
 
 ## Open questions
-- **Should an ignored key still cast doubt on a result?** It doesn't here, since an ignored key states
-  no currency. So with `--ignore input`, a yen example's `expected: {fee: 15}` becomes 1500 under USD.
-- **Should a negation reach past the next word?** It doesn't here, as the rule says. So
-  `not_in_usd_fee` is in dollars, and `except_usd_eur_fee` is in euros. Both could be reported instead.
+- **Should an answer settle the `price` of a pair of currencies?** It doesn't here, though its currency
+  is unclear, since `USDJPY: {price: 150}` is an exchange rate. A `fee` there is settled. But so is the
+  price in `{from: USD, to: JPY, price: 150}`, which nothing marks as a rate.
+- **Should an answer at an anchor cover its aliases?** It doesn't here, since their paths don't pass
+  through it. So a template's amounts are answered where they're used, and not by `at: defaults`.
+- **Should a broad answer settle a result against its example?** It does here, as the rule says. So
+  `{file: ., currency: USD}` makes a yen example's fee dollars, if it inherits USD or no currency.
 
 ## Rules that must always hold
 1. A converted amount is worth exactly what it was. One with too many decimal places is refused, and
@@ -21,7 +24,13 @@
 7. An example's result is never scaled in an inherited currency while the rest of that example
    states another, and I'm told.
 8. What one run leaves because of its example, an `amount` beside it, a negated code or a heading, a
-   second run leaves too, though the amounts around it have been converted.
+   second run leaves too, though the amounts around it have been converted, unless I answer for it.
+9. Answers only settle doubt. Whatever is converted without them is converted to the same value with
+   them. A use that they settle counts as clear.
+10. No answer gets a percentage, a rate, a converted amount or one that's shared under two currencies
+    scaled.
+11. A second run with the same answers changes nothing.
+12. No currency is written into my files, and the file of answers is never changed or read as settings.
 
 ## Other rules
 - Zeros at the end count as decimal places, so 12.500 USD and 500.00 JPY are refused.
@@ -76,7 +85,8 @@
   scaled. `--amount` refuses a name that's plainly a percentage or a rate.
 - `--amount` and `--ignore` match by words, so `flat_rate` also matches `flatRate` and
   `flat_rate_usd`. But `fee_usd` and `fee_cents` don't match `fee`. They match the names of files
-  and folders too. An ignored key states no currency, and is no label.
+  and folders too. An ignored key is no label, and its currencies govern nothing. They still cast
+  doubt on a result, and count for `example`.
 - A mark changes only what's said of an amount. Any other number is reported, or passed over, as it
   would be without it. An amount with both kinds of mark is reported as in minor units.
 - Only spaces may stand between a figure and its mark. The 2 of `tier2` is no figure. A comma is read
@@ -89,8 +99,20 @@
   all that those lead to, even what's overridden there.
 - A list item's dash and an opening bracket make a parent's line, and so do `<<` and `include`. So in
   `- fee: 30  # in cents`, the whole item is covered. A parent's mark follows aliases and includes.
-  A file's or a document's heading doesn't, even directly above `include`.
+  A file's or a document's heading only does if it's directly above the line of the `include`.
 - A document that follows `...` with no `---` has a heading too: the comments before its first entry.
+- An answer for an included file covers every use that comes through that file, wherever it's
+  included or merged. It doesn't cover the keys that override that file's.
+- An answer's `at` matches a key with dots in it, such as `card.fee`, when it spells out all of it.
+  `include` and `<<` aren't keys of a path. An answer's code may be in small letters.
+- An answer starts at its dash, if it has one. A file with no list in it, even an empty one, is refused.
+- If an answer settles one use of an amount, the report names it, though other uses are clear.
+- Where an answer gives a currency, a number such as `deposit: 15.00` is reported, as it is below a
+  stated one. But an answer makes no number an amount, as `currency` does for a `max` beside it.
+- `example` counts the `currency` that's right beside a result, as well as those within other entries.
+- A currency that only an overridden key such as `amount_minor` states settles nothing, as a
+  candidate or for `example`, since the run that converted that key didn't see it. Where `example`
+  meets one, other answers only count if they name a currency that's in force in that example.
 - Files that end in .yaml, .yml or .json are read. Hidden ones aren't, and links aren't followed. Uses
   in a file that isn't read can't be seen, and nor can those through other keys, as in `parent: a.yaml`.
 - A file that can't be read stops the run. So does an include that's circular, that isn't among the
