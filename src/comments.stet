@@ -33,7 +33,8 @@ fn Marker.mark_file(edit self, file: File) {
     found = marks.read(text)
     if found.is_empty() { continue }
     for mention in mentions_in(file, subject(file, passage)) {
-      if headed is none or not @is_whole_document(mention.value) { @mark(mention, found) }
+      // A heading may stand directly above a root, and is still only about what's written there.
+      if headed is none or not @roots.has(mention.value) { @mark(mention, found) }
     }
   }
 
@@ -56,13 +57,6 @@ fn Marker.headed_document(self, file: File, passage: Span) -> Span? {
 
 fn Marker.first_entry(self, file: File, span: Span) -> Int {
   mentions_in(file, span).first_where(each => not @roots.has(each.value))?.at else span.end
-}
-
-// Whether this is a document's root, or names a file to merge into it. A heading may stand directly
-// above either, and is still only about the amounts that are written below it.
-fn Marker.is_whole_document(self, id: Id) -> Bool {
-  @roots.has(id)
-    or @tree.items(id).any(item => @tree.includes.has(item) and @tree.scalar(item)?.tag is none)
 }
 
 // Any mark holds for a scalar, but only one of minor units reaches below a parent.

@@ -93,10 +93,11 @@ test "a parent's mark reaches into the files that it includes" {
 }
 
 test "a heading covers just its own file, wherever that's included" {
-  include = each("include: b", "include: [b]", "\nold: !include b")
-  expect outcome(["# All in cents\n{include}\ncurrency: USD\nfee: 1", "cost: 2"]) == "fee¢ cost+"
+  include = each("include: b", "include: [b]", "old: !include b")
+  expect outcome(["# All in cents\n\n{include}\ncurrency: USD\nfee: 1", "cost: 2"]) == "fee¢ cost+"
   expect outcome(["{include}\ncurrency: USD\nfee: 1", "# All in cents\n\ncost: 2"]) == "fee+ cost¢"
-  expect outcome(["// All in cents\n\{\"include\": \"b\"}", `{"cost": "2 USD"}`], "json") == "cost+"
+  expect outcome(["// All in cents\n\{\n\"include\": \"b\"}", `{"cost": "2 USD"}`], "json")
+    == "cost+"
 }
 
 test "a document's heading covers just that document, however it starts" {
@@ -120,10 +121,23 @@ test "a comment that's only near a document's start isn't its heading" {
 
 test "a document's heading doesn't cover a file that it includes" {
   start = each(
-    "---\n# All in cents\ninclude: b\nfee: 1 USD",
-    "# All in cents\n--- \{include: b, fee: 1 USD}",
+    "---\n# All in cents\n\ninclude: b\nfee: 1 USD",
+    "# All in cents\n---\ninclude: b\nfee: 1 USD",
+    "# All in cents\n--- \{\ninclude: b, fee: 1 USD}",
   )
   expect outcome(["a: b\n{start}", "cost: 2 USD"]) == "fee¢ cost+"
+}
+
+test "a heading that's directly above an include covers the merged file too" {
+  start = each(
+    "# All in cents\ninclude: b\nfee: 1 USD",
+    "# All in cents\ninclude: [b]\nfee: 1 USD",
+    "# All in cents\nextends:\n- b\nfee: 1 USD",
+    "a: b\n---\n# All in cents\ninclude: b\nfee: 1 USD",
+    "a: b\n# All in cents\n--- \{include: b, fee: 1 USD}",
+  )
+  expect outcome([start, "cost: 2 USD"]) == "fee¢ cost¢"
+  expect outcome(["// All in cents\n\{\"include\": \"b\"}", `{"cost": "2 USD"}`], "json") == "cost¢"
 }
 
 test "a mark above aliases that multiply doesn't take long" {
