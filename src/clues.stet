@@ -1,11 +1,11 @@
 // What a block's entries say about the numbers in it.
 part of trace
 
-fn Tracer.statements(self, entries: [Entry]) -> Statements {
+fn Tracer.statements(self, entries: [Entry], ignored: Ignored) -> Statements {
   var stated = Statements {}, hints = List<(List<Text>, Id)>()
   for entry in entries {
     name = name_of(@key_names, @tree, entry.key)
-    if name.meaning is :ignored { continue }
+    if name.meaning is :ignored and ignored is :skipped { continue }
     if (scope.qualifier(name) else @implied_qualifier(name, entry.value)) is some(words) {
       stated.add(words, @stated_by(entry, name, is_plain: words.is_empty()))
     } else if @hinted_qualifier(name, entry.value) is some(words) {

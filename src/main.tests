@@ -560,3 +560,34 @@ test "renaming an amount doesn't hide its currency from a second run" with scena
     ])
   })
 }
+
+test "an ignored input casts doubt, and a heading covers the include right below it"
+    with scenarios {
+  with_tool(() => {
+    write_file(
+      "d/a.yaml",
+      """
+        currency: USD
+        case:
+          input: \{amount: 500, currency: JPY}
+          expected: \{fee: 15}
+        ---
+        # in cents
+        include: x.yaml
+        currency: USD
+        """,
+    )
+    write_file("d/b.yaml", "# in cents\ninclude: y.yaml\ncurrency: USD\n")
+    write_file("d/fees.yaml", "# in cents\n\ninclude: z.yaml\ncurrency: USD\n")
+    write_file("d/x.yaml", "fee: 30\n")
+    write_file("d/y.yaml", "fee: 40\n")
+    write_file("d/z.yaml", "fee: 0.50\n")
+    expect run_command("{convert} --ignore input") == printed(1, [
+      "a.yaml:4: fee: 15 {as_unclear} USD (a.yaml:1) or JPY (a.yaml:3)",
+      "x.yaml:1: fee: 30 {as_minor}",
+      "y.yaml:1: fee: 40 {as_minor}",
+      "z.yaml:1: fee: 0.50 -> fee_minor: 50, in USD (fees.yaml:4)",
+      "Converted 1 amount in 1 file, leaving 3 to look at.",
+    ])
+  })
+}

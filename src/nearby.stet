@@ -2,6 +2,9 @@
 // nothing there, but may show that the currency which it inherits isn't the one that's meant.
 part of trace
 
+// What a search makes of the keys that are given with --ignore.
+type Ignored = skipped | counted
+
 // For each code, the places in a block that state it, in order. Each comes with the name of the
 // setting that it's within, or with none if the block states it itself.
 type Sightings { by_code: Map<Text?, List<(Source, Text?)>> = Map() }
@@ -15,20 +18,15 @@ fn Sightings.outside(self, setting_name: Text) -> List<Source> {
 }
 
 // All that a block states, if it has a result.
-fn Tracer.search_example(
-  edit self,
-  block: Block,
-  entries: [Entry],
-  stated: Statements,
-) -> Sightings {
+fn Tracer.search_example(edit self, block: Block, entries: [Entry]) -> Sightings {
   if not entries.any(entry => name_of(@key_names, @tree, entry.key).is_result) {
     return Sightings {}
   }
 
   var found = List<(Source, Text?)>()
-  for source in stated.sources() { found.push((source, none)) }
+  for source in @statements(entries, :counted).sources() { found.push((source, none)) }
   for name, setting in block.settings {
-    for source in @stated_in_setting(setting) { found.push((source, name)) }
+    for source in @stated_in_setting(setting, :counted) { found.push((source, name)) }
   }
 
   sightings(found)
@@ -39,7 +37,7 @@ fn Tracer.search_amount(edit self, block: Block) -> Sightings {
   var found = List<(Source, Text?)>()
   for name, setting in block.settings {
     if not name_of(@key_names, @tree, setting.entries[0].key).is_just_amount() { continue }
-    for source in @stated_in_setting(setting) { found.push((source, name)) }
+    for source in @stated_in_setting(setting, :skipped) { found.push((source, name)) }
   }
 
   sightings(found)
@@ -56,18 +54,20 @@ fn Tracer.is_one_amount(edit self, entry: Entry) -> Bool {
   parts.any(each => name_of(@key_names, tree, each.key).words is [word] and words.vague.has(word))
 }
 
-fn Tracer.stated_in_setting(edit self, setting: Setting) -> List<Source> {
-  entries = (setting.entries + setting.converted).filter(entry => not @is_set_aside(entry.key))
+fn Tracer.stated_in_setting(edit self, setting: Setting, ignored: Ignored) -> List<Source> {
+  entries = (setting.entries + setting.converted).filter(
+    entry => ignored is :counted or not @is_set_aside(entry.key)
+  )
   if entries.is_empty() { return [] }
   var found = List<Source>()
   for entry in entries {
     name = name_of(@key_names, @tree, entry.key)
     for code in name.codes { found.push(Source { code, at: entry.key }) }
     if name.has_ambiguous_code { found.push(Source { code: none, at: entry.key }) }
-    found += @stated_in(entry.value)
+    found += @stated_in(entry.value, ignored)
   }
 
-  scope.first_for_each_code(found + @stated_in_layers(setting))
+  scope.first_for_each_code(found + @stated_in_layers(setting, ignored))
 }
 
 // `--ignore amount_cents` matches amount_minor, which an earlier run may have seen as `amount`.
@@ -76,40 +76,41 @@ fn Tracer.is_set_aside(self, key: Id) -> Bool {
     and @vocabulary.name(names.setting_name(@tree.text(key))).meaning is :ignored
 }
 
-fn Tracer.stated_in(edit self, id: Id) -> List<Source> {
+fn Tracer.stated_in(edit self, id: Id, ignored: Ignored) -> List<Source> {
   max_depth max_trace_depth
 
   tree = @tree
-  if @searched.get(id) is some(known) { return known }
+  if @searched.get((id, ignored)) is some(known) { return known }
   var found = List<Source>()
   match tree.nodes[id].value {
     :scalar(_) => return @stated_in_scalar(id)
-    :list(items) => for item in items { found += @stated_in(item) }
-    :mapping(_) => found = @stated_in_block(@merger.block(tree, id))
+    :list(items) => for item in items { found += @stated_in(item, ignored) }
+    :mapping(_) => found = @stated_in_block(@merger.block(tree, id), ignored)
   }
 
-  @searched[id] = scope.first_for_each_code(found)
-  @searched[id]
+  @searched[(id, ignored)] = scope.first_for_each_code(found)
+  @searched[(id, ignored)]
 }
 
 // What a loader would see if it merged a setting's mappings key by key.
-fn Tracer.stated_in_layers(edit self, setting: Setting) -> List<Source> {
+fn Tracer.stated_in_layers(edit self, setting: Setting, ignored: Ignored) -> List<Source> {
   max_depth max_trace_depth
 
   tree = @tree
   mappings = setting.mappings(tree)
   if mappings.is_empty() or mappings.size + setting.covered.size == 1 { return [] }
-  layers = (mappings, setting.covered)
+  layers = (mappings, setting.covered, ignored)
   if @searched_layers.get(layers) is some(known) { return known }
-  found =
-    scope.first_for_each_code(@stated_in_block(@merger.layered(tree, mappings, setting.covered)))
+  found = scope.first_for_each_code(
+    @stated_in_block(@merger.layered(tree, mappings, setting.covered), ignored)
+  )
   @searched_layers[layers] = found
   found
 }
 
-fn Tracer.stated_in_block(edit self, block: Block) -> List<Source> {
-  var found = @statements(block.entries()).sources()
-  for _, setting in block.settings { found += @stated_in_setting(setting) }
+fn Tracer.stated_in_block(edit self, block: Block, ignored: Ignored) -> List<Source> {
+  var found = @statements(block.entries(), ignored).sources()
+  for _, setting in block.settings { found += @stated_in_setting(setting, ignored) }
   found
 }
 

@@ -44,8 +44,8 @@ type Tracer {
   visited_layers: Set<(List<Id>, List<Id>, Context)> = Set(),
 
   // The currencies within each node, and each set of layers, that has been searched for them.
-  searched: Map<Id, List<Source>> = Map(),
-  searched_layers: Map<(List<Id>, List<Id>), List<Source>> = Map(),
+  searched: Map<(Id, Ignored), List<Source>> = Map(),
+  searched_layers: Map<(List<Id>, List<Id>, Ignored), List<Source>> = Map(),
 }
   claim every key: Id {
     if @uses.has_amount_under(key) { @may_hold_amount(key) }
@@ -158,9 +158,9 @@ fn Tracer.visit(edit self, id: Id, key: Id?, context: Context) {
 
 fn Tracer.visit_block(edit self, block: Block, context: Context) {
   entries = block.entries()
-  stated = @statements(entries)
+  stated = @statements(entries, :skipped)
   around = @surroundings(entries, stated, context)
-  in_example = @search_example(block, entries, stated)
+  in_example = @search_example(block, entries)
   in_amount = @search_amount(block)
   for name, setting in block.settings {
     for entry in setting.entries {

@@ -2,11 +2,11 @@ import ./places { Table }
 import ./reader
 
 // Each use that is an amount or a problem, as the value and then its currencies or its role.
-fn uses_in(text: Str, file_name: Str = "a.yaml") -> Text {
+fn uses_in(text: Str, file_name: Str = "a.yaml", ignored: [Text] = []) -> Text {
   var read = Tree {}
   _ = reader.read_file(edit read, file_name, text)
   var shown = List<Text>()
-  for id, uses in trace(read, Vocabulary { table: Table { places: Map() } }).uses {
+  for id, uses in trace(read, names.vocabulary(Table { places: Map() }, [], ignored)).uses {
     for use in uses {
       codes = use.sources.map(source => source.code else "?").join("/")
       if use.role is :amount { shown.push("{read.text(id)}={codes}") }
@@ -171,8 +171,8 @@ test "a key that's a pair of currencies has both, however they're joined" {
 }
 
 // The currencies in question for the amount 15, in an example that's under dollars.
-fn candidates(example: Str) -> Text {
-  uses_in("currency: USD\njp: &jp \{currency: JPY}\ncase: \{{example}}")
+fn candidates(example: Str, ignored: [Text] = []) -> Text {
+  uses_in("currency: USD\njp: &jp \{currency: JPY}\ncase: \{{example}}", ignored: ignored)
     .words()
     .filter_map(use => use.strip_prefix("15="))
     .join(" ")
@@ -214,6 +214,18 @@ test "a currency that's stated beside a result casts doubt, however and however 
 test "so does one that can't be read" {
   entry = each("currency: !env CUR", "currency_symbol: ¥", "price: ¥500")
   expect candidates("input: \{{entry}}, expected_fee: 15") == "USD/?"
+}
+
+test "so does one in an ignored key, at any depth" {
+  ignored: List<Text> = [each("input", "price", "to", "settings", "settlement_currency")]
+  expect candidates("input: \{{each(ways_to_state_yen)}}, expected_fee: 15", ignored) == "USD/JPY"
+  expect candidates("payer_currency: !env CUR, expected_fee: 15", ["payer_currency"]) == "USD/?"
+}
+
+test "an ignored key casts no doubt on anything but a result" {
+  entry = each("amount: \{value: 500, currency: JPY}", "amount: \{to: JPY}", "to: JPY")
+  ignored: List<Text> = [if entry.contains("to:") { "to" } else { "amount" }]
+  expect candidates("{entry}, expected_fee: 15, fee: 15", ignored) == "USD/JPY USD"
 }
 
 test "what states no other currency casts no doubt on a result" {
