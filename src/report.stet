@@ -2,10 +2,9 @@
 import printf
 import ./names
 import ./plan { Hold, Plan }
-import ./scope { Source }
 import ./trace { Traced }
 import ./tree { Id, Tree }
-import ./verdict { Refusal, Use }
+import ./verdict { Origin, Refusal, Use }
 
 pub data Report { lines: List<Text>, converted: Int, left: Int }
 
@@ -37,8 +36,7 @@ pub fn make(tree: Tree, traced: Traced, plan: Plan) -> Report {
       before = "{tree.position(at)}: {tree.text(key)}: {tree.text(value)}"
       if plan.values.get(value) is some(change) {
         after = "{names.renamed(tree.text(key))}: {change.text}"
-        source = own[0].sources[0]
-        found.push((at, "{before} -> {after}, in {describe(tree, source)}"))
+        found.push((at, "{before} -> {after}, in {describe(tree, named_origin(own))}"))
         converted += 1
       } else if why_left(tree, plan, value, own) is some(reason) {
         found.push((at, "{before} is left, because {reason}"))
@@ -49,6 +47,14 @@ pub fn make(tree: Tree, traced: Traced, plan: Plan) -> Report {
 
   found.sort_by(((at, _)) => (tree.files[tree.nodes[at].file].name[..], tree.nodes[at].start))
   Report { lines: found.map(((_, line)) => printf.replace_control_chars(line)), converted, left }
+}
+
+// The first answer that settled any of a converted amount's uses, or else its first use's currency.
+fn named_origin(uses: [Use]) -> Origin {
+  origins = uses.filter_map(use => use.origin())
+  answered =
+    origins.filter_map(origin => if origin is :answered(given) { some(given) } else { none })
+  if answered.min_by(given => given.number) is some(first) { :answered(first) } else { origins[0] }
 }
 
 spec fn needs_telling(uses: [Use]) -> Bool {
@@ -87,10 +93,12 @@ fn explain_refusal(tree: Tree, refusal: Refusal) -> Text {
   match refusal {
     :not_an_amount(use) => "it's shared with {quote(tree, use.key)}, where it may not be an amount"
     :no_currency => "no currency governs it"
-    :unclear(sources) => "its currency is unclear: {describe_all(tree, sources, " or ")}"
-    :shared(sources) => "it's shared under {describe_all(tree, sources, " and ")}"
-    :shared_without_currency(source) =>
-      "it's shared under {describe(tree, source)} and under no currency"
+    :unclear(sources) => "its currency is unclear: {describe_all(tree, sources.map(each => Origin.stated(each)), " or ")}"
+    :answers_disagree(given) =>
+      "its answers disagree: {describe_all(tree, given.map(each => Origin.answered(each)), " or ")}"
+    :shared(origins) => "it's shared under {describe_all(tree, origins, " and ")}"
+    :shared_without_currency(origin) =>
+      "it's shared under {describe(tree, origin)} and under no currency"
     :not_in_table(code) => "{code} isn't in the table"
     :too_many_places(code, places) =>
       "{code} has {places.with_noun("decimal place", "decimal places")}"
@@ -99,10 +107,13 @@ fn explain_refusal(tree: Tree, refusal: Refusal) -> Text {
 
 fn quote(tree: Tree, id: Id) -> Text { "{tree.text(id)} ({tree.position(id)})" }
 
-fn describe(tree: Tree, source: Source) -> Text {
-  "{source.code else "an unknown currency"} ({tree.position(source.at)})"
+fn describe(tree: Tree, origin: Origin) -> Text {
+  match origin {
+    :stated(source) => "{source.code else "an unknown currency"} ({tree.position(source.at)})"
+    :answered(given) => "{given.code} ({given.position})"
+  }
 }
 
-fn describe_all(tree: Tree, sources: [Source], joint: Str) -> Text {
-  sources.map(source => describe(tree, source)).join(joint)
+fn describe_all(tree: Tree, origins: [Origin], joint: Str) -> Text {
+  origins.map(origin => describe(tree, origin)).join(joint)
 }

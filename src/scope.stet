@@ -7,6 +7,8 @@ import ./words { currency_details, results }
 // A place that states a currency. There's no code if it can't be told which one is meant.
 pub data Source { code: Text?, at: Id }
 
+pub fn Source.may_be(self, code: Text) -> Bool { @code is none or @code == code }
+
 // A statement such as `settlement_currency: EUR`, which is for keys that have its `words`.
 pub data Qualified { words: List<Text>, sources: List<Source> }
 

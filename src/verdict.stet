@@ -6,7 +6,21 @@ import ./scope { Source }
 import ./tree { Id }
 
 // One way of reaching a value: under which key, as what, and with which currencies in question.
-pub data Use { key: Id, role: Role, sources: List<Source> }
+// `given` is what the answers that cover it say, in their order.
+pub data Use { key: Id, role: Role, sources: List<Source>, given: List<Given> = [] }
+
+// A currency from an answer, with that answer's number in the list and its position.
+pub data Given { code: Text, number: Int, position: Text }
+
+// Where the currency of a use comes from.
+pub type Origin = stated(Source) | answered(Given)
+
+fn Origin.code(self) -> Text? {
+  match self {
+    :stated(source) => source.code
+    :answered(given) => given.code
+  }
+}
 
 pub data Converted { digits: List<u8>, code: Text }
 
@@ -14,18 +28,53 @@ pub type Refusal =
   | not_an_amount(Use)
   | no_currency
   | unclear(List<Source>)
-  | shared(List<Source>)
-  | shared_without_currency(Source)
+  | answers_disagree(List<Given>)
+  | shared(List<Origin>)
+  | shared_without_currency(Origin)
   | not_in_table(Text)
   | too_many_places(code: Text, places: Places)
+
+// The files give this use this currency and no other.
+spec fn Use.is_clearly_in(self, code: Str) -> Bool {
+  @sources.size > 0 and every source in @sources { source.code is some(stated) and stated == code }
+}
+
+// Its answers all give this currency, and the files don't rule that out.
+spec fn Use.is_answered_in(self, code: Str) -> Bool {
+  @given.size > 0
+    and (every given in @given { given.code == code })
+    and (@sources.size == 0 or any source in @sources {
+      if source.code is some(stated) { stated == code }
+    })
+}
 
 // The value is used, always as an amount, and always in this currency and no other.
 spec fn is_only_in(uses: [Use], code: Str) -> Bool {
   uses.size > 0 and every use in uses {
-    use.role == :amount
-      and use.sources.size > 0
-      and every source in use.sources { source.code is some(stated) and stated == code }
+    use.role == :amount and (use.is_clearly_in(code) or use.is_answered_in(code))
   }
+}
+
+// There's none unless the use is clear or settled.
+pub fn Use.origin(self) -> Origin? {
+  claim every code: Text {
+    (result is some(origin) and origin.code() == code)
+      == (@is_clearly_in(code) or @is_answered_in(code))
+  }
+
+  if @sources.first() is some(first)
+      and first.code is not none
+      and @sources.all(source => source.code == first.code) {
+    return :stated(first)
+  }
+
+  given = try @given.first()
+  is_possible = @sources.is_empty() or @sources.any(source => source.may_be(given.code))
+  if is_possible and not @has_answers_that_disagree() { :answered(given) } else { none }
+}
+
+fn Use.has_answers_that_disagree(self) -> Bool {
+  @given.first() is some(first) and @given.any(other => other.code != first.code)
 }
 
 fn single_currency(uses: [Use]) -> Text? {
@@ -35,15 +84,8 @@ fn single_currency(uses: [Use]) -> Text? {
   }
 
   first_use = try uses.first()
-  first_source = try first_use.sources.first()
-  code = try first_source.code
-  agree = uses.all(use => {
-    use.role == :amount
-      and not use.sources.is_empty()
-      and use.sources.all(source => source.code == code)
-  })
-
-  if agree { code } else { none }
+  code = try first_use.origin()?.code()
+  if uses.all(use => use.role == :amount and use.origin()?.code() == code) { code } else { none }
 }
 
 // This is a whole count of the one currency's minor units, and is worth what the decimal was.
@@ -84,14 +126,19 @@ pub fn convert(digits: [u8], uses: [Use], table: Table) -> Converted {
 
 fn why_no_single_currency(uses: [Use]) -> Refusal {
   if uses.first_where(use => use.role != :amount) is some(use) { return :not_an_amount(use) }
-  if uses.first_where(use => is_unclear(use.sources)) is some(use) { return :unclear(use.sources) }
-  match scope.one_for_each_code(uses.flat_map(use => use.sources)) {
+  unsettled = uses.filter(use => use.origin() is none)
+  if unsettled.first_where(use => use.has_answers_that_disagree()) is some(use) {
+    return :answers_disagree(use.given.group_by(given => given.code).map((_, same) => same[0]))
+  }
+
+  if unsettled.first_where(use => not use.sources.is_empty()) is some(use) {
+    return :unclear(use.sources)
+  }
+
+  by_code = uses.filter_map(use => use.origin()).group_by(origin => origin.code())
+  match by_code.map((_, same) => same[0]) {
     [] => :no_currency
     [only] => :shared_without_currency(only)
     several => :shared(several)
   }
-}
-
-fn is_unclear(sources: [Source]) -> Bool {
-  sources.size > 1 or sources.any(source => source.code is none)
 }
