@@ -13,8 +13,9 @@ pub fn has_extension(name: Str) -> Bool {
 // `links` are the symbolic links that were passed over, and `unread` has those and what's unwanted.
 pub data Listing { files: List<Text> = [], links: List<Text> = [], unread: Set<Text> }
 
-// Lists the YAML and JSON files, apart from those that are hidden or at or below an excluded path.
-pub fn list(folder: io.Folder, to_exclude: [Text]) -> Listing {
+// Lists the YAML and JSON files, apart from those that are hidden or at or below an excluded path,
+// and the file of answers under any of its names.
+pub fn list(folder: io.Folder, to_exclude: [Text], answers: io.Stat?) -> Listing {
   excluded = to_exclude.map(path => "{path.trim_prefix("./").trim_suffix("/")}")
   entries = folder.walk("", below => is_wanted(below, excluded))
   unwanted = entries.map(entry => entry.name).filter(name => not is_wanted(name, excluded))
@@ -29,6 +30,11 @@ pub fn list(folder: io.Folder, to_exclude: [Text]) -> Listing {
   var listing = Listing { unread: Set.of(unwanted) }
   for entry in entries {
     if not is_wanted(entry.name, excluded) { continue }
+    if answers is some(stat) and stat.is_same_file(entry.stat) {
+      listing.unread.add(entry.name)
+      continue
+    }
+
     if entry.stat.kind is :link { listing.links.push(entry.name) }
     if entry.stat.kind is :file and has_extension(entry.name) { listing.files.push(entry.name) }
   }

@@ -4,6 +4,7 @@
 import cli
 import io
 import system
+import ./answers { Answer }
 import ./folder
 import ./names { Vocabulary }
 import ./places
@@ -17,6 +18,7 @@ import ./tree { BadInput, FileId, Tree }
 data Options {
   folder: cli.File,
   table: cli.File,  // a YAML or JSON file with each currency's decimal places, such as `USD: 2`
+  answers: cli.File?,  // a YAML or JSON list of the currencies that are meant where it's unclear
   is_dry_run: Bool,  // report what would change, and change nothing
   amounts: List<Text>,  // another key that holds money
   ignored: List<Text>,  // a key to leave alone, with all that's below it
@@ -26,6 +28,7 @@ data Options {
 Options is cli.Cli {
   folder as "FOLDER",
   table as "-t --table FILE",
+  answers as "--answers FILE",
   is_dry_run as "-n --dry-run",
   amounts as "--amount KEY",
   ignored as "--ignore KEY",
@@ -75,7 +78,7 @@ fn run(options: Options) -> (Report, Int) {
 
   // What's saved is the rewrite of the plan that was made from the trace, all of the same tree.
   claim before plan.make(planned_tree, planned_words, given) {
-    last trace.trace(traced_tree, traced_words) returned made
+    last trace.trace(traced_tree, traced_words, _) returned made
       and identical((traced_tree, traced_words, made), (planned_tree, planned_words, given))
   }
 
@@ -99,10 +102,11 @@ fn run(options: Options) -> (Report, Int) {
   }
 
   vocabulary = read_vocabulary(options)
+  answered = read_answers(options, vocabulary.table)
   opened = open(options)
   _lock = opened.lock(shared: options.is_dry_run)
   read = folder.read_all(opened, files_to_read(opened, options))
-  traced = trace.trace(read, vocabulary)
+  traced = trace.trace(read, vocabulary, answered)
   planned = plan.make(read, vocabulary, traced)
   changed = rewrite.rewritten(read, planned)
   found = report.make(read, traced, planned)
@@ -118,6 +122,11 @@ fn read_vocabulary(options: Options) -> Vocabulary {
   names.vocabulary(table, options.amounts, options.ignored)
 }
 
+fn read_answers(options: Options, table: places.Table) -> List<Answer> {
+  file = options.answers else return []
+  answers.read(file.text(), io.read_text(file.path()), table)
+}
+
 fn open(options: Options) -> io.Folder {
   path = options.folder.path()
   if io.stat(path) is some(stat) and stat.kind is not :folder {
@@ -128,7 +137,8 @@ fn open(options: Options) -> io.Folder {
 }
 
 fn files_to_read(opened: io.Folder, options: Options) -> folder.Listing {
-  listing = folder.list(opened, options.excluded)
+  answers_file = if options.answers is some(file) { io.stat(file.path()) } else { none }
+  listing = folder.list(opened, options.excluded, answers_file)
   for link in listing.links {
     io.print_error("minor-units: {link} is a link, and isn't followed")
   }

@@ -5,17 +5,13 @@ import server/scenarios {
 }
 
 const convert = "d --table t.yaml"
+const table = "USD: 2\nEUR: 2\nJPY: 0\nKWD: 3\n"
 const fees = "currency: USD\nfee: 0.30\n"
 const converted_fees = "currency: USD\nfee_minor: 30\n"
 
 // Runs a test's commands on a machine that has a table, and one file in the folder d.
 fn with_tool(scene: fn()) {
-  scenarios.run(
-    main,
-    autostart: false,
-    files: [("t.yaml", "USD: 2\nEUR: 2\nJPY: 0\nKWD: 3\n"), ("d/fees.yaml", fees)],
-    scene,
-  )
+  scenarios.run(main, autostart: false, files: [("t.yaml", table), ("d/fees.yaml", fees)], scene)
 }
 
 fn refused(message: Str) -> CommandResult {
@@ -589,5 +585,108 @@ test "an ignored input casts doubt, and a heading covers the include right below
       "z.yaml:1: fee: 0.50 -> fee_minor: 50, in USD (fees.yaml:4)",
       "Converted 1 amount in 1 file, leaving 3 to look at.",
     ])
+  })
+}
+
+const with_answers = "d --table t.yaml --answers ans.yaml"
+
+fn with_table(scene: fn()) {
+  scenarios.run(main, autostart: false, files: [("t.yaml", table)], scene)
+}
+
+test "answers settle a file or a place in it, and serve a second run" with scenarios {
+  with_table(() => {
+    write_file(
+      "ans.yaml",
+      """
+        - \{file: jp.yaml, currency: JPY}
+        - \{file: eu.yaml, at: card, currency: EUR}
+        - file: eu.yaml
+          at: sepa_fee
+          currency: EUR
+        """,
+    )
+    write_file(
+      "d/eu.yaml",
+      """
+        currency: EUR
+        settlement_currency: USD
+        card: \{percent: 1.5, fixed_fee: 0.25}
+        sepa_fee: 0.35
+        wire_fee: 8.00
+        """,
+    )
+    write_file(
+      "d/jp.yaml",
+      """
+        konbini_fee: 120
+        fee_percent: 3.6
+        wire_fee_usd: 15.00
+        refund_fee: 0.50
+        card_fee: 4  # 4%
+        """,
+    )
+    expect run_command(with_answers) == printed(1, [
+      "eu.yaml:3: fixed_fee: 0.25 -> fixed_fee_minor: 25, in EUR (ans.yaml:2)",
+      "eu.yaml:4: sepa_fee: 0.35 -> sepa_fee_minor: 35, in EUR (ans.yaml:3)",
+      "eu.yaml:5: wire_fee: 8.00 {as_unclear} EUR (eu.yaml:1) or USD (eu.yaml:2)",
+      "jp.yaml:1: konbini_fee: 120 -> konbini_fee_minor: 120, in JPY (ans.yaml:1)",
+      "jp.yaml:3: wire_fee_usd: 15.00 -> wire_fee_usd_minor: 1500, in USD (jp.yaml:3)",
+      "jp.yaml:4: refund_fee: 0.50 is left, because JPY has 0 decimal places",
+      "jp.yaml:5: card_fee: 4 {as_ratio}",
+      "Converted 4 amounts in 2 files, leaving 3 to look at.",
+    ])
+    expect run_command(with_answers) == printed(1, [
+      "eu.yaml:5: wire_fee: 8.00 {as_unclear} EUR (eu.yaml:1) or USD (eu.yaml:2)",
+      "jp.yaml:4: refund_fee: 0.50 is left, because JPY has 0 decimal places",
+      "jp.yaml:5: card_fee: 4 {as_ratio}",
+      "Converted 0 amounts in 0 files, leaving 3 to look at.",
+    ])
+    expect read_file("d/jp.yaml") == """
+      konbini_fee_minor: 120
+      fee_percent: 3.6
+      wire_fee_usd_minor: 1500
+      refund_fee: 0.50
+      card_fee: 4  # 4%
+      """
+  })
+}
+
+test "a faulty answer stops the run before anything changes" with scenarios {
+  with_tool(() => {
+    expect run_command(with_answers) == refused("ans.yaml: no such file or folder")
+    unread = "matches nothing that's being read. Give its path from inside the folder."
+    (fields, problem) = each(
+      ("file: a.yaml, at: crad.fee, currency: USD", "`crad.fee` matches nothing in a.yaml"),
+      ("file: fees.yaml, at: card, currency: USD", "`card` matches nothing in fees.yaml"),
+      ("file: a.yaml, currency: CHF", "CHF isn't in the table"),
+      ("file: d/a.yaml, at: card, currency: USD", "`d/a.yaml` {unread}"),
+      ("file: old, currency: USD", "`old` {unread}"),
+    )
+    for name in ["d/a.yaml", "d/old/a.yaml"] { write_file(name, "card: \{fee: 0.30}\n") }
+    write_file("ans.yaml", "- \{file: a.yaml, at: card, currency: USD}\n- \{{fields}}\n")
+    expect run_command("{with_answers} --exclude old") == refused("ans.yaml:2: {problem}")
+    expect read_file("d/a.yaml") == "card: \{fee: 0.30}\n"
+    expect read_file("d/fees.yaml") == fees
+  })
+}
+
+test "answers inside the folder aren't settings, however their path is typed" with scenarios {
+  with_tool(() => {
+    typed = each("d/ans.yaml", "./d/ans.yaml", "d/../d/ans.yaml")
+    command = "{convert} --answers {typed}"
+    write_file("d/ans.yaml", "- \{file: ans.yaml, currency: USD}")
+    expect run_command(command).stderr.contains("{typed}:1: `ans.yaml` matches nothing")
+
+    write_file("d/ans.yaml", "- \{file: ., currency: USD}")
+    write_file("d/fees.yaml", "include: ans")
+    expect run_command(command) == refused("fees.yaml:1: ans isn't one of the files being read")
+
+    write_file("d/fees.yaml", "fee: 1")
+    expect run_command(command) == printed(0, [
+      "fees.yaml:1: fee: 1 -> fee_minor: 100, in USD ({typed}:1)",
+      "Converted 1 amount in 1 file, leaving 0 to look at.",
+    ])
+    expect read_file("d/ans.yaml") == "- \{file: ., currency: USD}"
   })
 }

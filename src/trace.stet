@@ -1,6 +1,8 @@
 // Walks down from each document, and records every use of every value.
+import ./answers { Answer }
 import ./blocks { Block, Merger, Setting }
 import ./comments { Marked }
+import ./coverage { Coverage, Paths }
 import ./first_words { FirstWords }
 import ./names { Meaning, Name, Vocabulary }
 import ./places
@@ -9,11 +11,11 @@ import ./scaling
 import ./scope { Nearby, Qualified, Scope, Source, Statements }
 import ./tree { Entry, Id, Tree }
 import ./use_log { UseLog }
-import ./verdict { Use }
+import ./verdict { Given, Use }
 import ./words
 import ./written
 
-part clues, nearby
+part clues, given, nearby
 
 // `rivals` are pairs of keys of which one may override the other.
 pub data Traced { uses: Map<Id, List<Use>>, rivals: Set<(Id, Id)> }
@@ -26,12 +28,15 @@ type Context {
   parent: Meaning = :unknown,
   is_in_included_file: Bool = false,  // The file is being read by itself, as a template.
   template: Id? = none,  // The outermost key such as `defaults`, whose anchors are used elsewhere.
+  coverage: Coverage,
 }
 
 type Tracer {
   tree: read Tree,
   vocabulary: read Vocabulary,
   key_names: read Map<Text, Name>,
+  answers: [Answer],
+  paths: Paths,
   marked: Marked,
   first_words: FirstWords,
   anchors: Map<Id, Id>,  // See `Tree.nearest_anchors`.
@@ -58,7 +63,7 @@ spec fn Tracer.may_hold_amount(self, key: Id) -> Bool {
 // Each file is limited in depth, but aliases can stack one nest on another.
 const max_trace_depth = 1000
 
-pub fn trace(tree: Tree, vocabulary: Vocabulary) -> Traced {
+pub fn trace(tree: Tree, vocabulary: Vocabulary, answers: [Answer] = []) -> Traced {
   // However a value is reached, it's only an amount under a name for money that isn't converted
   // yet.
   claim if succeeds {
@@ -76,6 +81,8 @@ pub fn trace(tree: Tree, vocabulary: Vocabulary) -> Traced {
     tree,
     vocabulary,
     key_names,
+    answers,
+    paths: Paths(answers),
     marked,
     first_words: first_words.find(tree, vocabulary),
     anchors: tree.nearest_anchors(),
@@ -86,6 +93,7 @@ pub fn trace(tree: Tree, vocabulary: Vocabulary) -> Traced {
     context = Context {
       unit: unit_of_path(file.name, vocabulary),
       is_in_included_file: file.is_included,
+      coverage: tracer.paths.top(file.name),
     }
 
     for root in file.roots {
@@ -95,6 +103,7 @@ pub fn trace(tree: Tree, vocabulary: Vocabulary) -> Traced {
     }
   }
 
+  tracer.paths.refuse_unmatched()
   Traced { uses: tracer.uses.finish(), rivals: tracer.merger.rivals }
 }
 
@@ -136,7 +145,7 @@ fn Tracer.visit(edit self, id: Id, key: Id?, context: Context) {
   @visited.add((id, owner, context))
   match tree.nodes[id].value {
     :mapping(_) => @visit_block(@merger.block(tree, id), context)
-    :list(items) => for item in items { @visit(item, key, context) }
+    :list(items) => for at, item in items { @visit(item, key, @enter_item(at, context)) }
     :scalar(_) => if key is some(above) {
       around = Surroundings {
         unit: context.unit,
@@ -144,7 +153,7 @@ fn Tracer.visit(edit self, id: Id, key: Id?, context: Context) {
         marked: @marked.unit(id, above),
       }
 
-      role = @role(id, above, context.scope, around)
+      role = @role(id, above, context, around)
       use = Use {
         key: above,
         role: if role is :amount { :among_blocks } else { role },
@@ -164,6 +173,8 @@ fn Tracer.visit_block(edit self, block: Block, context: Context) {
   in_amount = @search_amount(block)
   for name, setting in block.settings {
     for entry in setting.entries {
+      coverage = @paths.key(context.coverage, @tree.text(entry.key))
+
       // Working out a scope for each line of a long table of codes would take quadratic time.
       if @tree.scalar(entry.value) is not none and @written(entry.value) is :word {
         @record(entry.value, Use { key: entry.key, role: :other, sources: [] }, context)
@@ -176,7 +187,7 @@ fn Tracer.visit_block(edit self, block: Block, context: Context) {
       }
 
       if not nearby.in_amount.is_empty() and not @is_one_amount(entry) { nearby.in_amount = [] }
-      inner = @enter(entry, stated, nearby, around, context)
+      inner = @enter(entry, stated, nearby, around, coverage, context)
       if @is_values(entry.value) {
         @visit_values(entry.value, entry.key, entry.key, inner, around)
       } else {
@@ -195,6 +206,7 @@ fn Tracer.enter(
   stated: Statements,
   nearby: Nearby,
   around: Surroundings,
+  coverage: Coverage,
   context: Context,
 ) -> Context {
   key = entry.key
@@ -207,7 +219,12 @@ fn Tracer.enter(
     commented: context.commented.with_another(@first_words.own_unit(entry.value)),
     parent: if name.words.is_empty() { context.parent } else { name.meaning },
     template: if name.is_template and not is_below_template { key } else { context.template },
+    coverage,
   }
+}
+
+fn Tracer.enter_item(edit self, index: Int, context: Context) -> Context {
+  Context { ..context, coverage: @paths.item(context.coverage, index) }
 }
 
 // Visits what a loader would see if it merged a setting's mappings key by key.
@@ -239,29 +256,39 @@ fn Tracer.visit_values(
   match tree.nodes[id].value {
     :scalar(_) => {
       here = Surroundings { ..around, marked: @marked.unit(id, nearest_key) }
-      use = Use { key, role: @role(id, key, scope, here), sources: @sources(id, scope) }
+      use = Use {
+        key,
+        role: @role(id, key, context, here),
+        sources: @sources(id, scope),
+        given: @given(context),
+      }
+
       @record(id, use, context)
     }
-    :list(items) => for item in items { @visit_values(item, key, nearest_key, context, around) }
+    :list(items) => for at, item in items {
+      @visit_values(item, key, nearest_key, @enter_item(at, context), around)
+    }
     :mapping(mapping) => for entry in mapping.entries {
       code = tree.text(entry.key).upper_ascii()
       is_plain_code = not name_of(@key_names, tree, entry.key).codes.is_empty()
       sources =
         scope.with_own(Source { code: if is_plain_code { code } else { none }, at: entry.key })
-      inner = Context { ..context, scope: Scope { sources, is_from_key: true } }
+      coverage = @paths.key(context.coverage, tree.text(entry.key))
+      inner = Context { ..context, scope: Scope { sources, is_from_key: true }, coverage }
       here = Surroundings { ..around, is_per_currency: true }
       @visit_values(entry.value, key, entry.key, inner, here)
     }
   }
 }
 
-fn Tracer.role(self, id: Id, key: Id, scope: Scope, around: Surroundings) -> Role {
+fn Tracer.role(self, id: Id, key: Id, context: Context, around: Surroundings) -> Role {
   claim if result == :amount { @may_hold_amount(key) }
 
   // A doubtful word above a flat_fee doesn't hold it back, but one right after it does.
   marked = around.marked.with_another(@first_words.own_unit(id))
   commented = around.commented.with_another(@first_words.unit(id))
-  here = Surroundings { ..around, commented, marked, has_currency: not scope.sources.is_empty() }
+  has_currency = not context.scope.sources.is_empty() or not @given(context).is_empty()
+  here = Surroundings { ..around, commented, marked, has_currency }
   roles.role(name_of(@key_names, @tree, key), here, @written(id))
 }
 

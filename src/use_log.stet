@@ -2,21 +2,33 @@
 //
 // A template, such as an included file or an anchor under `defaults`, gets its currency and its
 // meaning from where it's used. So what it lacks in its own place counts only if nothing uses it.
-// What it has there always counts.
+// What it has there always counts. An answer doesn't make up for a currency that it lacks there.
 import ./roles { Role }
 import ./tree { Id }
-import ./verdict { Use }
+import ./verdict { Given, Use }
 
 pub type UseLog {
   firm: Map<Id, List<Use>> = Map(),
   lacking: List<(Id, Use)> = [],
-  seen: Set<(Id, Id, Role, List<Text?>, Bool)> = Set(),
+  seen: Set<(Id, Id, Role, List<Text?>, List<Given>, Bool)> = Set(),
 }
-  claim every each in @seen { each.4 or has_use(@firm, each.0, each.1, each.2, each.3) }
+  claim every each in @seen {
+    each.5 or has_use(@firm, each.0, each.1, each.2, each.3, each.4)
+  }
 
-spec fn has_use(uses: Map<Id, List<Use>>, value: Id, key: Id, role: Role, codes: [Text?]) -> Bool {
+spec fn has_use(
+  uses: Map<Id, List<Use>>,
+  value: Id,
+  key: Id,
+  role: Role,
+  codes: [Text?],
+  given: [Given],
+) -> Bool {
   uses.get(value) is some(own) and any use in own {
-    use.key == key and use.role == role and use.sources.map(source => source.code) == codes
+    use.key == key
+      and use.role == role
+      and use.sources.map(source => source.code) == codes
+      and use.given == given
   }
 }
 
@@ -51,12 +63,13 @@ pub fn UseLog.add(edit self, value: Id, take use: Use, is_in_template: Bool) {
   claim if not is_in_template
       or use.role is not :amount | :maybe_amount | :other
       or (use.role is :amount and use.sources.size > 0) {
-    has_use(@firm, value, use.key, use.role, use.sources.map(source => source.code))
+    has_use(@firm, value, use.key, use.role, use.sources.map(source => source.code), use.given)
   }
 
   is_lacking = is_in_template
     and (use.role is :maybe_amount | :other or (use.role is :amount and use.sources.is_empty()))
-  summary = (value, use.key, use.role, use.sources.map(source => source.code), is_lacking)
+  summary =
+    (value, use.key, use.role, use.sources.map(source => source.code), use.given, is_lacking)
   if @seen.has(summary) { return }
   @seen.add(summary)
   if is_lacking { @lacking.push((value, use)) } else { @firm.get_or_insert(value, []).push(use) }
@@ -78,8 +91,8 @@ pub fn UseLog.finish(self) -> Map<Id, List<Use>> {
     if firm.any(each => each.key == use.key) { continue }
 
     // Only the value is used elsewhere, as by `fee: *fee`. Its key here has to be renamed too.
-    sources = if use.role is :amount { firm[0].sources } else { use.sources }
-    uses[value].push(Use { ..use, sources })
+    lender = if use.role is :amount { firm[0] } else { use }
+    uses[value].push(Use { ..use, sources: lender.sources, given: lender.given })
   }
 
   uses

@@ -1,0 +1,129 @@
+// Follows the answers' paths on the way down from a document. They cover a way of reaching a node
+// and not the node itself, so each use of a shared amount has answers of its own.
+import ./answers { Answer, Meant }
+import ./names
+
+// Numbers a `file` with the first few keys of an `at`. Answers that begin alike share a number, so
+// thousands of them cost no more to follow than one.
+type Prefix = Int
+
+const empty_prefix: Prefix = 0
+
+// The way here has matched a prefix, or has passed the place of the answer with this number.
+type Progress = matched(Prefix) | passed(Int)
+
+pub type Coverage { progress: List<Progress> }
+
+// The numbers of the answers that cover what's here, in order.
+pub fn Coverage.answers(self) -> List<Int> {
+  @progress.filter_map(each => if each is :passed(number) { some(number) } else { none })
+}
+
+pub type Paths {
+  answers: List<Answer>,
+  longer: Map<(Prefix, Text), Prefix> = Map(),
+  complete: Map<Prefix, List<Int>> = Map(),  // The answers whose whole path each one is.
+  reached: Set<Prefix> = Set(),
+}
+
+pub fn Paths.new(answers: [Answer]) -> Paths {
+  var paths = Paths { answers }
+  for number, answer in answers {
+    var prefix = paths.add(empty_prefix, file_path(answer))
+    if answer.at is some(at) {
+      for key in at.split('.') { prefix = paths.add(prefix, key) }
+    }
+
+    paths.complete.get_or_insert(prefix, []).push(number)
+  }
+
+  paths
+}
+
+fn file_path(answer: Answer) -> Text { answer.file.trim_suffix("/").trim_prefix("./") }
+
+fn Paths.add(edit self, prefix: Prefix, part: Text) -> Prefix {
+  unused = @longer.size + 1
+  @longer.get_or_insert((prefix, part), unused)
+}
+
+// The coverage at the top of each of a file's documents.
+pub fn Paths.top(edit self, file_name: Str) -> Coverage {
+  parts = file_name.split('/').list()
+  var ways: List<List<Text>> = [["."]]
+  for count in 1..=parts.size { ways.push([parts[..count].join("/")]) }
+  @step(Coverage { progress: [:matched(empty_prefix)] }, ways)
+}
+
+pub fn Paths.item(edit self, above: Coverage, index: Int) -> Coverage {
+  if above.progress.is_empty() { above } else { @step(above, [["*"], ["{index}"]]) }
+}
+
+pub fn Paths.key(edit self, above: Coverage, key: Str) -> Coverage {
+  if above.progress.is_empty() { return above }
+  var spellings: List<Str> = ["*", key]
+  original = names.setting_name(key)
+  if names.renamed(original) == key { spellings.push(original) }
+  @step(above, spellings.map(each => each.split('.').map(part => "{part}")))
+}
+
+// Goes down one level, which a path may name in any of these ways.
+fn Paths.step(edit self, above: Coverage, ways: [List<Text>]) -> Coverage {
+  var below = List<Progress>()
+  for progress in above.progress {
+    :matched(prefix) = progress else {
+      below.push(progress)
+      continue
+    }
+
+    for parts in ways {
+      next = @follow(prefix, parts) else continue
+      @reached.add(next)
+      below.push(:matched(next))
+      for number in @complete.get(next) else [] { below.push(:passed(number)) }
+    }
+  }
+
+  @tidy(below)
+}
+
+fn Paths.follow(self, prefix: Prefix, parts: [Text]) -> Prefix? {
+  var reached = prefix
+  for part in parts { reached = try @longer.get((reached, part)) }
+  reached
+}
+
+// Keeps only the first of the answers that say the same, so that ways which differ in no more than
+// that are traced once.
+fn Paths.tidy(self, take progress: List<Progress>) -> Coverage {
+  progress.sort_by(each => match each {
+    :matched(prefix) => (0, prefix)
+    :passed(number) => (1, number)
+  })
+
+  progress.dedup()
+  var said = Set<Meant>()
+  progress.retain(each => if each is :passed(number) {
+    said.add(@answers[number].meant)
+  } else {
+    true
+  })
+
+  Coverage { progress }
+}
+
+// Once every document has been followed, an answer that was never reached is a mistake.
+pub fn Paths.refuse_unmatched(self) {
+  for prefix, numbers in @complete {
+    if @reached.has(prefix) { continue }
+    answer = @answers[numbers[0]]
+    if answer.at is some(at) and @reached.has(@longer[(empty_prefix, file_path(answer))]) {
+      fail answers.fault(answer.position, "`{at}` matches nothing in {answer.file}")
+    }
+
+    fail answers.fault(
+      answer.position,
+      "`{answer.file}` matches nothing that's being read. Give its path from inside the folder.",
+    )
+  }
+}
