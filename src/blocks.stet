@@ -15,7 +15,17 @@ pub data Block { settings: Map<Text, Setting> = Map() }
 //
 // `converted` has the merged entries such as `fee_minor: 50 JPY`, which may state a currency. It
 // keeps those that are overridden, since an earlier run may have done that by renaming a `fee`.
-pub data Setting { entries: List<Entry> = [], covered: List<Id> = [], converted: List<Entry> = [] }
+pub data Setting {
+  entries: List<Entry> = [],
+  covered: List<Id> = [],
+  converted: List<Entry> = [],
+  merged: List<Merged> = [],
+}
+
+// A setting's value, or one that it covers, came through this mapping, which an answer may be for.
+pub data Merged { value: Id, through: Id }
+
+fn Setting.values(self) -> List<Id> { @entries.map(entry => entry.value) + @covered }
 
 pub fn Block.entries(self) -> List<Entry> {
   @settings.values().flat_map(setting => setting.entries)
@@ -31,18 +41,30 @@ fn Block.add_all(edit self, other: Block) {
     for entry in setting.entries { own.entries.push_unique(entry) }
     for id in setting.covered { own.covered.push_unique(id) }
     for entry in setting.converted { own.converted.push_unique(entry) }
+    if not setting.merged.is_empty() {
+      own.merged = Set.of(own.merged + setting.merged).into_list()
+    }
+  }
+}
+
+fn Block.note_merged(edit self, other: Block, through: Id) {
+  for name, setting in other.settings {
+    @settings[name].merged += setting.values().map(value => Merged { value, through })
   }
 }
 
 pub type Merger {
   vocabulary: Vocabulary,
+  answered_roots: Set<Id>,
   bases: Map<Id, Block> = Map(),
 
   // Pairs of keys of which one may override the other, so that they have to keep the same name.
   pub readonly rivals: Set<(Id, Id)> = Set(),
 }
 
-pub fn Merger.new(vocabulary: Vocabulary) -> Merger { Merger { vocabulary } }
+pub fn Merger.new(vocabulary: Vocabulary, answered_roots: Set<Id>) -> Merger {
+  Merger { vocabulary, answered_roots }
+}
 
 const max_merge_depth = 1000
 
@@ -76,16 +98,19 @@ pub fn Merger.block(edit self, tree: Tree, id: Id) -> Block {
 // What a setting's mappings hold if they're merged with those that they cover.
 pub fn Merger.layered(edit self, tree: Tree, mappings: [Id], covered: [Id]) -> Block {
   var block = Block {}
-  @inherit(tree, edit block, @sum(tree, mappings), :covers)
-  @inherit(tree, edit block, @sum(tree, covered), :covers)
+  @inherit(tree, edit block, @sum(tree, mappings, are_layers: true), :covers)
+  @inherit(tree, edit block, @sum(tree, covered, are_layers: true), :covers)
   block
 }
 
-fn Merger.sum(edit self, tree: Tree, bases: [Id]) -> Block {
+fn Merger.sum(edit self, tree: Tree, bases: [Id], are_layers: Bool = false) -> Block {
   var sum = Block {}
   for base in bases {
     if not @bases.has(base) { @bases[base] = @block(tree, base) }
     sum.add_all(@bases[base])
+    if @answered_roots.has(base) or (are_layers and not @answered_roots.is_empty()) {
+      sum.note_merged(@bases[base], base)
+    }
   }
 
   sum
@@ -121,6 +146,8 @@ fn Merger.inherit(edit self, tree: Tree, edit block: Block, lower: Block, overri
     if override is :covers {
       for id in setting.mappings(tree) + setting.covered { own.covered.push_unique(id) }
     }
+
+    own.merged += setting.merged.filter(each => own.values().has(each.value))
   }
 }
 

@@ -76,3 +76,44 @@ test "an answer gets a number that looks like money reported, but makes it no am
   expect run([("a.yaml", "{each("deposit", "max")}: 1.50\nstatus: 200")], [". USD"]).lines is [line]
     and line.contains("it may be an amount")
 }
+
+const ways_to_include: List<Text> = [
+  "include: FILE",
+  "<<: !include FILE",
+  "<<: \{include: FILE}",
+  "x: !include FILE",
+  "x: [!include FILE]",
+  "!include FILE",
+  "include: FILE\ncard: \{note: x}",
+]
+
+test "an answer for an included file covers the uses that come through it" {
+  texts: List<Text> = [
+    each(ways_to_include).replace("FILE", "b"),
+    each(ways_to_include).replace("FILE", "c"),
+    "card: \{fee: 1}",
+  ]
+  expect outcome(texts, ["{each("a.yaml", "b.yaml", "c.yaml", "c.yaml card.fee")} USD"]) == "1=USD"
+}
+
+test "it covers no use that goes around that file" {
+  texts: List<Text> = [
+    "include: b",
+    each(ways_to_include).replace("FILE", "c"),
+    "card: \{fee: 1}",
+    each(ways_to_include).replace("FILE", "c"),
+  ]
+  expect outcome(texts, ["b.yaml USD"]) == ""
+  expect outcome(texts, ["b.yaml USD", "d.yaml JPY"]) == ""
+  expect outcome(texts, ["b.yaml USD", "d.yaml USD"]) == "1=USD"
+}
+
+test "nor what's only merged with that file's amounts, or overridden on the way from it" {
+  texts: List<Text> = ["include: b\ncard: \{visa: \{fee: 1}}", "card: \{visa: \{cost: 2}}"]
+  expect outcome(texts, ["{each("b.yaml", "b.yaml card", "b.yaml card.visa.*")} USD"]) == "2=USD"
+  expect outcome(texts, ["a.yaml card.visa.cost USD"]) == "2=USD"
+  expect outcome(
+    ["include: [b, d]", "include: c\nfee: 1", "include: d", "fee: 2"],
+    ["b.yaml USD", "c.yaml USD"],
+  ) == ""
+}

@@ -45,8 +45,20 @@ fn Linker.link_file(edit self, edit tree: Tree, file: FileId) {
     }
   }
 
-  tree.files[file].roots = @follow_tags(edit tree, copy tree.files[file].roots)
+  for at, root in copy tree.files[file].roots {
+    tree.files[file].roots[at] = @link_root(edit tree, root)
+  }
+
   @finished.add(file)
+}
+
+// A scalar is never copied, since it's one value however it's reached.
+fn Linker.link_root(edit self, edit tree: Tree, id: Id) -> Id {
+  root = @follow_tag(edit tree, id)
+  if root == id or tree.scalar(root) is not none { return root }
+  stand_in = tree.add_node(tree.nodes[root])
+  tree.stand_ins[stand_in] = root
+  stand_in
 }
 
 fn Linker.link_mapping(edit self, edit tree: Tree, mapping: Mapping) -> Mapping {

@@ -690,3 +690,37 @@ test "answers inside the folder aren't settings, however their path is typed" wi
     expect read_file("d/ans.yaml") == "- \{file: ., currency: USD}"
   })
 }
+
+test "answers follow includes, and a shared amount still needs one currency" with scenarios {
+  with_table(() => {
+    write_file(
+      "ans.yaml",
+      """
+        - \{file: ec.yaml, currency: USD}
+        - \{file: jp.yaml, currency: JPY}
+        - \{file: parts/wire.yaml, currency: EUR}
+        """,
+    )
+    write_file("d/ec.yaml", "card: !include parts/card.yaml\n")
+    write_file("d/jp.yaml", "include: parts/common.yaml\nkonbini_fee: 120\n")
+    write_file(
+      "d/us.yaml",
+      """
+        currency: USD
+        include: parts/common.yaml
+        card: !include parts/card.yaml
+        wire: !include parts/wire.yaml
+        """,
+    )
+    write_file("d/parts/card.yaml", "fixed_fee: 0.30\n")
+    write_file("d/parts/common.yaml", "dispute_fee: 15\n")
+    write_file("d/parts/wire.yaml", "fee: 8.00\n")
+    expect run_command(with_answers) == printed(1, [
+      "jp.yaml:2: konbini_fee: 120 -> konbini_fee_minor: 120, in JPY (ans.yaml:2)",
+      "parts/card.yaml:1: fixed_fee: 0.30 -> fixed_fee_minor: 30, in USD (ans.yaml:1)",
+      "parts/common.yaml:1: dispute_fee: 15 is left, because it's shared under JPY (ans.yaml:2) and USD (us.yaml:1)",
+      "parts/wire.yaml:1: fee: 8.00 -> fee_minor: 800, in USD (us.yaml:1)",
+      "Converted 3 amounts in 3 files, leaving 1 to look at.",
+    ])
+  })
+}

@@ -28,7 +28,7 @@ type Context {
   parent: Meaning = :unknown,
   is_in_included_file: Bool = false,  // The file is being read by itself, as a template.
   template: Id? = none,  // The outermost key such as `defaults`, whose anchors are used elsewhere.
-  coverage: Coverage,
+  coverage: Coverage = Coverage(),
 }
 
 type Tracer {
@@ -77,27 +77,29 @@ pub fn trace(tree: Tree, vocabulary: Vocabulary, answers: [Answer] = []) -> Trac
 
   key_names = name_keys(tree, vocabulary)
   marked = comments.find_marked(tree, vocabulary.table)
+  paths = Paths(tree, answers)
+  merger = Merger(vocabulary, paths.answered_roots())
   var tracer = Tracer {
     tree,
     vocabulary,
     key_names,
     answers,
-    paths: Paths(answers),
+    paths,
     marked,
     first_words: first_words.find(tree, vocabulary),
     anchors: tree.nearest_anchors(),
-    merger: Merger(vocabulary),
+    merger,
   }
 
   for file in tree.files {
     context = Context {
       unit: unit_of_path(file.name, vocabulary),
       is_in_included_file: file.is_included,
-      coverage: tracer.paths.top(file.name),
     }
 
     for root in file.roots {
-      tracer.visit(root, none, context) catch TooDeep(_) {
+      top = Context { ..context, coverage: tracer.paths.node(Coverage(), root) }
+      tracer.visit(root, none, top) catch TooDeep(_) {
         fail tree.bad_input(root, "this is nested too deeply to follow")
       }
     }
@@ -145,7 +147,7 @@ fn Tracer.visit(edit self, id: Id, key: Id?, context: Context) {
   @visited.add((id, owner, context))
   match tree.nodes[id].value {
     :mapping(_) => @visit_block(@merger.block(tree, id), context)
-    :list(items) => for at, item in items { @visit(item, key, @enter_item(at, context)) }
+    :list(items) => for at, item in items { @visit(item, key, @enter_item(at, item, context)) }
     :scalar(_) => if key is some(above) {
       around = Surroundings {
         unit: context.unit,
@@ -173,7 +175,7 @@ fn Tracer.visit_block(edit self, block: Block, context: Context) {
   in_amount = @search_amount(block)
   for name, setting in block.settings {
     for entry in setting.entries {
-      coverage = @paths.key(context.coverage, @tree.text(entry.key))
+      coverage = @paths.key(context.coverage, @tree.text(entry.key), setting.merged)
 
       // Working out a scope for each line of a long table of codes would take quadratic time.
       if @tree.scalar(entry.value) is not none and @written(entry.value) is :word {
@@ -194,7 +196,9 @@ fn Tracer.visit_block(edit self, block: Block, context: Context) {
         @visit(entry.value, entry.key, inner)
       }
 
-      if @tree.nodes[entry.value].value is :mapping(_) { @visit_layers(setting, inner) }
+      if @tree.nodes[entry.value].value is :mapping(_) {
+        @visit_layers(setting, Context { ..inner, coverage })
+      }
     }
   }
 }
@@ -219,12 +223,12 @@ fn Tracer.enter(
     commented: context.commented.with_another(@first_words.own_unit(entry.value)),
     parent: if name.words.is_empty() { context.parent } else { name.meaning },
     template: if name.is_template and not is_below_template { key } else { context.template },
-    coverage,
+    coverage: @paths.node(coverage, entry.value),
   }
 }
 
-fn Tracer.enter_item(edit self, index: Int, context: Context) -> Context {
-  Context { ..context, coverage: @paths.item(context.coverage, index) }
+fn Tracer.enter_item(edit self, index: Int, item: Id, context: Context) -> Context {
+  Context { ..context, coverage: @paths.item(context.coverage, index, item) }
 }
 
 // Visits what a loader would see if it merged a setting's mappings key by key.
@@ -266,7 +270,7 @@ fn Tracer.visit_values(
       @record(id, use, context)
     }
     :list(items) => for at, item in items {
-      @visit_values(item, key, nearest_key, @enter_item(at, context), around)
+      @visit_values(item, key, nearest_key, @enter_item(at, item, context), around)
     }
     :mapping(mapping) => for entry in mapping.entries {
       code = tree.text(entry.key).upper_ascii()

@@ -9,6 +9,10 @@ pub data Tree {
   nodes: List<Node> = [],
   includes: Map<Id, Id> = Map(),  // From each scalar that includes a file, to that file's root.
   aliases: Map<Id, List<Span>> = Map(),  // From each node that has aliases, to where they are.
+
+  // A document that's just `!include` has a copy of that file's root, so that the ways through it
+  // can be told from the others. This leads from each copy to what it copies, innermost first.
+  stand_ins: Map<Id, Id> = Map(),
 }
 
 // `name` is the path below the folder, and there's one root for each document in the file.
