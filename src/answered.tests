@@ -1,4 +1,4 @@
-// Helpers that run the whole conversion with answers.
+// Tries what answers give to a use, through the whole conversion.
 import ./answers
 import ./includes
 import ./names
@@ -51,4 +51,32 @@ pub fn Run.converted(self) -> Text {
 pub fn outcome(texts: [Text], said: [Text], ignored: [Text] = []) -> Text {
   files = List.filled_by(texts.size, at => ("{"abcd"[at..at + 1]}.yaml", texts[at]))
   run(files, said, ignored).converted()
+}
+
+test "`example` needs one readable currency beside all the results that hold an amount" {
+  (example, expected) = each(
+    ("input: *jp, expected_fee: 15", "15=JPY"),
+    ("input: *jp, expected: [\{lines: \{fees: [15]}}]", "15=JPY"),
+    ("input: *jp, expected: \{response: \{fee: 15}}", "15=JPY"),
+    ("expected: \{request: *jp, response: \{fee: 15}}", "15=JPY"),
+    ("input: *jp, expected: \{currency: !env CUR, fee: 15}", "15=JPY"),
+    ("input: *jp, expected: \{currency: EUR, fee: 15}", "15=EUR"),
+    ("input: *jp, expected: \{currency: [EUR, KWD], fee: 15}", ""),
+    ("input: *jp, expected: \{request: \{to: EUR}, response: \{fee: 15}}", ""),
+    ("input: *jp, currency: USD, expected_fee: 15", ""),
+    ("input: *jp, other: \{currency: !env CUR}, expected_fee: 15", ""),
+    ("input: \{currency: !env CUR}, expected_fee: 15", ""),
+    ("input: \{currency: CHF}, expected_fee: 15", ""),
+    ("input: *jp, want: \{currency: !env CUR, fee: 15}", ""),
+  )
+  text = "{each("", "currency: USD")}\njp: &jp \{currency: JPY}\ncase: \{{example}}"
+  ignored: List<Text> = if each(false, true) { ["input", "request"] } else { [] }
+  expect outcome([text], [". {each("case", "case.*")} example"], ignored) == expected
+}
+
+test "`example` can disagree with another answer" {
+  text = "input: \{currency: JPY}\nexpected: \{fee: 15}"
+  expect run([("a.yaml", text)], [". expected.fee example", ". USD", ". JPY"]).lines == [
+    "a.yaml:2: fee: 15 is left, because its answers disagree: JPY (ans.yaml:1) or USD (ans.yaml:2)",
+  ]
 }

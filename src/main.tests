@@ -724,3 +724,73 @@ test "answers follow includes, and a shared amount still needs one currency" wit
     ])
   })
 }
+
+test "`example` gives a result the one currency that's stated beside it" with scenarios {
+  with_table(() => {
+    write_file(
+      "ans.yaml",
+      """
+        - \{file: tests, at: cases.*.expected, currency: example}
+        - \{file: tests/fees.yaml, at: cases.2.expected, currency: EUR}
+        - \{file: tests/pay.json, currency: example}
+        """,
+    )
+    write_file(
+      "d/tests/fees.yaml",
+      """
+        currency: USD
+        cases:
+          - input: \{amount: 500, currency: JPY}
+            expected: \{fee: 18}
+          - input: \{amount: 5.00}
+            expected: \{fee: 0.45}
+          - input: \{payer: \{currency: JPY}, payee: \{currency: EUR}}
+            expected: \{fee: 2}
+          - input: \{payer: \{currency: JPY}, payee: \{currency: EUR}}
+            expected: \{fee: 3}
+        """,
+    )
+    write_file(
+      "d/tests/pay.json",
+      """
+        \{"request": \{"body": \{"amount": 1.250, "currency": "KWD"}},
+         "response": \{"status": 200, "body": \{"fee": 0.05}},
+         "setup_fee": 1.00}
+        """,
+    )
+    expect run_command(with_answers) == printed(1, [
+      "tests/fees.yaml:3: amount: 500 -> amount_minor: 500, in JPY (tests/fees.yaml:3)",
+      "tests/fees.yaml:4: fee: 18 -> fee_minor: 18, in JPY (ans.yaml:1)",
+      "tests/fees.yaml:5: amount: 5.00 -> amount_minor: 500, in USD (tests/fees.yaml:1)",
+      "tests/fees.yaml:6: fee: 0.45 -> fee_minor: 45, in USD (tests/fees.yaml:1)",
+      "tests/fees.yaml:8: fee: 2 -> fee_minor: 200, in EUR (ans.yaml:2)",
+      "tests/fees.yaml:10: fee: 3 {as_unclear} USD (tests/fees.yaml:1) or JPY (tests/fees.yaml:9) or EUR (tests/fees.yaml:9)",
+      "tests/pay.json:1: amount: 1.250 -> amount_minor: 1250, in KWD (tests/pay.json:1)",
+      "tests/pay.json:2: fee: 0.05 -> fee_minor: 50, in KWD (ans.yaml:3)",
+      "tests/pay.json:3: setup_fee: 1.00 is left, because no currency governs it",
+      "Converted 7 amounts in 2 files, leaving 2 to look at.",
+    ])
+  })
+}
+
+test "answers that disagree, or name no candidate, settle nothing" with scenarios {
+  with_table(() => {
+    write_file(
+      "ans.yaml",
+      """
+        - \{file: ., currency: USD}
+        - \{file: a.yaml, at: tokyo, currency: JPY}
+        """,
+    )
+    write_file("d/a.yaml", "boston: \{fee: 0.30}\ntokyo: \{fee: 40}\n")
+    write_file("d/b.yaml", "currency: $\{CURRENCY}\nfee: 1.50\n")
+    write_file("d/c.yaml", "currency: EUR\nsettlement_currency: KWD\nfee: 2.00\n")
+    expect run_command("{with_answers} --dry-run") == printed(1, [
+      "a.yaml:1: fee: 0.30 -> fee_minor: 30, in USD (ans.yaml:1)",
+      "a.yaml:2: fee: 40 is left, because its answers disagree: USD (ans.yaml:1) or JPY (ans.yaml:2)",
+      "b.yaml:2: fee: 1.50 -> fee_minor: 150, in USD (ans.yaml:1)",
+      "c.yaml:3: fee: 2.00 {as_unclear} EUR (c.yaml:1) or KWD (c.yaml:2)",
+      "Would convert 2 amounts in 2 files, leaving 2 to look at.",
+    ])
+  })
+}

@@ -29,6 +29,8 @@ type Context {
   is_in_included_file: Bool = false,  // The file is being read by itself, as a template.
   template: Id? = none,  // The outermost key such as `defaults`, whose anchors are used elsewhere.
   coverage: Coverage = Coverage(),
+  // What's stated beside the results above, if an answer asks for it.
+  in_example: List<Source> = [],
 }
 
 type Tracer {
@@ -36,6 +38,7 @@ type Tracer {
   vocabulary: read Vocabulary,
   key_names: read Map<Text, Name>,
   answers: [Answer],
+  asks_for_examples: Bool,
   paths: Paths,
   marked: Marked,
   first_words: FirstWords,
@@ -84,6 +87,7 @@ pub fn trace(tree: Tree, vocabulary: Vocabulary, answers: [Answer] = []) -> Trac
     vocabulary,
     key_names,
     answers,
+    asks_for_examples: answers.any(answer => answer.meant is :example),
     paths,
     marked,
     first_words: first_words.find(tree, vocabulary),
@@ -224,6 +228,11 @@ fn Tracer.enter(
     parent: if name.words.is_empty() { context.parent } else { name.meaning },
     template: if name.is_template and not is_below_template { key } else { context.template },
     coverage: @paths.node(coverage, entry.value),
+    in_example: if name.is_result and @asks_for_examples {
+      scope.first_for_each_code(context.in_example + nearby.in_others)
+    } else {
+      context.in_example
+    },
   }
 }
 
