@@ -80,3 +80,32 @@ test "`example` can disagree with another answer" {
     "a.yaml:2: fee: 15 is left, because its answers disagree: JPY (ans.yaml:1) or USD (ans.yaml:2)",
   ]
 }
+
+test "no answer gets a percentage, a rate or a converted amount scaled" {
+  text = each(
+    "fee_percent: 2",
+    "fee: \{type: percent, value: 2}",
+    "fee: 2  # 2%",
+    "exchange_rates: \{price: 150}",
+    "fx: \{price: 150}",
+    "pair: USD/JPY\nprice: 150",
+    "fee_minor: 30",
+    "# in cents\n\nfee: 30",
+    "fee: &a 2\nrate: *a",
+  )
+  expect outcome([text], [". USD"]) == ""
+}
+
+test "the price of a pair of currencies is a rate, but its fee can be settled" {
+  pair = each("USDJPY", "USD/JPY", "usd_to_jpy")
+  rate = each(
+    "PAIR: \{price: 150}",
+    "PAIR: \{history: [\{bid_price: 150}]}",
+    "PAIR: \{price: \{min: 150}}",
+    "PAIR_price: 150",
+    "prices: \{PAIR: \{value: 150}}",
+  )
+  expect outcome([rate.replace("PAIR", pair)], [". USD"]) == ""
+  expect outcome(["{pair}: \{fee: 1, cost: \{value: 2}}\nprice: 3"], [". USD"])
+    == "1=USD 2=USD 3=USD"
+}

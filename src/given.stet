@@ -1,12 +1,38 @@
 // Works out which currencies the answers give to a use.
 part of trace
 
+// What the keys above a use show, as far as it bears on answers.
+type Question {
+  in_example: List<Source> = [],  // What's stated beside the results among them.
+  is_under_pair: Bool = false,    // One of them names two currencies, as USDJPY does.
+  is_sum: Bool = false,           // The nearest that's a name for money isn't one for a price.
+}
+
+fn Tracer.question(self, name: Name, nearby: Nearby, above: Question) -> Question {
+  if @answers.is_empty() { return above }
+  var below = copy above
+  if name.is_result and @asks_for_examples {
+    below.in_example = scope.first_for_each_code(above.in_example + nearby.in_others)
+  }
+
+  if name.codes.size > 1 { below.is_under_pair = true }
+  if name.meaning is :money {
+    below.is_sum = not name.words.any(word => word is "price" | "prices")
+  }
+
+  below
+}
+
+// Only its unclear currency keeps the rate in `USDJPY: {price: 150}` from being scaled.
+fn Question.may_be_rate(self) -> Bool { @is_under_pair and not @is_sum }
+
 fn Tracer.given(self, context: Context) -> List<Given> {
+  if context.question.may_be_rate() { return [] }
   context.coverage.answers().filter_map(number => {
     answer = @answers[number]
     code = match answer.meant {
       :code(named) => named
-      :example => try only_code(context.in_example)
+      :example => try only_code(context.question.in_example)
     }
 
     some(Given { code, number, position: answer.position })

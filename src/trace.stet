@@ -29,8 +29,7 @@ type Context {
   is_in_included_file: Bool = false,  // The file is being read by itself, as a template.
   template: Id? = none,  // The outermost key such as `defaults`, whose anchors are used elsewhere.
   coverage: Coverage = Coverage(),
-  // What's stated beside the results above, if an answer asks for it.
-  in_example: List<Source> = [],
+  question: Question = Question {},
 }
 
 type Tracer {
@@ -228,11 +227,7 @@ fn Tracer.enter(
     parent: if name.words.is_empty() { context.parent } else { name.meaning },
     template: if name.is_template and not is_below_template { key } else { context.template },
     coverage: @paths.node(coverage, entry.value),
-    in_example: if name.is_result and @asks_for_examples {
-      scope.first_for_each_code(context.in_example + nearby.in_others)
-    } else {
-      context.in_example
-    },
+    question: @question(name, nearby, context.question),
   }
 }
 
