@@ -28,15 +28,33 @@ fn Question.may_be_rate(self) -> Bool { @is_under_pair and not @is_sum }
 
 fn Tracer.given(self, context: Context) -> List<Given> {
   if context.question.may_be_rate() { return [] }
-  context.coverage.answers().filter_map(number => {
+  in_example = context.question.in_example
+  numbers = context.coverage.answers()
+  given = numbers.filter_map(number => {
     answer = @answers[number]
     code = match answer.meant {
       :code(named) => named
-      :example => try only_code(context.question.in_example)
+      :example => try only_code(in_example)
     }
 
     some(Given { code, number, position: answer.position })
   })
+
+  // All are withheld together, since dropping just one could end a disagreement.
+  asks_for_example = numbers.any(number => @answers[number].meant is :example)
+  for each in given {
+    if hangs_on_override(each.code, context.scope.sources) { return [] }
+    if asks_for_example and hangs_on_override(each.code, in_example) { return [] }
+  }
+
+  given
+}
+
+// An overridden amount's currency only comes into sight once that amount is converted. If that let
+// an answer through, a second run would convert what the first had left.
+fn hangs_on_override(code: Text, sources: [Source]) -> Bool {
+  sources.any(source => source.is_overridden)
+    and not sources.any(source => source.may_be(code) and not source.is_overridden)
 }
 
 fn only_code(sources: [Source]) -> Text? {

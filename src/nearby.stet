@@ -6,11 +6,16 @@ part of trace
 type Ignored = skipped | counted
 
 // For each code, the places in a block that state it, in order. Each comes with the name of the
-// setting that it's within, or with none if the block states it itself.
-type Sightings { by_code: Map<Text?, List<(Source, Text?)>> = Map() }
+// setting that it's within, or with none if the block states it itself. Those that are overridden
+// are listed apart.
+type Sightings { by_code: Map<(Text?, Bool), List<(Source, Text?)>> = Map() }
 
 fn sightings(found: [(Source, Text?)]) -> Sightings {
-  Sightings { by_code: found.sorted_by(each => Int(each.0.at)).group_by(each => each.0.code) }
+  Sightings {
+    by_code: found
+      .sorted_by(each => Int(each.0.at))
+      .group_by(each => (each.0.code, each.0.is_overridden)),
+  }
 }
 
 fn Sightings.outside(self, setting_name: Text) -> List<Source> {
@@ -55,6 +60,17 @@ fn Tracer.is_one_amount(edit self, entry: Entry) -> Bool {
 }
 
 fn Tracer.stated_in_setting(edit self, setting: Setting, ignored: Ignored) -> List<Source> {
+  found = @stated_in_entries(setting, ignored)
+  if setting.converted.is_empty() { return found }
+  entries = setting.entries.filter(entry => not setting.converted.has(entry))
+  in_force = @stated_in_entries(Setting { entries, covered: setting.covered }, ignored)
+  found.map(source => Source {
+    ..source,
+    is_overridden: not in_force.any(each => each.code == source.code and not each.is_overridden),
+  })
+}
+
+fn Tracer.stated_in_entries(edit self, setting: Setting, ignored: Ignored) -> List<Source> {
   entries = (setting.entries + setting.converted).filter(
     entry => ignored is :counted or not @is_set_aside(entry.key)
   )

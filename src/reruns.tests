@@ -1,4 +1,5 @@
 // Runs twice on generated examples, whose other amounts may change between the runs.
+import ./answered
 import ./names
 import ./places
 import ./plan
@@ -36,4 +37,29 @@ test "a second run leaves what the first found unclear, whatever is merged or na
   ignored: List<Text> = if each(false, true) { ["amount_cents", "value_cents"] } else { [] }
   (after, first) = convert(text, ignored)
   expect convert(after, ignored) == (after, if first.contains(" is left") { first } else { "" })
+}
+
+test "a second run with the same answers changes nothing, whatever the first one's keys override" {
+  (example, fee, amount) = each(
+    ("ENTRIES, fee: 15", "case.fee", "case.amount"),
+    ("input: \{ENTRIES}, expected: \{fee: 15}", "case.expected", "case.input"),
+  )
+  entries = example.replace("ENTRIES", "<<: *first, {each(amounts[1..])}")
+  text = "{each("", "currency: EUR")}\nfirst: &first \{{each(amounts)}}\ncase: \{{entries}}"
+  meant = each("JPY", "example", "example EUR", "example JPY")
+  said = meant.words().map(word => ". {fee} {word}") + [". {amount} USD"]
+  after = answered.run([("a.yaml", text)], said).files
+  expect answered.run(after, said).files == after
+}
+
+test "after a killed run, an overridden amount's currency still settles nothing" {
+  text = "{each("", "currency: EUR")}\ncase: \{input: \{include: b, amount: x}, expected_fee: 15}"
+  expect answered.outcome([text, "amount_minor: 500 JPY"], ["a.yaml example"]) == ""
+}
+
+test "but a currency that's in force does, once the amounts around it are converted" {
+  (overridden, meant) = each(("JPY", "example"), ("JPY", "JPY"), ("KWD", "JPY"))
+  input = "\{<<: \{amount_minor: 5 {overridden}}, amount_minor: 6 JPY}"
+  text = "currency: EUR\ncase: \{input: {input}, expected_fee: 15}"
+  expect answered.outcome([text], [". example", ". {meant}"]) == "15=JPY"
 }

@@ -4,8 +4,9 @@ import ./names { Name }
 import ./tree { Id }
 import ./words { currency_details, results }
 
-// A place that states a currency. There's no code if it can't be told which one is meant.
-pub data Source { code: Text?, at: Id }
+// A place that states a currency. There's no code if it can't be told which one is meant. It's
+// overridden if its code was only found in a setting's `converted` entries.
+pub data Source { code: Text?, at: Id, is_overridden: Bool = false }
 
 pub fn Source.may_be(self, code: Text) -> Bool { @code is none or @code == code }
 
@@ -161,13 +162,17 @@ pub fn first_for_each_code(sources: [Source]) -> List<Source> {
   one_for_each_code(sources.sorted_by(source => Int(source.at)))
 }
 
-// Keeps the first source of each code.
+// Keeps the first source of each code, which stays overridden only if the others are too.
 pub fn one_for_each_code(sources: [Source]) -> List<Source> {
   claim has_codes_of(result, sources)
 
   var kept = List<Source>()
   for source in sources {
-    if not kept.any(earlier => earlier.code == source.code) { kept.push(source) }
+    if kept.find_where(earlier => earlier.code == source.code) is some(at) {
+      if not source.is_overridden { kept[at].is_overridden = false }
+    } else {
+      kept.push(source)
+    }
   }
 
   kept
