@@ -1,14 +1,6 @@
 // Tries the whole conversion on generated folders of YAML and JSON, with nested blocks, aliases,
 // includes and qualified currencies. The model works from what was drawn, and never reads the text.
-import ./includes
-import ./names { Vocabulary }
-import ./places
-import ./plan
-import ./reader
-import ./report
-import ./rewrite
-import ./trace
-import ./tree { Tree }
+import ./answered
 
 const file_count = 3
 const blocks_per_file = 4
@@ -123,16 +115,37 @@ fn Sketch.stated(self, block: Int, statement: fn(Block) -> Currency?) -> List<Cu
 // What a key holds: a block's amount, a child block, or one that's aliased or included.
 type Held = amount(Int) | child(Int) | linked(Int)
 
+// A key with the block that it's written in, and how an answer's `at` would name what it holds.
+data Keyed { kind: Kind, held: Held, member: Int, parts: List<Text> }
+
 // The keys that lead to amounts, in a block and those that are merged into it.
-fn Sketch.keys(self, block: Int) -> List<(Kind, Held)> {
-  var keys = List<(Kind, Held)>()
-  for member in Set.of(@members(block)) {
-    keys.push((@blocks[member].amount_key, :amount(member)))
-    if @aliased_amount(member) is some(other) { keys.push((:plain, :amount(other))) }
-    for child in @children(member) { keys.push((@blocks[child].key, :child(child))) }
-    for linked in [@aliased(member, :nested), @included(member, :nested)] {
-      if linked is some(other) { keys.push((:plain, :linked(other))) }
-    }
+fn Sketch.keys(self, block: Int) -> List<Keyed> {
+  Set.of(@members(block)).keys().flat_map(member => @own_keys(member))
+}
+
+fn Sketch.own_keys(self, member: Int) -> List<Keyed> {
+  drawn = @blocks[member]
+  text = key_text(if drawn.own_code() is none { drawn.amount_key } else { :plain }, member)
+  var keys: List<Keyed> = [
+    Keyed { kind: drawn.amount_key, held: :amount(member), member, parts: [text] },
+  ]
+  if @aliased_amount(member) is some(other) {
+    keys.push(Keyed { kind: :plain, held: :amount(other), member, parts: ["n{member}_cost"] })
+  }
+
+  for child in @children(member) {
+    kind = @blocks[child].key
+    var parts: List<Text> = [key_text(kind, block_count + child)]
+    if @blocks[child].is_in_list { parts.push("0") }
+    keys.push(Keyed { kind, held: :child(child), member, parts })
+  }
+
+  for (word, linked) in [
+    ("again", @aliased(member, :nested)),
+    ("file", @included(member, :nested)),
+  ] {
+    other = linked else continue
+    keys.push(Keyed { kind: :plain, held: :linked(other), member, parts: ["{word}{member}"] })
   }
 
   keys
@@ -141,8 +154,8 @@ fn Sketch.keys(self, block: Int) -> List<(Kind, Held)> {
 // Every currency that's stated anywhere in a block, leaving out one of its `keys`.
 fn Sketch.stated_within(self, block: Int, skipped: Int? = none) -> List<Currency?> {
   var found = @stated(block, drawn => drawn.currency) + @stated(block, drawn => drawn.settles_in())
-  for at, (key, held) in @keys(block) {
-    if skipped != at { found += @stated_by(key, held) }
+  for at, key in @keys(block) {
+    if skipped != at { found += @stated_by(key.kind, key.held) }
   }
 
   found
@@ -150,8 +163,8 @@ fn Sketch.stated_within(self, block: Int, skipped: Int? = none) -> List<Currency
 
 fn Sketch.stated_by_amounts(self, block: Int, skipped: Int) -> List<Currency?> {
   var found = List<Currency?>()
-  for at, (key, held) in @keys(block) {
-    if key is :amount and skipped != at { found += @stated_by(key, held) }
+  for at, key in @keys(block) {
+    if key.kind is :amount and skipped != at { found += @stated_by(key.kind, key.held) }
   }
 
   found
@@ -175,6 +188,8 @@ data Step {
   settlement: List<Currency?>,
   within_others: List<Currency?>,
   within_amount: List<Currency?> = [],
+  parts: List<Text>,
+  top_of: List<Int>,  // The files that it's a top key of, on the way that it's reached.
 }
 
 // The currencies that might govern the last key, by README.md and NOTES.md. None is an unknown one.
@@ -203,12 +218,16 @@ fn candidates(path: [Step]) -> List<Currency?> {
 // `templates` are the blocks on the path that are under a key for one.
 fn Sketch.meetings(self, block: Int, path: [Step], templates: [Int]) -> List<Meeting> {
   var met = List<Meeting>()
-  for at, (key, held) in @keys(block) {
+  for at, keyed in @keys(block) {
+    Keyed { kind: key, held, member, parts } = keyed
+    roots = @members(block).filter(other => @parent(other) is none and @members(other).has(member))
     step = Step {
       key,
       currency: @stated(block, drawn => drawn.currency),
       settlement: @stated(block, drawn => drawn.settles_in()),
       within_others: @stated_within(block, skipped: at),
+      parts,
+      top_of: roots.map(root => file_of(root)),
     }
 
     match held {
@@ -222,9 +241,7 @@ fn Sketch.meetings(self, block: Int, path: [Step], templates: [Int]) -> List<Mee
         currencies = candidates(path + [last])
         is_in_template = (key is :defaults and @has_amount_alias(amount))
           or templates.any(template => @is_lent_by(template, amount))
-        if not (is_in_template and currencies.is_empty()) {
-          met.push(Meeting { amount, currencies })
-        }
+        met.push(Meeting { amount, currencies, path: path + [last], is_in_template })
       }
       :child(child) => met += @meetings(
         child,
@@ -250,7 +267,7 @@ fn Sketch.is_lent_by(self, template: Int, amount: Int) -> Bool {
     .any(anchor => @is_within(amount, anchor) and @is_within(anchor, template))
 }
 
-data Meeting { amount: Int, currencies: List<Currency?> }
+data Meeting { amount: Int, currencies: List<Currency?>, path: List<Step>, is_in_template: Bool }
 
 fn Block.settles_in(self) -> Currency? {
   if @settlement.0 { @settlement.1 } else { none }
@@ -262,20 +279,83 @@ fn Block.own_code(self) -> Kind? {
 }
 
 // What each block's amount has to become, or none if it has to stay.
-fn Sketch.minor_amounts(self) -> List<Int?> {
+fn Sketch.minor_amounts(self, said: [Answer] = []) -> List<Int?> {
   var met_under = List.filled(block_count, List<Currency?>())
+  var if_unused = List.filled(block_count, List<Currency?>())
   for file in 0..file_count {
     root = root_of(file)
     is_included = numbers(0, root)
       .any(block => (@included(block, :nested) else @included(block, :merged)) == root)
     for meeting in @meetings(root, [], []) {
-      edit currencies = met_under[meeting.amount]
-      if meeting.currencies.is_empty() and not is_included { currencies.push_unique(none) }
-      for currency in meeting.currencies { currencies.push_unique(currency) }
+      needs_none = meeting.currencies.is_empty() and (is_included or meeting.is_in_template)
+      edit by_block = if needs_none { if_unused } else { met_under }
+      by_block[meeting.amount].push_unique(meeting.currency(said))
     }
   }
 
-  List.filled_by(block_count, block => scaled(@blocks[block].figure, met_under[block]))
+  List.filled_by(block_count, block => {
+    currencies = if met_under[block].is_empty() { if_unused[block] } else { met_under[block] }
+    scaled(@blocks[block].figure, currencies)
+  })
+}
+
+// With no file it's for everything, and with no currency it says `example`.
+data Answer { file: Int?, at: List<Text>, currency: Currency? }
+
+// A walk down from a file's top. Each turn picks a key, and may write `*` for it.
+data DrawnAnswer { file: Pick, turns: [(u8, Bool)?; 2], currency: Currency? }
+
+fn Sketch.answer(self, drawn: DrawnAnswer) -> Answer {
+  var block = root_of(drawn.file % file_count), at = List<Text>()
+  for turn in drawn.turns {
+    (pick, is_star) = turn else break
+    keys = @keys(block)
+    key = keys[Int(pick) % keys.size]
+    if is_star { at += key.parts.map(_ => "*") } else { at += key.parts }
+    match key.held {
+      :amount(_) => break
+      :child(below) | :linked(below) => block = below
+    }
+  }
+
+  Answer {
+    file: if drawn.file < file_count { drawn.file } else { none },
+    at,
+    currency: drawn.currency,
+  }
+}
+
+fn Sketch.answer_text(self, answer: Answer) -> Text {
+  file = if answer.file is some(number) { @name(number) } else { "." }
+  at = if answer.at.is_empty() { "" } else { " {answer.at.join(".")}" }
+  "{file}{at} {answer.currency?.code else "example"}"
+}
+
+fn Answer.covers(self, path: [Step]) -> Bool {
+  numbers(0, path.size).any(top => {
+    parts = path[top..].flat_map(step => step.parts)
+    path[top].top_of.any(file => @file is none or @file == file)
+      and @at.size <= parts.size
+      and numbers(0, @at.size).all(n => @at[n] == "*" or @at[n] == parts[n])
+  })
+}
+
+// The currency of one use, if it's clear or the answers settle it.
+fn Meeting.currency(self, said: [Answer]) -> Currency? {
+  if only(@currencies) is some(clear) { return clear }
+  beside = @path.filter(step => step.key is :expected).flat_map(step => step.within_others)
+  given =
+    said.filter(answer => answer.covers(@path)).map(answer => answer.currency else only(beside))
+  agreed = only(given.filter(currency => currency is not none))
+  if @currencies.is_empty() or @currencies.has(none) or @currencies.has(agreed) {
+    agreed
+  } else {
+    none
+  }
+}
+
+fn only(currencies: [Currency?]) -> Currency? {
+  if Set.of(currencies).keys() is [one] { one } else { none }
 }
 
 fn scaled(figure: Figure, currencies: [Currency?]) -> Int? {
@@ -376,29 +456,38 @@ fn Sketch.texts(self, minor: [Int?]) -> List<Text> {
 }
 
 // Returns the files after a run, and how many amounts it reports as left.
-fn Sketch.convert(self, texts: [Text]) -> (List<Text>, Int) {
-  var read = Tree {}
-  for file, text in texts { _ = reader.read_file(edit read, @name(file), text) }
-  includes.link(edit read)
-  vocabulary = Vocabulary { table: places.read_table("t.yaml", "\{USD: 2, JPY: 0, KWD: 3}") }
-  traced = trace.trace(read, vocabulary)
-  planned = plan.make(read, vocabulary, traced)
-  var after = copy texts
-  for (file, text) in rewrite.rewritten(read, planned) { after[Int(file)] = text }
-  (after, report.make(read, traced, planned).lines.count(line => line.contains(" is left, ")))
+fn Sketch.convert(self, texts: [Text], said: [Answer]) -> (List<Text>, Int) {
+  files = List.filled_by(file_count, file => (@name(file), texts[file]))
+  ran = answered.run(files, said.map(answer => @answer_text(answer)))
+  (ran.files.map(file => file.1), ran.lines.count(line => line.contains(" is left, ")))
+}
+
+fn expect_as_modeled(sketch: Sketch, said: [Answer], were_saved: [Bool]) {
+  minor = sketch.minor_amounts(said)
+  before = sketch.texts(List.filled(block_count, none))
+  after = sketch.texts(minor)
+  aliased = numbers(0, block_count).filter_map(block => sketch.aliased_amount(block))
+  left = (numbers(0, block_count) + aliased).count(block => minor[block] is none)
+  expect sketch.convert(before, said) == (after, left)
+
+  partly = List.filled_by(file_count, at => if were_saved[at] { after[at] } else { before[at] })
+  expect sketch.convert(partly, said) == (after, left)
 }
 
 test "nested files match a model that follows every path, whichever a run had saved" (
   sketch: Sketch,
   were_saved: [Bool; file_count],
 ) {
-  minor = sketch.minor_amounts()
-  before = sketch.texts(List.filled(block_count, none))
-  after = sketch.texts(minor)
-  aliased = numbers(0, block_count).filter_map(block => sketch.aliased_amount(block))
-  left = (numbers(0, block_count) + aliased).count(block => minor[block] is none)
-  expect sketch.convert(before) == (after, left)
+  expect_as_modeled(sketch, [], were_saved)
+}
 
-  partly = List.filled_by(file_count, at => if were_saved[at] { after[at] } else { before[at] })
-  expect sketch.convert(partly) == (after, left)
+test "so they do with answers, which change nothing that's converted without them" (
+  sketch: Sketch,
+  drawn: [DrawnAnswer; 4],
+  were_saved: [Bool; file_count],
+) {
+  said = drawn.map(each => sketch.answer(each))
+  for count in [1, said.size] { expect_as_modeled(sketch, said[..count], were_saved) }
+  minor = sketch.minor_amounts(said)
+  for block, without in sketch.minor_amounts() { expect without is none or without == minor[block] }
 }
