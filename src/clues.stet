@@ -22,6 +22,12 @@ fn Tracer.statements(self, entries: [Entry], ignored: Ignored) -> Statements {
 
 // A key that doesn't say "currency" still states one if its value is a code, as in `to: EUR`.
 fn Tracer.implied_qualifier(self, name: Name, value: Id) -> List<Text>? {
+  // A count of minor units is no code, or converting 3.92 would state yen to the next run.
+  if name.is_minor
+      and @tree.items(value).any(item => scaling.is_decimal(@tree.scalar(item)?.text else "")) {
+    return none
+  }
+
   if @has_code(value) { scope.implied_qualifier(name) } else { none }
 }
 

@@ -794,3 +794,18 @@ test "answers that disagree, or name no candidate, settle nothing" with scenario
     ])
   })
 }
+
+test "a converted amount isn't a numeric code to a second run's answers" with scenarios {
+  with_table(() => {
+    write_file("t.yaml", "USD: 2\n392: 0")
+    write_file(
+      "ans.yaml",
+      "- \{file: ., at: input, currency: USD}\n- \{file: ., currency: example}",
+    )
+    write_file("d/a.yaml", "input: \{amount: 3.92}\nexpected: \{fee: 1}")
+    for _ in 0..2 {
+      expect run_command(with_answers).exit_code == 1
+      expect read_file("d/a.yaml") == "input: \{amount_minor: 392}\nexpected: \{fee: 1}"
+    }
+  })
+}
