@@ -76,6 +76,7 @@ pub fn Paths.answered_roots(self) -> Set<Id> { Set.of(@tops.keys()) }
 
 // The coverage of a document's root, or of one of a key's values.
 pub fn Paths.node(self, above: Coverage, id: Id) -> Coverage {
+  if @tops.is_empty() { return Coverage {} }
   Coverage { progress: @tidy(above.progress + @gained(above, id)) }
 }
 

@@ -27,7 +27,7 @@ fn Tracer.question(self, name: Name, nearby: Nearby, above: Question) -> Questio
 fn Question.may_be_rate(self) -> Bool { @is_under_pair and not @is_sum }
 
 fn Tracer.given(self, context: Context) -> List<Given> {
-  if context.question.may_be_rate() { return [] }
+  if @answers.is_empty() or context.question.may_be_rate() { return [] }
   in_example = context.question.in_example
   numbers = context.coverage.answers()
   given = numbers.filter_map(number => {
