@@ -1,10 +1,11 @@
-// What can never happen to a tree that's traced and then planned, whatever the table and options.
+// What can never happen to a tree that's traced and then planned, whatever the table, the options
+// and the answers.
 part of plan
 
 // Nothing is converted twice. A key with the suffix that `names.renamed` gives stays as it is.
-pub proof fn converted_stays(tree: Tree, vocabulary: Vocabulary, key: Id) {
+pub proof fn converted_stays(tree: Tree, vocabulary: Vocabulary, answered: List<Answer>, key: Id) {
   require words.has_minor_suffix(tree.spelling(key))
-  claim if trace.trace(tree, vocabulary) returns traced {
+  claim if trace.trace(tree, vocabulary, answered) returns traced {
     if make(tree, vocabulary, traced) returns plan { plan.leaves(traced, key) }
   }
 
@@ -12,9 +13,9 @@ pub proof fn converted_stays(tree: Tree, vocabulary: Vocabulary, key: Id) {
 }
 
 // So does a key that's read as a percentage or a rate, or is given with --ignore.
-pub proof fn ratio_stays(tree: Tree, vocabulary: Vocabulary, key: Id) {
+pub proof fn ratio_stays(tree: Tree, vocabulary: Vocabulary, answered: List<Answer>, key: Id) {
   require vocabulary.name(tree.spelling(key)).meaning is :ratio | :maybe_ratio | :ignored
-  claim if trace.trace(tree, vocabulary) returns traced {
+  claim if trace.trace(tree, vocabulary, answered) returns traced {
     if make(tree, vocabulary, traced) returns plan { plan.leaves(traced, key) }
   }
 

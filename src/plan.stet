@@ -1,6 +1,7 @@
 // Decides which keys and values change. A key changes only with all of its values, and a value only
 // with all of its keys, or else a later run would take minor units for major ones. Keys that
 // override one another change together too, or else they would stop doing so.
+import ./answers { Answer }
 import ./names { Vocabulary }
 import ./places { Table }
 import ./ties

@@ -124,6 +124,23 @@ pub fn convert(digits: [u8], uses: [Use], table: Table) -> Converted {
   Converted { digits: minor, code }
 }
 
+// Answers only settle doubt. A value that can be converted without them has the same currency with
+// them, and no other.
+pub proof fn answers_override_nothing(without: [Use], answered: [Use], code: Text, other: Text) {
+  require without.size == answered.size
+  require every at, use in without { use == Use { ..answered[at], given: [] } }
+  require is_only_in(without, code)
+  claim is_only_in(answered, other) == (other == code)
+}
+
+// No answer gets a value converted that's clearly used under two currencies.
+pub proof fn shared_stays(decimal: [u8], uses: [Use], table: Table, code: Text, other: Text) {
+  require code != other
+  require any use in uses { use.is_clearly_in(code) }
+  require any use in uses { use.is_clearly_in(other) }
+  claim not is_convertible(decimal, uses, table)
+}
+
 fn why_no_single_currency(uses: [Use]) -> Refusal {
   if uses.first_where(use => use.role != :amount) is some(use) { return :not_an_amount(use) }
   unsettled = uses.filter(use => use.origin() is none)
