@@ -22,7 +22,7 @@
 6. A number that a comment marks as a percentage, a rate or minor units is never scaled. When an
    amount is left for that reason, I'm told.
 7. An example's result is never scaled in an inherited currency while the rest of that example
-   states another, and I'm told.
+   states another, and I'm told. Only an answer can choose between them.
 8. What one run leaves because of its example, an `amount` beside it, a negated code or a heading, a
    second run leaves too, though the amounts around it have been converted, unless I answer for it.
 9. Answers only settle doubt. Whatever is converted without them is converted to the same value with
@@ -46,7 +46,7 @@
 - A flag such as `currency: false` states no currency, and nor does a catalog such as
   `currency: {USD: …, JPY: …}`, unless it has an entry such as `default: JPY`, which makes amounts
   unclear. `settlement_currency` states none if it's null or a number, unless that's from 2 to 999,
-  like the codes 48 and 392.
+  like the codes 48 and 392. A number under a key such as `amount_minor` is never a code.
 - `currency_symbol`, `currency_name`, `currency_id` and the like make amounts unclear, unless
   `currency` is beside them. So does `unit: try`, and a key that's a pair, such as `USDJPY`.
 - Beside `currency: USD` and `settlement_currency: EUR`, `amount` is in USD, keys with `settlement`

@@ -25,6 +25,7 @@ that's called `fee`, with nothing to mark it, looks just like money.
 | Option | |
 |-|-|
 | `-t`, `--table FILE` | A YAML or JSON mapping from currency code to decimal places |
+| `--answers FILE` | A YAML or JSON list of the currencies that you mean. See "Answers" |
 | `-n`, `--dry-run` | Report, and change nothing |
 | `--amount KEY` | Another key that holds money, such as `chargeback` |
 | `--ignore KEY` | A key to leave alone, with all that's below it |
@@ -54,7 +55,8 @@ the word lists.
 amount that it holds, at any depth, is unclear if it takes its currency from outside the result,
 while an entry beside the result states a different one anywhere within it, even through an include
 or an alias. So under USD, `expected: {fee: 15}` is left and reported beside `input: {currency: JPY}`.
-To settle it, state the currency inside the result, or put `expected_currency` beside it.
+To settle it, state the currency inside the result, or put `expected_currency` beside it. A key that's
+given with `--ignore` still casts this doubt.
 
 Likewise, an amount that takes its currency from a parent is unclear beside a key that's just `amount`
 and states a different one, as `amount: 500 JPY` and `amount: {value: 500, currency: JPY}` do.
@@ -69,6 +71,35 @@ the same currency.
 **A percentage or a rate** is known by a `%`, by its key, by a parent's or its file's name, by a
 label such as `type: percentage`, or by a comment. **Minor units** are known in the same ways, by
 words such as `minor` and `cents`.
+
+## Answers
+
+If you know a currency that your files leave missing or unclear, give it with `--answers FILE`:
+
+    - {file: settings/jp.yaml, currency: JPY}
+    - {file: settings/eu.yaml, at: card, currency: EUR}
+    - {file: tests, at: cases.*.expected, currency: example}
+
+- **`file`** is a file or a folder, by its path from inside the folder. `.` is everything.
+- **`at`** is optional. It's a path of keys, joined by dots, from the top of each document. A number
+  names a list's item, from 0, and `*` is any one key or item. Quote a path that starts with `*`. Keys
+  match exactly, merged ones too, and `fee` also matches `fee_minor`.
+- **`currency`** is a code in the table, or `example`. That gives an amount in a result the currency
+  that's stated beside the results that hold it, if there's exactly one and it can be read.
+
+An answer covers its place and all below it, through includes, aliases and merges. Of a shared amount,
+it covers only the uses that pass through that place.
+
+It settles a use that has no currency. It settles an unclear one if it names one of the candidates, or
+if one of them is unknown. It never overrides a clear currency. If answers give such a use different
+currencies, the amount is left, "because its answers disagree". A settled use counts as clear, and
+every other rule still applies. The report names the first answer that settled it:
+
+    jp.yaml:1: fee: 120 -> fee_minor: 120, in JPY (ans.yaml:1)
+
+No currency is written into your files, and FILE is never changed or read as settings. An answer that's
+malformed, has a code that the table lacks, or has a `file` or an `at` that matches nothing is bad
+input. One with nothing left to settle is fine, so the same answers serve a second run.
 
 ## Comments
 
@@ -88,6 +119,8 @@ This rule holds for YAML and JSON alike.
   no such reach, since headings often mention them.
 - **A document's heading** is the comments from its `---` line to its first entry, and the comment
   lines directly above that `---`.
+- **A heading directly above `include:`** covers the merged file too. With a blank line between them,
+  it doesn't.
 
 The first word of a comment right after a key, a value or a closing bracket also counts, as it would
 in a key. So `fee: 1.5  # markup` is left, and so is all that's below `fees:  # in percent`.
@@ -105,6 +138,10 @@ of a comment.
 - Results are known only by the five words `expected`, `expect`, `output`, `result` and `response`.
   So `want` and `results` are ordinary blocks, and take their parent's currency whatever is beside
   them. And only the entries beside a result are searched, not those beside its parent.
+- A negation covers only the next word. So `not_in_usd_fee` is in dollars, and `except_usd_eur_fee` is
+  in euros.
+- No answer settles the price in `USDJPY: {price: 150}`, since that's an exchange rate.
+- If a file is a list that's merged by `<<: !include`, answer for it where it's merged.
 - A code in a key, as in `usd_payouts`, outranks the `currency` beside it.
 - Don't edit the files during a run. No backups are kept.
 
@@ -120,14 +157,25 @@ value. They're about runs that don't crash.
   begin like `012`.
 - No use that was found is dropped, unless it has no currency or isn't known to be money, and is in a
   template or in an included file that's read by itself. Recognizing those is only tested.
-- A value changes only if each of its uses is as an amount in the same single currency. It's then
-  scaled by that currency's places in the table, and keeps any code that's written beside it.
+- A value changes only if each of its uses is as an amount in the same single currency, stated or
+  settled. It's then scaled by that currency's places in the table, and keeps any code that's written
+  beside it.
+
+**Answers**
+- A use that isn't clear is settled just when its answers all give one currency, and it has no
+  candidates, an unknown one, or that one among them.
+- A value whose uses are all clearly in one currency has that one and no other, whatever their answers
+  give. One that's clearly used under two is never converted.
+- What's said below of percentages, rates and converted keys holds with any answers.
+- Reading the answers, finding the uses that they cover and what `example` gives, that answers don't
+  alter which uses are found, and that a second run settles nothing more are only tested.
 
 **Examples**
 - A result's key with no currency of its own is never given a single currency once a different one has
   been found beside it. Nor is a key that takes its parent's, once a different one has been found in
-  the `amount` beside it. Recognizing those keys and their own currencies, finding the others,
-  passing the doubt down to each amount, and leaving it again on a second run are only tested.
+  the `amount` beside it. That's before any answers. Recognizing those keys and their own currencies,
+  finding the others, passing the doubt down to each amount, and leaving it again on a second run are
+  only tested.
 
 **Nothing twice**
 - Every renamed key is read as minor units, whatever the table and the options. A key with such a
@@ -171,7 +219,7 @@ another, are tested. So are the report's wording, and that a rewritten file is s
 with its new keys. Three kinds of generated input are compared with simple models:
 - folders of files that include one another
 - folders of YAML and JSON, with nested blocks, lists, aliases, merges, templates, results, negated
-  codes and qualified currencies such as `settlement_currency`
+  codes and qualified currencies such as `settlement_currency`, with answers and without
 - comments of every kind, in files of one document or several
 
 Other tests try every combination of some ways to write an include, a currency, a label, a comment's
@@ -179,7 +227,8 @@ first word or an option.
 
 Whole runs are tested by second runs, by two runs at once, and by simulated kills, power cuts and
 disk failures. test/large.sh converts 200,000 amounts, which takes a few seconds. test/comments.sh
-leaves 125,000 marked ones, and test/examples.sh 75,000 unclear ones.
+leaves 125,000 marked ones, and test/examples.sh 75,000 unclear ones. test/answers.sh settles 51,000
+by 26,000 answers.
 
 A block with thousands of entries like `settlement_currency` is slow: 4,000 of them beside 4,000
 amounts take 2 seconds. If aliases branch through such entries, each level doubles the time. So
