@@ -1,13 +1,10 @@
 # Notes
 
 ## Open questions
-- **Should an answer settle the `price` of a pair of currencies?** It doesn't here, though its currency
-  is unclear, since `USDJPY: {price: 150}` is an exchange rate. A `fee` there is settled. But so is the
-  price in `{from: USD, to: JPY, price: 150}`, which nothing marks as a rate.
-- **Should an answer at an anchor cover its aliases?** It doesn't here, since their paths don't pass
-  through it. So a template's amounts are answered where they're used, and not by `at: defaults`.
-- **Should a broad answer settle a result against its example?** It does here, as the rule says. So
-  `{file: ., currency: USD}` makes a yen example's fee dollars, if it inherits USD or no currency.
+- **Should `--only` convert a key that overrides one in a file that isn't chosen, or is overridden
+  there?** It doesn't here, though a whole run would. With `fee_minor` in us.yaml and `fee` in the file
+  that it includes, the override would be lost, against rule 5. So the key is left and reported until
+  one run chooses all of those files. Markets that override the same shared key move that key together.
 
 ## Rules that must always hold
 1. A converted amount is worth exactly what it was. One with too many decimal places is refused, and
@@ -31,6 +28,9 @@
     scaled.
 11. A second run with the same answers changes nothing.
 12. No currency is written into my files, and the file of answers is never changed or read as settings.
+13. No file that I didn't choose with `--only` is written.
+14. An amount that's converted with `--only` gets the same value as in a whole run.
+15. A second run with the same options changes nothing.
 
 ## Other rules
 - Zeros at the end count as decimal places, so 12.500 USD and 500.00 JPY are refused.
@@ -113,6 +113,9 @@
 - A currency that only an overridden key such as `amount_minor` states settles nothing, as a
   candidate or for `example`, since the run that converted that key didn't see it. Where `example`
   meets one, other answers only count if they name a currency that's in force in that example.
+- `--only` goes by the file that a line of the report starts with, which is the key's. So a value in
+  another file than its key is reported with that key. Links are named wherever they are.
+- `--only .` is refused if the folder has no file to read.
 - Files that end in .yaml, .yml or .json are read. Hidden ones aren't, and links aren't followed. Uses
   in a file that isn't read can't be seen, and nor can those through other keys, as in `parent: a.yaml`.
 - A file that can't be read stops the run. So does an include that's circular, that isn't among the
@@ -121,5 +124,6 @@
   mappings, and keys with no colon in braces are refused. So are nests and chains of includes more
   than 200 deep, and those that aliases and includes stack more than 1,000 deep.
 - Each file is replaced in one step. A run that's cut short may have converted only some files, and
-  the next run finishes the job. A file that was edited during the run isn't overwritten, unless
-  the edit comes after the last look at it, just before it's saved. No backups are kept.
+  the next run that chooses the same files finishes the job. A file that was edited during the run
+  isn't overwritten, unless the edit comes after the last look at it, just before it's saved. No
+  backups are kept.
