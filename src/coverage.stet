@@ -2,6 +2,7 @@
 // and not the node itself, so each use of a shared amount has answers of its own.
 import ./answers { Answer, Meant }
 import ./blocks { Merged }
+import ./folder
 import ./names
 import ./tree { Id, Tree }
 
@@ -58,7 +59,7 @@ pub fn Paths.new(tree: Tree, answers: [Answer]) -> Paths {
   paths
 }
 
-fn file_path(answer: Answer) -> Text { answer.file.trim_suffix("/").trim_prefix("./") }
+fn file_path(answer: Answer) -> Text { folder.plain_path(answer.file) }
 
 fn Paths.add(edit self, prefix: Prefix, part: Text) -> Prefix {
   unused = @longer.size + 1
@@ -66,9 +67,7 @@ fn Paths.add(edit self, prefix: Prefix, part: Text) -> Prefix {
 }
 
 fn Paths.top(edit self, file_name: Str) -> List<Progress> {
-  parts = file_name.split('/').list()
-  var ways: List<List<Text>> = [["."]]
-  for count in 1..=parts.size { ways.push([parts[..count].join("/")]) }
+  ways: List<List<Text>> = folder.paths_to(file_name).map(path => [path])
   @step([:matched(empty_prefix)], ways)
 }
 

@@ -10,6 +10,17 @@ pub fn has_extension(name: Str) -> Bool {
   extensions.any(each => name.lower_ascii().ends_with(each))
 }
 
+// Takes off what a user may write around a path from inside the folder, as in ./eu/.
+pub fn plain_path(written: Str) -> Text { written.trim_suffix("/").trim_prefix("./") }
+
+// The plain paths that match a file: `.`, each folder above it, and its own.
+pub fn paths_to(file_name: Str) -> List<Text> {
+  parts = file_name.split('/').list()
+  var paths: List<Text> = ["."]
+  for count in 1..=parts.size { paths.push(parts[..count].join("/")) }
+  paths
+}
+
 // `links` are the symbolic links that were passed over, and `unread` has those and what's unwanted.
 pub data Listing { files: List<Text> = [], links: List<Text> = [], unread: Set<Text> }
 
