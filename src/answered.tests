@@ -1,5 +1,6 @@
 // Tries what answers give to a use, through the whole conversion.
 import ./answers
+import ./folder
 import ./includes
 import ./names
 import ./places
@@ -25,7 +26,7 @@ pub fn run(files: [(Text, Text)], said: [Text], ignored: [Text] = []) -> Run {
   planned = plan.make(read, vocabulary, traced)
   var after = copy files
   for (file, text) in rewrite.rewritten(read, planned) { after[Int(file)].1 = text }
-  Run { files: after, lines: report.make(read, traced, planned).lines }
+  Run { files: after, lines: report.make(read, traced, planned, folder.choose(read)).lines }
 }
 
 fn spelled_out(answer: Str) -> Text {

@@ -1,5 +1,6 @@
 // Tries the whole conversion on generated files, with a comment drawn for each place where one can
 // stand. The model knows what each comment means from how it was drawn, and never reads its text.
+import ./folder
 import ./names { Vocabulary }
 import ./places
 import ./plan
@@ -161,7 +162,8 @@ fn convert(name: Str, text: Str) -> (Text, List<Text>) {
   vocabulary = Vocabulary { table: places.read_table("t.yaml", "USD: 2") }
   traced = trace.trace(read, vocabulary)
   planned = plan.make(read, vocabulary, traced)
-  left = report.make(read, traced, planned).lines.filter(line => not line.contains(" -> "))
+  left = report.make(read, traced, planned, folder.choose(read)).lines
+    .filter(line => not line.contains(" -> "))
   (if rewrite.rewritten(read, planned) is [(_, after)] { after } else { text }, left)
 }
 

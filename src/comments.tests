@@ -1,3 +1,4 @@
+import ./folder
 import ./includes
 import ./names { Vocabulary }
 import ./plan
@@ -15,7 +16,7 @@ fn outcome(texts: [Str], extension: Str = "yaml") -> Text {
   includes.link(edit read)
   vocabulary = Vocabulary { table: places.read_table("t.yaml", "\{USD: 2, EUR: 2}") }
   traced = trace.trace(read, vocabulary)
-  lines = report.make(read, traced, plan.make(read, vocabulary, traced)).lines
+  lines = report.make(read, traced, plan.make(read, vocabulary, traced), folder.choose(read)).lines
   lines.map(line => "{line.split(':').list()[2].trim()}{sign(line)}").join(" ")
 }
 

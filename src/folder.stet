@@ -2,7 +2,7 @@
 import io
 import ./includes
 import ./reader
-import ./tree { BadInput, File, Tree }
+import ./tree { BadInput, File, FileId, Tree }
 
 pub const extensions: List<Text> = [".yaml", ".yml", ".json"]
 
@@ -66,6 +66,25 @@ pub fn read_all(folder: io.Folder, listing: Listing) -> Tree {
 
   includes.link(edit read, listing.unread)
   read
+}
+
+// The files at or below the paths that are given with --only, or all of them if there are none.
+pub fn choose(read: Tree, only: [Text] = []) -> Set<FileId> {
+  wanted = Set.of(only.map(path => plain_path(path)))
+  var chosen = Set<FileId>(), matched = Set<Text>()
+  for id: FileId, file in read.files {
+    matches = paths_to(file.name).filter(path => wanted.has(path))
+    if only.is_empty() or not matches.is_empty() { chosen.add(id) }
+    matched.extend(matches)
+  }
+
+  if only.first_where(path => not matched.has(plain_path(path))) is some(path) {
+    fail BadInput {
+      message: "--only {path} matches nothing that's being read. Give its path from inside the folder.",
+    }
+  }
+
+  chosen
 }
 
 // Replaces a file in one step, unless someone has edited it since it was read.

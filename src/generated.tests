@@ -1,4 +1,5 @@
 // Tries the whole conversion on generated folders, in which each file may include later ones.
+import ./folder
 import ./includes
 import ./names { Vocabulary }
 import ./places
@@ -18,7 +19,7 @@ fn convert(texts: [Text]) -> List<Text> {
   vocabulary = Vocabulary { table: places.read_table("t.yaml", "\{USD: 2, JPY: 0, KWD: 3}") }
   traced = trace.trace(read, vocabulary)
   planned = plan.make(read, vocabulary, traced)
-  _ = report.make(read, traced, planned)
+  _ = report.make(read, traced, planned, folder.choose(read))
   var after = texts.map(text => "{text}")
   for (file, text) in rewrite.rewritten(read, planned) { after[Int(file)] = text }
   after

@@ -23,6 +23,7 @@ data Options {
   amounts: List<Text>,  // another key that holds money
   ignored: List<Text>,  // a key to leave alone, with all that's below it
   excluded: List<Text>,  // a file or folder below FOLDER that isn't to be read
+  only: List<Text>,  // a file or folder below FOLDER to convert, while the rest is only read
 }
 
 Options is cli.Cli {
@@ -32,7 +33,8 @@ Options is cli.Cli {
   is_dry_run as "-n --dry-run",
   amounts as "--amount KEY",
   ignored as "--ignore KEY",
-  excluded as "--exclude PATH"
+  excluded as "--exclude PATH",
+  only as "--only PATH"
 }
 
 const some_left: u8 = 1
@@ -43,7 +45,7 @@ type SaveFailed { cause: io.Error }
 
 fn main() -> u8 {
   claim if result == 0 {
-    run never failed and every report.make(_, _, _) returned made { made.left <= 0 }
+    run never failed and every report.make(_, _, _, _) returned made { made.left <= 0 }
   }
 
   options = cli.read<Options>("minor-units") catch e { return cli.report(e) }
@@ -76,14 +78,20 @@ fn run(options: Options) -> (Report, Int) {
     io.Folder.open_to_edit,
   ]
 
-  // What's saved is the rewrite of the plan that was made from the trace, all of the same tree.
+  // What's saved is the rewrite of the plan that was made from the trace and then narrowed, all of
+  // the same tree.
   claim before plan.make(planned_tree, planned_words, given) {
     last trace.trace(traced_tree, traced_words, _) returned made
       and identical((traced_tree, traced_words, made), (planned_tree, planned_words, given))
   }
 
+  claim before plan.narrowed(narrowed_tree, narrowed_uses, given, _) {
+    last plan.make(planned_tree, _, planned_uses) returned made
+      and identical((planned_tree, planned_uses, made), (narrowed_tree, narrowed_uses, given))
+  }
+
   claim before rewrite.rewritten(edited_tree, given) {
-    last plan.make(planned_tree, _, _) returned made
+    last plan.narrowed(planned_tree, _, _, _) returned made
       and identical((planned_tree, made), (edited_tree, given))
   }
 
@@ -94,11 +102,14 @@ fn run(options: Options) -> (Report, Int) {
 
   claim never uses io.Folder.save except [save_all]
 
-  // And the report is on that same plan.
+  // And the report is on that same plan, and the same files.
   claim if succeeds { report.make returned _ }
-  claim before report.make(_, reported_uses, given) {
-    last plan.make(_, _, planned_uses) returned made
-      and identical((planned_uses, made), (reported_uses, given))
+  claim before report.make(reported_tree, reported_uses, given, reported_files) {
+    last plan.narrowed(planned_tree, planned_uses, _, planned_files) returned made
+      and identical(
+        (planned_tree, planned_uses, made, planned_files),
+        (reported_tree, reported_uses, given, reported_files),
+      )
   }
 
   vocabulary = read_vocabulary(options)
@@ -106,10 +117,11 @@ fn run(options: Options) -> (Report, Int) {
   opened = open(options)
   _lock = opened.lock(shared: options.is_dry_run)
   read = folder.read_all(opened, files_to_read(opened, options))
+  chosen = folder.choose(read, options.only)
   traced = trace.trace(read, vocabulary, answered)
-  planned = plan.make(read, vocabulary, traced)
+  planned = plan.narrowed(read, traced, plan.make(read, vocabulary, traced), chosen)
   changed = rewrite.rewritten(read, planned)
-  found = report.make(read, traced, planned)
+  found = report.make(read, traced, planned, chosen)
   if not options.is_dry_run {
     save_all(opened, read, changed) catch cause { fail SaveFailed { cause } }
   }

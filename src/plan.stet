@@ -6,13 +6,13 @@ import ./names { Vocabulary }
 import ./places { Table }
 import ./ties
 import ./trace { Traced }
-import ./tree { Entry, Id, Tree }
+import ./tree { Entry, FileId, Id, Tree }
 import ./use_log
 import ./verdict { Converted, Refusal, Use }
 import ./words
 import ./written
 
-part harms
+part harms, narrowing
 
 // Why a key or a value stays as it is.
 pub type Hold =
@@ -21,6 +21,7 @@ pub type Hold =
   | has_no_values
   | key_in_other_file(Id)  // A crash between two saves would leave one converted without the other.
   | only_aliased(Id)  // Where it's written, it has no key that was traced and could change with it.
+  | not_chosen  // A whole run would change it, but --only leaves its file out.
   | tied_to(Id)  // It has to change together with this one, which stays for a reason of its own.
 
 pub data Plan {

@@ -3,16 +3,17 @@ import printf
 import ./names
 import ./plan { Hold, Plan }
 import ./trace { Traced }
-import ./tree { Id, Tree }
+import ./tree { FileId, Id, Tree }
 import ./verdict { Origin, Refusal, Use }
 
 pub data Report { lines: List<Text>, converted: Int, left: Int }
 
-// There's a line for each amount under each of its keys, in the order of the files.
-pub fn make(tree: Tree, traced: Traced, plan: Plan) -> Report {
-  // The report can't say that there's nothing to look at if an amount, or a doubtful one, stays.
+// There's a line for each amount under each of its keys in the chosen files, in their order.
+pub fn make(tree: Tree, traced: Traced, plan: Plan, chosen: Set<FileId>) -> Report {
+  // The report can't say that there's nothing to look at if an amount, or a doubtful one, stays
+  // under a key in a chosen file.
   claim every value, uses in traced.uses {
-    if needs_telling(uses) and not plan.values.has(value) { result.left > 0 }
+    if needs_telling_in(tree, chosen, uses) and not plan.values.has(value) { result.left > 0 }
   }
 
   claim result.lines.size == result.converted + result.left
@@ -21,15 +22,17 @@ pub fn make(tree: Tree, traced: Traced, plan: Plan) -> Report {
   for value, uses in traced.uses {
     invariant left >= 0
     invariant left > 0 or every done, its_uses in traced.uses {
-      _rest.has(done) or plan.values.has(done) or not needs_telling(its_uses)
+      _rest.has(done) or plan.values.has(done) or not needs_telling_in(tree, chosen, its_uses)
     }
 
     by_key = uses.group_by(use => use.key)
     prove every use in uses { by_key.get(use.key) is some(own) and own.has(use) }
     for key, own in by_key {
-      invariant left > 0
-        or plan.values.has(value)
-        or every done, its_uses in by_key { _rest.has(done) or not needs_telling(its_uses) }
+      invariant left > 0 or plan.values.has(value) or every done, its_uses in by_key {
+        _rest.has(done) or not needs_telling_in(tree, chosen, its_uses)
+      }
+
+      if not chosen.has(tree.nodes[key].file) { continue }
 
       // An alias is reported where it's used, and an item of a list on its own line.
       at = if tree.nodes[value].file == tree.nodes[key].file and value > key { value } else { key }
@@ -61,6 +64,10 @@ spec fn needs_telling(uses: [Use]) -> Bool {
   any use in uses { use.role is not :ratio | :minor | :ignored | :other }
 }
 
+spec fn needs_telling_in(tree: Tree, chosen: Set<FileId>, uses: [Use]) -> Bool {
+  any use in uses { tree.is_in(use.key, chosen) and needs_telling([use]) }
+}
+
 // There's nothing to say of a value that is plainly not an amount under this key.
 fn why_left(tree: Tree, plan: Plan, value: Id, uses: [Use]) -> Text? {
   claim (result is not none) == needs_telling(uses)
@@ -85,6 +92,7 @@ fn explain(tree: Tree, hold: Hold) -> Text {
     :key_in_other_file(key) => "it's in another file than its key {quote(tree, key)}"
     :only_aliased(value) => "its anchor ({tree.position(value)}) has no key that's in force"
     :has_no_values => "it holds no amount"
+    :not_chosen => "its file isn't chosen"
     :tied_to(other) => "it has to change together with {quote(tree, other)}, which stays"
   }
 }

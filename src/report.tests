@@ -1,3 +1,4 @@
+import ./folder
 import ./names { Vocabulary }
 import ./places
 import ./reader
@@ -7,7 +8,7 @@ fn reported(text: Str) -> Text {
   _ = reader.read_file(edit read, "a.yaml", text)
   vocabulary = Vocabulary { table: places.read_table("t.yaml", "\{USD: 2, JPY: 0}") }
   traced = trace.trace(read, vocabulary)
-  make(read, traced, plan.make(read, vocabulary, traced)).lines.join("\n")
+  make(read, traced, plan.make(read, vocabulary, traced), folder.choose(read)).lines.join("\n")
 }
 
 test "a conversion names the line that gave its currency" {

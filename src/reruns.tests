@@ -1,5 +1,6 @@
 // Runs twice on generated examples, whose other amounts may change between the runs.
 import ./answered
+import ./folder
 import ./names
 import ./places
 import ./plan
@@ -16,7 +17,8 @@ fn convert(text: Str, ignored: [Text]) -> (Text, Text) {
   vocabulary = names.vocabulary(places.read_table("t.yaml", "\{USD: 2, JPY: 0}"), [], ignored)
   traced = trace.trace(read, vocabulary)
   planned = plan.make(read, vocabulary, traced)
-  lines = report.make(read, traced, planned).lines.filter(line => line.contains(": 15 "))
+  lines = report.make(read, traced, planned, folder.choose(read)).lines
+    .filter(line => line.contains(": 15 "))
   (if rewrite.rewritten(read, planned) is [(_, after)] { after } else { text }, lines.join("\n"))
 }
 

@@ -81,6 +81,10 @@ pub spec fn Tree.spelling(self, id: Id) -> Text {
   if @nodes.get(Int(id))?.value is some(:scalar(scalar)) { scalar.text } else { "" }
 }
 
+pub spec fn Tree.is_in(self, id: Id, files: Set<FileId>) -> Bool {
+  @nodes.get(Int(id)) is some(node) and files.has(node.file)
+}
+
 // The items of a list, or else the node by itself.
 pub fn Tree.items(self, id: Id) -> List<Id> {
   if @nodes[id].value is :list(items) { items } else { [id] }
