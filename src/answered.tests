@@ -15,7 +15,7 @@ import ./tree { Tree }
 pub data Run { files: List<(Text, Text)>, lines: List<Text> }
 
 // Each answer is written as "FILE CURRENCY" or "FILE AT CURRENCY".
-pub fn run(files: [(Text, Text)], said: [Text], ignored: [Text] = []) -> Run {
+pub fn run(files: [(Text, Text)], said: [Text], ignored: [Text] = [], only: [Text] = []) -> Run {
   var read = Tree {}
   for (name, text) in files { _ = reader.read_file(edit read, name, text) }
   includes.link(edit read)
@@ -23,10 +23,11 @@ pub fn run(files: [(Text, Text)], said: [Text], ignored: [Text] = []) -> Run {
   vocabulary = names.vocabulary(table, [], ignored)
   given = answers.read("ans.yaml", "[{said.map(each => spelled_out(each)).join(",\n")}]", table)
   traced = trace.trace(read, vocabulary, given)
-  planned = plan.make(read, vocabulary, traced)
+  chosen = folder.choose(read, only)
+  planned = plan.narrowed(read, traced, plan.make(read, vocabulary, traced), chosen)
   var after = copy files
   for (file, text) in rewrite.rewritten(read, planned) { after[Int(file)].1 = text }
-  Run { files: after, lines: report.make(read, traced, planned, folder.choose(read)).lines }
+  Run { files: after, lines: report.make(read, traced, planned, chosen).lines }
 }
 
 fn spelled_out(answer: Str) -> Text {

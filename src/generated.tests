@@ -1,4 +1,5 @@
 // Tries the whole conversion on generated folders, in which each file may include later ones.
+import ./answered
 import ./folder
 import ./includes
 import ./names { Vocabulary }
@@ -163,4 +164,90 @@ test "whichever files a run saved, the next run ends in the same place" (
   expect convert(after) == after
   partly = List.filled_by(file_count, at => if were_saved[at] { after[at] } else { before[at] })
   expect convert(partly) == after
+}
+
+// A run with --only, which needs at least one file.
+fn convert_only(texts: [Text], are_chosen: [Bool]) -> answered.Run {
+  files = List.filled_by(file_count, at => ("f{at}.yaml", texts[at]))
+  var only = List<Text>()
+  for at, file in files {
+    if are_chosen[at] { only.push(file.0) }
+  }
+
+  if only.is_empty() {
+    answered.Run { files, lines: [] }
+  } else {
+    answered.run(files, [], only: only)
+  }
+}
+
+fn texts_of(ran: answered.Run) -> List<Text> { ran.files.map(file => file.1) }
+
+test "runs with --only make a whole run's changes, each once, and only in the chosen files" (
+  picks: [[u8; 4]; file_count],
+  turns: [[Bool; file_count]; 3],
+) {
+  var texts = List.filled_by(file_count, at => jumble(at, picks[at]))
+  whole = convert(texts)
+  for are_chosen in turns {
+    after = texts_of(convert_only(texts, are_chosen))
+    for at, text in texts {
+      if not are_chosen[at] { expect after[at] == text }
+      for number, line in after[at].lines() {
+        expect line == text.lines()[number] or line == whole[at].lines()[number]
+      }
+    }
+
+    expect texts_of(convert_only(after, are_chosen)) == after
+    texts = after
+  }
+
+  expect convert(texts) == whole
+}
+
+test "--only reports as a whole run does, apart from what waits for a file that isn't chosen" (
+  picks: [[u8; 4]; file_count],
+  are_chosen: [Bool; file_count],
+) {
+  before = List.filled_by(file_count, at => jumble(at, picks[at]))
+  others = List.filled_by(file_count, at => at).filter(at => not are_chosen[at])
+  whole = convert_only(before, [true; file_count]).lines
+    .filter(line => not others.any(at => line.starts_with("f{at}.yaml:")))
+  reported = convert_only(before, are_chosen).lines
+  expect reported.size == whole.size
+  for at, line in reported {
+    if line == whole[at] { continue }
+    (amount, change) = whole[at].cut_text(" -> ")
+    expect change is not none
+    expect line.starts_with("{amount} is left, because it has to change together with ")
+    expect others.any(other => line.contains("(f{other}.yaml:"))
+  }
+}
+
+test "--only converts an overriding fee just when all that it's tied to are chosen" (
+  files: [Sketch; file_count],
+  have_fees: [Bool; file_count],
+  are_chosen: [Bool; file_count],
+) {
+  // The fees that end up in one mapping have to keep one name.
+  rivals = List.filled_by(file_count, at => with_merged(files, at).filter(each => have_fees[each]))
+  var change = copy are_chosen
+  for _ in 0..file_count {
+    for group in rivals {
+      if group.all(at => change[at]) { continue }
+      for at in group { change[at] = false }
+    }
+  }
+
+  shape = each("ENTRY", "card: \{ENTRY}")
+  var before = List<Text>(), expected = List<Text>()
+  for at, has_fee in have_fees {
+    fee = if has_fee { "fee: 1 USD" } else { "note: x" }
+    before.push(write(files, at, shape.replace("ENTRY", fee)))
+    expected.push(
+      if change[at] { before[at].replace("fee: 1 USD", "fee_minor: 100 USD") } else { before[at] }
+    )
+  }
+
+  expect texts_of(convert_only(before, are_chosen)) == expected
 }

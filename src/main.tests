@@ -942,3 +942,23 @@ test "keys that override one another wait until all of their files are chosen" w
     expect read_file("d/kw.yaml") == "include: fees.yaml\ncurrency: KWD\nfee_minor: 100\n"
   })
 }
+
+test "two runs with --only at once act as if one ran after the other" with scenarios {
+  with_tool(() => {
+    write_file("d/jp.yaml", "include: fees.yaml\ncurrency: JPY\nfee: 40\ncost: 5\n")
+    check_concurrent("{convert} --only jp.yaml", "{convert} --only {each("fees.yaml", ".")}")
+  })
+}
+
+test "whatever fails, a file that isn't chosen stays, and the next run finishes" with scenarios {
+  with_tool(() => {
+    write_file("d/jp.yaml", "include: fees.yaml\ncurrency: JPY\nfee: 40\n")
+    write_file("d/us.yaml", dollar_fees)
+    command = "{convert} --only fees.yaml --only jp.yaml"
+    simulate(() => _ = run_command(command))
+    expect run_command(command).exit_code == 0
+    expect read_file("d/fees.yaml") == converted_fees
+    expect read_file("d/jp.yaml") == "include: fees.yaml\ncurrency: JPY\nfee_minor: 40\n"
+    expect read_file("d/us.yaml") == dollar_fees
+  })
+}

@@ -491,3 +491,24 @@ test "so they do with answers, which change nothing that's converted without the
   minor = sketch.minor_amounts(said)
   for block, without in sketch.minor_amounts() { expect without is none or without == minor[block] }
 }
+
+test "--only gives the chosen files what the model does, and then has nothing more to do" (
+  sketch: Sketch,
+  drawn: [DrawnAnswer; 2],
+  picks: [Pick; 2],
+) {
+  said = drawn.map(each => sketch.answer(each))
+  written = said.map(answer => sketch.answer_text(answer))
+  paths = picks.map(pick => sketch.name(pick % file_count))
+  before = sketch.texts(List.filled(block_count, none))
+  after = sketch.texts(sketch.minor_amounts(said))
+  files = List.filled_by(file_count, at => (sketch.name(at), before[at]))
+  expected = List.filled_by(file_count, at => {
+    (sketch.name(at), if paths.has(sketch.name(at)) { after[at] } else { before[at] })
+  })
+
+  ran = answered.run(files, written, only: paths)
+  expect ran.files == expected
+  expect ran.lines == answered.run(files, written).lines.filter(line => paths.has(line.cut(':').0))
+  expect answered.run(expected, written, only: paths).files == expected
+}

@@ -65,3 +65,16 @@ test "but a currency that's in force does, once the amounts around it are conver
   text = "currency: EUR\ncase: \{input: {input}, expected_fee: 15}"
   expect answered.outcome([text], [". example", ". {meant}"]) == "15=JPY"
 }
+
+test "a second run with the same --only changes nothing, whichever file has the amount or the fee" {
+  fee = each("fee: 15", "expected: \{fee: 15}")
+  (own, merged) = if each(false, true) { (fee, "") } else { ("", fee) }
+  files: List<(Text, Text)> = [
+    ("a.yaml", "currency: USD\ninclude: b\n{each(amounts)}\n{own}"),
+    ("b.yaml", "{each(amounts)}\n{merged}"),
+  ]
+  said: List<Text> = if each(false, true) { [". example"] } else { [] }
+  only: List<Text> = [each("a.yaml", "b.yaml")]
+  after = answered.run(files, said, only: only).files
+  expect answered.run(after, said, only: only).files == after
+}
