@@ -70,6 +70,10 @@ pub fn read_all(folder: io.Folder, listing: Listing) -> Tree {
 
 // The files at or below the paths that are given with --only, or all of them if there are none.
 pub fn choose(read: Tree, only: [Text] = []) -> Set<FileId> {
+  claim if only.is_empty() {
+    succeeds and every id: FileId, _ in read.files { result.has(id) }
+  }
+
   wanted = Set.of(only.map(path => plain_path(path)))
   var chosen = Set<FileId>(), matched = Set<Text>()
   for id: FileId, file in read.files {

@@ -102,6 +102,18 @@ fn run(options: Options) -> (Report, Int) {
 
   claim never uses io.Folder.save except [save_all]
 
+  // No file is saved unless --only chose it.
+  claim before save_all(_, saved_tree, given) {
+    last folder.choose(chosen_tree, paths) returned files
+      and identical(chosen_tree, saved_tree)
+      and paths == options.only
+      and every each in given { files.has(each.0) }
+  }
+
+  claim before plan.narrowed(_, _, _, given) {
+    last folder.choose(_, _) returned made and identical(made, given)
+  }
+
   // And the report is on that same plan, and the same files.
   claim if succeeds { report.make returned _ }
   claim before report.make(reported_tree, reported_uses, given, reported_files) {

@@ -70,9 +70,24 @@ pub fn make(tree: Tree, vocabulary: Vocabulary, traced: Traced) -> Plan {
   ties.spread(traced, edit plan.holds)
   prove every pair in traced.rivals { plan.keys.has(pair.0) or plan.holds.has(pair.0) }
   prove every pair in traced.rivals { plan.keys.has(pair.1) or plan.holds.has(pair.1) }
-  plan.keys.retain(key => not plan.holds.has(key))
-  plan.values.retain((value, _) => not plan.holds.has(value))
+  plan.drop_held()
   plan
+}
+
+fn Plan.drop_held(edit self) {
+  claim identical(@holds, old @holds)
+  claim every id: Id {
+    @keys.has(id) == ((old @keys).has(id) and not @holds.has(id))
+  }
+
+  claim every id: Id {
+    @values.has(id) == ((old @values).has(id) and not @holds.has(id))
+  }
+
+  claim every value, change in @values { (old @values).get(value) == change }
+
+  @keys.retain(key => not @holds.has(key))
+  @values.retain((value, _) => not @holds.has(value))
 }
 
 // All of a value's keys are in its file, and they don't all come after it, as an alias's does.

@@ -17,6 +17,14 @@ pub fn rewritten(tree: Tree, plan: Plan) -> List<(FileId, Text)> {
     result.any(changed => changed.0 == file) == (planned_edits(tree, plan, file).size > 0)
   }
 
+  // So no file changes unless one of the plan's keys or values is in it.
+  claim every files: Set<FileId> {
+    if (every key in plan.keys { tree.is_in(key, files) })
+        and every value, _ in plan.values { tree.is_in(value, files) } {
+      every changed in result { files.has(changed.0) }
+    }
+  }
+
   edits_by_file(tree, plan).map((file, edits) => (file, apply_all(tree.files[file].text, edits)))
 }
 
@@ -26,6 +34,8 @@ spec fn planned_edits(tree: Tree, plan: Plan, file: FileId) -> [Edit] {
 
 // A key keeps its text, and gets its suffix at the end.
 spec fn renamings(tree: Tree, keys: [Id], file: FileId) -> [Edit] {
+  claim result.size == 0 or any key in keys { tree.nodes.get(Int(key))?.file == file }
+
   key = keys.last() else return []
   earlier = renamings(tree, keys[..keys.size - 1], file)
   node = tree.nodes.get(Int(key)) else return earlier
@@ -35,6 +45,8 @@ spec fn renamings(tree: Tree, keys: [Id], file: FileId) -> [Edit] {
 
 // A value is replaced whole.
 spec fn replacements(tree: Tree, values: [MapEntry<Id, Change>], file: FileId) -> [Edit] {
+  claim result.size == 0 or any entry in values { tree.nodes.get(Int(entry.key))?.file == file }
+
   entry = values.last() else return []
   earlier = replacements(tree, values[..values.size - 1], file)
   node = tree.nodes.get(Int(entry.key)) else return earlier
