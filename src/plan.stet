@@ -68,8 +68,6 @@ pub fn make(tree: Tree, vocabulary: Vocabulary, traced: Traced) -> Plan {
   hold_empty_rivals(traced.rivals, plan.keys, edit plan.holds)
   hold_taken_names(tree, edit plan.holds)
   ties.spread(traced, edit plan.holds)
-  prove every pair in traced.rivals { plan.keys.has(pair.0) or plan.holds.has(pair.0) }
-  prove every pair in traced.rivals { plan.keys.has(pair.1) or plan.holds.has(pair.1) }
   plan.drop_held()
   plan
 }

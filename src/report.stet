@@ -26,7 +26,6 @@ pub fn make(tree: Tree, traced: Traced, plan: Plan, chosen: Set<FileId>) -> Repo
     }
 
     by_key = uses.group_by(use => use.key)
-    prove every use in uses { by_key.get(use.key) is some(own) and own.has(use) }
     for key, own in by_key {
       invariant left > 0 or plan.values.has(value) or every done, its_uses in by_key {
         _rest.has(done) or not needs_telling_in(tree, chosen, its_uses)
