@@ -140,7 +140,12 @@ of a comment.
   them. And only the entries beside a result are searched, not those beside its parent.
 - A negation covers only the next word. So `not_in_usd_fee` is in dollars, and `except_usd_eur_fee` is
   in euros.
-- No answer settles the price in `USDJPY: {price: 150}`, since that's an exchange rate.
+- No answer settles the price in `USDJPY: {price: 150}`, since that's an exchange rate. But a
+  `price` beside `from` and `to` isn't recognized as a rate, so an answer can get the one in
+  `{from: USD, to: JPY, price: 150}` scaled.
+- A broad answer settles a result too. So `{file: ., currency: USD}` makes a yen example's fee dollars,
+  if it inherits USD or no currency. Try a broad answer with `--dry-run` first.
+- An answer at an anchor, such as `at: defaults`, doesn't cover its aliases. Answer where they're used.
 - If a file is a list that's merged by `<<: !include`, answer for it where it's merged.
 - A code in a key, as in `usd_payouts`, outranks the `currency` beside it.
 - Don't edit the files during a run. No backups are kept.
