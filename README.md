@@ -30,8 +30,9 @@ that's called `fee`, with nothing to mark it, looks just like money.
 | `--amount KEY` | Another key that holds money, such as `chargeback` |
 | `--ignore KEY` | A key to leave alone, with all that's below it |
 | `--exclude PATH` | A file or folder that isn't to be read, by its path from inside the folder. It has to be there |
+| `--only PATH` | A file or folder to convert, while the rest is only read. See "One market at a time" |
 
-The last three can be repeated. The exit code is 0 if nothing is left to look at, and 1 if something
+The last four can be repeated. The exit code is 0 if nothing is left to look at, and 1 if something
 is. It's 2 for bad input, and then no file has changed. It's 3 if a file or the report couldn't be
 written, though a closed pipe gives 141. It's always safe to run the command again.
 
@@ -100,6 +101,28 @@ every other rule still applies. The report names the first answer that settled i
 No currency is written into your files, and FILE is never changed or read as settings. An answer that's
 malformed, has a code that the table lacks, or has a `file` or an `at` that matches nothing is bad
 input. One with nothing left to settle is fine, so the same answers serve a second run.
+
+## One market at a time
+
+`--only PATH` chooses the files to convert. PATH is a file or a folder, written like an answer's `file`,
+so `.` is everything and `eu` doesn't match `europe`. Paths may overlap. One that matches nothing being
+read, such as an excluded file, is bad input.
+
+    $ out/minor-units example/settings --table example/places.yaml --only japan.yaml --dry-run
+    japan.yaml:4: minimum_charge: 50 -> minimum_charge_minor: 50, in JPY (japan.yaml:2)
+    Would convert 1 amount in 1 file, leaving 0 to look at.
+
+The whole folder is still read, since a file may get its currency from another, and bad input anywhere
+stops the run. Other files aren't changed, and have no lines in the report. The summary and the exit
+code count only the lines that are printed. Answers for other files are fine.
+
+Amounts in the chosen files are converted and reported as in a whole run, with one exception. **Keys
+that override one another wait until one run chooses all of their files,** since `fee_minor` wouldn't
+override an included `fee`. The report names a key that's in the way:
+
+    jp.yaml:3: fee: 40 is left, because it has to change together with fee (base.yaml:2), which stays
+
+Choose that file too, and any other market that overrides the same key.
 
 ## Comments
 
@@ -188,7 +211,7 @@ value. They're about runs that don't crash.
 - A key changes just when all of its values do, and they're in the same file. Keys that were found
   to override one another change together. No key gets the name of one beside it in its mapping.
 - Nothing else holds an amount back, except an anchor with no key in force. If an amount and all
-  that's tied to it meet these conditions, they're converted.
+  that's tied to it meet these conditions, and are in chosen files, they're converted.
 
 **Percentages and rates**
 - A key that's read as a percentage or a rate, or as ignored, stays with all the values found under
@@ -209,7 +232,14 @@ value. They're about runs that don't crash.
   place of each value that does. No other byte changes, and nothing else is saved. Finding where a
   key or a value is written is only tested.
 - A dry run saves no file.
-- The exit code isn't 0 if a number that was taken for an amount, or for a doubtful one, is left.
+- The exit code isn't 0 if a number that was taken for an amount, or for a doubtful one, is left under
+  a key in a chosen file.
+
+**Chosen files**
+- No file is saved unless it was chosen. Without `--only`, they all are chosen.
+- A value that changes gets the text that a whole run would give it.
+- Matching paths to files, leaving the others out of the report, and that a second run changes nothing
+  are only tested.
 
 ## What's checked as it runs
 
@@ -227,13 +257,13 @@ with its new keys. Three kinds of generated input are compared with simple model
   codes and qualified currencies such as `settlement_currency`, with answers and without
 - comments of every kind, in files of one document or several
 
-Other tests try every combination of some ways to write an include, a currency, a label, a comment's
-first word or an option.
+The folders are tried with `--only` too. Other tests try every combination of some ways to write an
+include, a currency, a label, a comment's first word or an option.
 
 Whole runs are tested by second runs, by two runs at once, and by simulated kills, power cuts and
 disk failures. test/large.sh converts 200,000 amounts, which takes a few seconds. test/comments.sh
 leaves 125,000 marked ones, and test/examples.sh 75,000 unclear ones. test/answers.sh settles 51,000
-by 26,000 answers.
+by 26,000 answers, and test/only.sh chooses 1,000 of 2,000 markets.
 
 A block with thousands of entries like `settlement_currency` is slow: 4,000 of them beside 4,000
 amounts take 2 seconds. If aliases branch through such entries, each level doubles the time. So
