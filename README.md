@@ -175,71 +175,71 @@ of a comment.
 
 ## What's proved
 
-The proofs start from the keys and values that were read, and from the uses that were found for each
-value. They're about runs that don't crash.
+**The proofs cover what's done with what was found. The finding is only tested.** That means reading
+your files, the table and the answers, and finding:
+- each use of a value, its currencies, the answers that cover it, and which keys override one another
+- a key's words, and which keys are results or templates
+- the labels and comments that mark a number, and carrying a mark or a doubt down to that number
+- where each key and value is written
+
+So a currency, a label or an override that's missed can still give a wrong amount. The proofs are about
+runs that don't crash. Below, a key's *values* are the ones that it holds itself: one, a list, or one
+for each currency. Those in a block below it have keys of their own.
 
 **Exact amounts**
-- Scaling a decimal is exact, at any size, and gives a whole number with no zero in front. It's
-  refused just when the text isn't a plain decimal, or has more places than the currency. A plain
-  decimal is an optional sign, then digits with at most one point. It ends in a digit, and doesn't
-  begin like `012`.
-- No use that was found is dropped, unless it has no currency or isn't known to be money, and is in a
-  template or in an included file that's read by itself. Recognizing those is only tested.
+- Scaling is exact, at any size, and gives a whole number with no zero in front. It's refused just when
+  the text isn't a plain decimal, or has more places than the currency. A plain decimal is an optional
+  sign, then digits with at most one point. It ends in a digit, and doesn't begin like `012`.
 - A value changes only if each of its uses is as an amount in the same single currency, stated or
-  settled. It's then scaled by that currency's places in the table, and keeps any code that's written
-  beside it.
+  settled by an answer. It's then scaled by that currency's places, and keeps any code beside it.
+- Every use that's recorded counts, with one exception. A template or an included file needs no currency
+  of its own, and needn't look like money, since it can get both from where it's used.
 
 **Answers**
-- A use that isn't clear is settled just when its answers all give one currency, and it has no
-  candidates, an unknown one, or that one among them.
-- A value whose uses are all clearly in one currency has that one and no other, whatever their answers
-  give. One that's clearly used under two is never converted.
-- What's said below of percentages, rates and converted keys holds with any answers.
-- Reading the answers, finding the uses that they cover and what `example` gives, that answers don't
-  alter which uses are found, and that a second run settles nothing more are only tested.
+- An answer never overrides a clear currency, or converts a value that's clearly used under two.
+- A use that isn't clear is settled just when the answers that apply to it agree on a currency that it
+  could have. That's one of its candidates, or any currency if it has none or one of them is unknown.
+- The rules under "Nothing twice" and "Percentages and rates" hold with any answers.
+- Which answers apply, what `example` gives, and that answers don't alter what's found are only tested.
+  That includes holding them back from the price in `USDJPY: {price: 150}`.
 
 **Examples**
-- A result's key with no currency of its own is never given a single currency once a different one has
-  been found beside it. Nor is a key that takes its parent's, once a different one has been found in
-  the `amount` beside it. That's before any answers. Recognizing those keys and their own currencies,
-  finding the others, passing the doubt down to each amount, and leaving it again on a second run are
-  only tested.
+- Before any answers, a result with no currency of its own doesn't simply take its parent's if another
+  was found beside it. Nor does an amount, if another was found in the `amount` beside it.
 
 **Nothing twice**
-- Every renamed key is read as minor units, whatever the table and the options. A key with such a
-  suffix isn't renamed again, and no value that was found under it changes, even a shared one.
-- A key changes just when all of its values do, and they're in the same file. Keys that were found
-  to override one another change together. No key gets the name of one beside it in its mapping.
-- Nothing else holds an amount back, except an anchor with no key in force. If an amount and all
-  that's tied to it meet these conditions, and are in chosen files, they're converted.
+- A renamed key is always read as minor units, whatever the table and the options. It isn't renamed
+  again, and its values don't change, even if other keys share them.
+- A key changes just when all of its values do, and they have to be in its file. Keys that were found
+  to override one another change together. No key gets the name of another in its mapping.
+- An amount is converted if it, and all that has to change with it, meet the rules here and are in
+  chosen files. The one exception is an anchored number with no key, or only one that's overridden.
+- That a second run converts nothing which the first one left is only tested.
 
 **Percentages and rates**
-- A key that's read as a percentage or a rate, or as ignored, stays with all the values found under
-  it. A key is never read as money if its words end in `percent`, `percentage`, `pct` or `bps`, are
-  just `rate` or `rates`, or name an exchange or fx rate. With any of those words elsewhere, it's
-  only money if it's given with `--amount`. Splitting a key into words, and the rest of the word
-  lists, are only tested.
-- A number isn't taken for an amount once its block has been recognized as definitely percentages,
-  rates or minor units. In a doubtful block, such as `rates` or `fx`, it is only under a name for
-  money that has `fixed` or `flat` in it. Recognizing the blocks is only tested.
-- A number isn't taken for an amount once a mark has been found for it in a comment. If only a
-  comment keeps it from being one, it's given one of the two reasons above. Comments make no
-  difference to how a converted key is judged. Finding the marks and the numbers that they're about,
-  and printing the reason, are only tested.
+- A key that's read as a percentage or a rate, or as ignored, stays as it is, and so do its values.
+- A key is never money if it ends in `percent`, `percentage`, `pct` or `bps`, is just `rate` or `rates`,
+  or is like `exchange_rate` or `fx_rate`. Any other key with one of those words is only money if it's
+  given with `--amount`. The rest of the word lists are only tested.
+- No number is taken for an amount in a block that was recognized as percentages, rates or minor units.
+  In a doubtful block, such as `rates` or `fx`, only a name for money with `fixed` or `flat` in it holds
+  an amount.
+- No number is taken for an amount if a comment was found to mark it. If only that holds it back, it
+  counts as left to look at. Comments make no difference to a key that's already converted.
 
 **Your files**
 - A file's new text is its old one, with a suffix after each key that changes and the new text in
-  place of each value that does. No other byte changes, and nothing else is saved. Finding where a
-  key or a value is written is only tested.
+  place of each value that does. No other byte changes, and nothing else is saved.
 - A dry run saves no file.
 - The exit code isn't 0 if a number that was taken for an amount, or for a doubtful one, is left under
   a key in a chosen file.
 
 **Chosen files**
 - No file is saved unless it was chosen. Without `--only`, they all are chosen.
-- A value that changes gets the text that a whole run would give it.
-- Matching paths to files, leaving the others out of the report, and that a second run changes nothing
-  are only tested.
+- Choosing files only holds changes back, and never alters a value's new text. So an amount gets the
+  same value as in a whole run, as long as the same files are read.
+- That `--only` still reads the whole folder is only tested. So are matching its paths to files, and
+  leaving the other files out of the report.
 
 ## What's checked as it runs
 
@@ -249,9 +249,8 @@ value. They're about runs that don't crash.
 
 ## What's only tested
 
-Reading the files, and finding each value's uses, their currencies and the keys that override one
-another, are tested. So are the report's wording, and that a rewritten file is saved and reads back
-with its new keys. Three kinds of generated input are compared with simple models:
+Besides what's named above, the report's wording is only tested. So is that a rewritten file is saved,
+and reads back with its new keys. Three kinds of generated input are compared with simple models:
 - folders of files that include one another
 - folders of YAML and JSON, with nested blocks, lists, aliases, merges, templates, results, negated
   codes and qualified currencies such as `settlement_currency`, with answers and without
