@@ -97,3 +97,122 @@ These follow README.md or NOTES.md, but each gives a wrong number, or misses one
   document that's quoted inside another, as in `body: '{"amount": 12.50}'`.
 - **Half-converted overrides.** If base.yaml has `fee_minor` and two markets still override it with
   `fee`, as after a kill, `--only` for one market says nothing of the other's lost override.
+
+## 2027-01-08, at 070a193
+
+The code is the same as above, so those bugs are still open, and aren't repeated here. The table and
+the inputs are as above too.
+
+Tried on the built program: about 100 inputs written by hand, on `--ignore` beside labels, numeric codes,
+pairs, qualified currencies and symbols. These other trials found nothing wrong, apart from the wrapped
+amount in bug 4:
+- 3,000 generated documents, each as JSON and in three styles of YAML, with the answers compared.
+- 10,000 with `--amount` and `--ignore` drawn at random, with a broad answer and without. No second run
+  changed anything, and no answer altered a value that's converted without it.
+- File modes, hard links, a name of 255 bytes, a pipe, a file cut short, and a failed save or report.
+- 2,000 includes in one mapping, and 50,000 documents, aliases or amounts on one line. Each took under
+  a second.
+
+### Bugs, worst first
+
+The exit code is 0 unless another is given.
+
+**1. `--ignore` gets percentages, rates and cents scaled that are left without it.**
+
+Right: each is still left (rules 2 and 4). README.md says that the option names "a key to leave alone".
+NOTES.md says that an ignored key is no label, but `type`, `unit` and `name` aren't ignored here.
+
+| Input | With | Did |
+|-|-|-|
+| `fee: {type: percent, value: 2.9}`, or with `unit: "%"` | `--ignore percent` | `value_minor: 290` |
+| `coupon: {type: percent_off, amount: 10}` | `--ignore percent_off` | `amount_minor: 1000` |
+| `fee: {name: tax_rate, value: 8.25}` | `--ignore tax_rate` | `value_minor: 825` |
+| `q: {type: exchange_rate, price: 1.08}` | `--ignore exchange_rate` | `price_minor: 108` |
+| `fees: [{name: wire_fee_cents, value: 30}]` | `--ignore wire_fee` | `value_minor: 3000` |
+
+It's easy to come to this: a plain `percent_off: 12.5` elsewhere is reported, and that option quiets it.
+
+**2. A pair's exchange rate is scaled if it says what it's quoted in.**
+
+- Input: `EURUSD: {price: 1.08, currency: USD}`, or `EUR/USD: {price: 1.08 USD}`. Also
+  `EURUSD: {price: {amount: 1.08}}` with the answer `{file: ., currency: USD}`.
+- Right: each is left (rules 2 and 10). README.md calls a pair's price an exchange rate, which no answer
+  settles. It is left in `{pair: EURUSD, price: 1.08, currency: USD}`, and so is the third with `value`
+  in place of `amount`.
+- Did: 1.08 became 108 in all three.
+
+**3. If the table has numeric codes, an amount that equals one is taken for its own currency.**
+
+- Input: `amount: 400`, with the table `{USD: 2, JOD: 3, JPY: 0, 840: 2, 400: 3, 392: 0}`.
+- Right: 40000, since it's beside `currency: USD`. `amount: 401` does give 40100.
+- Did: `amount: 400 -> amount_minor: 400000, in 400`. And `amount: 392` became 392, not 39200.
+
+With `fee: 1.50` beside it, the exit code is 1, as that fee is called unclear. A second run then converts
+the fee, against rules 8 and 15.
+
+**4. A yen or won example's result is scaled as dollars.**
+
+- Input: `case: {input: ₩500, expected: {fee: 15}}`. Likewise with `￥500` (the wide sign), `JP¥500` or
+  `500円`, and with a `500 JPY` that has a no-break space or is wrapped over two lines.
+- Right: the fee is left and reported (rule 7), as it is with `¥500` or `500 JPY`. NOTES.md says that a
+  currency which can't be read, such as a symbol, counts as a different one.
+- Did: `fee: 15 -> fee_minor: 1500, in USD`.
+
+**5. The currency of money coming in governs money going out.**
+
+- Input: `cash_in_currency: JPY` and `cash_out_fee: 2`. Or `swap: {in_currency: JPY, fee: 2}`.
+- Right: the fee is left as unclear, by the rule for `settlement_currency` in NOTES.md. It is left if
+  `in` and `out` change places.
+- Did: `cash_out_fee: 2 -> cash_out_fee_minor: 2, in JPY`, so two dollars would become two cents. The
+  same for `fee`.
+
+**6. A flat rate that's named as cents is scaled again.**
+
+- Input: `fee: {name: flat_rate_cents, value: 500}`, or with `type` in place of `name`.
+- Right: it's left, as maybe in minor units already (rule 4). It is with `name: flat_fee_cents`.
+- Did: `value_minor: 50000`.
+
+**7. Some fees stay in dollars and aren't reported.**
+
+- Input: `fees: {id_check: 1.50, virtual_number: 1.00, late_30_days: 5.00, two_factor: 0.05}`. Or, for
+  Indonesia and Iceland, `fees: {ID: 0.40, IS: 0.50}`.
+- Right: each is reported, as `kyc_check: 1.50` or `DE: 0.30` is there. README.md says that other numbers
+  which look like money are reported, and its limit is only about whole numbers.
+- Did: no line for any of them, and nothing left to look at.
+
+**8. Some valid YAML stops the run.**
+
+- Input: `tiers: [fee: 1.00]`, or `ops: {"<<": shift}`.
+- Right: it's read. The first is a list of one mapping, and a quoted `<<` is an ordinary key. Neither is
+  among the forms that NOTES.md says are refused.
+- Did: exit code 2, with "expected a comma or ]", and "only a mapping can be merged".
+
+### For the owner to decide
+
+These follow README.md or NOTES.md, or could fairly be meant. Each gives a wrong number with no warning.
+
+- **`base_currency` governs `base_fee`.** In `{currency: JPY, base_currency: USD, base_fee: 500}`, the
+  fee becomes 50000.
+- **An answer can outvote the `currency` beside an amount.** If the table has TOP, as a full one does,
+  `{file: ., currency: USD}` turns `{currency: JPY, top_up_fee: 500}` into 50000. It also scales a fee
+  beside `currencies: [USD, JPY]` as dollars, though that may be shared by both.
+- **`--ignore` that matches nothing is accepted.** `--ignore legacy.yaml` doesn't protect that file,
+  though `--ignore legacy` does. Nor does `--ignore card.fee` protect `card: {fee: 1}`.
+- **Ignoring a key unguards its neighbors.** `--ignore settlement_currency` makes a `settlement_fee` of
+  500 yen 50000. `--ignore rate` scales both bounds in `{currency: EUR, rate: 1.08, min: 1.05, max: 1.10}`.
+- **A bare include that names no file is data.** `jp: {extends: japan, fee: 500}` gives 50000 if
+  japan.yaml is in another folder. `extends: japan.yaml` would stop the run.
+- **Comments.** `# Amounts are in ISO 4217 minor units` marks only the figure 4217. A comment that starts
+  after `fee: 2.9` and wraps before the word "percentage" doesn't protect it. An included file's
+  `fees:  # in cents` doesn't cover a fee that a market adds to that block.
+- **Other signs of minor units.** These are multiplied by 100: `{amount: 1250, scale: 2}`,
+  `expected: {fee: 59}` beside `input: {amount_cents: 1000}`, a fee beside
+  `currency: {code: USD, unit: cents}`, and, if the table has GBP, a price beside `currency: GBp` (pence).
+- **The doubt from `amount` stops short.** Beside `amount: {value: 500, currency: JPY}`, the 15 in
+  `fee: {amount: 15}` or `fees: [{value: 15}]` becomes 1500.
+- **Names of files and folders.** `fee: 500` in an included JPY.yaml becomes 50000. A folder named
+  in_cents protects its files, unless it's the FOLDER that's given.
+- **Abbreviations and codes.** If the table has SAR and BTN, `sar_filing_fee: 500` and
+  `pay_btn: {amount: 500}` become 50000 under JPY. `RMB: {…}` and `SOL: {…}` take their parent's currency.
+- **Formulas and schemas.** `formula: amount * 0.029 + 0.30` is unreported when `amount` is renamed and
+  scaled. A schema's `amount: {type: number, minimum: 0.50}` gets the key `minimum_minor`.
