@@ -1,10 +1,7 @@
 # Notes
 
 ## Open questions
-- **Should `--only` convert a key that overrides one in a file that isn't chosen, or is overridden
-  there?** It doesn't here, though a whole run would. With `fee_minor` in us.yaml and `fee` in the file
-  that it includes, the override would be lost, against rule 5. So the key is left and reported until
-  one run chooses all of those files. Markets that override the same shared key move that key together.
+None.
 
 ## Rules that must always hold
 1. A converted amount is worth exactly what it was. One with too many decimal places is refused, and
@@ -31,6 +28,9 @@
 13. No file that I didn't choose with `--only` is written.
 14. An amount that's converted with `--only` gets the same value as in a whole run.
 15. A second run with the same options changes nothing.
+16. No answer, and no `--ignore` of another key, gets a number scaled that a label marks.
+17. A pair's price is never scaled.
+18. Sharing and overriding are seen whether an include is written in place or comes through `<<`.
 
 ## Other rules
 - Zeros at the end count as decimal places, so 12.500 USD and 500.00 JPY are refused.
