@@ -962,3 +962,56 @@ test "whatever fails, a file that isn't chosen stays, and the next run finishes"
     expect read_file("d/us.yaml") == dollar_fees
   })
 }
+
+// Expects a run to print these lines, and to make just the conversions that they report in these
+// files of the folder d. A second run has to change nothing.
+fn expect_report(command: Str, files: [Text], exit_code: u8, lines: [Text]) {
+  expected = files.map(file => with_reported_changes(file, lines))
+  expect run_command(command) == printed(exit_code, lines)
+  expect files.map(file => text_of(file)) == expected
+  expect run_command(command).exit_code == exit_code
+  expect files.map(file => text_of(file)) == expected
+}
+
+fn text_of(file: Str) -> Text { read_file("d/{file}") else panic("the test wrote this file") }
+
+fn with_reported_changes(file: Str, reported: [Text]) -> Text {
+  var lines = text_of(file).split('\n').map(line => "{line}")
+  for line in reported {
+    [position, key, value, "->", new_key, new_value, ..] = line.words().list() else continue
+    number = position.trim_prefix("{file}:").trim_suffix(":").to_int() else continue
+    lines[number - 1] =
+      lines[number - 1].replace("{key} {value}", "{new_key} {new_value.trim_suffix(",")}")
+  }
+
+  lines.join("\n")
+}
+
+test "a label is read under any key that isn't ignored" with scenarios {
+  with_table(() => {
+    write_file(
+      "d/a.yaml",
+      """
+        currency: USD
+        card: \{charge_model: percentage, fee: 2.9}
+        wire: \{amounts_in: cents, fee: 30}
+        ach: \{amounts_in_cents: 1, fee: 80}
+        spot: \{symbol: EURUSD, price: 1.08}
+        check: \{charge_model: standard, fee: 2.90}
+        late: \{severity: minor, fee: 5.00}
+        setup: \{note: a minor change, fee: 9.00}
+
+        """,
+    )
+    expect_report("{convert} --ignore severity", ["a.yaml"], 1, [
+      "a.yaml:2: fee: 2.9 {as_ratio}",
+      "a.yaml:3: fee: 30 {as_minor}",
+      "a.yaml:4: fee: 80 {as_minor}",
+      "a.yaml:5: price: 1.08 {as_ratio}",
+      "a.yaml:6: fee: 2.90 -> fee_minor: 290, in USD (a.yaml:1)",
+      "a.yaml:7: fee: 5.00 -> fee_minor: 500, in USD (a.yaml:1)",
+      "a.yaml:8: fee: 9.00 -> fee_minor: 900, in USD (a.yaml:1)",
+      "Converted 3 amounts in 1 file, leaving 4 to look at.",
+    ])
+  })
+}
