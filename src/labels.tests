@@ -1,0 +1,84 @@
+// Tries labels through the whole conversion.
+import ./answered { outcome, run }
+import ./words
+
+// A block with this entry, and with amounts of every shape.
+fn block_with(entry: Str) -> Text {
+  """
+    currency: USD
+    plan:
+      {entry}
+      fee: 2
+      fixed_fee: 3
+      value: 4
+      card: \{prices: [5]}
+    """
+}
+
+const all_converted = "2=USD 3=USD 4=USD 5=USD"
+
+fn report_beside(entry: Str) -> List<Text> { run([("a.yaml", block_with(entry))], []).lines }
+
+const key_words: List<Text> = [
+  "charge", "model", "amounts", "in", "is", "name", "rate", "days", "expected", "symbol", "x",
+]
+
+fn drawn_key(picks: [u8]) -> Text {
+  picks.map(pick => "{key_words[Int(pick) % key_words.size]}").join("_")
+}
+
+test "one word for a percentage or minor units acts under any key as under `type`" (
+  picks: [u8; 2],
+  is_in_capitals: Bool,
+  word_pick: u8,
+) {
+  listed = words.percent.keys() + words.minor.keys() + ["'%'"]
+  word = listed[Int(word_pick) % listed.size]
+  value = if is_in_capitals { word.upper_ascii() } else { word }
+  entry = "{drawn_key(picks)}: {value}"
+  expect outcome([block_with(entry)], []) == ""
+  expect report_beside(entry) == report_beside("type: {value}")
+}
+
+test "a pair of the table's codes acts under any key as under `pair`" (picks: [u8; 2]) {
+  pair = each("EURUSD", "usdjpy", "EUR/USD", "EUR / USD", "KWD-JPY", "eur_usd")
+  entry = "{drawn_key(picks)}: {pair}"
+  expect outcome([block_with(entry)], []) == "3=USD"
+  expect report_beside(entry) == report_beside("pair: {pair}")
+}
+
+test "a flag acts the same as 1 and as true" {
+  key = each(
+    "amounts_in_cents",
+    "pricesInMinorUnits",
+    "ALL_VALUES_IN_PENCE",
+    "fees_in_percent",
+    "amount_is_cents",
+    "in_cents",
+  )
+  expect outcome([block_with("{key}: 1")], []) == ""
+  expect report_beside("{key}: {each("1", "'1'")}") == report_beside("{key}: true")
+}
+
+test "a flat rate is money, unless its label says minor units" {
+  key = each("type", "name")
+  expect outcome([block_with("{key}: flat_rate")], []) == all_converted
+  expect report_beside("{key}: flat_rate_{each(words.minor.keys())}")
+    == report_beside("type: cents")
+}
+
+test "prose, a list, a count of one cent and what only looks like a pair are no labels" {
+  entry = each(
+    "note: a minor change",
+    "note: recent",
+    "tags: [minor, urgent]",
+    "amounts_in_cents: 0",
+    "amount_in_cents: 1",
+    "fees_minor: 1",
+    "fees_in_store_minor: 1",
+    "symbol: EURXYZ",
+    "symbol: USDUSD",
+    "note: EURUSD moved",
+  )
+  expect outcome([block_with(entry)], []) == all_converted
+}
