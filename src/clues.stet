@@ -118,8 +118,16 @@ fn Tracer.surroundings(
     if name.meaning is :money { around.is_beside_money = true }
     if name.meaning is :ratio | :maybe_ratio { around.is_beside_ratio = true }
     for item in @tree.items(entry.value) {
-      label = @tree.scalar(item) else continue
-      unit = roles.unit_of_label(name, label.text, @vocabulary, is_beside_value)
+      scalar = @tree.scalar(item) else continue
+      label = Label {
+        key: @tree.text(entry.key),
+        name,
+        value: scalar.text,
+        is_in_list: item != entry.value,
+        is_beside_value,
+      }
+
+      unit = label.unit(@vocabulary)
       around.unit = around.unit.with_another(unit)
       if unit is :ratio { around.is_labeled_ratio = true }
     }

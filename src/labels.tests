@@ -1,6 +1,25 @@
-// Tries labels through the whole conversion.
 import ./answered { outcome, run }
-import ./words
+
+fn label(key: Str, value: Str) -> Unit {
+  vocabulary = Vocabulary { table: Table { places: Map() } }
+  name = vocabulary.name(key)
+  Label { key, name, value }.unit(vocabulary)
+}
+
+test "a label gives its block a unit" {
+  expect label(each("type", "fee_type", "unit"), each("percentage", "%", "exchange_rate")) == :ratio
+  expect label("is_percent", "true") == :ratio
+  expect label("type", "percent_plus_fixed") == :maybe_ratio
+  expect label("pair", "EUR/USD") == :maybe_ratio
+  expect label("name", "card_percent") == :maybe_ratio
+  expect label("name", "percentage fee on a refund") == :major
+  expect label("unit", "cents") == :minor
+  expect label("in_minor_units", each("true", "1")) == :minor
+  expect label(each("percent", "fee_minor"), "1") == :major
+  expect label("type", each("fixed", "flat_rate")) == :major
+  expect label(each("description", "is_percent"), "percent") == :ratio
+  expect label(each("description", "is_percent"), "ten percent") == :major
+}
 
 // A block with this entry, and with amounts of every shape.
 fn block_with(entry: Str) -> Text {

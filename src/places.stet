@@ -45,6 +45,19 @@ pub fn Table.is_pair(self, word: Str) -> Bool {
   word.size == 6 and is_code(word) and @is_currency(word[..3]) and @is_currency(word[3..])
 }
 
+// Whether a text is just two different codes of this table, as EURUSD and eur/usd are. A number
+// never is.
+pub fn Table.lists_pair(self, text: Str) -> Bool {
+  if text.size < 6 or not text[0].is_letter() { return false }
+  upper = text.upper_ascii()
+  @places.any((first, _) => {
+    second = (upper.strip_prefix(first) else return false).trim_chars(pair_joints)
+    second != first and @places.has(second) and second.to_int() is none
+  })
+}
+
+const pair_joints = ascii_set("/-_:. ")
+
 // ISO 4217, with some codes that were withdrawn lately, and a few digital currencies.
 const known_codes: Set<Text> = Set.of(known_codes_text.words().map(code => "{code}"))
 

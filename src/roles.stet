@@ -20,29 +20,6 @@ pub fn unit_of(name: Name) -> Unit {
   }
 }
 
-// The unit that an entry such as `type: percentage`, `unit: cents` or `is_percent: true` gives to
-// the block that it's in. `is_beside_value` is whether that block has the key `value`.
-pub fn unit_of_label(key: Name, value: Str, vocabulary: Vocabulary, is_beside_value: Bool) -> Unit {
-  if key.meaning is :ignored { return :major }
-  if is_set(key, value) { return unit_of(key) }
-  last = key.words.last() else return :major
-  if last == "pair" { return :maybe_ratio }  // As in `{pair: EUR/USD, price: 1.08}`.
-
-  // In `{name: fee_cents, value: 30}`, the name stands for a key. Elsewhere it may only be a title.
-  is_name = last is "name" | "key" or key.words is ["id"]
-  if not is_name and not words.labels.has(last) { return :major }
-  label = vocabulary.name(value)
-  if is_name and label.meaning is :ratio { return :maybe_ratio }
-  if is_name and not is_beside_value { return :major }
-  if label.words is ["flat", "rate"] or label.meaning is :ignored { :major } else { unit_of(label) }
-}
-
-// The 1 of `is_percent: 1` or `in_cents: 1` is a flag, but that of `percent: 1` is a number.
-fn is_set(key: Name, value: Str) -> Bool {
-  if value.lower_ascii() is "true" | "yes" | "y" | "on" { return true }
-  value == "1" and key.meaning is not :money and (key.words.has("is") or key.words.is_empty())
-}
-
 // The unit that a comment such as "in cents" or "percent of the total" gives to the value on its
 // line, and to all that's below it. Its first word is read like a key. marks.stet reads the rest.
 pub fn unit_of_comment(comment: Str, value: Str, vocabulary: Vocabulary) -> Unit {

@@ -60,24 +60,6 @@ test "minor units are passed over" {
   expect role_of("fee_minor", "0.30") == :split_minor
 }
 
-fn label(key: Str, value: Str) -> Unit {
-  unit_of_label(vocabulary().name(key), value, vocabulary(), is_beside_value: false)
-}
-
-test "a label gives its block a unit" {
-  expect label(each("type", "fee_type", "unit"), each("percentage", "%", "exchange_rate")) == :ratio
-  expect label("is_percent", "true") == :ratio
-  expect label("type", "percent_plus_fixed") == :maybe_ratio
-  expect label("pair", "EUR/USD") == :maybe_ratio
-  expect label("name", "card_percent") == :maybe_ratio
-  expect label("name", "percentage fee on a refund") == :major
-  expect label("unit", "cents") == :minor
-  expect label("in_minor_units", each("true", "1")) == :minor
-  expect label(each("percent", "fee_minor"), "1") == :major
-  expect label("type", each("fixed", "flat_rate")) == :major
-  expect label(each("description", "is_percent"), "percent") == :major
-}
-
 test "a comment gives its value a unit" {
   expect unit_of_comment(each(" percent of it", "%", " 2.9%"), "2.9", vocabulary()) == :ratio
   expect unit_of_comment(" already in cents", "30", vocabulary()) == :minor

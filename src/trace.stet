@@ -4,6 +4,7 @@ import ./blocks { Block, Merger, Setting }
 import ./comments { Marked }
 import ./coverage { Coverage, Paths }
 import ./first_words { FirstWords }
+import ./labels { Label }
 import ./names { Meaning, Name, Vocabulary }
 import ./places
 import ./roles { Role, Surroundings, Unit }
