@@ -1015,3 +1015,32 @@ test "a label is read under any key that isn't ignored" with scenarios {
     ])
   })
 }
+
+test "--ignore doesn't switch off a label whose value is the ignored word" with scenarios {
+  with_table(() => {
+    write_file(
+      "d/a.yaml",
+      """
+        currency: USD
+        percent_off: 12.5
+        coupon: \{type: percent_off, amount: 10}
+        fees: [\{name: wire_fee_cents, value: 30}]
+        spot: \{type: exchange_rate, price: 1.08}
+        voucher: \{type: fixed, amount: 10}
+
+        """,
+    )
+    expect_report(
+      "{convert} --ignore percent_off --ignore wire_fee --ignore exchange_rate",
+      ["a.yaml"],
+      1,
+      [
+        "a.yaml:3: amount: 10 {as_ratio}",
+        "a.yaml:4: value: 30 {as_minor}",
+        "a.yaml:5: price: 1.08 {as_ratio}",
+        "a.yaml:6: amount: 10 -> amount_minor: 1000, in USD (a.yaml:1)",
+        "Converted 1 amount in 1 file, leaving 3 to look at.",
+      ],
+    )
+  })
+}
