@@ -101,3 +101,53 @@ test "prose, a list, a count of one cent and what only looks like a pair are no 
   )
   expect outcome([block_with(entry)], []) == all_converted
 }
+
+const marking_labels: List<(Text, Text)> = [
+  ("type", "percent"),
+  ("type", "percent_off"),
+  ("unit", "'%'"),
+  ("kind", "exchange_rate"),
+  ("units", "[tax_rate]"),
+  ("name", "wire_fee_cents"),
+  ("charge_model", "percentage"),
+  ("amounts_in", "cents"),
+  ("amounts_in_cents", "1"),
+  ("amount_in_cents", "true"),
+  ("is_percent", "true"),
+  ("in_percent", "true"),
+  ("pair", "EUR/USD"),
+  ("symbol", "EURUSD"),
+]
+
+// Every run of a label's words that --ignore accepts as a key.
+fn keys_within(label: Str) -> List<Text> {
+  written = words.split(label)
+  var keys = List<Text>()
+  for start in 0..written.size {
+    for end in start + 1..=written.size { keys.push(written[start..end].join("_")) }
+  }
+
+  plain = Vocabulary { table: Table { places: Map() } }
+  keys.filter(key => not plain.name(key).words.is_empty())
+}
+
+test "no answer and no --ignore switches a label off, except ignoring its own key" (
+  picks: [u8; 3],
+  is_answered: Bool,
+) {
+  (key, value) = each(marking_labels)
+  entry = "{key}: {value}"
+  others = keys_within(entry).filter(other => other != key) + ["unrelated"]
+  ignored = picks.map(pick => "{others[Int(pick) % others.size]}")
+  said: List<Text> = if is_answered { [". USD"] } else { [] }
+  text = if is_answered {
+    block_with(entry).trim_prefix("currency: USD")
+  } else {
+    block_with(entry)
+  }
+
+  ran = run([("a.yaml", text)], said, ignored)
+  expect not ran.converted().contains("2=USD")
+  expect ran == run([("a.yaml", text)], said)
+  expect outcome([text], said, ignored + [key.upper_ascii()]) == all_converted
+}
