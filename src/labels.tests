@@ -108,7 +108,7 @@ const marking_labels: List<(Text, Text)> = [
   ("unit", "'%'"),
   ("kind", "exchange_rate"),
   ("units", "[tax_rate]"),
-  ("name", "wire_fee_cents"),
+  ("name", "wire_cost_cents"),
   ("charge_model", "percentage"),
   ("amounts_in", "cents"),
   ("amounts_in_cents", "1"),

@@ -15,6 +15,7 @@ pub type Meaning =
 pub data Name {
   words: List<Text>,  // In lower case, without the currency codes and the mark of minor units.
   meaning: Meaning,
+  own_meaning: Meaning,  // As it would be without --ignore.
   is_minor: Bool,
   codes: List<Text>,
   has_ambiguous_code: Bool,
@@ -23,7 +24,12 @@ pub data Name {
 }
 
 // The table, and the keys that the user has given a meaning.
-pub data Vocabulary { table: Table, amounts: List<Parts> = [], ignored: List<Parts> = [] }
+pub data Vocabulary {
+  table: Table,
+  amounts: List<Parts> = [],
+  ignored: List<Parts> = [],
+  ignored_labels: List<List<Text>> = [],  // The same keys, by their `label_words`.
+}
 
 // What a key is matched by, as in its `Name`.
 pub data Parts { words: List<Text>, codes: List<Text> = [], is_minor: Bool = false }
@@ -58,7 +64,17 @@ pub fn vocabulary(table: Table, amounts: [Text], ignored: [Text]) -> Vocabulary 
     table,
     amounts: amounts.map(key => plain.name(key).parts()),
     ignored: ignored.map(key => plain.name(key).parts()),
+    ignored_labels: ignored.map(key => label_words(key, table)),
   }
+}
+
+// `--ignore amounts` leaves the value of amounts_in_cents alone too, but doesn't name that label.
+pub fn Vocabulary.ignores_label(self, key: Str) -> Bool {
+  @ignored_labels.has(label_words(key, @table))
+}
+
+fn label_words(key: Str, table: Table) -> List<Text> {
+  words.split(key).map(word => word.upper_ascii()).filter(word => not table.is_currency(word))
 }
 
 pub fn Vocabulary.name(self, key: Str) -> Name {
@@ -96,8 +112,10 @@ pub fn Vocabulary.name(self, key: Str) -> Name {
   parts = Parts { words: rest, codes, is_minor }
   if has_ambiguous_code and @is_given_as_word(parts) { has_ambiguous_code = false }
   is_template = has_any(rest, words.template) or key.starts_with(".") or key.starts_with("x-")
+  own_meaning = @meaning(parts)
   Name {
-    meaning: @meaning(parts),
+    meaning: if parts.is_among(@ignored) { :ignored } else { own_meaning },
+    own_meaning,
     words: rest,
     is_minor,
     codes,
@@ -132,7 +150,6 @@ fn Vocabulary.meaning(self, parts: Parts) -> Meaning {
   }
 
   name = parts.words
-  if parts.is_among(@ignored) { return :ignored }
   if is_ratio(name) { return :ratio }
   if parts.is_among(@amounts) {
     // `--amount rates` lifts the doubt from the fees below it. `rates: {EUR: 0.92}` is still rates.
@@ -166,6 +183,8 @@ fn is_ratio(name: [Text]) -> Bool {
 fn has_any(name: [Text], listed: Set<Text>) -> Bool { name.any(word => listed.has(word)) }
 
 pub spec fn Name.may_hold_amount(self) -> Bool { @meaning is :money | :vague and not @is_minor }
+
+pub fn Name.unignored(self) -> Name { Name { ..self, meaning: @own_meaning } }
 
 pub fn Name.mentions_money(self) -> Bool { has_any(@words, words.money) }
 
