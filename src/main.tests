@@ -1044,3 +1044,30 @@ test "--ignore doesn't switch off a label whose value is the ignored word" with 
     )
   })
 }
+
+test "a pair's price is left, whatever its currency or answers" with scenarios {
+  with_table(() => {
+    write_file(
+      "d/a.yaml",
+      """
+        currency: USD
+        EURUSD: \{price: 1.08, currency: USD, fee: 0.50}
+        USDJPY: \{price: \{amount: 150.25}}
+        a: \{from: USD, to: JPY, price: 150}
+        b: \{base: EUR, quote: USD, price: 1.08}
+        c: \{source_currency: USD, target_currency: JPY, price: 150}
+
+        """,
+    )
+    write_file("ans.yaml", "- \{file: ., currency: USD}\n")
+    expect_report("{convert} --answers ans.yaml", ["a.yaml"], 1, [
+      "a.yaml:2: price: 1.08 {as_ratio}",
+      "a.yaml:2: fee: 0.50 -> fee_minor: 50, in USD (a.yaml:2)",
+      "a.yaml:3: amount: 150.25 {as_ratio}",
+      "a.yaml:4: price: 150 {as_ratio}",
+      "a.yaml:5: price: 1.08 {as_ratio}",
+      "a.yaml:6: price: 150 {as_ratio}",
+      "Converted 1 amount in 1 file, leaving 5 to look at.",
+    ])
+  })
+}
