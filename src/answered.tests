@@ -112,13 +112,13 @@ test "the price of a pair of currencies is a rate, but its fee can be settled" {
     == "1=USD 2=USD 3=USD"
 }
 
-test "a broad answer settles a result against its example, and a price beside `from` and `to`" {
+test "a broad answer settles a result against its example, but no price beside `from` and `to`" {
   example = "{each("", "currency: USD")}\ninput: \{currency: JPY}\nexpected: \{fee: 15}"
   expect outcome([example], [". USD"]) == "15=USD"
 
   quote = "\{from: USD, to: JPY, price: 150}"
   expect outcome([quote], []) == ""
-  expect outcome([quote], [". USD"]) == "150=USD"
+  expect outcome([quote], [". USD"]) == ""
 }
 
 test "an answer at an anchor doesn't cover its aliases" {

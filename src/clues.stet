@@ -109,6 +109,7 @@ fn Tracer.surroundings(
     commented: context.commented,
     parent: context.parent,
     is_beside_money: not stated.plain.is_empty(),
+    is_beside_pair: @has_pair(entries),
   }
 
   is_beside_value = entries.any(entry => name_of(@key_names, @tree, entry.key).words is ["value"])

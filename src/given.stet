@@ -4,7 +4,6 @@ part of trace
 // What the keys above a use show, as far as it bears on answers.
 type Question {
   in_example: List<Source> = [],  // What's stated beside the results among them.
-  is_under_pair: Bool = false,    // One of them names two currencies, as USDJPY does.
   is_sum: Bool = false,           // The nearest that's a name for money isn't one for a price.
 }
 
@@ -15,7 +14,6 @@ fn Tracer.question(self, name: Name, nearby: Nearby, above: Question) -> Questio
     below.in_example = scope.first_for_each_code(above.in_example + nearby.in_others)
   }
 
-  if name.codes.size > 1 { below.is_under_pair = true }
   if name.meaning is :money {
     below.is_sum = not name.words.any(word => word is "price" | "prices")
   }
@@ -23,11 +21,11 @@ fn Tracer.question(self, name: Name, nearby: Nearby, above: Question) -> Questio
   below
 }
 
-// Only its unclear currency keeps the rate in `USDJPY: {price: 150}` from being scaled.
-fn Question.may_be_rate(self) -> Bool { @is_under_pair and not @is_sum }
+// Only its unclear currency keeps the rate in `USDJPY: {max: 150, fee: 1}` from being scaled.
+fn Context.may_be_rate(self) -> Bool { @quote.is_under_pair and not @question.is_sum }
 
 fn Tracer.given(self, context: Context) -> List<Given> {
-  if @answers.is_empty() or context.question.may_be_rate() { return [] }
+  if @answers.is_empty() or context.may_be_rate() { return [] }
   in_example = context.question.in_example
   numbers = context.coverage.answers()
   given = numbers.filter_map(number => {

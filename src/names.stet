@@ -19,6 +19,7 @@ pub data Name {
   is_minor: Bool,
   codes: List<Text>,
   has_ambiguous_code: Bool,
+  is_pair: Bool,
   is_template: Bool,
   is_result: Bool,
 }
@@ -116,6 +117,7 @@ pub fn Vocabulary.name(self, key: Str) -> Name {
   Name {
     meaning: if parts.is_among(@ignored) { :ignored } else { own_meaning },
     own_meaning,
+    is_pair: is_pair(parts, @table),
     words: rest,
     is_minor,
     codes,
@@ -123,6 +125,16 @@ pub fn Vocabulary.name(self, key: Str) -> Name {
     is_template,
     is_result: has_any(rest, words.results),
   }
+}
+
+// The TRY of USD_TRY could be a word, but a key with nothing else in it is taken for a pair.
+fn is_pair(parts: Parts, table: Table) -> Bool {
+  if parts.codes.any(code => code != parts.codes[0]) { return true }
+  if parts.words is [word] and table.lists_pair(word) { return true }
+  rest = parts.words.filter(word => word != "to")
+  not rest.is_empty()
+    and parts.codes.size + rest.size == 2
+    and rest.all(word => words.ambiguous_codes.has(word))
 }
 
 // `--amount top` and `--amount top_up_fee` can only mean that top is a word. But price_php needs
@@ -190,6 +202,11 @@ pub fn Name.mentions_money(self) -> Bool { has_any(@words, words.money) }
 
 // amount_minor is too, so that a second run sees what the first did.
 pub fn Name.is_just_amount(self) -> Bool { @words is ["amount"] and @codes.is_empty() }
+
+// bid_price is a price, but price_check_fee is a fee.
+pub fn Name.is_price(self) -> Bool {
+  @words.last_where(word => words.money.has(word)) is some("price" | "prices")
+}
 
 // Such as fixed_fee, which is money even among rates.
 pub fn Name.is_fixed_amount(self) -> Bool {

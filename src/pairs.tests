@@ -48,7 +48,7 @@ test "a pair's price is left as a rate, whatever gives it a currency and whateve
   entries = prices[Int(price) % prices.size].replace("NUMBER", number) + beside
   text = above + pairs[Int(pair) % pairs.size].replace("ENTRIES", entries)
   said: List<Text> = if is_answered { [". USD"] } else { [] }
-  ignored: List<Text> = if are_sides_ignored { ["to", "base", "target_currency"] } else { [] }
+  ignored: List<Text> = if are_sides_ignored { ["from", "base", "target_currency"] } else { [] }
   ran = run([("a.yaml", text)], said, ignored)
   expect ran.files[0].1 == text
   expect ran.lines is [line] and line.ends_with("it may be a percentage or a rate")

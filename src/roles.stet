@@ -54,6 +54,8 @@ pub data Surroundings {
   parent: Meaning = :unknown,     // Of the nearest key above that is more than a currency code.
   is_beside_money: Bool = false,  // The block has a currency or an amount.
   is_beside_ratio: Bool = false,
+  is_beside_pair: Bool = false,    // The block has entries such as `from: USD` and `to: JPY`.
+  is_rate: Bool = false,           // The value is a pair's price, or is within one.
   is_labeled_ratio: Bool = false,  // The block itself has a label such as `type: percent`.
   has_currency: Bool = false,
   is_per_currency: Bool = false,  // As in `limit: {USD: 5, EUR: 4}`.
@@ -64,6 +66,7 @@ pub fn role(name: Name, around: Surroundings, value: Written) -> Role {
   claim if name.meaning is :ratio | :maybe_ratio or value is :percentage { result != :amount }
   claim if name.is_minor or around.unit is :minor | :ratio { result != :amount }
   claim if around.commented is :minor | :ratio or around.marked is not :major { result != :amount }
+  claim if around.is_rate { result != :amount }
 
   // Nor is anything but a number under a name for money, or anything that the user has set aside.
   claim if result == :amount { value is :number(_) and name.meaning is :money | :vague }
@@ -76,14 +79,15 @@ pub fn role(name: Name, around: Surroundings, value: Written) -> Role {
   claim if is_doubtful and result == :amount { name.meaning is :money and says_fixed }
   claim if around.unit is :maybe_ratio and around == uncommented(around) {
     if name.meaning is :money and not name.is_minor and value is :number(_) {
-      result == if says_fixed { Role.amount } else { Role.maybe_ratio }
+      result == if says_fixed and not around.is_rate { Role.amount } else { Role.maybe_ratio }
     }
   }
 
-  // And a number that's plainly money is never passed over. If a comment marks it, it's reported.
+  // And a number that's plainly money is never passed over. If a comment marks it, or it's a pair's
+  // price, it's reported.
   claim if name.meaning is :money and not name.is_minor and around.unit is :major {
     if value is :number(_) and around.commented is :major {
-      if around.marked is :major {
+      if around.marked is :major and not around.is_rate {
         result == :amount
       } else {
         result is :maybe_ratio | :maybe_minor
@@ -112,10 +116,9 @@ pub fn role(name: Name, around: Surroundings, value: Written) -> Role {
       if is_suspect and not is_just_a_rate { :maybe_ratio } else { :ratio }
     }
     :maybe_ratio | :major => {
-      if not is_money {
-        return if is_suspect { :maybe_amount } else { :other }
-      }
-
+      if not is_suspect { return :other }
+      if around.is_rate { return :maybe_ratio }
+      if not is_money { return :maybe_amount }
       if around.marked is :minor { return :maybe_minor }
       if around.marked is not :major { return :maybe_ratio }
       if value is :number(_) { :amount } else { :unreadable }

@@ -16,7 +16,7 @@ import ./verdict { Given, Use }
 import ./words
 import ./written
 
-part clues, given, nearby
+part clues, given, nearby, pairs
 
 // `rivals` are pairs of keys of which one may override the other.
 pub data Traced { uses: Map<Id, List<Use>>, rivals: Set<(Id, Id)> }
@@ -31,6 +31,7 @@ type Context {
   template: Id? = none,  // The outermost key such as `defaults`, whose anchors are used elsewhere.
   coverage: Coverage = Coverage(),
   question: Question = Question {},
+  quote: Quote = Quote {},
 }
 
 type Tracer {
@@ -229,6 +230,7 @@ fn Tracer.enter(
     template: if name.is_template and not is_below_template { key } else { context.template },
     coverage: @paths.node(coverage, entry.value),
     question: @question(name, nearby, context.question),
+    quote: context.quote.for_key(name, around.is_beside_pair),
   }
 }
 
@@ -297,7 +299,7 @@ fn Tracer.role(self, id: Id, key: Id, context: Context, around: Surroundings) ->
   marked = around.marked.with_another(@first_words.own_unit(id))
   commented = around.commented.with_another(@first_words.unit(id))
   has_currency = not context.scope.sources.is_empty() or not @given(context).is_empty()
-  here = Surroundings { ..around, commented, marked, has_currency }
+  here = Surroundings { ..around, commented, marked, has_currency, is_rate: context.quote.is_rate }
   roles.role(name_of(@key_names, @tree, key), here, @written(id))
 }
 

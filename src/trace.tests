@@ -166,7 +166,7 @@ test "a currency's symbol or name casts no doubt on the code beside it" {
 }
 
 test "a key that's a pair of currencies has both, however they're joined" {
-  expect uses_in("currency: USD\n{each("USD/JPY", "usd_jpy", "USDJPY", "usdjpy")}: \{price: 150}")
+  expect uses_in("currency: USD\n{each("USD/JPY", "usd_jpy", "USDJPY", "usdjpy")}: \{fee: 150}")
     == "150=USD/JPY"
 }
 
