@@ -1071,3 +1071,39 @@ test "a pair's price is left, whatever its currency or answers" with scenarios {
     ])
   })
 }
+
+test "a fee is shared by a market whose include comes through <<" with scenarios {
+  with_table(() => {
+    write_file("d/base.yaml", "card: \{fee: 1.00}\n")
+    write_file(
+      "d/m.yaml",
+      """
+        us: &us \{include: base.yaml, currency: USD}
+        jp: \{<<: *us, currency: JPY, card: \{percent: 3.6}}
+
+        """,
+    )
+    expect_report("{convert}", ["base.yaml", "m.yaml"], 1, [
+      "base.yaml:1: fee: 1.00 is left, because it's shared under USD (m.yaml:1) and JPY (m.yaml:2)",
+      "Converted 0 amounts in 0 files, leaving 1 to look at.",
+    ])
+  })
+}
+
+test "--only leaves a key that overrides one whose include comes through <<" with scenarios {
+  with_table(() => {
+    write_file("d/base.yaml", "card: \{fee: 1.00}\n")
+    write_file(
+      "d/m.yaml",
+      """
+        us: &us \{include: base.yaml, currency: USD}
+        vip: \{<<: *us, card: \{fee: 0.50}}
+
+        """,
+    )
+    expect_report("{convert} --only m.yaml", ["base.yaml", "m.yaml"], 1, [
+      "m.yaml:2: fee: 0.50 is left, because it has to change together with fee (base.yaml:1), which stays",
+      "Converted 0 amounts in 0 files, leaving 1 to look at.",
+    ])
+  })
+}
