@@ -251,3 +251,58 @@ test "--only converts an overriding fee just when all that it's tied to are chos
 
   expect texts_of(convert_only(before, are_chosen)) == expected
 }
+
+// Each gives a market the file that `us` includes.
+const includes_through_merges: List<Text> = [
+  "<<: *us",
+  "<<: [*us]",
+  "<<: \{<<: *us}",
+  "<<: \{include: base}",
+  "<<: \{include: middle}",
+  "<<: !include base",
+  "<<: \{include: base, card: null}",
+  "<<: \{<<: *us, card: \{note: x}}",
+]
+
+const cards: List<Text> = [
+  "\{}",
+  "\{percent: 3.6}",
+  "\{fee: 2}",
+  "\{fee: 0.505, cost: 3}",
+  "\{fee: null}",
+  "\{fee_minor: 7}",
+  "\{currency: KWD}",
+  "\{unit: cents}",
+  "\{visa: \{fee: 4}}",
+  "\{visa: \{cost: 5}}",
+]
+
+test "an include that comes through << acts as it does in place" (
+  picks: [u8; 2],
+  currency: Currency,
+  way: u8,
+  choice: u8,
+) {
+  chosen: List<Text> = [".", "markets.yaml", "base.yaml"]
+  only: List<Text> = [chosen[Int(choice) % chosen.size]]
+  through = includes_through_merges[Int(way) % includes_through_merges.size]
+  base_card = cards[Int(picks[0]) % cards.size]
+  rest = "currency: {currency.name}, card: {cards[Int(picks[1]) % cards.size]}"
+  expect report_on_market("{through}, {rest}", base_card, only)
+    == report_on_market("include: base, {rest}", base_card, only)
+}
+
+fn report_on_market(entries: Str, base_card: Str, only: [Text]) -> List<Text> {
+  files: List<(Text, Text)> = [
+    ("base.yaml", "card: {base_card}"),
+    ("markets.yaml", "us: &us \{include: base, currency: USD}\nmarket: \{{entries}}"),
+    ("middle.yaml", "include: base\ncurrency: USD"),
+  ]
+  answered.run(files, [], only: only).lines
+}
+
+test "<< still replaces a block that no include brought" {
+  text =
+    "us: &us \{currency: USD, card: \{fee: 1}}\njp: \{<<: *us, currency: JPY, card: \{cost: 2}}"
+  expect answered.outcome([text], []) == "1=USD 2=JPY"
+}
