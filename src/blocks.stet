@@ -88,9 +88,10 @@ pub fn Merger.block(edit self, tree: Tree, id: Id) -> Block {
     if setting.entries.size > 1 { @add_rivals(tree, setting.entries) }
   }
 
-  @inherit(tree, edit block, @sum(tree, merged), :replaces)
+  file = tree.nodes[id].file
+  @inherit(tree, edit block, @sum(tree, merged), :replaces_within(file))
   included = @sum(tree, mapping.included)
-  @add_beside_included(tree, edit block, tree.nodes[id].file, included)
+  @add_beside_included(tree, edit block, file, included)
   @inherit(tree, edit block, included, :covers)
   block
 }
@@ -125,7 +126,18 @@ fn Merger.add_beside_included(self, tree: Tree, edit block: Block, file: FileId,
   }
 }
 
-type Override = replaces | covers
+// A key replaces what `<<` brought from its own file. What came from another was included, so the
+// key covers that, as it does if the include is written in place.
+type Override = replaces_within(FileId) | covers
+
+fn Override.covered(self, tree: Tree, lower: Setting) -> List<Id> {
+  entries = match self {
+    :replaces_within(file) => lower.entries.filter(entry => tree.nodes[entry.key].file != file)
+    :covers => lower.entries
+  }
+
+  Setting { entries }.mappings(tree) + lower.covered
+}
 
 // Gives a block the settings that it doesn't override.
 fn Merger.inherit(edit self, tree: Tree, edit block: Block, lower: Block, override: Override) {
@@ -143,10 +155,7 @@ fn Merger.inherit(edit self, tree: Tree, edit block: Block, lower: Block, overri
       if tree.text(entry.key) != name and not is_bare_number { own.converted.push_unique(entry) }
     }
 
-    if override is :covers {
-      for id in setting.mappings(tree) + setting.covered { own.covered.push_unique(id) }
-    }
-
+    for id in override.covered(tree, setting) { own.covered.push_unique(id) }
     own.merged += setting.merged.filter(each => own.values().has(each.value))
   }
 }
