@@ -1107,3 +1107,27 @@ test "--only leaves a key that overrides one whose include comes through <<" wit
     ])
   })
 }
+
+test "an amount isn't taken for a numeric code" with scenarios {
+  with_table(() => {
+    write_file("t.yaml", "USD: 2\nJOD: 3\nJPY: 0\n840: 2\n400: 3\n392: 0\n")
+    write_file(
+      "d/a.yaml",
+      """
+        currency: USD
+        amount: 400
+        fee: 1.50
+        order: \{price: 392}
+        tokyo: \{currency: 392, amount: 400}
+
+        """,
+    )
+    expect_report("{convert}", ["a.yaml"], 0, [
+      "a.yaml:2: amount: 400 -> amount_minor: 40000, in USD (a.yaml:1)",
+      "a.yaml:3: fee: 1.50 -> fee_minor: 150, in USD (a.yaml:1)",
+      "a.yaml:4: price: 392 -> price_minor: 39200, in USD (a.yaml:1)",
+      "a.yaml:5: amount: 400 -> amount_minor: 400, in 392 (a.yaml:5)",
+      "Converted 4 amounts in 1 file, leaving 0 to look at.",
+    ])
+  })
+}
