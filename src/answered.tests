@@ -15,12 +15,12 @@ import ./tree { Tree }
 pub data Run { files: List<(Text, Text)>, lines: List<Text> }
 
 // Each answer is written as "FILE CURRENCY" or "FILE AT CURRENCY".
-pub fn run(files: [(Text, Text)], said: [Text], ignored: [Text] = [], only: [Text] = []) -> Run {
+pub fn run(files: [(Text, Text)], said: [Text], ignored: [Text] = [], only: [Text] = [], amounts: [Text] = [], listed: Str = "\{USD: 2, EUR: 2, JPY: 0, KWD: 3}") -> Run {
   var read = Tree {}
   for (name, text) in files { _ = reader.read_file(edit read, name, text) }
   includes.link(edit read)
-  table = places.read_table("t.yaml", "\{USD: 2, EUR: 2, JPY: 0, KWD: 3}")
-  vocabulary = names.vocabulary(table, [], ignored)
+  table = places.read_table("t.yaml", listed)
+  vocabulary = names.vocabulary(table, amounts, ignored)
   given = answers.read("ans.yaml", "[{said.map(each => spelled_out(each)).join(",\n")}]", table)
   traced = trace.trace(read, vocabulary, given)
   chosen = folder.choose(read, only)
