@@ -15,7 +15,14 @@ import ./tree { Tree }
 pub data Run { files: List<(Text, Text)>, lines: List<Text> }
 
 // Each answer is written as "FILE CURRENCY" or "FILE AT CURRENCY".
-pub fn run(files: [(Text, Text)], said: [Text], ignored: [Text] = [], only: [Text] = [], amounts: [Text] = [], listed: Str = "\{USD: 2, EUR: 2, JPY: 0, KWD: 3}") -> Run {
+pub fn run(
+  files: [(Text, Text)],
+  said: [Text],
+  ignored: [Text] = [],
+  only: [Text] = [],
+  amounts: [Text] = [],
+  listed: Str = "\{USD: 2, EUR: 2, JPY: 0, KWD: 3}",
+) -> Run {
   var read = Tree {}
   for (name, text) in files { _ = reader.read_file(edit read, name, text) }
   includes.link(edit read)

@@ -6,9 +6,9 @@ fn Tracer.statements(self, entries: [Entry], ignored: Ignored) -> Statements {
   for entry in entries {
     name = name_of(@key_names, @tree, entry.key)
     if name.meaning is :ignored and ignored is :skipped { continue }
-    if (scope.qualifier(name) else @implied_qualifier(name, entry.value)) is some(words) {
+    if (scope.qualifier(name) else @implied_qualifier(name, entry)) is some(words) {
       stated.add(words, @stated_by(entry, name, is_plain: words.is_empty()))
-    } else if @hinted_qualifier(name, entry.value) is some(words) {
+    } else if @hinted_qualifier(name, entry) is some(words) {
       hints.push((words, entry.key))
     }
   }
@@ -21,19 +21,31 @@ fn Tracer.statements(self, entries: [Entry], ignored: Ignored) -> Statements {
 }
 
 // A key that doesn't say "currency" still states one if its value is a code, as in `to: EUR`.
-fn Tracer.implied_qualifier(self, name: Name, value: Id) -> List<Text>? {
+fn Tracer.implied_qualifier(self, name: Name, entry: Entry) -> List<Text>? {
   // A count of minor units is no code, or converting 3.92 would state yen to the next run.
   if name.is_minor
-      and @tree.items(value).any(item => scaling.is_decimal(@tree.scalar(item)?.text else "")) {
+      and @tree.items(entry.value)
+        .any(item => scaling.is_decimal(@tree.scalar(item)?.text else "")) {
     return none
   }
 
-  if @has_code(value) { scope.implied_qualifier(name) } else { none }
+  if @has_code(entry) { scope.implied_qualifier(name) } else { none }
 }
 
-// Whether a scalar, or an item of a list, is plainly a currency's code.
-fn Tracer.has_code(self, value: Id) -> Bool {
-  @tree.items(value).any(item => @is_plainly_code(@tree.scalar(item)?.text else ""))
+// Whether an entry's scalar, or an item of its list, is plainly a currency's code.
+fn Tracer.has_code(self, entry: Entry) -> Bool {
+  @tree.items(entry.value)
+    .any(item => @may_be_code(entry.key, item) and @is_plainly_code(@tree.text(item)))
+}
+
+// A table may have codes such as 400, but an amount is never one.
+fn Tracer.may_be_code(self, key: Id, value: Id) -> Bool {
+  scalar = @tree.scalar(value) else return false
+  table = @vocabulary.table
+  if not table.is_currency(scalar.text.upper_ascii()) { return false }
+  if not scalar.text.bytes.all(byte => byte.is_digit()) { return true }
+  not name_of(@key_names, @tree, key).holds_quantity()
+    and not blocks.is_currency_key(@tree, table, key)
 }
 
 // JPY and jpy are, but `all` and `Ron` aren't.
@@ -44,12 +56,10 @@ fn Tracer.is_plainly_code(self, text: Str) -> Bool {
 }
 
 // `currency_symbol: ¥` and `unit: try` show that there's a currency, but don't settle which.
-fn Tracer.hinted_qualifier(self, name: Name, value: Id) -> List<Text>? {
-  if @tree.scalar(value) is some(scalar) {
+fn Tracer.hinted_qualifier(self, name: Name, entry: Entry) -> List<Text>? {
+  if @tree.scalar(entry.value) is some(scalar) {
     if scalar.is_null() { return none }
-    if scope.is_unit(name) and @vocabulary.table.is_currency(scalar.text.upper_ascii()) {
-      return []
-    }
+    if scope.is_unit(name) and @may_be_code(entry.key, entry.value) { return [] }
   }
 
   scope.detail_qualifier(name)
@@ -74,7 +84,7 @@ fn Tracer.stated_by(self, entry: Entry, name: Name, is_plain: Bool) -> List<Sour
         each => not blocks.is_currency_key(@tree, @vocabulary.table, each.key)
       )
       is_catalog = (name.words.has("currencies") or others.size < mapping.entries.size)
-        and not others.any(each => @has_code(each.value))
+        and not others.any(each => @has_code(each))
       if is_catalog { [] } else { [Source { code: none, at: entry.key }] }
     }
   }
@@ -82,8 +92,9 @@ fn Tracer.stated_by(self, entry: Entry, name: Name, is_plain: Bool) -> List<Sour
 
 // `settlement_currency: 392` means yen, even if the table only has JPY. But 0 and 1 are flags.
 fn Tracer.is_numeric_code(self, name: Name, number: Str) -> Bool {
+  if name.own_meaning is :money { return false }
   if @vocabulary.table.is_currency(number) { return true }
-  is_quantity = name.meaning is :money | :counting or name.is_minor or name.words.has("currencies")
+  is_quantity = name.meaning is :counting or name.is_minor or name.words.has("currencies")
   number.parse_digits(10) is some(2..=999) and not is_quantity
 }
 

@@ -203,6 +203,14 @@ pub fn Name.mentions_money(self) -> Bool { has_any(@words, words.money) }
 // amount_minor is too, so that a second run sees what the first did.
 pub fn Name.is_just_amount(self) -> Bool { @words is ["amount"] and @codes.is_empty() }
 
+// Whether a number under this key is, or may be, an amount or a ratio. Ignoring it changes nothing.
+pub fn Name.holds_quantity(self) -> Bool {
+  @own_meaning is :money | :vague | :ratio
+    or @is_minor
+    or @words.last() is some("rate" | "rates")
+    or (@mentions_money() and not has_any(@words, words.code_holders))
+}
+
 // bid_price is a price, but price_check_fee is a fee.
 pub fn Name.is_price(self) -> Bool {
   @words.last_where(word => words.money.has(word)) is some("price" | "prices")

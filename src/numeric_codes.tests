@@ -16,6 +16,7 @@ const entries: List<Text> = [
   "max: 400",
   "deposit: 400",
   "price_in_local_currency: 400",
+  "fee_per_item: 400",
   "fx_fee: 400",
   "flat_rate: 400",
   "fee_bps: 400",

@@ -40,8 +40,8 @@ fn Tracer.side_codes(self, entries: [Entry], side: Str) -> List<Text> {
     name = name_of(@key_names, @tree, entry.key)
     if not name.words.any(word => word == side) { continue }
     if name.words.size == 1 {
-      found = @tree.items(entry.value).filter_map(item => @source(item).code)
-      codes += found.filter(code => @vocabulary.table.is_currency(code))
+      found = @tree.items(entry.value).filter(item => @may_be_code(entry.key, item))
+      codes += found.map(item => @tree.text(item).upper_ascii())
     } else if scope.qualifier(name) is some([_]) {
       codes += @stated_by(entry, name, is_plain: false).filter_map(source => source.code)
     }

@@ -89,6 +89,9 @@ pub const negations = set_of("non not except excluding")
 // These may follow the word currency in a key that says which one is meant, as in currency_id.
 pub const currency_details = set_of("id name symbol sign code iso num number numeric alpha 3 4217")
 
+// With one of these, a key that mentions money may still hold a currency's code, as fee_unit does.
+pub const code_holders = set_of("currency currencies ccy cur curr code unit denomination from to")
+
 // The last word of a key whose value may say what its block's numbers are counted in.
 pub const labels = set_of("type kind unit units mode method basis calculation format")
 
