@@ -1131,3 +1131,26 @@ test "an amount isn't taken for a numeric code" with scenarios {
     ])
   })
 }
+
+test "a code in the comment after an amount makes another currency unclear" with scenarios {
+  with_table(() => {
+    write_file(
+      "d/a.yaml",
+      """
+        currency: USD
+        wire_fee: 500  # JPY
+        card_fee: 0.25  # in EUR
+        ach_fee: 0.80  # USD
+        late_fee: 5.00  # same as the EUR plan
+
+        """,
+    )
+    expect_report("{convert}", ["a.yaml"], 1, [
+      "a.yaml:2: wire_fee: 500 is left, because its currency is unclear: USD (a.yaml:1) or JPY (a.yaml:2)",
+      "a.yaml:3: card_fee: 0.25 is left, because its currency is unclear: USD (a.yaml:1) or EUR (a.yaml:3)",
+      "a.yaml:4: ach_fee: 0.80 -> ach_fee_minor: 80, in USD (a.yaml:1)",
+      "a.yaml:5: late_fee: 5.00 -> late_fee_minor: 500, in USD (a.yaml:1)",
+      "Converted 2 amounts in 1 file, leaving 2 to look at.",
+    ])
+  })
+}
