@@ -132,6 +132,14 @@ fn subject(file: File, passage: Span) -> Span {
   }
 }
 
+// The values that are mentioned on a comment's line, if it ends that line.
+pub fn values_ended_by(file: File, comment: Span) -> List<Id> {
+  after = file.text[comment.end..line_at(file, comment.end).end]
+  if not after.trim_chars(comma_or_space).is_empty() { return [] }
+  line = Span { start: line_at(file, comment.start).start, end: comment.start }
+  mentions_in(file, line).map(mention => mention.value)
+}
+
 // The line that an offset is on, with its line break.
 fn line_at(file: File, offset: Int) -> Span {
   line = file.line(offset)

@@ -116,7 +116,10 @@ fn quote(tree: Tree, id: Id) -> Text { "{tree.text(id)} ({tree.position(id)})" }
 
 fn describe(tree: Tree, origin: Origin) -> Text {
   match origin {
-    :stated(source) => "{source.code else "an unknown currency"} ({tree.position(source.at)})"
+    :stated(source) => {
+      position = source.comment else tree.position(source.at)
+      "{source.code else "an unknown currency"} ({position})"
+    }
     :answered(given) => "{given.code} ({given.position})"
   }
 }

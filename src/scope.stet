@@ -5,8 +5,9 @@ import ./tree { Id }
 import ./words { currency_details, results }
 
 // A place that states a currency. There's no code if it can't be told which one is meant. It's
-// overridden if its code was only found in a setting's `converted` entries.
-pub data Source { code: Text?, at: Id, is_overridden: Bool = false }
+// overridden if its code was only found in a setting's `converted` entries. A comment has no node,
+// so a code that's in one has that `comment`'s position, and is `at` the value that it's about.
+pub data Source { code: Text?, at: Id, is_overridden: Bool = false, comment: Text? = none }
 
 pub fn Source.may_be(self, code: Text) -> Bool { @code is none or @code == code }
 
@@ -109,13 +110,13 @@ pub fn Scope.for_key(self, stated: Statements, name: Name, key: Id, nearby: Near
   Scope { sources: with_doubts(one_for_each_code(sources), doubts), qualified }
 }
 
-spec fn has_codes_of(sources: [Source], others: [Source]) -> Bool {
+pub spec fn has_codes_of(sources: [Source], others: [Source]) -> Bool {
   every other in others {
     any source in sources { source.code == other.code }
   }
 }
 
-fn with_doubts(take sources: List<Source>, doubts: [Source]) -> List<Source> {
+pub fn with_doubts(take sources: List<Source>, doubts: [Source]) -> List<Source> {
   // A doubt gives no amount a currency, and the one that would have governed stays first.
   claim result.first() == (old sources).first()
   claim result.is_empty() or (has_codes_of(result, old sources) and has_codes_of(result, doubts))

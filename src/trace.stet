@@ -1,6 +1,7 @@
 // Walks down from each document, and records every use of every value.
 import ./answers { Answer }
 import ./blocks { Block, Merger, Setting }
+import ./comment_codes
 import ./comments { Marked }
 import ./coverage { Coverage, Paths }
 import ./first_words { FirstWords }
@@ -111,7 +112,9 @@ pub fn trace(tree: Tree, vocabulary: Vocabulary, answers: [Answer] = []) -> Trac
   }
 
   tracer.paths.refuse_unmatched()
-  Traced { uses: tracer.uses.finish(), rivals: tracer.merger.rivals }
+  var uses = tracer.uses.finish()
+  comment_codes.cast_doubt(tree, vocabulary.table, edit uses)
+  Traced { uses, rivals: tracer.merger.rivals }
 }
 
 // The names of a file and its folders are like keys above it, as exchange_rates.yaml shows.
