@@ -229,6 +229,9 @@ test "after any failure, running it again finishes the job" with scenarios {
 const as_ratio = "is left, because it may be a percentage or a rate"
 const as_minor = "is left, because it may be in minor units already"
 
+const as_doubtful =
+  "is left, because it may be an amount, so name its key with --amount or --ignore"
+
 fn printed(exit_code: u8, lines: [Text]) -> CommandResult {
   CommandResult { exit_code, stdout: lines.join("\n") + "\n" }
 }
@@ -1151,6 +1154,36 @@ test "a code in the comment after an amount makes another currency unclear" with
       "a.yaml:4: ach_fee: 0.80 -> ach_fee_minor: 80, in USD (a.yaml:1)",
       "a.yaml:5: late_fee: 5.00 -> late_fee_minor: 500, in USD (a.yaml:1)",
       "Converted 2 amounts in 1 file, leaving 2 to look at.",
+    ])
+  })
+}
+
+test "a name that only looks like money is reported, unless it's given with --amount"
+    with scenarios {
+  with_table(() => {
+    write_file(
+      "d/a.yaml",
+      """
+        currency: USD
+        variable_fee: 2.9
+        fixed_fee: 0.30
+        ad_valorem_fee: 1.2
+        auto_refund: 1
+        auto_payout: 250.00
+        auto_renew_fee: 1
+        amount: \{type: number, minimum: 0.50}
+
+        """,
+    )
+    expect_report("{convert} --amount auto_renew_fee", ["a.yaml"], 1, [
+      "a.yaml:2: variable_fee: 2.9 {as_doubtful}",
+      "a.yaml:3: fixed_fee: 0.30 -> fixed_fee_minor: 30, in USD (a.yaml:1)",
+      "a.yaml:4: ad_valorem_fee: 1.2 {as_doubtful}",
+      "a.yaml:5: auto_refund: 1 {as_doubtful}",
+      "a.yaml:6: auto_payout: 250.00 -> auto_payout_minor: 25000, in USD (a.yaml:1)",
+      "a.yaml:7: auto_renew_fee: 1 -> auto_renew_fee_minor: 100, in USD (a.yaml:1)",
+      "a.yaml:8: minimum: 0.50 {as_doubtful}",
+      "Converted 3 amounts in 1 file, leaving 4 to look at.",
     ])
   })
 }
