@@ -119,6 +119,7 @@ fn Tracer.surroundings(
     unit: context.unit,
     commented: context.commented,
     parent: context.parent,
+    is_in_doubtful_fee: context.is_in_doubtful_fee,
     is_beside_money: not stated.plain.is_empty(),
     is_beside_pair: @has_pair(entries),
   }
@@ -142,6 +143,7 @@ fn Tracer.surroundings(
       unit = label.unit(@vocabulary)
       around.unit = around.unit.with_another(unit)
       if unit is :ratio { around.is_labeled_ratio = true }
+      if label.is_numeric_type() { around.is_in_schema = true }
     }
   }
 

@@ -22,6 +22,11 @@ pub fn Label.unit(self, vocabulary: Vocabulary) -> Unit {
   if @is_in_list { by_key } else { by_key.with_another(unit_by_value(@value, vocabulary.table)) }
 }
 
+// As in a JSON schema.
+pub fn Label.is_numeric_type(self) -> Bool {
+  @name.words is ["type"] and @value.lower_ascii() is "number" | "integer"
+}
+
 // These values are labels under any key.
 fn unit_by_value(value: Str, table: Table) -> Unit {
   word = value.lower_ascii()

@@ -16,6 +16,7 @@ pub data Name {
   words: List<Text>,  // In lower case, without the currency codes and the mark of minor units.
   meaning: Meaning,
   own_meaning: Meaning,  // As it would be without --ignore.
+  is_given: Bool,        // With --amount.
   is_minor: Bool,
   codes: List<Text>,
   has_ambiguous_code: Bool,
@@ -117,6 +118,7 @@ pub fn Vocabulary.name(self, key: Str) -> Name {
   Name {
     meaning: if parts.is_among(@ignored) { :ignored } else { own_meaning },
     own_meaning,
+    is_given: parts.is_among(@amounts),
     is_pair: is_pair(parts, @table),
     words: rest,
     is_minor,
@@ -214,6 +216,11 @@ pub fn Name.holds_quantity(self) -> Bool {
 // bid_price is a price, but price_check_fee is a fee.
 pub fn Name.is_price(self) -> Bool {
   @words.last_where(word => words.money.has(word)) is some("price" | "prices")
+}
+
+// These fees are often percentages, so only --amount settles that they're money.
+pub fn Name.is_doubtful_fee(self) -> Bool {
+  not @is_given and @words is ["variable", "fee"] | ["ad", "valorem", "fee"]
 }
 
 // Such as fixed_fee, which is money even among rates.

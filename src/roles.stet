@@ -33,6 +33,7 @@ pub fn unit_of_comment(comment: Str, value: Str, vocabulary: Vocabulary) -> Unit
 }
 
 // `problem` is what the user is told. A value that's plainly not for converting has none.
+// A lookalike differs from a `maybe_amount` in that it counts in a template too.
 pub table Role | problem: Str? {
   amount       | none
   ratio        | none
@@ -43,6 +44,7 @@ pub table Role | problem: Str? {
   maybe_minor  | "it may be in minor units already"
   split_minor  | "its key says minor units, but it has a decimal point"
   maybe_amount | "it may be an amount, so name its key with --amount or --ignore"
+  lookalike    | "it may be an amount, so name its key with --amount or --ignore"
   unreadable   | "it isn't a plain decimal"
   among_blocks | "it's in a list that holds more than amounts"
 }
@@ -54,9 +56,11 @@ pub data Surroundings {
   parent: Meaning = :unknown,     // Of the nearest key above that is more than a currency code.
   is_beside_money: Bool = false,  // The block has a currency or an amount.
   is_beside_ratio: Bool = false,
-  is_beside_pair: Bool = false,    // The block has entries such as `from: USD` and `to: JPY`.
-  is_rate: Bool = false,           // The value is a pair's price, or is within one.
-  is_labeled_ratio: Bool = false,  // The block itself has a label such as `type: percent`.
+  is_beside_pair: Bool = false,      // The block has entries such as `from: USD` and `to: JPY`.
+  is_rate: Bool = false,             // The value is a pair's price, or is within one.
+  is_labeled_ratio: Bool = false,    // The block itself has a label such as `type: percent`.
+  is_in_schema: Bool = false,        // The block has `type: number` or `type: integer`.
+  is_in_doubtful_fee: Bool = false,  // The parent is a key such as variable_fee.
   has_currency: Bool = false,
   is_per_currency: Bool = false,  // As in `limit: {USD: 5, EUR: 4}`.
 }
@@ -70,7 +74,8 @@ pub fn role(name: Name, around: Surroundings, value: Written) -> Role {
 
   // Nor is anything but a number under a name for money, or anything that the user has set aside.
   claim if result == :amount { value is :number(_) and name.meaning is :money | :vague }
-  claim if around.unit is :ignored { result != :amount }
+  claim if around.unit is :ignored or is_lookalike(name, around, value) { result != :amount }
+  spec as_money = if is_lookalike(name, around, value) { Role.lookalike } else { Role.amount }
 
   // In a block such as `rates` or `fx`, only a key such as fixed_fee or flat_fee holds an amount.
   // Any other number that's named as money there is reported.
@@ -79,7 +84,7 @@ pub fn role(name: Name, around: Surroundings, value: Written) -> Role {
   claim if is_doubtful and result == :amount { name.meaning is :money and says_fixed }
   claim if around.unit is :maybe_ratio and around == uncommented(around) {
     if name.meaning is :money and not name.is_minor and value is :number(_) {
-      result == if says_fixed and not around.is_rate { Role.amount } else { Role.maybe_ratio }
+      result == if says_fixed and not around.is_rate { as_money } else { Role.maybe_ratio }
     }
   }
 
@@ -88,7 +93,7 @@ pub fn role(name: Name, around: Surroundings, value: Written) -> Role {
   claim if name.meaning is :money and not name.is_minor and around.unit is :major {
     if value is :number(_) and around.commented is :major {
       if around.marked is :major and not around.is_rate {
-        result == :amount
+        result == as_money
       } else {
         result is :maybe_ratio | :maybe_minor
       }
@@ -121,7 +126,8 @@ pub fn role(name: Name, around: Surroundings, value: Written) -> Role {
       if not is_money { return :maybe_amount }
       if around.marked is :minor { return :maybe_minor }
       if around.marked is not :major { return :maybe_ratio }
-      if value is :number(_) { :amount } else { :unreadable }
+      if value is not :number(_) { return :unreadable }
+      if is_lookalike(name, around, value) { :lookalike } else { :amount }
     }
   }
 }
@@ -142,6 +148,19 @@ claim every name: Name, around: Surroundings, value: Written {
 claim every name: Name, around: Surroundings, value: Written {
   if name.is_minor and around.commented is not :ignored {
     role(name, around, value) == role(name, uncommented(around), value)
+  }
+}
+
+// Whether a number that's named as money may well be a percentage, a flag or a schema's bound.
+fn is_lookalike(name: Name, around: Surroundings, value: Written) -> Bool {
+  claim if name.is_given { not result }
+
+  if name.is_given { return false }
+  match name.words {
+    ["auto", ..] => value is :number(number) and number.digits is "0" | "1" and number.code is none
+    ["minimum" | "maximum"] => around.is_in_schema
+    ["value"] => around.is_in_doubtful_fee
+    else => name.is_doubtful_fee()
   }
 }
 

@@ -28,6 +28,7 @@ type Context {
   unit: Unit = :major,
   commented: Unit = :major,  // A merge can put a node below a comment that it isn't written under.
   parent: Meaning = :unknown,
+  is_in_doubtful_fee: Bool = false,
   is_in_included_file: Bool = false,  // The file is being read by itself, as a template.
   template: Id? = none,  // The outermost key such as `defaults`, whose anchors are used elsewhere.
   coverage: Coverage = Coverage(),
@@ -230,6 +231,8 @@ fn Tracer.enter(
     unit: around.unit.with_another(roles.unit_of(name)),
     commented: context.commented.with_another(@first_words.own_unit(entry.value)),
     parent: if name.words.is_empty() { context.parent } else { name.meaning },
+    is_in_doubtful_fee: name.is_doubtful_fee()
+      or (name.words.is_empty() and context.is_in_doubtful_fee),
     template: if name.is_template and not is_below_template { key } else { context.template },
     coverage: @paths.node(coverage, entry.value),
     question: @question(name, nearby, context.question),
