@@ -47,8 +47,9 @@ fn find(tree: Tree, table: Table) -> Map<Id, List<Source>> {
     for comment in file.comments {
       code = only_code(file, comment, table) else continue
       for value in comments.values_ended_by(file, comment) {
-        source = Source { code, at: value, comment: file.position(comment.start) }
-        found.get_or_insert(value, []).push(source)
+        edit noted = found.get_or_insert(value, [])
+        if noted.any(earlier => earlier.code == code) { continue }
+        noted.push(Source { code, at: value, comment: file.position(comment.start) })
       }
     }
   }
