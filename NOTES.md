@@ -1,7 +1,11 @@
 # Notes
 
 ## Open questions
-None.
+- **Should `symbol: GBPUSD` be a label if the table lacks GBP?** It isn't here, since the rule is for
+  the table's codes, so a dollar price beside it is scaled. A key such as `GBPUSD`, and `from` and
+  `to`, count any known code.
+- **Should a broad answer settle `fee: 500  # JPY` as dollars?** It does here, as it settles any other
+  missing or unclear currency.
 
 ## Rules that must always hold
 1. A converted amount is worth exactly what it was. One with too many decimal places is refused, and
@@ -46,7 +50,8 @@ None.
 - A flag such as `currency: false` states no currency, and nor does a catalog such as
   `currency: {USD: …, JPY: …}`, unless it has an entry such as `default: JPY`, which makes amounts
   unclear. `settlement_currency` states none if it's null or a number, unless that's from 2 to 999,
-  like the codes 48 and 392. A number under a key such as `amount_minor` is never a code.
+  like the codes 48 and 392. A number under a key such as `amount_minor`, `max`, `fee_per_item` or
+  `fee_bps` is never a code, even if that key is ignored.
 - `currency_symbol`, `currency_name`, `currency_id` and the like make amounts unclear, unless
   `currency` is beside them. So does `unit: try`, and a key that's a pair, such as `USDJPY`.
 - Beside `currency: USD` and `settlement_currency: EUR`, `amount` is in USD, keys with `settlement`
@@ -79,14 +84,24 @@ None.
   number stays if its anchor has no key, or only one that's overridden everywhere.
 - Where two includes have the same key, or a mapping overrides an included one, an amount is
   converted only if its currency is the same whichever wins, and however deeply they're merged. An
-  include that comes through `<<` counts as one of the two.
+  include that comes through `<<` counts as one of the two, and so does `<<: !include`.
 - Under a doubtful name such as `rates` or `fx`, only keys such as `fixed_fee` are converted, unless
   that name is given with `--amount`. Even then, a number right under `rate`, `rates` or `fx` isn't
   scaled. `--amount` refuses a name that's plainly a percentage or a rate.
 - `--amount` and `--ignore` match by words, so `flat_rate` also matches `flatRate` and
   `flat_rate_usd`. But `fee_usd` and `fee_cents` don't match `fee`. They match the names of files
-  and folders too. An ignored key is no label, and its currencies govern nothing. They still cast
-  doubt on a result, and count for `example`.
+  and folders too. An ignored key's currencies govern nothing. They still cast doubt on a result, count
+  for `example`, and make a pair. An ignored `type: number` still holds back a `minimum`.
+- To switch a label off, `--ignore` needs all the words of its key. So `--ignore amounts` leaves
+  `amounts_in: cents` in force.
+- A label's word or pair may be in either case of letter. A pair's codes have to differ, and may be
+  joined by a space or any of `/-_:.`.
+- A pair's key covers the prices at any depth below it, and `bid_price` and `prices` are prices too. A
+  price may hold its pair, as in `prices: {EURUSD: {value: 1.08}}`. Each side of a pair may be written
+  with `_currency` or without. No answer settles a `value`, `min` or `max` right below a pair's key.
+- `auto_refund: 1.00` and `auto_refund: 1 USD` are money.
+- A code in a comment counts on the line of an amount, of its key or of an alias of it, and for every
+  use of that amount. One that two currencies share is still reported as shared.
 - A mark changes only what's said of an amount. Any other number is reported, or passed over, as it
   would be without it. An amount with both kinds of mark is reported as in minor units.
 - Only spaces may stand between a figure and its mark. The 2 of `tier2` is no figure. A comma is read

@@ -44,6 +44,12 @@ that's about money. The key may hold one number, a list, or a number for each cu
 `fee: {USD: 0.50, JPY: 50}`. Other numbers that look like money are reported. src/words.stet has
 the word lists.
 
+**Some names only look like money.** These are left and reported, because "it may be an amount", unless
+their key is given with `--amount`:
+- `variable_fee` and `ad_valorem_fee`, or the `value` right below one
+- a 0 or a 1 under a key for money whose first word is `auto`, as in `auto_refund: 1`
+- a `minimum` or `maximum` that would be money, beside `type: number` or `type: integer`
+
 **Its currency** is the nearest of these:
 1. A code in its value or its key, as in `12.50 USD` or `fee_usd`. In a key, a code straight after
    `non`, `not`, `except` or `excluding` doesn't count, so `non_usd_fee` goes by the rules below.
@@ -51,6 +57,8 @@ the word lists.
    `settlement_amount`. That entry may come from an included file or a YAML merge (`<<`).
 3. The same on a parent, or a parent's key, as in `EUR: {…}`.
 4. The currency at the place where its file is included.
+
+The table may have numeric codes, as for `currency: 392`. An amount is never taken for one.
 
 **A result** is a key with the word `expected`, `expect`, `output`, `result` or `response` in it. An
 amount that it holds, at any depth, is unclear if it takes its currency from outside the result,
@@ -64,7 +72,8 @@ and states a different one, as `amount: 500 JPY` and `amount: {value: 500, curre
 
 **A file is included** by `key: !include a.yaml`, or merged in by `include: a.yaml`, which may be a
 list. `includes`, `$include`, `$ref`, `extends`, `import` and `imports` work like `include`. A path
-is relative to the file that it's in.
+is relative to the file that it's in. An include that comes through `<<` shares its amounts, and has
+them overridden, like one that's written in place.
 
 **A shared amount,** in an included file or behind a YAML alias, is converted only if every use has
 the same currency.
@@ -72,6 +81,26 @@ the same currency.
 **A percentage or a rate** is known by a `%`, by its key, by a parent's or its file's name, by a
 label such as `type: percentage`, or by a comment. **Minor units** are known in the same ways, by
 words such as `minor` and `cents`.
+
+**A pair's price** is an exchange rate. It's left with every amount within it, whatever its currency,
+the answers or the options. The pair may be a parent's key, as in `EURUSD: {price: 1.08}`. Or it may be
+two different codes beside the price, in `from` and `to`, `base` and `quote`, or `source_currency` and
+`target_currency`. A pair's fees are ordinary amounts.
+
+## Labels
+
+A label holds back the amounts in its block, at any depth. These are labels:
+- **Any entry whose whole value is one word** for a percentage or for minor units, such as
+  `charge_model: percentage`, `fee_in: "%"` or `amounts_in: cents`.
+- **A longer value under a key such as `type`, `kind` or `unit`,** as in `type: percent_off`. A `name`
+  can be one too, as in `{name: fee_cents, value: 30}`.
+- **A flag that's set,** such as `is_percent: true` or `amounts_in_cents: 1`.
+- **`pair`, or a value that's just a pair of the table's codes,** such as `symbol: EURUSD` or
+  `name: EUR/USD`. Beside these, a key such as `fixed_fee` or `flat_fee` is still converted.
+
+No answer switches a label off, and `--ignore` only does if it names the label's own key. So
+`severity: minor` holds its block back until you give `--ignore severity`, and `--ignore percent_off`
+makes no difference to `type: percent_off`.
 
 ## Answers
 
@@ -152,6 +181,11 @@ A marked amount stays as it is, key and value. It's reported because "it may be 
 rate", or "it may be in minor units already". A key that's already converted isn't reported because
 of a comment.
 
+**A currency in a comment** only casts doubt. If the comment that ends an amount's line is just a code
+from the table in capitals, alone or after "in", and the amount has a different currency, it's unclear
+between them. So under USD, `fee: 500  # JPY` is left until you correct it or answer for it. Such a
+comment supplies no missing currency.
+
 **A comment that's worded any other way isn't understood.** `fee: 30  # in pennies` is converted.
 
 ## Limits
@@ -163,9 +197,20 @@ of a comment.
   them. And only the entries beside a result are searched, not those beside its parent.
 - A negation covers only the next word. So `not_in_usd_fee` is in dollars, and `except_usd_eur_fee` is
   in euros.
-- No answer settles the price in `USDJPY: {price: 150}`, since that's an exchange rate. But a
-  `price` beside `from` and `to` isn't recognized as a rate, so an answer can get the one in
-  `{from: USD, to: JPY, price: 150}` scaled.
+- Under an ordinary key, a list or several words are no label, so `amounts_in: minor_units` and
+  `tags: [percent]` hold nothing back. Nor does `symbol: GBPUSD`, unless the table has both codes.
+- `amounts_in_cents: 1` is a flag because of its plural. `amount_in_cents: 1` is one cent.
+- A pair's rate is known by the word `price`. So a `value` or `max` under `EURUSD` is scaled if
+  `currency` is beside it. `from` and `to` don't reach a price in a block below them, and a file's name
+  makes no pair. A label such as `symbol: EURUSD` doesn't hold back a `fixed_price`.
+- A real price at a pair, such as a transfer's, is left too. Convert it by hand.
+- An ignored key isn't seen as a rate, so `--ignore rate` can get a `min` and `max` beside it scaled.
+- A number under an unknown key, such as `deposit: 400` or `status: 400`, still states a currency if
+  it's a code of the table. Name its key with `--amount` or `--ignore`.
+- `# yen`, `# jpy`, `# JPY only` and a code on another line cast no doubt. A broad answer settles an
+  amount whatever code its comment has.
+- Other names that only look like money are scaled, such as `card_variable_fee` and `bcrypt_cost`. Name
+  them with `--ignore`.
 - A broad answer settles a result too. So `{file: ., currency: USD}` makes a yen example's fee dollars,
   if it inherits USD or no currency. Try a broad answer with `--dry-run` first.
 - An answer at an anchor, such as `at: defaults`, doesn't cover its aliases. Answer where they're used.
@@ -179,7 +224,8 @@ of a comment.
 your files, the table and the answers, and finding:
 - each use of a value, its currencies, the answers that cover it, and which keys override one another
 - a key's words, and which keys are results or templates
-- the labels and comments that mark a number, and carrying a mark or a doubt down to that number
+- the labels, pairs and comments that mark a number, and carrying a mark or a doubt down to that number
+- which names only look like money, and which numbers are codes
 - where each key and value is written
 
 So a currency, a label or an override that's missed can still give a wrong amount. The proofs are about
@@ -201,7 +247,7 @@ for each currency. Those in a block below it have keys of their own.
   could have. That's one of its candidates, or any currency if it has none or one of them is unknown.
 - The rules under "Nothing twice" and "Percentages and rates" hold with any answers.
 - Which answers apply, what `example` gives, and that answers don't alter what's found are only tested.
-  That includes holding them back from the price in `USDJPY: {price: 150}`.
+  So is that `--ignore` switches off no label but the one that it names.
 
 **Examples**
 - Before any answers, a result with no currency of its own doesn't simply take its parent's if another
@@ -226,6 +272,7 @@ for each currency. Those in a block below it have keys of their own.
   an amount.
 - No number is taken for an amount if a comment was found to mark it. If only that holds it back, it
   counts as left to look at. Comments make no difference to a key that's already converted.
+- No number is taken for an amount if it was found to be a pair's price, or only to look like money.
 
 **Your files**
 - A file's new text is its old one, with a suffix after each key that changes and the new text in
@@ -257,12 +304,15 @@ and reads back with its new keys. Three kinds of generated input are compared wi
 - comments of every kind, in files of one document or several
 
 The folders are tried with `--only` too. Other tests try every combination of some ways to write an
-include, a currency, a label, a comment's first word or an option.
+include, a currency, a label, a comment's first word or an option. The doubt from a code in a
+comment is tested that way too. Labels, pairs, numeric codes and includes through `<<` are drawn at
+random.
 
 Whole runs are tested by second runs, by two runs at once, and by simulated kills, power cuts and
 disk failures. test/large.sh converts 200,000 amounts, which takes a few seconds. test/comments.sh
 leaves 125,000 marked ones, and test/examples.sh 75,000 unclear ones. test/answers.sh settles 51,000
-by 26,000 answers, and test/only.sh chooses 1,000 of 2,000 markets.
+by 26,000 answers, and test/only.sh chooses 1,000 of 2,000 markets. test/doubts.sh leaves 140,000
+numbers for their labels, pairs, comments, names or overrides.
 
 A block with thousands of entries like `settlement_currency` is slow: 4,000 of them beside 4,000
 amounts take 2 seconds. If aliases branch through such entries, each level doubles the time. So
