@@ -49,7 +49,7 @@ fn find(tree: Tree, table: Table) -> Map<Id, List<Source>> {
       for value in comments.values_ended_by(file, comment) {
         edit noted = found.get_or_insert(value, [])
         if noted.any(earlier => earlier.code == code) { continue }
-        noted.push(Source { code, at: value, comment: file.position(comment.start) })
+        noted.push(Source { code, at: value, comment_start: comment.start })
       }
     }
   }

@@ -29,9 +29,11 @@ pub fn Label.is_numeric_type(self) -> Bool {
 
 // These values are labels under any key.
 fn unit_by_value(value: Str, table: Table) -> Unit {
+  if value == "%" { return :ratio }
+  if not (value.get(0) is some(first) and first.is_letter()) { return :major }
   word = value.lower_ascii()
   if words.minor.has(word) { return :minor }
-  if words.percent.has(word) or word == "%" { return :ratio }
+  if words.percent.has(word) { return :ratio }
   if table.lists_pair(value) { :maybe_ratio } else { :major }
 }
 

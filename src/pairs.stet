@@ -25,27 +25,29 @@ const sides: List<(Text, Text)> = [("from", "to"), ("base", "quote"), ("source",
 
 // Whether a block gives two different codes as the sides of an exchange. Ignored keys count too.
 fn Tracer.has_pair(self, entries: [Entry]) -> Bool {
+  var by_side = Map<Text, List<Text>>()
+  for entry in entries {
+    name = name_of(@key_names, @tree, entry.key)
+    side = name.words.first_where(word => is_side(word)) else continue
+    for code in @side_codes(entry, name) { by_side.get_or_insert(side, []).push(code) }
+  }
+
   sides.any(((one, other)) => {
-    codes = @side_codes(entries, one)
-    if codes.is_empty() { return false }
-    other_codes = @side_codes(entries, other)
-    not other_codes.is_empty() and Set.of(codes + other_codes).size > 1
+    by_side.get(one) is some(codes)
+      and by_side.get(other) is some(other_codes)
+      and Set.of(codes + other_codes).size > 1
   })
 }
 
+fn is_side(word: Str) -> Bool { sides.any(((one, other)) => word == one or word == other) }
+
 // The codes under a key such as `from` or from_currency.
-fn Tracer.side_codes(self, entries: [Entry], side: Str) -> List<Text> {
-  var codes = List<Text>()
-  for entry in entries {
-    name = name_of(@key_names, @tree, entry.key)
-    if not name.words.any(word => word == side) { continue }
-    if name.words.size == 1 {
-      found = @tree.items(entry.value).filter(item => @may_be_code(entry.key, item))
-      codes += found.map(item => @tree.text(item).upper_ascii())
-    } else if scope.qualifier(name) is some([_]) {
-      codes += @stated_by(entry, name, is_plain: false).filter_map(source => source.code)
-    }
+fn Tracer.side_codes(self, entry: Entry, name: Name) -> List<Text> {
+  if scope.qualifier(name) is some([_]) {
+    return @stated_by(entry, name, is_plain: false).filter_map(source => source.code)
   }
 
-  codes
+  if name.words.size > 1 { return [] }
+  codes = @tree.items(entry.value).filter(item => @may_be_code(entry.key, item))
+  codes.map(item => @tree.text(item).upper_ascii())
 }

@@ -116,10 +116,7 @@ fn quote(tree: Tree, id: Id) -> Text { "{tree.text(id)} ({tree.position(id)})" }
 
 fn describe(tree: Tree, origin: Origin) -> Text {
   match origin {
-    :stated(source) => {
-      position = source.comment else tree.position(source.at)
-      "{source.code else "an unknown currency"} ({position})"
-    }
+    :stated(source) => "{source.code else "an unknown currency"} ({source.position(tree)})"
     :answered(given) => "{given.code} ({given.position})"
   }
 }

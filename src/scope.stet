@@ -1,13 +1,18 @@
 // Works out which currency governs each key. The nearest statement of a currency wins, and
 // statements that are equally near have to agree.
 import ./names { Name }
-import ./tree { Id }
+import ./tree { Id, Tree }
 import ./words { currency_details, results }
 
 // A place that states a currency. There's no code if it can't be told which one is meant. It's
 // overridden if its code was only found in a setting's `converted` entries. A comment has no node,
-// so a code that's in one has that `comment`'s position, and is `at` the value that it's about.
-pub data Source { code: Text?, at: Id, is_overridden: Bool = false, comment: Text? = none }
+// so a code in one is `at` the value that it's about, and has the comment's offset in that file.
+pub data Source { code: Text?, at: Id, is_overridden: Bool = false, comment_start: Int? = none }
+
+pub fn Source.position(self, tree: Tree) -> Text {
+  node = tree.nodes[@at]
+  tree.files[node.file].position(@comment_start else node.start)
+}
 
 pub fn Source.may_be(self, code: Text) -> Bool { @code is none or @code == code }
 
