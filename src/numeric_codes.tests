@@ -1,5 +1,4 @@
 // Tries tables that have codes such as 400, which an amount may happen to equal.
-import arrays
 import ./answered { run }
 
 const with_400 = "\{USD: 2, JPY: 0, 392: 0, 400: 3}"
@@ -26,12 +25,14 @@ const entries: List<Text> = [
   "currency: \{USD: x, min_amount: 400}",
 ]
 
+fn entry(pick: u8) -> Text { entries[Int(pick) % entries.size] }
+
 test "it makes no difference that an amount is also a code of the table" (
   picks: [u8; 3],
   is_answered: Bool,
   is_ignored: Bool,
 ) {
-  [one, other, third] = arrays.map(picks, pick => entries[Int(pick) % entries.size])
+  (one, other, third) = (entry(picks[0]), entry(picks[1]), entry(picks[2]))
   case = each("{one}, {other}, {third}", "input: \{{one}, {other}}, expected: \{{third}}")
   files: List<(Text, Text)> = [("a.yaml", "currency: USD\ncase: \{{case}}")]
   said: List<Text> = if is_answered { [". example"] } else { [] }
