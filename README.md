@@ -213,6 +213,8 @@ comment supplies no missing currency.
   them with `--ignore`.
 - A broad answer settles a result too. So `{file: ., currency: USD}` makes a yen example's fee dollars,
   if it inherits USD or no currency. Try a broad answer with `--dry-run` first.
+- Uses in a file that isn't read can't be seen, and nor can those through other keys, as in
+  `parent: a.yaml`. Text that mentions a key, such as `sort_by: fee`, isn't changed.
 - An answer at an anchor, such as `at: defaults`, doesn't cover its aliases. Answer where they're used.
 - If a file is a list that's merged by `<<: !include`, answer for it where it's merged.
 - A code in a key, as in `usd_payouts`, outranks the `currency` beside it.
