@@ -1,14 +1,6 @@
 // Tries the whole conversion on generated files, with a comment drawn for each place where one can
 // stand. The model knows what each comment means from how it was drawn, and never reads its text.
-import ./folder
-import ./names { Vocabulary }
-import ./places
-import ./plan
-import ./reader
-import ./report
-import ./rewrite
-import ./trace
-import ./tree { Tree }
+import ./runs
 
 // `parts` is how many of them make a whole.
 table Word | text: Str       | is_minor: Bool | parts: Int {
@@ -157,14 +149,8 @@ fn Sketch.name(self) -> Text {
 
 // Returns the same two things, from the program.
 fn convert(name: Str, text: Str) -> (Text, List<Text>) {
-  var read = Tree {}
-  _ = reader.read_file(edit read, name, text)
-  vocabulary = Vocabulary { table: places.read_table("t.yaml", "USD: 2") }
-  traced = trace.trace(read, vocabulary)
-  planned = plan.make(read, vocabulary, traced)
-  left = report.make(read, traced, planned, folder.choose(read)).lines
-    .filter(line => not line.contains(" -> "))
-  (if rewrite.rewritten(read, planned) is [(_, after)] { after } else { text }, left)
+  ran = runs.run([(name, text)], listed: "USD: 2")
+  (ran.texts()[0], ran.lines.filter(line => not line.contains(" -> ")))
 }
 
 test "just the amounts that a comment marks are left and reported, on every run" (sketch: Sketch) {

@@ -1,22 +1,9 @@
-import ./folder
-import ./includes
-import ./names { Vocabulary }
-import ./plan
-import ./report
-import ./trace
+import ./runs
 
 // The report on the files a, b and so on. It has each key, and + if it's converted, % if it may be
 // a percentage, ¢ if it may be in minor units, or ? if it's left for another reason.
-fn outcome(texts: [Str], extension: Str = "yaml") -> Text {
-  var read = Tree {}
-  for at, text in texts {
-    _ = reader.read_file(edit read, "{"abc"[at..at + 1]}.{extension}", text)
-  }
-
-  includes.link(edit read)
-  vocabulary = Vocabulary { table: places.read_table("t.yaml", "\{USD: 2, EUR: 2}") }
-  traced = trace.trace(read, vocabulary)
-  lines = report.make(read, traced, plan.make(read, vocabulary, traced), folder.choose(read)).lines
+fn outcome(texts: [Text], extension: Str = "yaml") -> Text {
+  lines = runs.run(runs.lettered(texts, extension), listed: "\{USD: 2, EUR: 2}").lines
   lines.map(line => "{line.split(':').list()[2].trim()}{sign(line)}").join(" ")
 }
 

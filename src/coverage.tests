@@ -1,4 +1,4 @@
-import ./answered { outcome, run }
+import ./runs { outcome, run }
 
 test "`file` is a file or a folder, by whole names" {
   files: List<(Text, Text)> = [

@@ -1,29 +1,14 @@
 // Tries the whole conversion on generated folders, in which each file may include later ones.
-import ./answered
-import ./folder
-import ./includes
-import ./names { Vocabulary }
-import ./places
-import ./plan
-import ./reader
-import ./report
-import ./rewrite
-import ./trace
-import ./tree { Tree }
+import ./runs { Run }
 
 const file_count = 4
 
+fn numbered(texts: [Text]) -> List<(Text, Text)> {
+  List.filled_by(texts.size, at => ("f{at}.yaml", texts[at]))
+}
+
 fn convert(texts: [Text]) -> List<Text> {
-  var read = Tree {}
-  for at, text in texts { _ = reader.read_file(edit read, "f{at}.yaml", text) }
-  includes.link(edit read)
-  vocabulary = Vocabulary { table: places.read_table("t.yaml", "\{USD: 2, JPY: 0, KWD: 3}") }
-  traced = trace.trace(read, vocabulary)
-  planned = plan.make(read, vocabulary, traced)
-  _ = report.make(read, traced, planned, folder.choose(read))
-  var after = texts.map(text => "{text}")
-  for (file, text) in rewrite.rewritten(read, planned) { after[Int(file)] = text }
-  after
+  runs.run(numbered(texts), listed: "\{USD: 2, JPY: 0, KWD: 3}").texts()
 }
 
 table Currency | places: Int {
@@ -167,21 +152,15 @@ test "whichever files a run saved, the next run ends in the same place" (
 }
 
 // A run with --only, which needs at least one file.
-fn convert_only(texts: [Text], are_chosen: [Bool]) -> answered.Run {
-  files = List.filled_by(file_count, at => ("f{at}.yaml", texts[at]))
+fn convert_only(texts: [Text], are_chosen: [Bool]) -> Run {
+  files = numbered(texts)
   var only = List<Text>()
   for at, file in files {
     if are_chosen[at] { only.push(file.0) }
   }
 
-  if only.is_empty() {
-    answered.Run { files, lines: [] }
-  } else {
-    answered.run(files, [], only: only)
-  }
+  if only.is_empty() { Run { files, lines: [] } } else { runs.run(files, only: only) }
 }
-
-fn texts_of(ran: answered.Run) -> List<Text> { ran.files.map(file => file.1) }
 
 test "runs with --only make a whole run's changes, each once, and only in the chosen files" (
   picks: [[u8; 4]; file_count],
@@ -190,7 +169,7 @@ test "runs with --only make a whole run's changes, each once, and only in the ch
   var texts = List.filled_by(file_count, at => jumble(at, picks[at]))
   whole = convert(texts)
   for are_chosen in turns {
-    after = texts_of(convert_only(texts, are_chosen))
+    after = convert_only(texts, are_chosen).texts()
     for at, text in texts {
       if not are_chosen[at] { expect after[at] == text }
       for number, line in after[at].lines() {
@@ -198,7 +177,7 @@ test "runs with --only make a whole run's changes, each once, and only in the ch
       }
     }
 
-    expect texts_of(convert_only(after, are_chosen)) == after
+    expect convert_only(after, are_chosen).texts() == after
     texts = after
   }
 
@@ -249,7 +228,7 @@ test "--only converts an overriding fee just when all that it's tied to are chos
     )
   }
 
-  expect texts_of(convert_only(before, are_chosen)) == expected
+  expect convert_only(before, are_chosen).texts() == expected
 }
 
 // Each gives a market the file that `us` includes.
@@ -298,11 +277,11 @@ fn report_on_market(entries: Str, base_card: Str, only: [Text]) -> List<Text> {
     ("markets.yaml", "us: &us \{include: base, currency: USD}\nmarket: \{{entries}}"),
     ("middle.yaml", "include: base\ncurrency: USD"),
   ]
-  answered.run(files, [], only: only).lines
+  runs.run(files, [], only: only).lines
 }
 
 test "<< still replaces a block that no include brought" {
   text =
     "us: &us \{currency: USD, card: \{fee: 1}}\njp: \{<<: *us, currency: JPY, card: \{cost: 2}}"
-  expect answered.outcome([text], []) == "1=USD 2=JPY"
+  expect runs.outcome([text], []) == "1=USD 2=JPY"
 }

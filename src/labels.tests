@@ -1,4 +1,4 @@
-import ./answered { outcome, run }
+import ./runs { outcome, run }
 
 fn label(key: Str, value: Str) -> Unit {
   vocabulary = Vocabulary { table: Table { places: Map() } }

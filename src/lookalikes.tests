@@ -1,5 +1,5 @@
 // Tries the numbers whose keys only look like names for money.
-import ./answered { outcome, run }
+import ./runs { outcome, run }
 
 // Each has the key that --amount has to name, and then the entries.
 const lookalikes: List<(Text, Text)> = [

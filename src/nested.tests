@@ -1,6 +1,6 @@
 // Tries the whole conversion on generated folders of YAML and JSON, with nested blocks, aliases,
 // includes and qualified currencies. The model works from what was drawn, and never reads the text.
-import ./answered
+import ./runs
 
 const file_count = 3
 const blocks_per_file = 4
@@ -458,8 +458,8 @@ fn Sketch.texts(self, minor: [Int?]) -> List<Text> {
 // Returns the files after a run, and how many amounts it reports as left.
 fn Sketch.convert(self, texts: [Text], said: [Answer]) -> (List<Text>, Int) {
   files = List.filled_by(file_count, file => (@name(file), texts[file]))
-  ran = answered.run(files, said.map(answer => @answer_text(answer)))
-  (ran.files.map(file => file.1), ran.lines.count(line => line.contains(" is left, ")))
+  ran = runs.run(files, said.map(answer => @answer_text(answer)))
+  (ran.texts(), ran.lines.count(line => line.contains(" is left, ")))
 }
 
 fn expect_as_modeled(sketch: Sketch, said: [Answer], were_saved: [Bool]) {
@@ -507,8 +507,8 @@ test "--only gives the chosen files what the model does, and then has nothing mo
     (sketch.name(at), if paths.has(sketch.name(at)) { after[at] } else { before[at] })
   })
 
-  ran = answered.run(files, written, only: paths)
+  ran = runs.run(files, written, only: paths)
   expect ran.files == expected
-  expect ran.lines == answered.run(files, written).lines.filter(line => paths.has(line.cut(':').0))
-  expect answered.run(expected, written, only: paths).files == expected
+  expect ran.lines == runs.run(files, written).lines.filter(line => paths.has(line.cut(':').0))
+  expect runs.run(expected, written, only: paths).files == expected
 }

@@ -1,5 +1,5 @@
 // Tries tables that have codes such as 400, which an amount may happen to equal.
-import ./answered { run }
+import ./runs { run }
 
 const with_400 = "\{USD: 2, JPY: 0, 392: 0, 400: 3}"
 const without_400 = "\{USD: 2, JPY: 0, 392: 0}"

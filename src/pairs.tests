@@ -1,4 +1,4 @@
-import ./answered { outcome, run }
+import ./runs { outcome, run }
 
 // Each is a block that's about a pair, in which ENTRIES stand.
 const pairs: List<Text> = [

@@ -1,14 +1,7 @@
-import ./folder
-import ./names { Vocabulary }
-import ./places
-import ./reader
+import ./runs
 
 fn reported(text: Str) -> Text {
-  var read = Tree {}
-  _ = reader.read_file(edit read, "a.yaml", text)
-  vocabulary = Vocabulary { table: places.read_table("t.yaml", "\{USD: 2, JPY: 0}") }
-  traced = trace.trace(read, vocabulary)
-  make(read, traced, plan.make(read, vocabulary, traced), folder.choose(read)).lines.join("\n")
+  runs.run([("a.yaml", text)], listed: "\{USD: 2, JPY: 0}").lines.join("\n")
 }
 
 test "a conversion names the line that gave its currency" {

@@ -1,25 +1,10 @@
 // Runs twice on generated examples, whose other amounts may change between the runs.
-import ./answered
-import ./folder
-import ./names
-import ./places
-import ./plan
-import ./reader
-import ./report
-import ./rewrite
-import ./trace
-import ./tree { Tree }
+import ./runs
 
 // Returns the new text, and what's reported of the amount 15.
 fn convert(text: Str, ignored: [Text]) -> (Text, Text) {
-  var read = Tree {}
-  _ = reader.read_file(edit read, "a.yaml", text)
-  vocabulary = names.vocabulary(places.read_table("t.yaml", "\{USD: 2, JPY: 0}"), [], ignored)
-  traced = trace.trace(read, vocabulary)
-  planned = plan.make(read, vocabulary, traced)
-  lines = report.make(read, traced, planned, folder.choose(read)).lines
-    .filter(line => line.contains(": 15 "))
-  (if rewrite.rewritten(read, planned) is [(_, after)] { after } else { text }, lines.join("\n"))
+  ran = runs.run([("a.yaml", text)], ignored: ignored, listed: "\{USD: 2, JPY: 0}")
+  (ran.texts()[0], ran.lines.filter(line => line.contains(": 15 ")).join("\n"))
 }
 
 const amounts: List<Text> = [
@@ -50,20 +35,20 @@ test "a second run with the same answers changes nothing, whatever the first one
   text = "{each("", "currency: EUR")}\nfirst: &first \{{each(amounts)}}\ncase: \{{entries}}"
   meant = each("JPY", "example", "example EUR", "example JPY")
   said = meant.words().map(word => ". {fee} {word}") + [". {amount} USD"]
-  after = answered.run([("a.yaml", text)], said).files
-  expect answered.run(after, said).files == after
+  after = runs.run([("a.yaml", text)], said).files
+  expect runs.run(after, said).files == after
 }
 
 test "after a killed run, an overridden amount's currency still settles nothing" {
   text = "{each("", "currency: EUR")}\ncase: \{input: \{include: b, amount: x}, expected_fee: 15}"
-  expect answered.outcome([text, "amount_minor: 500 JPY"], ["a.yaml example"]) == ""
+  expect runs.outcome([text, "amount_minor: 500 JPY"], ["a.yaml example"]) == ""
 }
 
 test "but a currency that's in force does, once the amounts around it are converted" {
   (overridden, meant) = each(("JPY", "example"), ("JPY", "JPY"), ("KWD", "JPY"))
   input = "\{<<: \{amount_minor: 5 {overridden}}, amount_minor: 6 JPY}"
   text = "currency: EUR\ncase: \{input: {input}, expected_fee: 15}"
-  expect answered.outcome([text], [". example", ". {meant}"]) == "15=JPY"
+  expect runs.outcome([text], [". example", ". {meant}"]) == "15=JPY"
 }
 
 test "a second run with the same --only changes nothing, whichever file has the amount or the fee" {
@@ -75,6 +60,6 @@ test "a second run with the same --only changes nothing, whichever file has the 
   ]
   said: List<Text> = if each(false, true) { [". example"] } else { [] }
   only: List<Text> = [each("a.yaml", "b.yaml")]
-  after = answered.run(files, said, only: only).files
-  expect answered.run(after, said, only: only).files == after
+  after = runs.run(files, said, only: only).files
+  expect runs.run(after, said, only: only).files == after
 }

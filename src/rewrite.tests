@@ -1,24 +1,14 @@
-import ./includes
-import ./names { Vocabulary }
-import ./places
-import ./reader
-import ./trace
+import ./runs
 import ./words
 
-fn rewritten_tree(read: Tree) -> List<(FileId, Text)> {
-  table = places.read_table("t.yaml", "\{USD: 2, EUR: 2, JPY: 0, KWD: 3}")
-  vocabulary = Vocabulary { table }
-  rewritten(read, plan.make(read, vocabulary, trace.trace(read, vocabulary)))
-}
+fn converted(text: Str, name: Str = "a.yaml") -> Text { runs.run([(name, text)]).texts()[0] }
 
-fn converted(text: Str, name: Str = "a.yaml") -> Text {
-  var read = Tree {}
-  _ = reader.read_file(edit read, name, text)
-  files = rewritten_tree(read)
-  if files is [(_, after)] { after } else { text }
-}
+// Converts the files a.yaml, b.yaml and so on.
+fn converted_files(texts: [Text]) -> List<Text> { runs.run(runs.lettered(texts)).texts() }
 
 fn stays(text: Str) -> Bool { converted(text) == text }
+
+fn all_stay(texts: [Text]) -> Bool { converted_files(texts) == texts }
 
 test "the key and the value change, and nothing else" {
   expect converted("\u{feff}# é\r\ncurrency: USD\r\nfee :   0.30  # 0.30\r\npercent: 2.9")
@@ -96,21 +86,6 @@ test "a number stays if only its aliases have keys that are in force" {
   expect stays("currency: USD\n<<: \{card: \{fee: &a 2}}\ncard: null\ncost: *a")
   expect stays("- &a {each("1", "[1]")}\n- \{currency: USD, fee: *a}")
 }
-
-// Converts the files a.yaml, b.yaml and so on.
-fn converted_files(texts: [Str]) -> List<Text> {
-  var read = Tree {}
-  for at, text in texts {
-    _ = reader.read_file(edit read, "{"abc"[at..at + 1]}.yaml", text)
-  }
-
-  includes.link(edit read)
-  var after = texts.map(text => "{text}")
-  for (file, text) in rewritten_tree(read) { after[Int(file)] = text }
-  after
-}
-
-fn all_stay(texts: [Str]) -> Bool { converted_files(texts) == texts.map(text => "{text}") }
 
 test "an included file gives its currency, or takes that of the file that includes it" {
   expect converted_files(["include: b\nfee: 1", "include: c", "currency: KWD"])[0]

@@ -1,15 +1,9 @@
 import ./names { Vocabulary }
+import ./nodes { somewhere }
 import ./places { Table }
-import ./tree { Node, Tree }
 
 fn name(key: Str) -> Name {
   Vocabulary { table: Table { places: Map.of_pairs([("TOP", 2)]) } }.name(key)
-}
-
-fn somewhere() -> Id {
-  var read = Tree {}
-  file = read.add_file("a.yaml", "")
-  read.add_node(Node { file, start: 0, end: 0, value: :list([]) })
 }
 
 // Goes down from the top. Each step has a block's statements, such as "currency=USD", and then the

@@ -1,10 +1,4 @@
-import ./tree { Node, Tree }
-
-fn somewhere() -> Id {
-  var read = Tree {}
-  file = read.add_file("a.yaml", "")
-  read.add_node(Node { file, start: 0, end: 0, value: :list([]) })
-}
+import ./nodes { somewhere }
 
 // "?" stands for a currency that can't be told.
 fn used_in(codes: Str, role: Role = :amount) -> Use {
