@@ -1,37 +1,84 @@
-// These tests run the real main on a simulated machine.
+// Runs the real main on a simulated machine.
 import sim
 import server/scenarios {
-  CommandResult, check_all_or_nothing, check_concurrent, read_file, run_command, write_file,
+  CommandResult, check_all_or_nothing, check_concurrent, main_host, read_file, run_command,
+  write_file,
 }
 
 const convert = "d --table t.yaml"
-const table = "USD: 2\nEUR: 2\nJPY: 0\nKWD: 3\n"
+const with_answers = "{convert} --answers ans.yaml"
+
 const fees = "currency: USD\nfee: 0.30\n"
 const converted_fees = "currency: USD\nfee_minor: 30\n"
+const yen_fees = "currency: JPY\nkonbini_fee: 120\nfee_percent: 3.6\n"
+const dollar_fees = "currency: USD\nfixed_fee: 0.30\nwire_fee: 8.005\n"
 
-// Runs a test's commands on a machine that has a table, and one file in the folder d.
+const as_ratio = "is left, because it may be a percentage or a rate"
+const as_minor = "is left, because it may be in minor units already"
+const as_unclear = "is left, because its currency is unclear:"
+
+const as_doubtful =
+  "is left, because it may be an amount, so name its key with --amount or --ignore"
+
+// Runs a test's commands on a machine that has a table. The test fills the folder d.
 fn with_tool(scene: fn()) {
-  scenarios.run(main, autostart: false, files: [("t.yaml", table), ("d/fees.yaml", fees)], scene)
+  table = "USD: 2\nEUR: 2\nJPY: 0\nKWD: 3\n"
+  scenarios.run(main, autostart: false, files: [("t.yaml", table)], scene)
+}
+
+fn printed(exit_code: u8, lines: [Text]) -> CommandResult {
+  CommandResult { exit_code, stdout: lines.join("\n") + "\n" }
 }
 
 fn refused(message: Str) -> CommandResult {
   CommandResult { exit_code: 2, stderr: "minor-units: {message}\n" }
 }
 
+// Expects a run to print these lines, and to change nothing on the disk but the amounts that they
+// report as converted. A second run has to report the same ones as left, and change nothing.
+fn expect_report(command: Str, exit_code: u8, lines: [Text]) {
+  var expected = all_files()
+  for line in lines { make_reported_change(line, edit expected) }
+  expect run_command(command) == printed(exit_code, lines)
+  expect all_files() == expected
+
+  left = lines.filter(line => line.contains(" is left, "))
+  summary = "Converted 0 amounts in 0 files, leaving {left.size} to look at."
+  expect run_command(command) == printed(exit_code, left + [summary])
+  expect all_files() == expected
+}
+
+fn all_files() -> Map<Text, Text> {
+  main_host().edit_disk(disk => {
+    Map.of_pairs(disk.files.map((name, bytes) => (name, bytes.utf8_lossy())))
+  })
+}
+
+// Carries out a line such as "a.yaml:2: fee: 0.30 -> fee_minor: 30, in USD (a.yaml:1)".
+fn make_reported_change(reported: Str, edit files: Map<Text, Text>) {
+  (before, some(after)) = reported.cut_text(", in ").0.cut_text(" -> ") else return
+  [file, number, key, value] = fields(before) else panic("a conversion begins with its place")
+  [new_key, new_value] = fields(after) else panic("a conversion has a new key and value")
+  var lines = files["d/{file}"].split('\n').map(line => "{line}")
+  edit line = lines[(number.to_int() else panic("a place has a line's number")) - 1]
+  for joint in [": ", `: "`, `": `, `": "`] {
+    line = line.replace(key + joint + value, new_key + joint + new_value)
+  }
+
+  files["d/{file}"] = lines.join("\n")
+}
+
+fn fields(text: Str) -> List<Text> { text.split(':').map(field => "{field.trim()}") }
+
 test "a folder is converted in place, and only once" with scenarios {
   with_tool(() => {
+    write_file("d/fees.yaml", fees)
     write_file("d/cases/a.json", `{"amount": 500, "currency": "JPY"}`)
-    expect run_command(convert) == CommandResult {
-      stdout: """
-        cases/a.json:1: amount: 500 -> amount_minor: 500, in JPY (cases/a.json:1)
-        fees.yaml:2: fee: 0.30 -> fee_minor: 30, in USD (fees.yaml:1)
-        Converted 2 amounts in 2 files, leaving 0 to look at.
-
-        """,
-    }
-
-    expect run_command(convert)
-      == CommandResult { stdout: "Converted 0 amounts in 0 files, leaving 0 to look at.\n" }
+    expect_report(convert, 0, [
+      "cases/a.json:1: amount: 500 -> amount_minor: 500, in JPY (cases/a.json:1)",
+      "fees.yaml:2: fee: 0.30 -> fee_minor: 30, in USD (fees.yaml:1)",
+      "Converted 2 amounts in 2 files, leaving 0 to look at.",
+    ])
     expect read_file("d/fees.yaml") == converted_fees
     expect read_file("d/cases/a.json") == `{"amount_minor": 500, "currency": "JPY"}`
   })
@@ -39,6 +86,7 @@ test "a folder is converted in place, and only once" with scenarios {
 
 test "a dry run changes nothing" with scenarios {
   with_tool(() => {
+    write_file("d/fees.yaml", fees)
     expect run_command("{convert} -n").stdout
       .ends_with("Would convert 1 amount in 1 file, leaving 0 to look at.\n")
     expect read_file("d/fees.yaml") == fees
@@ -105,6 +153,7 @@ test "--amount can lift the doubt from a block called rates, but scales no rate"
 test "hidden, excluded and other files are passed over, but a table among them is unharmed"
     with scenarios {
   with_tool(() => {
+    write_file("d/fees.yaml", fees)
     for name in ["d/.git/a.yaml", "d/old/a.yaml", "d/a.txt"] { write_file(name, "[") }
     write_file("d/fees/table.yaml", "USD: 2")
     expect run_command("d -t d/fees/table.yaml --exclude old/").exit_code == 0
@@ -115,6 +164,7 @@ test "hidden, excluded and other files are passed over, but a table among them i
 
 test "a path to exclude has to be one below the folder" with scenarios {
   with_tool(() => {
+    write_file("d/fees.yaml", fees)
     expect run_command("{convert} --exclude d/fees.yaml")
       == refused("--exclude d/fees.yaml matches nothing. Give its path from inside the folder.")
     expect read_file("d/fees.yaml") == fees
@@ -123,6 +173,7 @@ test "a path to exclude has to be one below the folder" with scenarios {
 
 test "however a path to exclude is spelled, it's obeyed or refused" with scenarios {
   with_tool(() => {
+    write_file("d/fees.yaml", fees)
     write_file("d/old/a.yaml", fees)
     start = each("", "./", "d/", "/", "../d/")
     path = each("old", "old/", "old/a.yaml", "old//", "Old", "old/a", "old/*", "a.yaml", ".", "")
@@ -136,6 +187,7 @@ test "however a path to exclude is spelled, it's obeyed or refused" with scenari
 
 test "what's hidden or excluded already may be excluded again" with scenarios {
   with_tool(() => {
+    write_file("d/fees.yaml", fees)
     for name in ["d/.git/a.yaml", "d/old/a.yaml"] { write_file(name, "[") }
     again = each("old", "old/a.yaml", ".git", ".git/a.yaml")
     expect run_command("{convert} --exclude old --exclude {again}").exit_code == 0
@@ -153,6 +205,7 @@ test "an include of an excluded file stops the run, even with no extension" with
 
 test "an include's currency comes from the file that it names, or nothing changes" with scenarios {
   with_tool(() => {
+    write_file("d/fees.yaml", fees)
     file = "yen.{each("yaml", "yml", "json")}"
     text = "currency: USD\njapan: \{include: {each("yen", "[yen]", "./yen", file)}, fee: 50}"
     write_file("d/shop/a.yaml", text)
@@ -171,6 +224,7 @@ test "an include's currency comes from the file that it names, or nothing change
 
 test "bad input stops the run before anything changes" with scenarios {
   with_tool(() => {
+    write_file("d/fees.yaml", fees)
     expect run_command("d -t x") == refused("x: no such file or folder")
     expect run_command("x -t t.yaml") == refused("x: no such file or folder")
     expect run_command("d/fees.yaml -t t.yaml")
@@ -183,6 +237,7 @@ test "bad input stops the run before anything changes" with scenarios {
 
 test "two runs at once act as if one ran after the other" with scenarios {
   with_tool(() => {
+    write_file("d/fees.yaml", fees)
     write_file("d/more.yaml", fees)
     check_concurrent(convert, each(convert, "{convert} -n"))
   })
@@ -211,11 +266,15 @@ test "a file that's edited during the run isn't overwritten" with scenarios {
 }
 
 test "whatever fails, a file is the old one or the new one" with scenarios {
-  with_tool(() => check_all_or_nothing(convert))
+  with_tool(() => {
+    write_file("d/fees.yaml", fees)
+    check_all_or_nothing(convert)
+  })
 }
 
 test "after any failure, running it again finishes the job" with scenarios {
   with_tool(() => {
+    write_file("d/fees.yaml", fees)
     write_file("d/jp.yaml", "include: fees.yaml\ncurrency: JPY\nfee: 40\n")
     write_file("d/kw.yaml", "include: fees.yaml\ncurrency: KWD\nfee: 0.1\n")
     simulate(() => _ = run_command(convert))
@@ -226,16 +285,6 @@ test "after any failure, running it again finishes the job" with scenarios {
   })
 }
 
-const as_ratio = "is left, because it may be a percentage or a rate"
-const as_minor = "is left, because it may be in minor units already"
-
-const as_doubtful =
-  "is left, because it may be an amount, so name its key with --amount or --ignore"
-
-fn printed(exit_code: u8, lines: [Text]) -> CommandResult {
-  CommandResult { exit_code, stdout: lines.join("\n") + "\n" }
-}
-
 test "a percentage in a comment holds its number back, on every run" with scenarios {
   with_tool(() => {
     marked = """
@@ -244,21 +293,14 @@ test "a percentage in a comment holds its number back, on every run" with scenar
       card_fee: 2.50  # Visa takes 2.5%
       partner_fee: 2.9  # this is a percentage
       """
-    left: List<Text> = [
+    write_file("d/fees.yaml", "{marked}\ndispute_fee: 15.00\n")
+    expect_report(convert, 1, [
       "fees.yaml:2: platform_fee: 0.05 {as_ratio}",
       "fees.yaml:3: card_fee: 2.50 {as_ratio}",
       "fees.yaml:4: partner_fee: 2.9 {as_ratio}",
-    ]
-    write_file("d/fees.yaml", "{marked}\ndispute_fee: 15.00\n")
-    expect run_command(convert) == printed(
-      1,
-      left + [
-        "fees.yaml:5: dispute_fee: 15.00 -> dispute_fee_minor: 1500, in USD (fees.yaml:1)",
-        "Converted 1 amount in 1 file, leaving 3 to look at.",
-      ],
-    )
-    expect run_command(convert)
-      == printed(1, left + ["Converted 0 amounts in 0 files, leaving 3 to look at."])
+      "fees.yaml:5: dispute_fee: 15.00 -> dispute_fee_minor: 1500, in USD (fees.yaml:1)",
+      "Converted 1 amount in 1 file, leaving 3 to look at.",
+    ])
     expect read_file("d/fees.yaml") == "{marked}\ndispute_fee_minor: 1500\n"
   })
 }
@@ -283,7 +325,7 @@ test "a percentage above a line is about that line alone" with scenarios {
           fixed: 0.25
         """,
     )
-    expect run_command(convert) == printed(1, [
+    expect_report(convert, 1, [
       "fees.yaml:4: fee: 1.4 {as_ratio}",
       "fees.yaml:5: setup_fee: 9.00 -> setup_fee_minor: 900, in EUR (fees.yaml:1)",
       "fees.yaml:9: price: 5.00 -> price_minor: 500, in EUR (fees.yaml:1)",
@@ -308,7 +350,7 @@ test "minor units above a parent cover all that's below it" with scenarios {
           fee: 25
         """,
     )
-    expect run_command(convert) == printed(1, [
+    expect_report(convert, 1, [
       "fees.yaml:2: fee: 30 {as_minor}",
       "fees.yaml:6: fee: 25 {as_minor}",
       "fees.yaml:8: fee: 25 -> fee_minor: 2500, in USD (fees.yaml:1)",
@@ -327,7 +369,7 @@ test "a heading marks its file's amounts as minor units, but not as percentages"
       "d/old.yaml",
       "# Fees for Europe, with their percentages\n\ncurrency: EUR\nfee: 30\n",
     )
-    expect run_command(convert) == printed(1, [
+    expect_report(convert, 1, [
       "fees.yaml:5: fee: 30 {as_minor}",
       "old.yaml:4: fee: 30 -> fee_minor: 3000, in EUR (old.yaml:3)",
       "Converted 1 amount in 1 file, leaving 1 to look at.",
@@ -348,15 +390,13 @@ test "a comment about other figures holds nothing back" with scenarios {
         setup_fee: 11.00
         """,
     )
-    expect run_command(convert) == printed(0, [
+    expect_report(convert, 0, [
       "fees.yaml:2: fee: 0.66 -> fee_minor: 66, in USD (fees.yaml:1)",
       "fees.yaml:3: fixed_fee: 0.30 -> fixed_fee_minor: 30, in USD (fees.yaml:1)",
       "fees.yaml:4: price: 4.00 -> price_minor: 400, in USD (fees.yaml:1)",
       "fees.yaml:6: setup_fee: 11.00 -> setup_fee_minor: 1100, in USD (fees.yaml:1)",
       "Converted 4 amounts in 1 file, leaving 0 to look at.",
     ])
-    expect run_command(convert)
-      == printed(0, ["Converted 0 amounts in 0 files, leaving 0 to look at."])
   })
 }
 
@@ -375,7 +415,7 @@ test "JSON's comments mark numbers too" with scenarios {
         }
         """,
     )
-    expect run_command(convert) == printed(1, [
+    expect_report(convert, 1, [
       "case.json:3: price: 1.08 {as_ratio}",
       "case.json:5: fee: 0.01 {as_ratio}",
       "case.json:6: amount: 12.50 -> amount_minor: 1250, in USD (case.json:2)",
@@ -388,7 +428,7 @@ test "an amount under the key `value` is reported if only a comment holds it bac
   with_tool(() => {
     fee = each("fee:\n  value: 2.9  # percent", "fee:  # percent\n  value: 2.9")
     write_file("d/fees.yaml", "currency: USD\n{fee}\ncost: \{type: percent, value: 1.5}  # 1.5%\n")
-    expect run_command(convert) == printed(1, [
+    expect_report(convert, 1, [
       "fees.yaml:3: value: 2.9 {as_ratio}",
       "Converted 0 amounts in 0 files, leaving 1 to look at.",
     ])
@@ -402,7 +442,7 @@ test "non_usd_fee isn't in dollars" with scenarios {
       "currency: JPY\nnon_usd_fee: 50\nnon_usd:\n  fee: 60\nexceptKWD: \{fee: 70}\nfee_eur: 0.50\n",
     )
     write_file("d/fees.yaml", "non_usd_fee: 50\n")
-    expect run_command(convert) == printed(1, [
+    expect_report(convert, 1, [
       "a.yaml:2: non_usd_fee: 50 -> non_usd_fee_minor: 50, in JPY (a.yaml:1)",
       "a.yaml:4: fee: 60 -> fee_minor: 60, in JPY (a.yaml:1)",
       "a.yaml:5: fee: 70 -> fee_minor: 70, in JPY (a.yaml:1)",
@@ -434,7 +474,7 @@ test "a later document's heading marks that document's amounts" with scenarios {
         card: \{fee: 25}
         """,
     )
-    expect run_command(convert) == printed(1, [
+    expect_report(convert, 1, [
       "fees.yaml:2: fee: 0.30 -> fee_minor: 30, in USD (fees.yaml:1)",
       "fees.yaml:6: fee: 30 {as_minor}",
       "fees.yaml:9: fee: 0.40 -> fee_minor: 40, in USD (fees.yaml:8)",
@@ -443,8 +483,6 @@ test "a later document's heading marks that document's amounts" with scenarios {
     ])
   })
 }
-
-const as_unclear = "is left, because its currency is unclear:"
 
 test "a result is left if the rest of its example states another currency" with scenarios {
   with_tool(() => {
@@ -461,7 +499,7 @@ test "a result is left if the rest of its example states another currency" with 
          "response": \{"lines": [\{"amount": 0.05}]}}
         """,
     )
-    expect run_command(convert) == printed(1, [
+    expect_report(convert, 1, [
       "fees.yaml:4: expected_fee: 15 {as_unclear} USD (fees.yaml:1) or JPY (jp.yaml:1)",
       "jp.yaml:2: fixed_fee: 10 -> fixed_fee_minor: 10, in JPY (jp.yaml:1)",
       "pay.json:2: amount: 1.250 -> amount_minor: 1250, in KWD (pay.json:2)",
@@ -491,7 +529,7 @@ test "an example casts no doubt on a result's own currency, or on another block"
         """,
     )
     write_file("d/fees.yaml", "input: \{amount: 500, currency: JPY}\nexpected: \{fee: 15}\n")
-    expect run_command(convert) == printed(1, [
+    expect_report(convert, 1, [
       "a.yaml:3: amount: 500 -> amount_minor: 500, in JPY (a.yaml:3)",
       "a.yaml:4: fee: 0.15 -> fee_minor: 15, in USD (a.yaml:4)",
       "a.yaml:5: amount: 700 -> amount_minor: 700, in JPY (a.yaml:5)",
@@ -524,24 +562,17 @@ test "a fee is left beside an amount in another currency, on every run" with sce
             fee: 0.05
         """,
     )
-    left: List<Text> = [
-      "fees.yaml:4: fee: 15 {as_unclear} USD (fees.yaml:1) or JPY (fees.yaml:3)",
-      "fees.yaml:8: fee: 18 {as_unclear} USD (fees.yaml:1) or JPY (fees.yaml:7)",
-      "fees.yaml:10: fee: 0.05 {as_unclear} USD (fees.yaml:1) or KWD (fees.yaml:9)",
-    ]
-    expect run_command(convert) == printed(1, [
+    expect_report(convert, 1, [
       "fees.yaml:3: amount: 500 -> amount_minor: 500, in JPY (fees.yaml:3)",
-      left[0],
+      "fees.yaml:4: fee: 15 {as_unclear} USD (fees.yaml:1) or JPY (fees.yaml:3)",
       "fees.yaml:5: amount: 5.00 -> amount_minor: 500, in USD (fees.yaml:1)",
       "fees.yaml:6: fee: 0.45 -> fee_minor: 45, in USD (fees.yaml:1)",
       "fees.yaml:7: amount: 600 JPY -> amount_minor: 600 JPY, in JPY (fees.yaml:7)",
-      left[1],
+      "fees.yaml:8: fee: 18 {as_unclear} USD (fees.yaml:1) or JPY (fees.yaml:7)",
       "fees.yaml:9: value: 1.250 -> value_minor: 1250, in KWD (fees.yaml:9)",
-      left[2],
+      "fees.yaml:10: fee: 0.05 {as_unclear} USD (fees.yaml:1) or KWD (fees.yaml:9)",
       "Converted 5 amounts in 1 file, leaving 3 to look at.",
     ])
-    expect run_command(convert)
-      == printed(1, left + ["Converted 0 amounts in 0 files, leaving 3 to look at."])
   })
 }
 
@@ -553,7 +584,7 @@ test "renaming an amount doesn't hide its currency from a second run" with scena
     )
     write_file("d/fees.yaml", "currency: USD\ncase: \{{entries}, fee: 18}")
     expect run_command(convert + options).exit_code == 1
-    expect run_command(convert + options) == printed(1, [
+    expect_report(convert + options, 1, [
       "fees.yaml:2: fee: 18 {as_unclear} USD (fees.yaml:1) or JPY (fees.yaml:2)",
       "Converted 0 amounts in 0 files, leaving 1 to look at.",
     ])
@@ -581,7 +612,7 @@ test "an ignored input casts doubt, and a heading covers the include right below
     write_file("d/x.yaml", "fee: 30\n")
     write_file("d/y.yaml", "fee: 40\n")
     write_file("d/z.yaml", "fee: 0.50\n")
-    expect run_command("{convert} --ignore input") == printed(1, [
+    expect_report("{convert} --ignore input", 1, [
       "a.yaml:4: fee: 15 {as_unclear} USD (a.yaml:1) or JPY (a.yaml:3)",
       "x.yaml:1: fee: 30 {as_minor}",
       "y.yaml:1: fee: 40 {as_minor}",
@@ -591,14 +622,8 @@ test "an ignored input casts doubt, and a heading covers the include right below
   })
 }
 
-const with_answers = "d --table t.yaml --answers ans.yaml"
-
-fn with_table(scene: fn()) {
-  scenarios.run(main, autostart: false, files: [("t.yaml", table)], scene)
-}
-
 test "answers settle a file or a place in it, and serve a second run" with scenarios {
-  with_table(() => {
+  with_tool(() => {
     write_file(
       "ans.yaml",
       """
@@ -629,7 +654,7 @@ test "answers settle a file or a place in it, and serve a second run" with scena
         card_fee: 4  # 4%
         """,
     )
-    expect run_command(with_answers) == printed(1, [
+    expect_report(with_answers, 1, [
       "eu.yaml:3: fixed_fee: 0.25 -> fixed_fee_minor: 25, in EUR (ans.yaml:2)",
       "eu.yaml:4: sepa_fee: 0.35 -> sepa_fee_minor: 35, in EUR (ans.yaml:3)",
       "eu.yaml:5: wire_fee: 8.00 {as_unclear} EUR (eu.yaml:1) or USD (eu.yaml:2)",
@@ -638,12 +663,6 @@ test "answers settle a file or a place in it, and serve a second run" with scena
       "jp.yaml:4: refund_fee: 0.50 is left, because JPY has 0 decimal places",
       "jp.yaml:5: card_fee: 4 {as_ratio}",
       "Converted 4 amounts in 2 files, leaving 3 to look at.",
-    ])
-    expect run_command(with_answers) == printed(1, [
-      "eu.yaml:5: wire_fee: 8.00 {as_unclear} EUR (eu.yaml:1) or USD (eu.yaml:2)",
-      "jp.yaml:4: refund_fee: 0.50 is left, because JPY has 0 decimal places",
-      "jp.yaml:5: card_fee: 4 {as_ratio}",
-      "Converted 0 amounts in 0 files, leaving 3 to look at.",
     ])
     expect read_file("d/jp.yaml") == """
       konbini_fee_minor: 120
@@ -657,6 +676,7 @@ test "answers settle a file or a place in it, and serve a second run" with scena
 
 test "a faulty answer stops the run before anything changes" with scenarios {
   with_tool(() => {
+    write_file("d/fees.yaml", fees)
     expect run_command(with_answers) == refused("ans.yaml: no such file or folder")
     unread = "matches nothing that's being read. Give its path from inside the folder."
     (fields, problem) = each(
@@ -676,6 +696,7 @@ test "a faulty answer stops the run before anything changes" with scenarios {
 
 test "answers inside the folder aren't settings, however their path is typed" with scenarios {
   with_tool(() => {
+    write_file("d/fees.yaml", fees)
     typed = each("d/ans.yaml", "./d/ans.yaml", "d/../d/ans.yaml")
     command = "{convert} --answers {typed}"
     write_file("d/ans.yaml", "- \{file: ans.yaml, currency: USD}")
@@ -686,7 +707,7 @@ test "answers inside the folder aren't settings, however their path is typed" wi
     expect run_command(command) == refused("fees.yaml:1: ans isn't one of the files being read")
 
     write_file("d/fees.yaml", "fee: 1")
-    expect run_command(command) == printed(0, [
+    expect_report(command, 0, [
       "fees.yaml:1: fee: 1 -> fee_minor: 100, in USD ({typed}:1)",
       "Converted 1 amount in 1 file, leaving 0 to look at.",
     ])
@@ -695,7 +716,7 @@ test "answers inside the folder aren't settings, however their path is typed" wi
 }
 
 test "answers follow includes, and a shared amount still needs one currency" with scenarios {
-  with_table(() => {
+  with_tool(() => {
     write_file(
       "ans.yaml",
       """
@@ -718,7 +739,7 @@ test "answers follow includes, and a shared amount still needs one currency" wit
     write_file("d/parts/card.yaml", "fixed_fee: 0.30\n")
     write_file("d/parts/common.yaml", "dispute_fee: 15\n")
     write_file("d/parts/wire.yaml", "fee: 8.00\n")
-    expect run_command(with_answers) == printed(1, [
+    expect_report(with_answers, 1, [
       "jp.yaml:2: konbini_fee: 120 -> konbini_fee_minor: 120, in JPY (ans.yaml:2)",
       "parts/card.yaml:1: fixed_fee: 0.30 -> fixed_fee_minor: 30, in USD (ans.yaml:1)",
       "parts/common.yaml:1: dispute_fee: 15 is left, because it's shared under JPY (ans.yaml:2) and USD (us.yaml:1)",
@@ -729,7 +750,7 @@ test "answers follow includes, and a shared amount still needs one currency" wit
 }
 
 test "`example` gives a result the one currency that's stated beside it" with scenarios {
-  with_table(() => {
+  with_tool(() => {
     write_file(
       "ans.yaml",
       """
@@ -761,7 +782,7 @@ test "`example` gives a result the one currency that's stated beside it" with sc
          "setup_fee": 1.00}
         """,
     )
-    expect run_command(with_answers) == printed(1, [
+    expect_report(with_answers, 1, [
       "tests/fees.yaml:3: amount: 500 -> amount_minor: 500, in JPY (tests/fees.yaml:3)",
       "tests/fees.yaml:4: fee: 18 -> fee_minor: 18, in JPY (ans.yaml:1)",
       "tests/fees.yaml:5: amount: 5.00 -> amount_minor: 500, in USD (tests/fees.yaml:1)",
@@ -777,7 +798,7 @@ test "`example` gives a result the one currency that's stated beside it" with sc
 }
 
 test "answers that disagree, or name no candidate, settle nothing" with scenarios {
-  with_table(() => {
+  with_tool(() => {
     write_file(
       "ans.yaml",
       """
@@ -799,7 +820,7 @@ test "answers that disagree, or name no candidate, settle nothing" with scenario
 }
 
 test "a converted amount isn't a numeric code to a second run's answers" with scenarios {
-  with_table(() => {
+  with_tool(() => {
     write_file("t.yaml", "USD: 2\n392: 0")
     write_file(
       "ans.yaml",
@@ -813,23 +834,18 @@ test "a converted amount isn't a numeric code to a second run's answers" with sc
   })
 }
 
-const yen_fees = "currency: JPY\nkonbini_fee: 120\nfee_percent: 3.6\n"
-const dollar_fees = "currency: USD\nfixed_fee: 0.30\nwire_fee: 8.005\n"
-
 test "--only converts, reports and counts just the chosen files" with scenarios {
-  with_table(() => {
+  with_tool(() => {
     write_file("d/jp.yaml", yen_fees)
     write_file("d/us.yaml", dollar_fees)
-    expect run_command("{convert} --only jp.yaml") == printed(0, [
+    expect_report("{convert} --only jp.yaml", 0, [
       "jp.yaml:2: konbini_fee: 120 -> konbini_fee_minor: 120, in JPY (jp.yaml:1)",
       "Converted 1 amount in 1 file, leaving 0 to look at.",
     ])
-    expect run_command("{convert} --only jp.yaml")
-      == printed(0, ["Converted 0 amounts in 0 files, leaving 0 to look at."])
     expect read_file("d/jp.yaml") == "currency: JPY\nkonbini_fee_minor: 120\nfee_percent: 3.6\n"
     expect read_file("d/us.yaml") == dollar_fees
 
-    expect run_command("{convert} --only .") == printed(1, [
+    expect_report("{convert} --only .", 1, [
       "us.yaml:2: fixed_fee: 0.30 -> fixed_fee_minor: 30, in USD (us.yaml:1)",
       "us.yaml:3: wire_fee: 8.005 is left, because USD has 2 decimal places",
       "Converted 1 amount in 1 file, leaving 1 to look at.",
@@ -839,7 +855,7 @@ test "--only converts, reports and counts just the chosen files" with scenarios 
 }
 
 test "--only takes files and folders by whole names, and they may overlap" with scenarios {
-  with_table(() => {
+  with_tool(() => {
     files: List<(Text, Text)> = [
       ("d/eu/de.yaml", "currency: EUR\nsepa_fee: 0.35\n"),
       ("d/eu/fr/card.yaml", "fee: 0.25\n"),
@@ -859,17 +875,17 @@ test "--only takes files and folders by whole names, and they may overlap" with 
 }
 
 test "a chosen file gets its currency from files that aren't" with scenarios {
-  with_table(() => {
+  with_tool(() => {
     us = "include: parts/dollars.yaml\nwire_fee: 8.00\ncard: !include parts/card.yaml\n"
     write_file("d/us.yaml", us)
     write_file("d/parts/dollars.yaml", "currency: USD\n")
     write_file("d/parts/card.yaml", "fixed_fee: 0.30\n")
-    expect run_command("{convert} --only us.yaml") == printed(0, [
+    expect_report("{convert} --only us.yaml", 0, [
       "us.yaml:2: wire_fee: 8.00 -> wire_fee_minor: 800, in USD (parts/dollars.yaml:1)",
       "Converted 1 amount in 1 file, leaving 0 to look at.",
     ])
     expect read_file("d/parts/card.yaml") == "fixed_fee: 0.30\n"
-    expect run_command("{convert} --only parts") == printed(0, [
+    expect_report("{convert} --only parts", 0, [
       "parts/card.yaml:1: fixed_fee: 0.30 -> fixed_fee_minor: 30, in USD (parts/dollars.yaml:1)",
       "Converted 1 amount in 1 file, leaving 0 to look at.",
     ])
@@ -879,14 +895,14 @@ test "a chosen file gets its currency from files that aren't" with scenarios {
 }
 
 test "answers may be for files that aren't chosen" with scenarios {
-  with_table(() => {
+  with_tool(() => {
     write_file(
       "ans.yaml",
       "- \{file: ec.yaml, at: card, currency: USD}\n- \{file: jp.yaml, currency: JPY}\n",
     )
     write_file("d/ec.yaml", "card: \{fee: 0.30}\n")
     write_file("d/jp.yaml", "konbini_fee: 120\n")
-    expect run_command("{with_answers} --only jp.yaml") == printed(0, [
+    expect_report("{with_answers} --only jp.yaml", 0, [
       "jp.yaml:1: konbini_fee: 120 -> konbini_fee_minor: 120, in JPY (ans.yaml:2)",
       "Converted 1 amount in 1 file, leaving 0 to look at.",
     ])
@@ -896,7 +912,7 @@ test "answers may be for files that aren't chosen" with scenarios {
 }
 
 test "--only refuses a path that matches nothing being read" with scenarios {
-  with_table(() => {
+  with_tool(() => {
     write_file("d/jp.yaml", yen_fees)
     for name in ["d/us.yaml", "d/.old/a.yaml", "d/docs/a.txt"] { write_file(name, dollar_fees) }
     write_file("d/ans.yaml", "[]")
@@ -912,7 +928,7 @@ test "--only refuses a path that matches nothing being read" with scenarios {
 }
 
 test "bad input in a file that isn't chosen still stops the run" with scenarios {
-  with_table(() => {
+  with_tool(() => {
     write_file("d/jp.yaml", yen_fees)
     write_file("d/us.yaml", "currency: USD\ninclude: gone.yaml\n")
     expect run_command("{convert} --only jp.yaml")
@@ -923,15 +939,16 @@ test "bad input in a file that isn't chosen still stops the run" with scenarios 
 
 test "keys that override one another wait until all of their files are chosen" with scenarios {
   with_tool(() => {
+    write_file("d/fees.yaml", fees)
     write_file("d/jp.yaml", "include: fees.yaml\ncurrency: JPY\nfee: 40\ncost: 5\n")
     write_file("d/kw.yaml", "include: fees.yaml\ncurrency: KWD\nfee: 0.1\n")
     tied = "is left, because it has to change together with"
-    expect run_command("{convert} --only jp.yaml") == printed(1, [
+    expect_report("{convert} --only jp.yaml", 1, [
       "jp.yaml:3: fee: 40 {tied} fee (fees.yaml:2), which stays",
       "jp.yaml:4: cost: 5 -> cost_minor: 5, in JPY (jp.yaml:2)",
       "Converted 1 amount in 1 file, leaving 1 to look at.",
     ])
-    expect run_command("{convert} --only jp.yaml --only fees.yaml") == printed(1, [
+    expect_report("{convert} --only jp.yaml --only fees.yaml", 1, [
       "fees.yaml:2: fee: 0.30 {tied} fee (kw.yaml:3), which stays",
       "jp.yaml:3: fee: 40 {tied} fee (kw.yaml:3), which stays",
       "Converted 0 amounts in 0 files, leaving 2 to look at.",
@@ -948,6 +965,7 @@ test "keys that override one another wait until all of their files are chosen" w
 
 test "two runs with --only at once act as if one ran after the other" with scenarios {
   with_tool(() => {
+    write_file("d/fees.yaml", fees)
     write_file("d/jp.yaml", "include: fees.yaml\ncurrency: JPY\nfee: 40\ncost: 5\n")
     check_concurrent("{convert} --only jp.yaml", "{convert} --only {each("fees.yaml", ".")}")
   })
@@ -955,6 +973,7 @@ test "two runs with --only at once act as if one ran after the other" with scena
 
 test "whatever fails, a file that isn't chosen stays, and the next run finishes" with scenarios {
   with_tool(() => {
+    write_file("d/fees.yaml", fees)
     write_file("d/jp.yaml", "include: fees.yaml\ncurrency: JPY\nfee: 40\n")
     write_file("d/us.yaml", dollar_fees)
     command = "{convert} --only fees.yaml --only jp.yaml"
@@ -966,32 +985,8 @@ test "whatever fails, a file that isn't chosen stays, and the next run finishes"
   })
 }
 
-// Expects a run to print these lines, and to make just the conversions that they report in these
-// files of the folder d. A second run has to change nothing.
-fn expect_report(command: Str, files: [Text], exit_code: u8, lines: [Text]) {
-  expected = files.map(file => with_reported_changes(file, lines))
-  expect run_command(command) == printed(exit_code, lines)
-  expect files.map(file => text_of(file)) == expected
-  expect run_command(command).exit_code == exit_code
-  expect files.map(file => text_of(file)) == expected
-}
-
-fn text_of(file: Str) -> Text { read_file("d/{file}") else panic("the test wrote this file") }
-
-fn with_reported_changes(file: Str, reported: [Text]) -> Text {
-  var lines = text_of(file).split('\n').map(line => "{line}")
-  for line in reported {
-    [position, key, value, "->", new_key, new_value, ..] = line.words().list() else continue
-    number = position.trim_prefix("{file}:").trim_suffix(":").to_int() else continue
-    lines[number - 1] =
-      lines[number - 1].replace("{key} {value}", "{new_key} {new_value.trim_suffix(",")}")
-  }
-
-  lines.join("\n")
-}
-
 test "a label is read under any key that isn't ignored" with scenarios {
-  with_table(() => {
+  with_tool(() => {
     write_file(
       "d/a.yaml",
       """
@@ -1006,7 +1001,7 @@ test "a label is read under any key that isn't ignored" with scenarios {
 
         """,
     )
-    expect_report("{convert} --ignore severity", ["a.yaml"], 1, [
+    expect_report("{convert} --ignore severity", 1, [
       "a.yaml:2: fee: 2.9 {as_ratio}",
       "a.yaml:3: fee: 30 {as_minor}",
       "a.yaml:4: fee: 80 {as_minor}",
@@ -1020,7 +1015,7 @@ test "a label is read under any key that isn't ignored" with scenarios {
 }
 
 test "--ignore doesn't switch off a label whose value is the ignored word" with scenarios {
-  with_table(() => {
+  with_tool(() => {
     write_file(
       "d/a.yaml",
       """
@@ -1033,23 +1028,18 @@ test "--ignore doesn't switch off a label whose value is the ignored word" with 
 
         """,
     )
-    expect_report(
-      "{convert} --ignore percent_off --ignore wire_fee --ignore exchange_rate",
-      ["a.yaml"],
-      1,
-      [
-        "a.yaml:3: amount: 10 {as_ratio}",
-        "a.yaml:4: value: 30 {as_minor}",
-        "a.yaml:5: price: 1.08 {as_ratio}",
-        "a.yaml:6: amount: 10 -> amount_minor: 1000, in USD (a.yaml:1)",
-        "Converted 1 amount in 1 file, leaving 3 to look at.",
-      ],
-    )
+    expect_report("{convert} --ignore percent_off --ignore wire_fee --ignore exchange_rate", 1, [
+      "a.yaml:3: amount: 10 {as_ratio}",
+      "a.yaml:4: value: 30 {as_minor}",
+      "a.yaml:5: price: 1.08 {as_ratio}",
+      "a.yaml:6: amount: 10 -> amount_minor: 1000, in USD (a.yaml:1)",
+      "Converted 1 amount in 1 file, leaving 3 to look at.",
+    ])
   })
 }
 
 test "a pair's price is left, whatever its currency or answers" with scenarios {
-  with_table(() => {
+  with_tool(() => {
     write_file(
       "d/a.yaml",
       """
@@ -1063,7 +1053,7 @@ test "a pair's price is left, whatever its currency or answers" with scenarios {
         """,
     )
     write_file("ans.yaml", "- \{file: ., currency: USD}\n")
-    expect_report("{convert} --answers ans.yaml", ["a.yaml"], 1, [
+    expect_report(with_answers, 1, [
       "a.yaml:2: price: 1.08 {as_ratio}",
       "a.yaml:2: fee: 0.50 -> fee_minor: 50, in USD (a.yaml:2)",
       "a.yaml:3: amount: 150.25 {as_ratio}",
@@ -1076,7 +1066,7 @@ test "a pair's price is left, whatever its currency or answers" with scenarios {
 }
 
 test "a fee is shared by a market whose include comes through <<" with scenarios {
-  with_table(() => {
+  with_tool(() => {
     write_file("d/base.yaml", "card: \{fee: 1.00}\n")
     write_file(
       "d/m.yaml",
@@ -1086,7 +1076,7 @@ test "a fee is shared by a market whose include comes through <<" with scenarios
 
         """,
     )
-    expect_report("{convert}", ["base.yaml", "m.yaml"], 1, [
+    expect_report(convert, 1, [
       "base.yaml:1: fee: 1.00 is left, because it's shared under USD (m.yaml:1) and JPY (m.yaml:2)",
       "Converted 0 amounts in 0 files, leaving 1 to look at.",
     ])
@@ -1094,7 +1084,7 @@ test "a fee is shared by a market whose include comes through <<" with scenarios
 }
 
 test "--only leaves a key that overrides one whose include comes through <<" with scenarios {
-  with_table(() => {
+  with_tool(() => {
     write_file("d/base.yaml", "card: \{fee: 1.00}\n")
     write_file(
       "d/m.yaml",
@@ -1104,7 +1094,7 @@ test "--only leaves a key that overrides one whose include comes through <<" wit
 
         """,
     )
-    expect_report("{convert} --only m.yaml", ["base.yaml", "m.yaml"], 1, [
+    expect_report("{convert} --only m.yaml", 1, [
       "m.yaml:2: fee: 0.50 is left, because it has to change together with fee (base.yaml:1), which stays",
       "Converted 0 amounts in 0 files, leaving 1 to look at.",
     ])
@@ -1112,7 +1102,7 @@ test "--only leaves a key that overrides one whose include comes through <<" wit
 }
 
 test "an amount isn't taken for a numeric code" with scenarios {
-  with_table(() => {
+  with_tool(() => {
     write_file("t.yaml", "USD: 2\nJOD: 3\nJPY: 0\n840: 2\n400: 3\n392: 0\n")
     write_file(
       "d/a.yaml",
@@ -1125,7 +1115,7 @@ test "an amount isn't taken for a numeric code" with scenarios {
 
         """,
     )
-    expect_report("{convert}", ["a.yaml"], 0, [
+    expect_report(convert, 0, [
       "a.yaml:2: amount: 400 -> amount_minor: 40000, in USD (a.yaml:1)",
       "a.yaml:3: fee: 1.50 -> fee_minor: 150, in USD (a.yaml:1)",
       "a.yaml:4: price: 392 -> price_minor: 39200, in USD (a.yaml:1)",
@@ -1136,7 +1126,7 @@ test "an amount isn't taken for a numeric code" with scenarios {
 }
 
 test "a code in the comment after an amount makes another currency unclear" with scenarios {
-  with_table(() => {
+  with_tool(() => {
     write_file(
       "d/a.yaml",
       """
@@ -1148,9 +1138,9 @@ test "a code in the comment after an amount makes another currency unclear" with
 
         """,
     )
-    expect_report("{convert}", ["a.yaml"], 1, [
-      "a.yaml:2: wire_fee: 500 is left, because its currency is unclear: USD (a.yaml:1) or JPY (a.yaml:2)",
-      "a.yaml:3: card_fee: 0.25 is left, because its currency is unclear: USD (a.yaml:1) or EUR (a.yaml:3)",
+    expect_report(convert, 1, [
+      "a.yaml:2: wire_fee: 500 {as_unclear} USD (a.yaml:1) or JPY (a.yaml:2)",
+      "a.yaml:3: card_fee: 0.25 {as_unclear} USD (a.yaml:1) or EUR (a.yaml:3)",
       "a.yaml:4: ach_fee: 0.80 -> ach_fee_minor: 80, in USD (a.yaml:1)",
       "a.yaml:5: late_fee: 5.00 -> late_fee_minor: 500, in USD (a.yaml:1)",
       "Converted 2 amounts in 1 file, leaving 2 to look at.",
@@ -1160,7 +1150,7 @@ test "a code in the comment after an amount makes another currency unclear" with
 
 test "a name that only looks like money is reported, unless it's given with --amount"
     with scenarios {
-  with_table(() => {
+  with_tool(() => {
     write_file(
       "d/a.yaml",
       """
@@ -1175,7 +1165,7 @@ test "a name that only looks like money is reported, unless it's given with --am
 
         """,
     )
-    expect_report("{convert} --amount auto_renew_fee", ["a.yaml"], 1, [
+    expect_report("{convert} --amount auto_renew_fee", 1, [
       "a.yaml:2: variable_fee: 2.9 {as_doubtful}",
       "a.yaml:3: fixed_fee: 0.30 -> fixed_fee_minor: 30, in USD (a.yaml:1)",
       "a.yaml:4: ad_valorem_fee: 1.2 {as_doubtful}",
