@@ -97,3 +97,75 @@ test "an amount that's left gives exit code 1, and the others are converted" wit
     expect read_file("d/fees.yaml") == "{converted_fees}cost: 0.305\n"
   })
 }
+
+test "a number is converted however it's written, or else left with its reason" with scenarios {
+  with_tool(() => {
+    write_file(
+      "d/a.yaml",
+      """
+        currency: USD
+        fixedFee: "0.30"
+        setup-cost: -5
+        MIN_BALANCE: 123456789012345678901.23
+        late_fee: null
+        wire_fee: 12.500
+        big_fee: 1,000
+        swiss_fee: 2.00 CHF
+        old: \{fee: 1.00, fee_minor: 100}
+        half_fee_minor: 0.5
+
+        """,
+    )
+    expect_report(convert, 1, [
+      "a.yaml:2: fixedFee: 0.30 -> fixedFeeMinor: 30, in USD (a.yaml:1)",
+      "a.yaml:3: setup-cost: -5 -> setup-cost-minor: -500, in USD (a.yaml:1)",
+      "a.yaml:4: MIN_BALANCE: 123456789012345678901.23 -> MIN_BALANCE_MINOR: 12345678901234567890123, in USD (a.yaml:1)",
+      "a.yaml:6: wire_fee: 12.500 is left, because USD has 2 decimal places",
+      "a.yaml:7: big_fee: 1,000 is left, because it isn't a plain decimal",
+      "a.yaml:8: swiss_fee: 2.00 CHF is left, because CHF isn't in the table",
+      "a.yaml:9: fee: 1.00 is left, because fee_minor is there already",
+      "a.yaml:10: half_fee_minor: 0.5 is left, because its key says minor units, but it has a decimal point",
+      "Converted 3 amounts in 1 file, leaving 5 to look at.",
+    ])
+  })
+}
+
+test "a key changes with all of its values, and a value with all of its keys" with scenarios {
+  with_tool(() => {
+    write_file(
+      "d/a.yaml",
+      """
+        defaults: &std \{fixed_fee: 0.30}
+        us: \{<<: *std, currency: USD}
+        wire_fee: \{USD: 8.00, JPY: 900, KWD: 2.5}
+        eu:
+          currency: EUR
+          fees: [1.00, 2.005]
+          fee: &a 2.9
+          fee_percent: *a
+
+        """,
+    )
+    expect run_command(convert) == printed(1, [
+      "a.yaml:1: fixed_fee: 0.30 -> fixed_fee_minor: 30, in USD (a.yaml:2)",
+      "a.yaml:3: wire_fee: 8.00 -> wire_fee_minor: 800, in USD (a.yaml:3)",
+      "a.yaml:3: wire_fee: 900 -> wire_fee_minor: 900, in JPY (a.yaml:3)",
+      "a.yaml:3: wire_fee: 2.5 -> wire_fee_minor: 2500, in KWD (a.yaml:3)",
+      "a.yaml:6: fees: 1.00 is left, because it has to change together with 2.005 (a.yaml:6), which stays",
+      "a.yaml:6: fees: 2.005 is left, because EUR has 2 decimal places",
+      "a.yaml:7: fee: 2.9 is left, because it's shared with fee_percent (a.yaml:8), where it may not be an amount",
+      "Converted 4 amounts in 1 file, leaving 3 to look at.",
+    ])
+    expect read_file("d/a.yaml") == """
+      defaults: &std \{fixed_fee_minor: 30}
+      us: \{<<: *std, currency: USD}
+      wire_fee_minor: \{USD: 800, JPY: 900, KWD: 2500}
+      eu:
+        currency: EUR
+        fees: [1.00, 2.005]
+        fee: &a 2.9
+        fee_percent: *a
+
+      """
+  })
+}

@@ -205,3 +205,34 @@ test "a code in the comment after an amount makes another currency unclear" with
     ])
   })
 }
+
+test "a doubtful first word holds a flat fee back from its own line, but not from above"
+    with scenarios {
+  with_tool(() => {
+    write_file(
+      "d/a.yaml",
+      """
+        currency: USD
+        fee: 1.5  # markup
+        flat_fee: 2  # markup
+        cards:  # in percent
+          fixed_fee: 0.30
+        wires:  # rates
+          fee: 2
+          fixed_fee: 0.30
+        checks:  # some are a percentage
+          fee: 3
+
+        """,
+    )
+    expect_report(convert, 1, [
+      "a.yaml:2: fee: 1.5 {as_ratio}",
+      "a.yaml:3: flat_fee: 2 {as_ratio}",
+      "a.yaml:5: fixed_fee: 0.30 {as_ratio}",
+      "a.yaml:7: fee: 2 {as_ratio}",
+      "a.yaml:8: fixed_fee: 0.30 -> fixed_fee_minor: 30, in USD (a.yaml:1)",
+      "a.yaml:10: fee: 3 -> fee_minor: 300, in USD (a.yaml:1)",
+      "Converted 2 amounts in 1 file, leaving 4 to look at.",
+    ])
+  })
+}

@@ -200,3 +200,36 @@ test "an ignored input casts doubt, and a heading covers the include right below
     ])
   })
 }
+
+test "a currency may be qualified, hinted at, implied or numeric" with scenarios {
+  with_tool(() => {
+    write_file("t.yaml", "USD: 2\nEUR: 2\nJPY: 0\nKWD: 3\nTOP: 2\n")
+    write_file(
+      "d/a.yaml",
+      """
+        currency: USD
+        payout:
+          currency: USD
+          settlement_currency: KWD
+          amount: 10.00
+          settlement_amount: 3.070
+          fee: 0.25
+        tokyo: \{currency_symbol: ¥, fee: 40}
+        osaka: \{unit: jpy, fee: 40}
+        wallet: \{top_up_fee: 1.00}
+        kyoto: \{settlement_currency: 392, settlement_fee: 40}
+
+        """,
+    )
+    expect_report(convert, 1, [
+      "a.yaml:5: amount: 10.00 -> amount_minor: 1000, in USD (a.yaml:3)",
+      "a.yaml:6: settlement_amount: 3.070 -> settlement_amount_minor: 3070, in KWD (a.yaml:4)",
+      "a.yaml:7: fee: 0.25 {as_unclear} USD (a.yaml:3) or KWD (a.yaml:4)",
+      "a.yaml:8: fee: 40 {as_unclear} an unknown currency (a.yaml:8)",
+      "a.yaml:9: fee: 40 -> fee_minor: 40, in JPY (a.yaml:9)",
+      "a.yaml:10: top_up_fee: 1.00 {as_unclear} USD (a.yaml:1) or an unknown currency (a.yaml:10)",
+      "a.yaml:11: settlement_fee: 40 is left, because 392 isn't in the table",
+      "Converted 3 amounts in 1 file, leaving 4 to look at.",
+    ])
+  })
+}

@@ -104,3 +104,14 @@ test "a fee is shared by a market whose include comes through <<" with scenarios
     ])
   })
 }
+
+test "a circle of includes stops the run" with scenarios {
+  with_tool(() => {
+    text = "{fees}include: b.yaml\n"
+    write_file("d/a.yaml", text)
+    write_file("d/b.yaml", "card: !include a.yaml\n")
+    expect run_command(convert) == refused("b.yaml:1: a.yaml ends up including itself")
+    expect read_file("d/a.yaml") == text
+    expect read_file("d/b.yaml") == "card: !include a.yaml\n"
+  })
+}

@@ -1,6 +1,6 @@
 // Which keys hold money, and what --amount and --ignore change.
 import server/scenarios { read_file, run_command, write_file }
-import ../main { as_doubtful, convert, expect_report, refused, with_tool }
+import ../main { as_doubtful, as_minor, convert, expect_report, refused, with_tool }
 
 test "--amount and --ignore settle the keys that are in doubt" with scenarios {
   with_tool(() => {
@@ -58,6 +58,32 @@ test "a name that only looks like money is reported, unless it's given with --am
       "a.yaml:7: auto_renew_fee: 1 -> auto_renew_fee_minor: 100, in USD (a.yaml:1)",
       "a.yaml:8: minimum: 0.50 {as_doubtful}",
       "Converted 3 amounts in 1 file, leaving 4 to look at.",
+    ])
+  })
+}
+
+test "the options match keys and folders by their words, and leave another key's label on"
+    with scenarios {
+  with_tool(() => {
+    write_file(
+      "d/a.yaml",
+      """
+        currency: USD
+        chargeback: 15
+        chargeback_eur: 12.50
+        testFee: 1.00
+        legacy: \{card: \{fee: 0.30}}
+        wire: \{amounts_in: cents, fee: 30}
+
+        """,
+    )
+    write_file("d/legacy/b.yaml", "currency: USD\nfee: 0.30\n")
+    options = "--ignore amounts --ignore legacy --ignore test_fee --amount chargeback"
+    expect_report("{convert} {options}", 1, [
+      "a.yaml:2: chargeback: 15 -> chargeback_minor: 1500, in USD (a.yaml:1)",
+      "a.yaml:3: chargeback_eur: 12.50 -> chargeback_eur_minor: 1250, in EUR (a.yaml:3)",
+      "a.yaml:6: fee: 30 {as_minor}",
+      "Converted 2 amounts in 1 file, leaving 1 to look at.",
     ])
   })
 }

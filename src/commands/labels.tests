@@ -1,6 +1,6 @@
 // The labels and pairs that hold a number back.
 import server/scenarios { write_file }
-import ../main { as_minor, as_ratio, convert, expect_report, with_answers, with_tool }
+import ../main { as_minor, as_ratio, as_unclear, convert, expect_report, with_answers, with_tool }
 
 test "a label is read under any key that isn't ignored" with scenarios {
   with_tool(() => {
@@ -78,6 +78,37 @@ test "a pair's price is left, whatever its currency or answers" with scenarios {
       "a.yaml:5: price: 1.08 {as_ratio}",
       "a.yaml:6: price: 150 {as_ratio}",
       "Converted 1 amount in 1 file, leaving 5 to look at.",
+    ])
+  })
+}
+
+test "a pair in a key or a label holds back its prices, and no answer settles what may be one"
+    with scenarios {
+  with_tool(() => {
+    write_file(
+      "d/a.yaml",
+      """
+        currency: USD
+        USDJPY:
+          max: 150
+          price_check_fee: 5
+          fee: \{max: 2.50}
+        GBPUSD: \{price: 1.27, currency: USD}
+        USD_TRY: \{bid_price: 34.10}
+        spot: \{symbol: eur/usd, fee: 1.00, fixed_fee: 0.25}
+
+        """,
+    )
+    write_file("ans.yaml", "- \{file: ., currency: USD}\n")
+    expect_report(with_answers, 1, [
+      "a.yaml:3: max: 150 {as_unclear} USD (a.yaml:2) or JPY (a.yaml:2)",
+      "a.yaml:4: price_check_fee: 5 {as_unclear} USD (a.yaml:2) or JPY (a.yaml:2)",
+      "a.yaml:5: max: 2.50 -> max_minor: 250, in USD (ans.yaml:1)",
+      "a.yaml:6: price: 1.27 {as_ratio}",
+      "a.yaml:7: bid_price: 34.10 {as_ratio}",
+      "a.yaml:8: fee: 1.00 {as_ratio}",
+      "a.yaml:8: fixed_fee: 0.25 -> fixed_fee_minor: 25, in USD (a.yaml:1)",
+      "Converted 2 amounts in 1 file, leaving 5 to look at.",
     ])
   })
 }
