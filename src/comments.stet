@@ -62,23 +62,13 @@ fn Marker.first_entry(self, file: File, span: Span) -> Int {
 // Any mark holds for a scalar, but only one of minor units reaches below a parent.
 fn Marker.mark(edit self, mention: Mention, found: Marks) {
   tree = @tree
-  var pending: List<(Id, Id?)> = [(mention.value, mention.key)], seen = Set<(Id, Id?)>()
-  while pending.pop() is some((id, key)) {
-    if seen.has((id, key)) { continue }
-    seen.add((id, key))
-    match tree.nodes[id].value {
-      :scalar(_) => {
-        if tree.includes.get(id) is some(root) { pending.push((root, key)) }
-        unit = @unit_for(id, found)
-        if unit is :minor or id == mention.value { @add(id, key, unit) }
-      }
-      :list(items) => for item in items { pending.push((item, key)) }
-      :mapping(mapping) => {
-        for entry in mapping.entries { pending.push((entry.value, entry.key)) }
-        for root in mapping.included { pending.push((root, key)) }
-      }
-    }
-  }
+  var seen = Set<(Id, Id?)>()
+  tree.walk(mention.value, mention.key, (id, key) => {
+    if not seen.add((id, key)) { return false }
+    unit = @unit_for(id, found)
+    if unit is :minor or (unit is not :major and id == mention.value) { @add(id, key, unit) }
+    true
+  })
 }
 
 fn Marker.unit_for(self, id: Id, found: Marks) -> Unit {

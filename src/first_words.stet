@@ -28,16 +28,11 @@ pub fn find(tree: Tree, vocabulary: Vocabulary) -> FirstWords {
 fn FirstWords.add(edit self, tree: Tree, top: Id, unit: Unit) {
   if unit is :major { return }
   @own[top] = @own_unit(top).with_another(unit)
-  var pending: List<Id> = [top]
-  while pending.pop() is some(id) {
-    if @unit(id).with_another(unit) == @unit(id) { continue }
+  tree.walk(top, none, (id, _) => {
+    if @unit(id).with_another(unit) == @unit(id) { return false }
     @inherited[id] = unit
-    match tree.nodes[id].value {
-      :scalar(_) => if tree.includes.get(id) is some(root) { pending.push(root) }
-      :list(items) => pending.extend(items)
-      :mapping(mapping) => pending += mapping.entries.map(entry => entry.value) + mapping.included
-    }
-  }
+    true
+  })
 }
 
 // The unit that's given right after a key, a value, a closing bracket or an alias.

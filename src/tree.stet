@@ -99,6 +99,24 @@ pub fn Tree.is_scalars(self, id: Id) -> Bool {
   }
 }
 
+// Goes down from `top`, through aliases and includes. `enter` gets each node with the nearest key
+// above it, and returns whether to go below it. A shared node is met once for each way to it, so
+// `enter` has to refuse one that it's done with.
+pub fn Tree.walk(self, top: Id, top_key: Id?, enter: fn(Id, Id?) -> Bool) {
+  var pending: List<(Id, Id?)> = [(top, top_key)]
+  while pending.pop() is some((id, key)) {
+    if not enter(id, key) { continue }
+    match @nodes[id].value {
+      :scalar(_) => if @includes.get(id) is some(root) { pending.push((root, key)) }
+      :list(items) => for item in items { pending.push((item, key)) }
+      :mapping(mapping) => {
+        for entry in mapping.entries { pending.push((entry.value, entry.key)) }
+        for root in mapping.included { pending.push((root, key)) }
+      }
+    }
+  }
+}
+
 pub fn Tree.is_before(self, one: Id, other: Id) -> Bool {
   @nodes[one].file == @nodes[other].file and @nodes[one].start < @nodes[other].start
 }
