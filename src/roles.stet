@@ -1,6 +1,5 @@
 // Decides whether a value is an amount to convert, from its key and from what's around it.
-import ./names { Meaning, Name, Vocabulary }
-import ./words
+import ./names { Meaning, Name }
 import ./written { Written }
 
 // What the numbers in a block are counted in. Where several apply, the later one in this list wins.
@@ -17,18 +16,6 @@ pub fn unit_of(name: Name) -> Unit {
     :ratio => :ratio
     :maybe_ratio => :maybe_ratio
     :money | :vague | :counting | :unknown => :major
-  }
-}
-
-// The unit that a comment such as "in cents" or "percent of the total" gives to the value on its
-// line, and to all that's below it. Its first word is read like a key. marks.stet reads the rest.
-pub fn unit_of_comment(comment: Str, value: Str, vocabulary: Vocabulary) -> Unit {
-  first = words.split(comment.trim().trim_prefix(value))
-    .first_where(word => word.lower_ascii() is not "in" | "as" | "a" | "an" | "already")
-  if first is some(word) {
-    unit_of(Vocabulary { table: vocabulary.table }.name(word))
-  } else {
-    :major
   }
 }
 
@@ -137,7 +124,7 @@ spec fn uncommented(around: Surroundings) -> Surroundings {
 }
 
 // If only a comment keeps a number from being converted, the user is told. No comment can give the
-// unit `ignored`, since `unit_of_comment` reads it without the keys of --ignore.
+// unit `ignored`, since its first word is read without the keys of --ignore.
 claim every name: Name, around: Surroundings, value: Written {
   if role(name, uncommented(around), value) == :amount and around.commented is not :ignored {
     role(name, around, value) is :amount | :maybe_ratio | :maybe_minor

@@ -1,7 +1,7 @@
 import ./places { Table }
 import ./tree { Scalar }
 
-fn vocabulary() -> Vocabulary { Vocabulary { table: Table { places: Map() } } }
+fn vocabulary() -> names.Vocabulary { names.Vocabulary { table: Table { places: Map() } } }
 
 fn role_of(key: Str, value: Str, around: Surroundings = Surroundings {}) -> Role {
   role(vocabulary().name(key), around, written.read(Scalar { text: value }, vocabulary().table))
@@ -58,10 +58,4 @@ test "minor units are passed over" {
   expect role_of(each("fee_minor", "fee_cents"), "30") == :minor
   expect role_of("fee", "30", Surroundings { unit: :minor }) == :maybe_minor
   expect role_of("fee_minor", "0.30") == :split_minor
-}
-
-test "a comment gives its value a unit" {
-  expect unit_of_comment(each(" percent of it", "%", " 2.9%"), "2.9", vocabulary()) == :ratio
-  expect unit_of_comment(" already in cents", "30", vocabulary()) == :minor
-  expect unit_of_comment(each(" 2.9% + 30 cents", " 66 cents", ""), "0.66", vocabulary()) == :major
 }

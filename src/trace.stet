@@ -1,10 +1,9 @@
 // Walks down from each document, and records every use of every value.
 import ./answers { Answer }
 import ./blocks { Block, Merger, Setting }
-import ./comment_codes
-import ./comments { Marked }
+import ./comments { Comments }
+import ./comments/codes as comment_codes
 import ./coverage { Coverage, Paths }
-import ./first_words { FirstWords }
 import ./labels { Label }
 import ./names { Meaning, Name, Vocabulary }
 import ./places
@@ -43,8 +42,7 @@ type Tracer {
   answers: [Answer],
   asks_for_examples: Bool,
   paths: Paths,
-  marked: Marked,
-  first_words: FirstWords,
+  comments: Comments,
   anchors: Map<Id, Id>,  // See `Tree.nearest_anchors`.
   merger: Merger,
   uses: UseLog = UseLog(),
@@ -82,7 +80,6 @@ pub fn trace(tree: Tree, vocabulary: Vocabulary, answers: [Answer] = []) -> Trac
   }
 
   key_names = name_keys(tree, vocabulary)
-  marked = comments.find_marked(tree, vocabulary.table)
   paths = Paths(tree, answers)
   merger = Merger(vocabulary, paths.answered_roots())
   var tracer = Tracer {
@@ -92,8 +89,7 @@ pub fn trace(tree: Tree, vocabulary: Vocabulary, answers: [Answer] = []) -> Trac
     answers,
     asks_for_examples: answers.any(answer => answer.meant is :example),
     paths,
-    marked,
-    first_words: first_words.find(tree, vocabulary),
+    comments: comments.read(tree, vocabulary.table),
     anchors: tree.nearest_anchors(),
     merger,
   }
@@ -161,7 +157,7 @@ fn Tracer.visit(edit self, id: Id, key: Id?, context: Context) {
       around = Surroundings {
         unit: context.unit,
         commented: context.commented,
-        marked: @marked.unit(id, above),
+        marked: @comments.mark(id, above),
       }
 
       role = @role(id, above, context, around)
@@ -229,7 +225,7 @@ fn Tracer.enter(
     ..context,
     scope: context.scope.for_key(stated, name, key, nearby),
     unit: around.unit.with_another(roles.unit_of(name)),
-    commented: context.commented.with_another(@first_words.own_unit(entry.value)),
+    commented: context.commented.with_another(@comments.own_first_word(entry.value)),
     parent: if name.words.is_empty() { context.parent } else { name.meaning },
     is_in_doubtful_fee: name.is_doubtful_fee()
       or (name.words.is_empty() and context.is_in_doubtful_fee),
@@ -272,7 +268,7 @@ fn Tracer.visit_values(
   scope = context.scope
   match tree.nodes[id].value {
     :scalar(_) => {
-      here = Surroundings { ..around, marked: @marked.unit(id, nearest_key) }
+      here = Surroundings { ..around, marked: @comments.mark(id, nearest_key) }
       use = Use {
         key,
         role: @role(id, key, context, here),
@@ -302,8 +298,8 @@ fn Tracer.role(self, id: Id, key: Id, context: Context, around: Surroundings) ->
   claim if result == :amount { @may_hold_amount(key) }
 
   // A doubtful word above a flat_fee doesn't hold it back, but one right after it does.
-  marked = around.marked.with_another(@first_words.own_unit(id))
-  commented = around.commented.with_another(@first_words.unit(id))
+  marked = around.marked.with_another(@comments.own_first_word(id))
+  commented = around.commented.with_another(@comments.first_word(id))
   has_currency = not context.scope.sources.is_empty() or not @given(context).is_empty()
   here = Surroundings { ..around, commented, marked, has_currency, is_rate: context.quote.is_rate }
   roles.role(name_of(@key_names, @tree, key), here, @written(id))

@@ -1,10 +1,10 @@
 // Casts doubt on an amount's currency if its line ends in another, as in `fee: 500  # JPY`.
-import ./comments
-import ./places { Table }
-import ./scope { Source }
-import ./tree { File, Id, Span, Tree }
-import ./use_log
-import ./verdict { Use }
+import ../places { Table }
+import ../scope { Source }
+import ../tree { File, Id, Span, Tree }
+import ../use_log
+import ../verdict { Use }
+import ./layout
 
 pub fn cast_doubt(tree: Tree, table: Table, edit uses: Map<Id, List<Use>>) {
   claim every key: Id {
@@ -46,7 +46,7 @@ fn find(tree: Tree, table: Table) -> Map<Id, List<Source>> {
   for file in tree.files {
     for comment in file.comments {
       code = only_code(file, comment, table) else continue
-      for value in comments.values_ended_by(file, comment) {
+      for value in layout.values_ended_by(file, comment) {
         edit noted = found.get_or_insert(value, [])
         if noted.any(earlier => earlier.code == code) { continue }
         noted.push(Source { code, at: value, comment_start: comment.start })

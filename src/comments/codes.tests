@@ -1,4 +1,4 @@
-import ./runs { outcome, run }
+import ../runs { outcome, run }
 
 // Each has the amount 5 on its second line, or else that amount's key or an alias of it.
 const shapes: List<(Text, Text)> = [

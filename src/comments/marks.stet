@@ -1,8 +1,8 @@
 // Finds the marks of percentages, rates and minor units in a comment's text.
 import unicode
-import ./roles { Unit }
-import ./words
-import ./written { Written }
+import ../roles { Unit }
+import ../words
+import ../written { Written }
 
 // A mark straight after a figure is only about that figure. Any other is `general`.
 pub type Marks { general: Unit = :major, by_figure: Map<Figure, Unit> = Map() }

@@ -1,7 +1,9 @@
 // Works out which values a comment's first word is about, as in `fees:  # in percent`.
-import ./names { Vocabulary }
-import ./roles { Unit }
-import ./tree { Id, Tree }
+import ../names { Vocabulary }
+import ../places { Table }
+import ../roles { Unit }
+import ../tree { Id, Tree }
+import ../words
 
 // `own` comes from the comments right after a node, its key or an alias of it. `inherited` has
 // those of all that's above it too.
@@ -11,7 +13,8 @@ pub fn FirstWords.own_unit(self, id: Id) -> Unit { @own.get(id) else :major }
 
 pub fn FirstWords.unit(self, id: Id) -> Unit { @inherited.get(id) else :major }
 
-pub fn find(tree: Tree, vocabulary: Vocabulary) -> FirstWords {
+pub fn find(tree: Tree, table: Table) -> FirstWords {
+  vocabulary = Vocabulary { table }  // The options are about keys, and not about comments.
   var found = FirstWords {}
   for id: Id, node in tree.nodes {
     if tree.files[node.file].comments.is_empty() { continue }
@@ -45,11 +48,18 @@ fn unit_after(tree: Tree, id: Id, vocabulary: Vocabulary) -> Unit {
   var unit = Unit.major
   for end in ends {
     comment = next_comment(text[end..]) else continue
-    unit =
-      unit.with_another(roles.unit_of_comment(comment, tree.scalar(id)?.text else "", vocabulary))
+    unit = unit.with_another(unit_of_comment(comment, tree.scalar(id)?.text else "", vocabulary))
   }
 
   unit
+}
+
+// The unit of a comment such as "in cents" or "percent of the total". It may repeat its value
+// first.
+fn unit_of_comment(comment: Str, value: Str, vocabulary: Vocabulary) -> Unit {
+  first = words.split(comment.trim().trim_prefix(value))
+    .first_where(word => word.lower_ascii() is not "in" | "as" | "a" | "an" | "already")
+  if first is some(word) { roles.unit_of(vocabulary.name(word)) } else { :major }
 }
 
 const punctuation = ascii_set("\"':,[\{ \t")
