@@ -1,6 +1,14 @@
 // What a block's entries say about the numbers in it.
 part of trace
 
+type Clues { stated: Statements, neighbors: Neighbors, has_pair: Bool }
+
+fn Tracer.clues(self, entries: [Entry], parent: Parent) -> Clues {
+  stated = @statements(entries, :skipped)
+  neighbors = @neighbors(entries, stated, parent)
+  Clues { stated, neighbors, has_pair: @has_pair(entries) }
+}
+
 fn Tracer.statements(self, entries: [Entry], ignored: Ignored) -> Statements {
   var stated = Statements {}, hints = List<(List<Text>, Id)>()
   for entry in entries {
@@ -109,27 +117,14 @@ fn Tracer.source(self, id: Id) -> Source {
   Source { code: none, at: id }
 }
 
-fn Tracer.surroundings(
-  self,
-  entries: [Entry],
-  stated: Statements,
-  context: Context,
-) -> Surroundings {
-  var around = Surroundings {
-    unit: context.unit,
-    commented: context.commented,
-    parent: context.parent,
-    is_in_doubtful_fee: context.is_in_doubtful_fee,
-    is_beside_money: not stated.plain.is_empty(),
-    is_beside_pair: @has_pair(entries),
-  }
-
+fn Tracer.neighbors(self, entries: [Entry], stated: Statements, parent: Parent) -> Neighbors {
+  var block = Neighbors { parent, has_money: not stated.plain.is_empty() }
   is_beside_value = entries.any(entry => name_of(@key_names, @tree, entry.key).words is ["value"])
   for entry in entries {
     if not @is_values(entry.value) { continue }
     name = name_of(@key_names, @tree, entry.key)
-    if name.meaning is :money { around.is_beside_money = true }
-    if name.meaning is :ratio | :maybe_ratio { around.is_beside_ratio = true }
+    if name.meaning is :money { block.has_money = true }
+    if name.meaning is :ratio | :maybe_ratio { block.has_ratio = true }
     for item in @tree.items(entry.value) {
       scalar = @tree.scalar(item) else continue
       label = Label {
@@ -140,12 +135,10 @@ fn Tracer.surroundings(
         is_beside_value,
       }
 
-      unit = label.unit(@vocabulary)
-      around.unit = around.unit.with_another(unit)
-      if unit is :ratio { around.is_labeled_ratio = true }
-      if label.is_numeric_type() { around.is_in_schema = true }
+      block.label_unit = block.label_unit.with_another(label.unit(@vocabulary))
+      if label.is_numeric_type() { block.is_schema = true }
     }
   }
 
-  around
+  block
 }

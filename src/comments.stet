@@ -12,7 +12,7 @@
 import ./comments/first_words { FirstWords }
 import ./comments/marked { Marked }
 import ./places { Table }
-import ./roles { Unit }
+import ./roles { Commented, Unit }
 import ./tree { Id, Tree }
 
 pub type Comments { marked: Marked, first_words: FirstWords }
@@ -21,10 +21,15 @@ pub fn read(tree: Tree, table: Table) -> Comments {
   Comments { marked: marked.find(tree, table), first_words: first_words.find(tree, table) }
 }
 
-pub fn Comments.mark(self, value: Id, nearest_key: Id) -> Unit { @marked.unit(value, nearest_key) }
+// A merge can put a value below a comment that it isn't written under. So the trace carries down
+// the first words on its way there, and passes them as `above`.
+pub fn Comments.about(self, value: Id, nearest_key: Id, above: Unit) -> Commented {
+  Commented {
+    mark: @marked.unit(value, nearest_key),
+    first_word: above.with_another(@first_words.unit(value)),
+    own_first_word: @own_first_word(value),
+  }
+}
 
 // Of the comments right after a node, its key or an alias of it.
 pub fn Comments.own_first_word(self, id: Id) -> Unit { @first_words.own_unit(id) }
-
-// Of those, and of the ones after all that the node is written below.
-pub fn Comments.first_word(self, id: Id) -> Unit { @first_words.unit(id) }

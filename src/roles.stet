@@ -36,40 +36,57 @@ pub table Role | problem: Str? {
   among_blocks | "it's in a list that holds more than amounts"
 }
 
+// All that bears on a value's role, besides its own key and text.
 pub data Surroundings {
-  unit: Unit = :major,            // By names and labels.
-  commented: Unit = :major,       // By the first word of a comment, here or on a parent.
-  marked: Unit = :major,          // By a mark in a comment, which only bears on amounts.
-  parent: Meaning = :unknown,     // Of the nearest key above that is more than a currency code.
-  is_beside_money: Bool = false,  // The block has a currency or an amount.
-  is_beside_ratio: Bool = false,
-  is_beside_pair: Bool = false,      // The block has entries such as `from: USD` and `to: JPY`.
-  is_rate: Bool = false,             // The value is a pair's price, or is within one.
-  is_labeled_ratio: Bool = false,    // The block itself has a label such as `type: percent`.
-  is_in_schema: Bool = false,        // The block has `type: number` or `type: integer`.
-  is_in_doubtful_fee: Bool = false,  // The parent is a key such as variable_fee.
+  // By its file's path, the keys down to it, and the labels beside those.
+  named_unit: Unit = :major,
+  commented: Commented = Commented {},
+  block: Neighbors = Neighbors {},
+  is_rate: Bool = false,  // The value is a pair's price, or is within one.
   has_currency: Bool = false,
   is_per_currency: Bool = false,  // As in `limit: {USD: 5, EUR: 4}`.
 }
 
+// The units that comments give to a value. A first word acts like a key above it, while a mark only
+// holds back what would be an amount. comments.stet says how each is found.
+pub data Commented {
+  mark: Unit = :major,
+  first_word: Unit = :major,      // Of a comment right after the value, its key or any parent.
+  own_first_word: Unit = :major,  // The same, without the parents.
+}
+
+// What the block that holds a value's key shows.
+pub data Neighbors {
+  parent: Parent = Parent {},
+  label_unit: Unit = :major,  // By its own labels, such as `type: percent`.
+  has_money: Bool = false,    // It has a currency or an amount.
+  has_ratio: Bool = false,
+  is_schema: Bool = false,  // It has `type: number` or `type: integer`.
+}
+
+// The nearest key above a block that is more than a currency's code.
+pub data Parent { meaning: Meaning = :unknown, is_doubtful_fee: Bool = false }
+
 pub fn role(name: Name, around: Surroundings, value: Written) -> Role {
   // Nothing that's marked as a percentage, a rate or minor units is taken for an amount.
   claim if name.meaning is :ratio | :maybe_ratio or value is :percentage { result != :amount }
-  claim if name.is_minor or around.unit is :minor | :ratio { result != :amount }
-  claim if around.commented is :minor | :ratio or around.marked is not :major { result != :amount }
+  claim if name.is_minor or around.named_unit is :minor | :ratio { result != :amount }
+  claim if around.commented.first_word is :minor | :ratio { result != :amount }
+  claim if is_singled_out(around.commented) { result != :amount }
   claim if around.is_rate { result != :amount }
 
   // Nor is anything but a number under a name for money, or anything that the user has set aside.
   claim if result == :amount { value is :number(_) and name.meaning is :money | :vague }
-  claim if around.unit is :ignored or is_lookalike(name, around, value) { result != :amount }
+  claim if around.named_unit is :ignored or is_lookalike(name, around, value) { result != :amount }
   spec as_money = if is_lookalike(name, around, value) { Role.lookalike } else { Role.amount }
 
   // In a block such as `rates` or `fx`, only a key such as fixed_fee or flat_fee holds an amount.
   // Any other number that's named as money there is reported.
-  spec is_doubtful = around.unit is :maybe_ratio or around.commented is :maybe_ratio
+  spec is_doubtful =
+    around.named_unit is :maybe_ratio or around.commented.first_word is :maybe_ratio
   spec says_fixed = any word in name.words { word == "fixed" or word == "flat" }
   claim if is_doubtful and result == :amount { name.meaning is :money and says_fixed }
-  claim if around.unit is :maybe_ratio and around == uncommented(around) {
+  claim if around.named_unit is :maybe_ratio and around == uncommented(around) {
     if name.meaning is :money and not name.is_minor and value is :number(_) {
       result == if says_fixed and not around.is_rate { as_money } else { Role.maybe_ratio }
     }
@@ -77,9 +94,9 @@ pub fn role(name: Name, around: Surroundings, value: Written) -> Role {
 
   // And a number that's plainly money is never passed over. If a comment marks it, or it's a pair's
   // price, it's reported.
-  claim if name.meaning is :money and not name.is_minor and around.unit is :major {
-    if value is :number(_) and around.commented is :major {
-      if around.marked is :major and not around.is_rate {
+  claim if name.meaning is :money and not name.is_minor and around.named_unit is :major {
+    if value is :number(_) and around.commented.first_word is :major {
+      if not is_singled_out(around.commented) and not around.is_rate {
         result == as_money
       } else {
         result is :maybe_ratio | :maybe_minor
@@ -89,18 +106,19 @@ pub fn role(name: Name, around: Surroundings, value: Written) -> Role {
 
   if value is :percentage { return :ratio }
   if value is :word { return :other }
-  is_money = name.meaning is :money or (name.meaning is :vague and is_vague_amount(name, around))
+  is_money =
+    name.meaning is :money or (name.meaning is :vague and is_vague_amount(name, around.block))
   is_suspect = is_money or looks_like_money(name, around, value)
-  named_unit = around.unit.with_another(unit_of(name))
-  match named_unit.with_another(around.commented) {
+  named_unit = around.named_unit.with_another(unit_of(name))
+  match named_unit.with_another(around.commented.first_word) {
     :ignored => :ignored
     :minor if name.is_minor => if is_money and has_point(value) { :split_minor } else { :minor }
     :minor => if is_suspect { :maybe_minor } else { :minor }
     :ratio if is_money and named_unit is :major => :maybe_ratio  // Only a comment says so.
     :ratio => {
       // `value` is the ratio itself, except in a block of money that's only below the ratio's.
-      is_the_ratio =
-        name.words is ["value"] and (around.is_labeled_ratio or around.parent is not :money)
+      is_the_ratio = name.words is ["value"]
+        and (around.block.label_unit is :ratio or around.block.parent.meaning is not :money)
       if value.has_currency() or (is_money and not is_the_ratio) { :maybe_ratio } else { :ratio }
     }
     :maybe_ratio if not name.is_fixed_amount() => {
@@ -111,8 +129,11 @@ pub fn role(name: Name, around: Surroundings, value: Written) -> Role {
       if not is_suspect { return :other }
       if around.is_rate { return :maybe_ratio }
       if not is_money { return :maybe_amount }
-      if around.marked is :minor { return :maybe_minor }
-      if around.marked is not :major { return :maybe_ratio }
+      if around.commented.mark is :minor { return :maybe_minor }
+      if around.commented.mark is not :major { return :maybe_ratio }
+
+      // A doubtful word above a flat_fee doesn't hold it back, but one right after it does.
+      if around.commented.own_first_word is not :major { return :maybe_ratio }
       if value is not :number(_) { return :unreadable }
       if is_lookalike(name, around, value) { :lookalike } else { :amount }
     }
@@ -120,20 +141,26 @@ pub fn role(name: Name, around: Surroundings, value: Written) -> Role {
 }
 
 spec fn uncommented(around: Surroundings) -> Surroundings {
-  Surroundings { ..around, commented: :major, marked: :major }
+  Surroundings { ..around, commented: Commented {} }
+}
+
+// A comment is about this very value, and not just about the block that it's in.
+spec fn is_singled_out(commented: Commented) -> Bool {
+  commented.mark is not :major or commented.own_first_word is not :major
 }
 
 // If only a comment keeps a number from being converted, the user is told. No comment can give the
 // unit `ignored`, since its first word is read without the keys of --ignore.
 claim every name: Name, around: Surroundings, value: Written {
-  if role(name, uncommented(around), value) == :amount and around.commented is not :ignored {
+  if role(name, uncommented(around), value) == :amount
+      and around.commented.first_word is not :ignored {
     role(name, around, value) is :amount | :maybe_ratio | :maybe_minor
   }
 }
 
 // And comments make no difference to a key that's converted already.
 claim every name: Name, around: Surroundings, value: Written {
-  if name.is_minor and around.commented is not :ignored {
+  if name.is_minor and around.commented.first_word is not :ignored {
     role(name, around, value) == role(name, uncommented(around), value)
   }
 }
@@ -145,18 +172,18 @@ fn is_lookalike(name: Name, around: Surroundings, value: Written) -> Bool {
   if name.is_given { return false }
   match name.words {
     ["auto", ..] => value is :number(number) and number.digits is "0" | "1" and number.code is none
-    ["minimum" | "maximum"] => around.is_in_schema
-    ["value"] => around.is_in_doubtful_fee
+    ["minimum" | "maximum"] => around.block.is_schema
+    ["value"] => around.block.parent.is_doubtful_fee
     else => name.is_doubtful_fee()
   }
 }
 
-fn is_vague_amount(name: Name, around: Surroundings) -> Bool {
-  if around.parent is :money { return true }
+fn is_vague_amount(name: Name, block: Neighbors) -> Bool {
+  if block.parent.meaning is :money { return true }
   match name.words {
-    ["fixed" | "flat"] => around.is_beside_money or around.is_beside_ratio
-    ["total" | "net" | "gross"] => around.is_beside_money
-    else => around.is_beside_money and not around.is_beside_ratio  // It could be the ratio's limit.
+    ["fixed" | "flat"] => block.has_money or block.has_ratio
+    ["total" | "net" | "gross"] => block.has_money
+    else => block.has_money and not block.has_ratio  // It could be the ratio's limit.
   }
 }
 
@@ -164,9 +191,9 @@ fn is_vague_amount(name: Name, around: Surroundings) -> Bool {
 fn looks_like_money(name: Name, around: Surroundings, value: Written) -> Bool {
   if value.has_currency() { return true }
   if value is not :number(_) { return false }
-  if name.meaning is :counting or around.parent is :counting { return false }
+  if name.meaning is :counting or around.block.parent.meaning is :counting { return false }
   name.mentions_money()
-    or around.parent is :money
+    or around.block.parent.meaning is :money
     or (around.has_currency
       and (has_point(value) or name.meaning is :vague or around.is_per_currency))
 }

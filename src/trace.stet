@@ -5,9 +5,9 @@ import ./comments { Comments }
 import ./comments/codes as comment_codes
 import ./coverage { Coverage, Paths }
 import ./labels { Label }
-import ./names { Meaning, Name, Vocabulary }
+import ./names { Name, Vocabulary }
 import ./places
-import ./roles { Role, Surroundings, Unit }
+import ./roles { Neighbors, Parent, Role, Surroundings, Unit }
 import ./scaling
 import ./scope { Nearby, Qualified, Scope, Source, Statements }
 import ./tree { Entry, Id, Tree }
@@ -24,10 +24,9 @@ pub data Traced { uses: Map<Id, List<Use>>, rivals: Set<(Id, Id)> }
 // All that a node inherits from above.
 type Context {
   scope: Scope = Scope {},
-  unit: Unit = :major,
-  commented: Unit = :major,  // A merge can put a node below a comment that it isn't written under.
-  parent: Meaning = :unknown,
-  is_in_doubtful_fee: Bool = false,
+  named_unit: Unit = :major,       // By the file's path, the keys and the labels.
+  first_word_unit: Unit = :major,  // By the comments after those keys. See `Comments.about`.
+  parent: Parent = Parent {},
   is_in_included_file: Bool = false,  // The file is being read by itself, as a template.
   template: Id? = none,  // The outermost key such as `defaults`, whose anchors are used elsewhere.
   coverage: Coverage = Coverage(),
@@ -96,7 +95,7 @@ pub fn trace(tree: Tree, vocabulary: Vocabulary, answers: [Answer] = []) -> Trac
 
   for file in tree.files {
     context = Context {
-      unit: unit_of_path(file.name, vocabulary),
+      named_unit: unit_of_path(file.name, vocabulary),
       is_in_included_file: file.is_included,
     }
 
@@ -154,13 +153,7 @@ fn Tracer.visit(edit self, id: Id, key: Id?, context: Context) {
     :mapping(_) => @visit_block(@merger.block(tree, id), context)
     :list(items) => for at, item in items { @visit(item, key, @enter_item(at, item, context)) }
     :scalar(_) => if key is some(above) {
-      around = Surroundings {
-        unit: context.unit,
-        commented: context.commented,
-        marked: @comments.mark(id, above),
-      }
-
-      role = @role(id, above, context, around)
+      role = @role(id, above, above, context, Neighbors {})
       use = Use {
         key: above,
         role: if role is :amount { :among_blocks } else { role },
@@ -174,8 +167,7 @@ fn Tracer.visit(edit self, id: Id, key: Id?, context: Context) {
 
 fn Tracer.visit_block(edit self, block: Block, context: Context) {
   entries = block.entries()
-  stated = @statements(entries, :skipped)
-  around = @surroundings(entries, stated, context)
+  clues = @clues(entries, context.parent)
   in_example = @search_example(block, entries)
   in_amount = @search_amount(block)
   for name, setting in block.settings {
@@ -194,9 +186,9 @@ fn Tracer.visit_block(edit self, block: Block, context: Context) {
       }
 
       if not nearby.in_amount.is_empty() and not @is_one_amount(entry) { nearby.in_amount = [] }
-      inner = @enter(entry, stated, nearby, around, coverage, context)
+      inner = @enter(entry, clues, nearby, coverage, context)
       if @is_values(entry.value) {
-        @visit_values(entry.value, entry.key, entry.key, inner, around)
+        @visit_values(entry.value, entry.key, entry.key, inner, clues.neighbors)
       } else {
         @visit(entry.value, entry.key, inner)
       }
@@ -212,27 +204,26 @@ fn Tracer.visit_block(edit self, block: Block, context: Context) {
 fn Tracer.enter(
   self,
   entry: Entry,
-  stated: Statements,
+  clues: Clues,
   nearby: Nearby,
-  around: Surroundings,
   coverage: Coverage,
   context: Context,
 ) -> Context {
   key = entry.key
   name = name_of(@key_names, @tree, key)
+  block_unit = context.named_unit.with_another(clues.neighbors.label_unit)
+  as_parent = Parent { meaning: name.meaning, is_doubtful_fee: name.is_doubtful_fee() }
   is_below_template = context.template is some(outer) and @tree.is_before(outer, key)
   Context {
     ..context,
-    scope: context.scope.for_key(stated, name, key, nearby),
-    unit: around.unit.with_another(roles.unit_of(name)),
-    commented: context.commented.with_another(@comments.own_first_word(entry.value)),
-    parent: if name.words.is_empty() { context.parent } else { name.meaning },
-    is_in_doubtful_fee: name.is_doubtful_fee()
-      or (name.words.is_empty() and context.is_in_doubtful_fee),
+    scope: context.scope.for_key(clues.stated, name, key, nearby),
+    named_unit: block_unit.with_another(roles.unit_of(name)),
+    first_word_unit: context.first_word_unit.with_another(@comments.own_first_word(entry.value)),
+    parent: if name.words.is_empty() { context.parent } else { as_parent },
     template: if name.is_template and not is_below_template { key } else { context.template },
     coverage: @paths.node(coverage, entry.value),
     question: @question(name, nearby, context.question),
-    quote: context.quote.for_key(name, around.is_beside_pair),
+    quote: context.quote.for_key(name, clues.has_pair),
   }
 }
 
@@ -262,16 +253,15 @@ fn Tracer.visit_values(
   key: Id,
   nearest_key: Id,
   context: Context,
-  around: Surroundings,
+  block: Neighbors,
 ) {
   tree = @tree
   scope = context.scope
   match tree.nodes[id].value {
     :scalar(_) => {
-      here = Surroundings { ..around, marked: @comments.mark(id, nearest_key) }
       use = Use {
         key,
-        role: @role(id, key, context, here),
+        role: @role(id, key, nearest_key, context, block),
         sources: @sources(id, scope),
         given: @given(context),
       }
@@ -279,7 +269,7 @@ fn Tracer.visit_values(
       @record(id, use, context)
     }
     :list(items) => for at, item in items {
-      @visit_values(item, key, nearest_key, @enter_item(at, item, context), around)
+      @visit_values(item, key, nearest_key, @enter_item(at, item, context), block)
     }
     :mapping(mapping) => for entry in mapping.entries {
       code = tree.text(entry.key).upper_ascii()
@@ -288,21 +278,24 @@ fn Tracer.visit_values(
         scope.with_own(Source { code: if is_plain_code { code } else { none }, at: entry.key })
       coverage = @paths.key(context.coverage, tree.text(entry.key))
       inner = Context { ..context, scope: Scope { sources, is_from_key: true }, coverage }
-      here = Surroundings { ..around, is_per_currency: true }
-      @visit_values(entry.value, key, entry.key, inner, here)
+      @visit_values(entry.value, key, entry.key, inner, block)
     }
   }
 }
 
-fn Tracer.role(self, id: Id, key: Id, context: Context, around: Surroundings) -> Role {
+fn Tracer.role(self, id: Id, key: Id, nearest_key: Id, context: Context, block: Neighbors) -> Role {
   claim if result == :amount { @may_hold_amount(key) }
 
-  // A doubtful word above a flat_fee doesn't hold it back, but one right after it does.
-  marked = around.marked.with_another(@comments.own_first_word(id))
-  commented = around.commented.with_another(@comments.first_word(id))
-  has_currency = not context.scope.sources.is_empty() or not @given(context).is_empty()
-  here = Surroundings { ..around, commented, marked, has_currency, is_rate: context.quote.is_rate }
-  roles.role(name_of(@key_names, @tree, key), here, @written(id))
+  around = Surroundings {
+    named_unit: context.named_unit,
+    commented: @comments.about(id, nearest_key, above: context.first_word_unit),
+    block,
+    is_rate: context.quote.is_rate,
+    has_currency: not context.scope.sources.is_empty() or not @given(context).is_empty(),
+    is_per_currency: nearest_key != key,
+  }
+
+  roles.role(name_of(@key_names, @tree, key), around, @written(id))
 }
 
 fn Tracer.sources(self, id: Id, scope: Scope) -> List<Source> {
