@@ -1,12 +1,12 @@
 // What a block's entries say about the numbers in it.
 part of trace
 
-type Clues { stated: Statements, neighbors: Neighbors, has_pair: Bool }
+type Clues { stated: Statements, neighbors: Neighbors, has_both_sides: Bool }
 
 fn Tracer.clues(self, entries: [Entry], parent: Parent) -> Clues {
   stated = @statements(entries, :skipped)
   neighbors = @neighbors(entries, stated, parent)
-  Clues { stated, neighbors, has_pair: @has_pair(entries) }
+  Clues { stated, neighbors, has_both_sides: @has_both_sides(entries) }
 }
 
 fn Tracer.statements(self, entries: [Entry], ignored: Ignored) -> Statements {

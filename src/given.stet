@@ -1,32 +1,18 @@
 // Works out which currencies the answers give to a use.
 part of trace
 
-// What the keys above a use show, as far as it bears on answers.
-type Question {
-  in_example: List<Source> = [],  // What's stated beside the results among them.
-  is_sum: Bool = false,           // The nearest that's a name for money isn't one for a price.
+// The currencies that are stated beside the results above a node. Only the answer `example` needs
+// them.
+type Example { stated: List<Source> = [] }
+
+fn Tracer.example(self, name: Name, nearby: Nearby, above: Example) -> Example {
+  if not name.is_result or not @asks_for_examples { return above }
+  Example { stated: scope.first_for_each_code(above.stated + nearby.in_others) }
 }
-
-fn Tracer.question(self, name: Name, nearby: Nearby, above: Question) -> Question {
-  if @answers.is_empty() { return above }
-  var below = copy above
-  if name.is_result and @asks_for_examples {
-    below.in_example = scope.first_for_each_code(above.in_example + nearby.in_others)
-  }
-
-  if name.meaning is :money {
-    below.is_sum = not name.words.any(word => word is "price" | "prices")
-  }
-
-  below
-}
-
-// Only its unclear currency keeps the rate in `USDJPY: {max: 150, fee: 1}` from being scaled.
-fn Context.may_be_rate(self) -> Bool { @quote.is_under_pair and not @question.is_sum }
 
 fn Tracer.given(self, context: Context) -> List<Given> {
-  if @answers.is_empty() or context.may_be_rate() { return [] }
-  in_example = context.question.in_example
+  if @answers.is_empty() or not context.quote.takes_answers() { return [] }
+  in_example = context.example.stated
   numbers = context.coverage.answers()
   given = numbers.filter_map(number => {
     answer = @answers[number]

@@ -34,7 +34,7 @@ fn unit_by_value(value: Str, table: Table) -> Unit {
   word = value.lower_ascii()
   if words.minor.has(word) { return :minor }
   if words.percent.has(word) { return :ratio }
-  if table.lists_pair(value) { :maybe_ratio } else { :major }
+  if table.spells_listed_pair(value) { :maybe_ratio } else { :major }
 }
 
 // Under some keys, any value is read like a key.

@@ -103,7 +103,7 @@ pub fn Vocabulary.name(self, key: Str) -> Name {
     stands_out = word == code and (written.size == 1 or key != key.upper_ascii())
     if @table.is_currency(code) and (stands_out or not words.ambiguous_codes.has(lower)) {
       codes.push(code)
-    } else if @table.is_pair(code) {
+    } else if @table.joins_two_currencies(code) {
       codes += [code[..3], code[3..]]
     } else {
       if @table.places.has(code) { has_ambiguous_code = true }
@@ -119,7 +119,7 @@ pub fn Vocabulary.name(self, key: Str) -> Name {
     meaning: if parts.is_among(@ignored) { :ignored } else { own_meaning },
     own_meaning,
     is_given: parts.is_among(@amounts),
-    is_pair: is_pair(parts, @table),
+    is_pair: names_a_pair(parts, @table),
     words: rest,
     is_minor,
     codes,
@@ -130,9 +130,9 @@ pub fn Vocabulary.name(self, key: Str) -> Name {
 }
 
 // The TRY of USD_TRY could be a word, but a key with nothing else in it is taken for a pair.
-fn is_pair(parts: Parts, table: Table) -> Bool {
+fn names_a_pair(parts: Parts, table: Table) -> Bool {
   if parts.codes.any(code => code != parts.codes[0]) { return true }
-  if parts.words is [word] and table.lists_pair(word) { return true }
+  if parts.words is [word] and table.spells_listed_pair(word) { return true }
   rest = parts.words.filter(word => word != "to")
   not rest.is_empty()
     and parts.codes.size + rest.size == 2
@@ -215,8 +215,13 @@ pub fn Name.holds_quantity(self) -> Bool {
 
 // bid_price is a price, but price_check_fee is a fee.
 pub fn Name.is_price(self) -> Bool {
-  @words.last_where(word => words.money.has(word)) is some("price" | "prices")
+  @words.last_where(word => words.money.has(word)) is some(last) and is_price_word(last)
 }
+
+// Both of those do.
+pub fn Name.mentions_price(self) -> Bool { @words.any(word => is_price_word(word)) }
+
+fn is_price_word(word: Str) -> Bool { word is "price" | "prices" }
 
 // These fees are often percentages, so only --amount settles that they're money.
 pub fn Name.is_doubtful_fee(self) -> Bool {

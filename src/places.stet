@@ -40,14 +40,15 @@ pub fn is_code(text: Str) -> Bool {
 // or the amounts under a key such as JPY would take the currency of their parent.
 pub fn Table.is_currency(self, word: Str) -> Bool { @places.has(word) or known_codes.has(word) }
 
-// Such as USDJPY.
-pub fn Table.is_pair(self, word: Str) -> Bool {
+// Whether a word in capitals is two codes of three letters, such as USDJPY. They may be the same,
+// or be missing from the table.
+pub fn Table.joins_two_currencies(self, word: Str) -> Bool {
   word.size == 6 and is_code(word) and @is_currency(word[..3]) and @is_currency(word[3..])
 }
 
 // Whether a text is just two different codes of this table, as EURUSD and eur/usd are. A number
 // never is.
-pub fn Table.lists_pair(self, text: Str) -> Bool {
+pub fn Table.spells_listed_pair(self, text: Str) -> Bool {
   if text.size < 6 or not text[0].is_letter() { return false }
   upper = text.upper_ascii()
   @places.any((first, _) => {

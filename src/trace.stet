@@ -30,7 +30,7 @@ type Context {
   is_in_included_file: Bool = false,  // The file is being read by itself, as a template.
   template: Id? = none,  // The outermost key such as `defaults`, whose anchors are used elsewhere.
   coverage: Coverage = Coverage(),
-  question: Question = Question {},
+  example: Example = Example {},
   quote: Quote = Quote {},
 }
 
@@ -222,8 +222,8 @@ fn Tracer.enter(
     parent: if name.words.is_empty() { context.parent } else { as_parent },
     template: if name.is_template and not is_below_template { key } else { context.template },
     coverage: @paths.node(coverage, entry.value),
-    question: @question(name, nearby, context.question),
-    quote: context.quote.for_key(name, clues.has_pair),
+    example: @example(name, nearby, context.example),
+    quote: context.quote.for_key(name, clues.has_both_sides, has_answers: not @answers.is_empty()),
   }
 }
 
