@@ -1,4 +1,5 @@
 // What a key's name says about its value, and what the key is called once it's converted.
+import ./key_parts { Parts }
 import ./places { Table }
 import ./tree { BadInput }
 import ./words
@@ -12,8 +13,9 @@ pub type Meaning =
   | ignored      // named by --ignore
   | unknown
 
+// `words`, `codes` and `is_minor` are those of the key's `Parts`.
 pub data Name {
-  words: List<Text>,  // In lower case, without the currency codes and the mark of minor units.
+  words: List<Text>,
   meaning: Meaning,
   own_meaning: Meaning,  // As it would be without --ignore.
   is_given: Bool,        // With --amount.
@@ -33,20 +35,6 @@ pub data Vocabulary {
   ignored_labels: List<List<Text>> = [],  // The same keys, by their `label_words`.
 }
 
-// What a key is matched by, as in its `Name`.
-pub data Parts { words: List<Text>, codes: List<Text> = [], is_minor: Bool = false }
-
-fn Name.parts(self) -> Parts { Parts { words: @words, codes: @codes, is_minor: @is_minor } }
-
-// An option's `limit` covers limit_usd, but its limit_usd doesn't cover `limit`.
-fn Parts.is_among(self, given: [Parts]) -> Bool {
-  given.any(each => {
-    each.words == @words
-      and (each.codes.is_empty() or each.codes == @codes)
-      and (@is_minor or not each.is_minor)
-  })
-}
-
 // Takes the keys that were given with --amount and with --ignore.
 pub fn vocabulary(table: Table, amounts: [Text], ignored: [Text]) -> Vocabulary {
   plain = Vocabulary { table }
@@ -64,8 +52,8 @@ pub fn vocabulary(table: Table, amounts: [Text], ignored: [Text]) -> Vocabulary 
 
   Vocabulary {
     table,
-    amounts: amounts.map(key => plain.name(key).parts()),
-    ignored: ignored.map(key => plain.name(key).parts()),
+    amounts: amounts.map(key => key_parts.read(key, table)),
+    ignored: ignored.map(key => key_parts.read(key, table)),
     ignored_labels: ignored.map(key => label_words(key, table)),
   }
 }
@@ -82,61 +70,22 @@ fn label_words(key: Str, table: Table) -> List<Text> {
 pub fn Vocabulary.name(self, key: Str) -> Name {
   claim if words.has_minor_suffix(key) { result.is_minor }
 
-  written = words.split(key)
-  is_minor = written.any(word => words.minor.has(word.lower_ascii()))
-  var rest = List<Text>(), codes = List<Text>(), has_ambiguous_code = false
-  for at, word in written {
-    lower = word.lower_ascii()
-    code = word.upper_ascii()
-    follows_minor = at > 0 and written[at - 1].lower_ascii() == "minor"
-    if words.minor.has(lower) or lower == "in" or (follows_minor and lower is "unit" | "units") {
-      continue
-    }
-
-    // A negated code is just a word, so it still tells non_usd_fee from non_eur_fee.
-    if at > 0 and words.negations.has(written[at - 1].lower_ascii()) and @table.is_currency(code) {
-      rest.push(lower)
-      continue
-    }
-
-    // TOP stands out as a code by itself and in fee_TOP, but not in top_up_fee or TOP_UP_FEE.
-    stands_out = word == code and (written.size == 1 or key != key.upper_ascii())
-    if @table.is_currency(code) and (stands_out or not words.ambiguous_codes.has(lower)) {
-      codes.push(code)
-    } else if @table.joins_two_currencies(code) {
-      codes += [code[..3], code[3..]]
-    } else {
-      if @table.places.has(code) { has_ambiguous_code = true }
-      rest.push(lower)
-    }
-  }
-
-  parts = Parts { words: rest, codes, is_minor }
-  if has_ambiguous_code and @is_given_as_word(parts) { has_ambiguous_code = false }
-  is_template = has_any(rest, words.template) or key.starts_with(".") or key.starts_with("x-")
+  parts = key_parts.read(key, @table)
   own_meaning = @meaning(parts)
   Name {
     meaning: if parts.is_among(@ignored) { :ignored } else { own_meaning },
     own_meaning,
     is_given: parts.is_among(@amounts),
-    is_pair: names_a_pair(parts, @table),
-    words: rest,
-    is_minor,
-    codes,
-    has_ambiguous_code,
-    is_template,
-    is_result: has_any(rest, words.results),
+    has_ambiguous_code: parts.has_ambiguous_code and not @is_given_as_word(parts),
+    is_pair: parts.name_a_pair(@table),
+    is_template: has_any(parts.words, words.template)
+      or key.starts_with(".")
+      or key.starts_with("x-"),
+    is_result: has_any(parts.words, words.results),
+    is_minor: parts.is_minor,
+    words: take parts.words,
+    codes: take parts.codes,
   }
-}
-
-// The TRY of USD_TRY could be a word, but a key with nothing else in it is taken for a pair.
-fn names_a_pair(parts: Parts, table: Table) -> Bool {
-  if parts.codes.any(code => code != parts.codes[0]) { return true }
-  if parts.words is [word] and table.spells_listed_pair(word) { return true }
-  rest = parts.words.filter(word => word != "to")
-  not rest.is_empty()
-    and parts.codes.size + rest.size == 2
-    and rest.all(word => words.ambiguous_codes.has(word))
 }
 
 // `--amount top` and `--amount top_up_fee` can only mean that top is a word. But price_php needs

@@ -118,12 +118,12 @@ test "a renamed key is known to be converted, and is still the same setting" (ke
   expect setting_name(renamed) == key
 }
 
-const key_parts: List<Text> = [
+const key_pieces: List<Text> = [
   "fee", "Fee", "FEE", "TOP", "top", "usd", "USD", "unit", "_", "-", "1",
 ]
 
 test "renaming a key doesn't change its meaning or its currency" (picks: List<u8>) {
-  key = picks.first_items(5).map(pick => key_parts[Int(pick) % key_parts.size]).join("")
+  key = picks.first_items(5).map(pick => key_pieces[Int(pick) % key_pieces.size]).join("")
   before = name(key)
   if before.meaning is :money {
     expect name("{key}{minor_suffix(key)}") == Name { ..before, is_minor: true }
