@@ -169,7 +169,7 @@ fn Merger.overrides(self, tree: Tree, key: Id, lower: Entry) -> Bool {
   name = tree.text(lower.key)
   if tree.text(key) == name { return true }
   tree.text(key) == names.renamed(name)
-    and @vocabulary.name(name).meaning is :money | :vague
+    and @vocabulary.name(name).heeded_meaning() is some(:money | :vague)
     and is_values(tree, @vocabulary.table, lower.value)
 }
 

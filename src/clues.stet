@@ -13,7 +13,7 @@ fn Tracer.statements(self, entries: [Entry], ignored: Ignored) -> Statements {
   var stated = Statements {}, hints = List<(List<Text>, Id)>()
   for entry in entries {
     name = name_of(@key_names, @tree, entry.key)
-    if name.meaning is :ignored and ignored is :skipped { continue }
+    if name.ignored.as_key and ignored is :skipped { continue }
     if (scope.qualifier(name) else @implied_qualifier(name, entry)) is some(words) {
       stated.add(words, @stated_by(entry, name, is_plain: words.is_empty()))
     } else if @hinted_qualifier(name, entry) is some(words) {
@@ -100,9 +100,10 @@ fn Tracer.stated_by(self, entry: Entry, name: Name, is_plain: Bool) -> List<Sour
 
 // `settlement_currency: 392` means yen, even if the table only has JPY. But 0 and 1 are flags.
 fn Tracer.is_numeric_code(self, name: Name, number: Str) -> Bool {
-  if name.own_meaning is :money { return false }
+  if name.meaning is :money { return false }
   if @vocabulary.table.is_currency(number) { return true }
-  is_quantity = name.meaning is :counting or name.is_minor or name.words.has("currencies")
+  is_quantity =
+    name.heeded_meaning() is some(:counting) or name.is_minor or name.words.has("currencies")
   number.parse_digits(10) is some(2..=999) and not is_quantity
 }
 
@@ -123,8 +124,8 @@ fn Tracer.neighbors(self, entries: [Entry], stated: Statements, parent: Parent) 
   for entry in entries {
     if not @is_values(entry.value) { continue }
     name = name_of(@key_names, @tree, entry.key)
-    if name.meaning is :money { block.has_money = true }
-    if name.meaning is :ratio | :maybe_ratio { block.has_ratio = true }
+    if name.heeded_meaning() is some(:money) { block.has_money = true }
+    if name.heeded_meaning() is some(:ratio | :maybe_ratio) { block.has_ratio = true }
     for item in @tree.items(entry.value) {
       scalar = @tree.scalar(item) else continue
       label = Label {

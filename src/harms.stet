@@ -14,7 +14,8 @@ pub proof fn converted_stays(tree: Tree, vocabulary: Vocabulary, answered: List<
 
 // So does a key that's read as a percentage or a rate, or is given with --ignore.
 pub proof fn ratio_stays(tree: Tree, vocabulary: Vocabulary, answered: List<Answer>, key: Id) {
-  require vocabulary.name(tree.spelling(key)).meaning is :ratio | :maybe_ratio | :ignored
+  require vocabulary.name(tree.spelling(key)).meaning is :ratio | :maybe_ratio
+    or vocabulary.name(tree.spelling(key)).ignored.as_key
   claim if trace.trace(tree, vocabulary, answered) returns traced {
     if make(tree, vocabulary, traced) returns plan { plan.leaves(traced, key) }
   }

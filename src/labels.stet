@@ -16,8 +16,8 @@ pub data Label {
 // The unit that an entry such as `type: percentage`, `unit: cents` or `is_percent: true` gives to
 // the block that it's in.
 pub fn Label.unit(self, vocabulary: Vocabulary) -> Unit {
-  if @name.meaning is :ignored and vocabulary.ignores_label(@key) { return :major }
-  if @is_set() { return unit_of(@name.unignored()) }
+  if @name.ignored.as_label { return :major }
+  if @is_set() { return unit_of(@name) }
   by_key = @unit_by_key(vocabulary)
   if @is_in_list { by_key } else { by_key.with_another(unit_by_value(@value, vocabulary.table)) }
 }
@@ -45,7 +45,7 @@ fn Label.unit_by_key(self, vocabulary: Vocabulary) -> Unit {
   // In `{name: fee_cents, value: 30}`, the name stands for a key. Elsewhere it may only be a title.
   is_name = last is "name" | "key" or @name.words is ["id"]
   if not is_name and not words.labels.has(last) { return :major }
-  said = vocabulary.name(@value).unignored()
+  said = vocabulary.name(@value)
   if is_name and said.meaning is :ratio { return :maybe_ratio }
   if is_name and not @is_beside_value { return :major }
   if said.words is ["flat", "rate"] and not said.is_minor { :major } else { unit_of(said) }
@@ -55,7 +55,7 @@ fn Label.unit_by_key(self, vocabulary: Vocabulary) -> Unit {
 fn Label.is_set(self) -> Bool {
   if @value.lower_ascii() is "true" | "yes" | "y" | "on" { return true }
   if @value != "1" { return false }
-  (@name.own_meaning is not :money and (@name.words.has("is") or @name.words.is_empty()))
+  (@name.meaning is not :money and (@name.words.has("is") or @name.words.is_empty()))
     or gives_unit_of_many(@key)
 }
 

@@ -1,4 +1,5 @@
 // What a key's name says about its value, and what the key is called once it's converted.
+import ./ignoring { IgnoredKeys, Ignoring }
 import ./key_parts { Parts }
 import ./places { Table }
 import ./tree { BadInput }
@@ -10,15 +11,14 @@ pub type Meaning =
   | ratio        // fee_percent, exchange_rate
   | maybe_ratio  // flat_rate, fx_fee
   | counting     // timeout_seconds
-  | ignored      // named by --ignore
   | unknown
 
 // `words`, `codes` and `is_minor` are those of the key's `Parts`.
 pub data Name {
   words: List<Text>,
-  meaning: Meaning,
-  own_meaning: Meaning,  // As it would be without --ignore.
-  is_given: Bool,        // With --amount.
+  meaning: Meaning,  // Whether it's ignored or not. See `heeded_meaning`.
+  ignored: Ignoring,
+  is_given: Bool,  // With --amount.
   is_minor: Bool,
   codes: List<Text>,
   has_ambiguous_code: Bool,
@@ -31,8 +31,7 @@ pub data Name {
 pub data Vocabulary {
   table: Table,
   amounts: List<Parts> = [],
-  ignored: List<Parts> = [],
-  ignored_labels: List<List<Text>> = [],  // The same keys, by their `label_words`.
+  ignored: IgnoredKeys = ignoring.no_keys,
 }
 
 // Takes the keys that were given with --amount and with --ignore.
@@ -53,28 +52,17 @@ pub fn vocabulary(table: Table, amounts: [Text], ignored: [Text]) -> Vocabulary 
   Vocabulary {
     table,
     amounts: amounts.map(key => key_parts.read(key, table)),
-    ignored: ignored.map(key => key_parts.read(key, table)),
-    ignored_labels: ignored.map(key => label_words(key, table)),
+    ignored: IgnoredKeys(ignored, table),
   }
-}
-
-// `--ignore amounts` leaves the value of amounts_in_cents alone too, but doesn't name that label.
-pub fn Vocabulary.ignores_label(self, key: Str) -> Bool {
-  @ignored_labels.has(label_words(key, @table))
-}
-
-fn label_words(key: Str, table: Table) -> List<Text> {
-  words.split(key).map(word => word.upper_ascii()).filter(word => not table.is_currency(word))
 }
 
 pub fn Vocabulary.name(self, key: Str) -> Name {
   claim if words.has_minor_suffix(key) { result.is_minor }
 
   parts = key_parts.read(key, @table)
-  own_meaning = @meaning(parts)
   Name {
-    meaning: if parts.is_among(@ignored) { :ignored } else { own_meaning },
-    own_meaning,
+    meaning: @meaning(parts),
+    ignored: @ignored.apply_to(key, parts, @table),
     is_given: parts.is_among(@amounts),
     has_ambiguous_code: parts.has_ambiguous_code and not @is_given_as_word(parts),
     is_pair: parts.name_a_pair(@table),
@@ -145,9 +133,14 @@ fn is_ratio(name: [Text]) -> Bool {
 
 fn has_any(name: [Text], listed: Set<Text>) -> Bool { name.any(word => listed.has(word)) }
 
-pub spec fn Name.may_hold_amount(self) -> Bool { @meaning is :money | :vague and not @is_minor }
+pub spec fn Name.may_hold_amount(self) -> Bool {
+  @meaning is :money | :vague and not @is_minor and not @ignored.as_key
+}
 
-pub fn Name.unignored(self) -> Name { Name { ..self, meaning: @own_meaning } }
+// What a key means to the keys around it, which is nothing if it's ignored.
+pub fn Name.heeded_meaning(self) -> Meaning? {
+  if @ignored.as_key { none } else { @meaning }
+}
 
 pub fn Name.mentions_money(self) -> Bool { has_any(@words, words.money) }
 
@@ -156,7 +149,7 @@ pub fn Name.is_just_amount(self) -> Bool { @words is ["amount"] and @codes.is_em
 
 // Whether a number under this key is, or may be, an amount or a ratio. Ignoring it changes nothing.
 pub fn Name.holds_quantity(self) -> Bool {
-  @own_meaning is :money | :vague | :ratio
+  @meaning is :money | :vague | :ratio
     or @is_minor
     or @words.last() is some("rate" | "rates")
     or (@mentions_money() and not has_any(@words, words.code_holders))

@@ -1,12 +1,13 @@
 fn sample() -> Vocabulary {
+  table = Table { places: Map.of_pairs([("USD", 2), ("TOP", 2)]) }
   Vocabulary {
-    table: Table { places: Map.of_pairs([("USD", 2), ("TOP", 2)]) },
+    table,
     amounts: [
       Parts { words: ["chargeback"] },
       Parts { words: ["flat", "rate"] },
       Parts { words: ["tax", "percent"] },
     ],
-    ignored: [Parts { words: ["balance"] }],
+    ignored: IgnoredKeys(["balance"], table),
   }
 }
 
@@ -34,7 +35,7 @@ test "percentages and rates are told from money" {
 
 test "the user can give a key a meaning, but can't make a percentage money" {
   expect name(each("chargeback", "chargeback_usd", "flatRate")).meaning == :money
-  expect name("balance").meaning == :ignored
+  expect name("balance").ignored.as_key
   expect name("tax_percent").meaning == :ratio
 }
 
@@ -44,11 +45,23 @@ test "an option covers just the keys that have all that its own key has" {
   given = "limit{given_code}{given_unit}"
   key = "limit{code}{unit}"
   meanings = (
-    vocabulary(sample().table, [given], []).name(key).meaning,
-    vocabulary(sample().table, [], [given]).name(key).meaning,
+    vocabulary(sample().table, [given], []).name(key).heeded_meaning(),
+    vocabulary(sample().table, [], [given]).name(key).heeded_meaning(),
   )
   is_covered = code.contains(given_code) and unit.contains(given_unit)
-  expect meanings == if is_covered { (:money, :ignored) } else { (:unknown, :unknown) }
+  expect meanings == if is_covered { (:money, none) } else { (:unknown, :unknown) }
+}
+
+test "--ignore needs all of a label's words, and has to match a converted key's old name too" {
+  (given, key, as_label, under_both_names) = each(
+    ("amounts_in", "amountsIn", true, true),
+    ("amounts", "amounts_in", false, true),
+    ("amount", "amount_minor", false, true),
+    ("amount_minor", "amount_minor", true, false),
+    ("amount_cents", "amount_minor", false, false),
+  )
+  expect vocabulary(sample().table, [], [given]).name(key).ignored
+    == Ignoring { as_key: true, as_label, under_both_names }
 }
 
 test "a key may name a currency" {

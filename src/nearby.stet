@@ -53,7 +53,7 @@ fn Tracer.search_amount(edit self, block: Block) -> Sightings {
 fn Tracer.is_one_amount(edit self, entry: Entry) -> Bool {
   tree = @tree
   if @is_values(entry.value) { return true }
-  if name_of(@key_names, tree, entry.key).meaning is not :money { return false }
+  if name_of(@key_names, tree, entry.key).heeded_meaning() is not some(:money) { return false }
   if tree.nodes[entry.value].value is not :mapping(_) { return false }
   parts = @merger.block(tree, entry.value).entries()
   parts.any(each => name_of(@key_names, tree, each.key).words is [word] and words.vague.has(word))
@@ -72,7 +72,8 @@ fn Tracer.stated_in_setting(edit self, setting: Setting, ignored: Ignored) -> Li
 
 fn Tracer.stated_in_entries(edit self, setting: Setting, ignored: Ignored) -> List<Source> {
   entries = (setting.entries + setting.converted).filter(
-    entry => ignored is :counted or not @is_set_aside(entry.key)
+    entry => ignored is :counted
+      or not name_of(@key_names, @tree, entry.key).ignored.under_both_names
   )
   if entries.is_empty() { return [] }
   var found = List<Source>()
@@ -84,12 +85,6 @@ fn Tracer.stated_in_entries(edit self, setting: Setting, ignored: Ignored) -> Li
   }
 
   scope.first_for_each_code(found + @stated_in_layers(setting, ignored))
-}
-
-// `--ignore amount_cents` matches amount_minor, which an earlier run may have seen as `amount`.
-fn Tracer.is_set_aside(self, key: Id) -> Bool {
-  name_of(@key_names, @tree, key).meaning is :ignored
-    and @vocabulary.name(names.setting_name(@tree.text(key))).meaning is :ignored
 }
 
 fn Tracer.stated_in(edit self, id: Id, ignored: Ignored) -> List<Source> {

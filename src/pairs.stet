@@ -21,13 +21,14 @@ fn Quote.for_key(self, name: Name, is_beside_pair: Bool, has_answers: Bool) -> Q
   claim if @is_rate { result.is_rate }
 
   is_under_pair = @is_under_pair or name.is_pair
-  is_other_money = name.meaning is :money and not name.is_just_amount()
+  meaning = name.heeded_meaning()
+  is_other_money = meaning is some(:money) and not name.is_just_amount()
   is_price = name.is_price() or (@is_price and not is_other_money)
-  holds_price = name.is_price() or (is_price and name.meaning is :money | :vague)
+  holds_price = name.is_price() or (is_price and meaning is some(:money | :vague))
   is_rate = @is_rate or (holds_price and (is_under_pair or is_beside_pair))
 
   // With no answers it stays unset, so that ways which differ in no more than this are traced once.
-  is_plain_sum = if has_answers and name.meaning is :money {
+  is_plain_sum = if has_answers and meaning is some(:money) {
     not name.mentions_price()
   } else {
     @is_plain_sum

@@ -9,10 +9,15 @@ pub fn Unit.with_another(self, other: Unit) -> Unit {
   if Int(other) > Int(self) { other } else { self }
 }
 
+// The unit that a key gives to all that's below it.
+pub fn unit_below(name: Name) -> Unit {
+  if name.ignored.as_key { :ignored } else { unit_of(name) }
+}
+
+// The unit that a name's words speak of, whether it's ignored or not.
 pub fn unit_of(name: Name) -> Unit {
-  if name.is_minor and name.meaning is not :ignored { return :minor }
+  if name.is_minor { return :minor }
   match name.meaning {
-    :ignored => :ignored
     :ratio => :ratio
     :maybe_ratio => :maybe_ratio
     :money | :vague | :counting | :unknown => :major
@@ -64,8 +69,9 @@ pub data Neighbors {
   is_schema: Bool = false,  // It has `type: number` or `type: integer`.
 }
 
-// The nearest key above a block that is more than a currency's code.
-pub data Parent { meaning: Meaning = :unknown, is_doubtful_fee: Bool = false }
+// The nearest key above a block that is more than a currency's code. It has no meaning if it's
+// ignored.
+pub data Parent { meaning: Meaning? = :unknown, is_doubtful_fee: Bool = false }
 
 pub fn role(name: Name, around: Surroundings, value: Written) -> Role {
   // Nothing that's marked as a percentage, a rate or minor units is taken for an amount.
@@ -77,7 +83,9 @@ pub fn role(name: Name, around: Surroundings, value: Written) -> Role {
 
   // Nor is anything but a number under a name for money, or anything that the user has set aside.
   claim if result == :amount { value is :number(_) and name.meaning is :money | :vague }
-  claim if around.named_unit is :ignored or is_lookalike(name, around, value) { result != :amount }
+  claim if name.ignored.as_key or around.named_unit is :ignored { result != :amount }
+  claim if is_lookalike(name, around, value) { result != :amount }
+  spec is_plain_money = name.meaning is :money and not name.is_minor and not name.ignored.as_key
   spec as_money = if is_lookalike(name, around, value) { Role.lookalike } else { Role.amount }
 
   // In a block such as `rates` or `fx`, only a key such as fixed_fee or flat_fee holds an amount.
@@ -87,14 +95,14 @@ pub fn role(name: Name, around: Surroundings, value: Written) -> Role {
   spec says_fixed = any word in name.words { word == "fixed" or word == "flat" }
   claim if is_doubtful and result == :amount { name.meaning is :money and says_fixed }
   claim if around.named_unit is :maybe_ratio and around == uncommented(around) {
-    if name.meaning is :money and not name.is_minor and value is :number(_) {
+    if is_plain_money and value is :number(_) {
       result == if says_fixed and not around.is_rate { as_money } else { Role.maybe_ratio }
     }
   }
 
   // And a number that's plainly money is never passed over. If a comment marks it, or it's a pair's
   // price, it's reported.
-  claim if name.meaning is :money and not name.is_minor and around.named_unit is :major {
+  claim if is_plain_money and around.named_unit is :major {
     if value is :number(_) and around.commented.first_word is :major {
       if not is_singled_out(around.commented) and not around.is_rate {
         result == as_money
@@ -109,7 +117,7 @@ pub fn role(name: Name, around: Surroundings, value: Written) -> Role {
   is_money =
     name.meaning is :money or (name.meaning is :vague and is_vague_amount(name, around.block))
   is_suspect = is_money or looks_like_money(name, around, value)
-  named_unit = around.named_unit.with_another(unit_of(name))
+  named_unit = around.named_unit.with_another(unit_below(name))
   match named_unit.with_another(around.commented.first_word) {
     :ignored => :ignored
     :minor if name.is_minor => if is_money and has_point(value) { :split_minor } else { :minor }
@@ -118,7 +126,7 @@ pub fn role(name: Name, around: Surroundings, value: Written) -> Role {
     :ratio => {
       // `value` is the ratio itself, except in a block of money that's only below the ratio's.
       is_the_ratio = name.words is ["value"]
-        and (around.block.label_unit is :ratio or around.block.parent.meaning is not :money)
+        and (around.block.label_unit is :ratio or around.block.parent.meaning is not some(:money))
       if value.has_currency() or (is_money and not is_the_ratio) { :maybe_ratio } else { :ratio }
     }
     :maybe_ratio if not name.is_fixed_amount() => {
@@ -179,7 +187,7 @@ fn is_lookalike(name: Name, around: Surroundings, value: Written) -> Bool {
 }
 
 fn is_vague_amount(name: Name, block: Neighbors) -> Bool {
-  if block.parent.meaning is :money { return true }
+  if block.parent.meaning is some(:money) { return true }
   match name.words {
     ["fixed" | "flat"] => block.has_money or block.has_ratio
     ["total" | "net" | "gross"] => block.has_money
@@ -191,9 +199,9 @@ fn is_vague_amount(name: Name, block: Neighbors) -> Bool {
 fn looks_like_money(name: Name, around: Surroundings, value: Written) -> Bool {
   if value.has_currency() { return true }
   if value is not :number(_) { return false }
-  if name.meaning is :counting or around.block.parent.meaning is :counting { return false }
+  if name.meaning is :counting or around.block.parent.meaning is some(:counting) { return false }
   name.mentions_money()
-    or around.block.parent.meaning is :money
+    or around.block.parent.meaning is some(:money)
     or (around.has_currency
       and (has_point(value) or name.meaning is :vague or around.is_per_currency))
 }

@@ -117,7 +117,7 @@ pub fn trace(tree: Tree, vocabulary: Vocabulary, answers: [Answer] = []) -> Trac
 fn unit_of_path(path: Str, vocabulary: Vocabulary) -> Unit {
   var unit = Unit.major
   for name in path.cut_last('.').0.split('/') {
-    unit = unit.with_another(roles.unit_of(vocabulary.name(name)))
+    unit = unit.with_another(roles.unit_below(vocabulary.name(name)))
   }
 
   unit
@@ -212,12 +212,12 @@ fn Tracer.enter(
   key = entry.key
   name = name_of(@key_names, @tree, key)
   block_unit = context.named_unit.with_another(clues.neighbors.label_unit)
-  as_parent = Parent { meaning: name.meaning, is_doubtful_fee: name.is_doubtful_fee() }
+  as_parent = Parent { meaning: name.heeded_meaning(), is_doubtful_fee: name.is_doubtful_fee() }
   is_below_template = context.template is some(outer) and @tree.is_before(outer, key)
   Context {
     ..context,
     scope: context.scope.for_key(clues.stated, name, key, nearby),
-    named_unit: block_unit.with_another(roles.unit_of(name)),
+    named_unit: block_unit.with_another(roles.unit_below(name)),
     first_word_unit: context.first_word_unit.with_another(@comments.own_first_word(entry.value)),
     parent: if name.words.is_empty() { context.parent } else { as_parent },
     template: if name.is_template and not is_below_template { key } else { context.template },
