@@ -30,44 +30,19 @@ fn Tracer.statements(self, entries: [Entry], ignored: Ignored) -> Statements {
 
 // A key that doesn't say "currency" still states one if its value is a code, as in `to: EUR`.
 fn Tracer.implied_qualifier(self, name: Name, entry: Entry) -> List<Text>? {
-  // A count of minor units is no code, or converting 3.92 would state yen to the next run.
-  if name.is_minor
-      and @tree.items(entry.value)
-        .any(item => scaling.is_decimal(@tree.scalar(item)?.text else "")) {
-    return none
-  }
+  if not @holds_plain_code(entry) { return none }
 
-  if @has_code(entry) { scope.implied_qualifier(name) } else { none }
-}
-
-// Whether an entry's scalar, or an item of its list, is plainly a currency's code.
-fn Tracer.has_code(self, entry: Entry) -> Bool {
-  @tree.items(entry.value)
-    .any(item => @may_be_code(entry.key, item) and @is_plainly_code(@tree.text(item)))
-}
-
-// A table may have codes such as 400, but an amount is never one.
-fn Tracer.may_be_code(self, key: Id, value: Id) -> Bool {
-  scalar = @tree.scalar(value) else return false
-  table = @vocabulary.table
-  if not table.is_currency(scalar.text.upper_ascii()) { return false }
-  if not scalar.text.bytes.all(byte => byte.is_digit()) { return true }
-  not name_of(@key_names, @tree, key).holds_quantity()
-    and not blocks.is_currency_key(@tree, table, key)
-}
-
-// JPY and jpy are, but `all` and `Ron` aren't.
-fn Tracer.is_plainly_code(self, text: Str) -> Bool {
-  code = text.upper_ascii()
-  @vocabulary.table.is_currency(code)
-    and (text == code or (text == text.lower_ascii() and not words.ambiguous_codes.has(text)))
+  // All of the items would count as currencies, but the 392 of `fee_minor: [392, USD]` is a count.
+  has_count = name.is_minor
+    and @tree.items(entry.value).any(item => scaling.is_decimal(@tree.scalar(item)?.text else ""))
+  if has_count { none } else { scope.implied_qualifier(name) }
 }
 
 // `currency_symbol: ¥` and `unit: try` show that there's a currency, but don't settle which.
 fn Tracer.hinted_qualifier(self, name: Name, entry: Entry) -> List<Text>? {
   if @tree.scalar(entry.value) is some(scalar) {
     if scalar.is_null() { return none }
-    if scope.is_unit(name) and @may_be_code(entry.key, entry.value) { return [] }
+    if scope.is_unit(name) and @possible_code(entry.key, entry.value) is not none { return [] }
   }
 
   scope.detail_qualifier(name)
@@ -79,7 +54,7 @@ fn Tracer.stated_by(self, entry: Entry, name: Name, is_plain: Bool) -> List<Sour
     :scalar(scalar) => {
       is_flag = scalar.is_literal() and scalar.text.lower_ascii() is "true" | "false" | "yes" | "no"
       is_absent = scalar.is_null()
-        or (scaling.is_decimal(scalar.text) and not @is_numeric_code(name, scalar.text))
+        or (scaling.is_decimal(scalar.text) and not @is_currency_number(name, scalar.text))
       if is_flag or (is_absent and not is_plain) { [] } else { [@source(entry.value)] }
     }
     :list(items) if not items.is_empty() and @tree.is_scalars(entry.value) =>
@@ -92,19 +67,10 @@ fn Tracer.stated_by(self, entry: Entry, name: Name, is_plain: Bool) -> List<Sour
         each => not blocks.is_currency_key(@tree, @vocabulary.table, each.key)
       )
       is_catalog = (name.words.has("currencies") or others.size < mapping.entries.size)
-        and not others.any(each => @has_code(each))
+        and not others.any(each => @holds_plain_code(each))
       if is_catalog { [] } else { [Source { code: none, at: entry.key }] }
     }
   }
-}
-
-// `settlement_currency: 392` means yen, even if the table only has JPY. But 0 and 1 are flags.
-fn Tracer.is_numeric_code(self, name: Name, number: Str) -> Bool {
-  if name.meaning is :money { return false }
-  if @vocabulary.table.is_currency(number) { return true }
-  is_quantity =
-    name.heeded_meaning() is some(:counting) or name.is_minor or name.words.has("currencies")
-  number.parse_digits(10) is some(2..=999) and not is_quantity
 }
 
 fn Tracer.source(self, id: Id) -> Source {

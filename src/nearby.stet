@@ -131,6 +131,10 @@ fn Tracer.stated_in_scalar(self, id: Id) -> List<Source> {
   var unit = written.without_figure(@tree.text(id))
   if value is :number(number) { unit = number.code else return [] }
   if value is :word and words.ambiguous_codes.has(unit.lower_ascii()) { unit = @tree.text(id) }
-  if @is_plainly_code(unit) { return [Source { code: unit.upper_ascii(), at: id }] }
+  code = unit.upper_ascii()
+  if @vocabulary.table.is_currency(code) and is_written_plainly(code, unit) {
+    return [Source { code, at: id }]
+  }
+
   if value is :price { [Source { code: none, at: id }] } else { [] }
 }

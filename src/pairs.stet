@@ -64,6 +64,5 @@ fn Tracer.side_codes(self, entry: Entry, name: Name) -> List<Text> {
   }
 
   if name.words.size > 1 { return [] }
-  codes = @tree.items(entry.value).filter(item => @may_be_code(entry.key, item))
-  codes.map(item => @tree.text(item).upper_ascii())
+  @tree.items(entry.value).filter_map(item => @possible_code(entry.key, item))
 }

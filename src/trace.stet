@@ -16,7 +16,7 @@ import ./verdict { Given, Use }
 import ./words
 import ./written
 
-part clues, given, nearby, pairs
+part clues, code_values, given, nearby, pairs
 
 // `rivals` are pairs of keys of which one may override the other.
 pub data Traced { uses: Map<Id, List<Use>>, rivals: Set<(Id, Id)> }

@@ -52,6 +52,11 @@ test "a qualified currency may be a numeric code, but not any other number" {
   expect uses_in("settlement_currency: {each("null", "false", "0")}\n{rest}") == "1=USD"
 }
 
+test "a code under a converted key states no currency if it's listed with a count" {
+  expect uses_in("currency: USD\nfee_minor: [392, JPY]\ncost: 1") == "1=USD"
+  expect uses_in("currency: USD\nfee_minor: [JPY]\ncost: 1") == "1=USD/JPY"
+}
+
 test "other currencies in a block cast doubt" {
   expect uses_in("currencies: [USD, EUR]\nfee: 1") == "1=USD/EUR"
   expect uses_in("currency: USD\na: \{from: USD, to: EUR, amount: 1, to_amount: 2}")
