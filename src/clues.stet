@@ -1,6 +1,8 @@
 // What a block's entries say about the numbers in it.
 part of trace
 
+import ./shapes
+
 type Clues { stated: Statements, neighbors: Neighbors, has_both_sides: Bool }
 
 fn Tracer.clues(self, entries: [Entry], parent: Parent) -> Clues {
@@ -64,7 +66,7 @@ fn Tracer.stated_by(self, entry: Entry, name: Name, is_plain: Bool) -> List<Sour
       codes = mapping.entries.filter(each => @tree.text(each.key) == "code")
       if not codes.is_empty() { return codes.map(code => @source(code.value)) }
       others = mapping.entries.filter(
-        each => not blocks.is_currency_key(@tree, @vocabulary.table, each.key)
+        each => not shapes.is_currency_key(@tree, @vocabulary.table, each.key)
       )
       is_catalog = (name.words.has("currencies") or others.size < mapping.entries.size)
         and not others.any(each => @holds_plain_code(each))

@@ -6,6 +6,8 @@
 // - Under any other key, it has to be written like a code too (`holds_plain_code`).
 part of trace
 
+import ./shapes
+
 // `settlement_currency: 392` means yen, even if the table only has JPY. But 0 and 1 are flags.
 fn Tracer.is_currency_number(self, name: Name, number: Str) -> Bool {
   if name.meaning is :money { return false }
@@ -23,7 +25,7 @@ fn Tracer.possible_code(self, key: Id, value: Id) -> Text? {
   if not table.is_currency(code) { return none }
   is_quantity = code.bytes.all(byte => byte.is_digit())
     and (name_of(@key_names, @tree, key).holds_quantity()
-      or blocks.is_currency_key(@tree, table, key))
+      or shapes.is_currency_key(@tree, table, key))
   if is_quantity { none } else { code }
 }
 

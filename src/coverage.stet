@@ -1,8 +1,8 @@
 // Follows the answers' paths on the way down from a document. They cover a way of reaching a node
 // and not the node itself, so each use of a shared amount has answers of its own.
 import ./answers { Answer, Meant }
-import ./blocks { Merged }
 import ./folder
+import ./merging { Merged }
 import ./names
 import ./tree { Id, Tree }
 

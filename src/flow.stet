@@ -4,17 +4,17 @@ part of reader
 fn Reader.flow_node(edit self) -> Id {
   max_depth max_nesting
 
-  var marks = Marks {}
-  while @read_mark(edit marks) { @skip_blank() }
+  var properties = Properties {}
+  while @read_property(edit properties) { @skip_blank() }
   start = @at
   id = match @peek() {
     some('[') => @flow_list()
     some('{') => @flow_mapping()
-    some('*') if not @is_json => @alias(marks)
+    some('*') if not @is_json => @alias(properties)
     else => @flow_scalar()
   }
 
-  @mention(start, @apply(marks, id))
+  @mention(start, @apply(properties, id))
 }
 
 fn Reader.flow_list(edit self) -> Id {

@@ -27,7 +27,7 @@ pub data Listing { files: List<Text> = [], links: List<Text> = [], unread: Set<T
 // Lists the YAML and JSON files, apart from those that are hidden or at or below an excluded path,
 // and the file of answers under any of its names.
 pub fn list(folder: io.Folder, to_exclude: [Text], answers: io.Stat?) -> Listing {
-  excluded = to_exclude.map(path => "{path.trim_prefix("./").trim_suffix("/")}")
+  excluded = to_exclude.map(path => plain_path(path))
   entries = folder.walk("", below => is_wanted(below, excluded))
   unwanted = entries.map(entry => entry.name).filter(name => not is_wanted(name, excluded))
   for at, path in excluded {

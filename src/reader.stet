@@ -3,7 +3,7 @@
 import scan
 import ./tree { BadInput, Entry, FileId, Id, Mapping, Mention, Node, Scalar, Span, Tree, Value }
 
-part scalars, flow, block, anchors
+part scalars, flow, indentation, anchors
 
 // This is far deeper than people write, and keeps a damaged file from overflowing the stack.
 const max_nesting = 200

@@ -5,7 +5,7 @@ const json_word =
   ascii_set_where(c => c.is_letter() or c.is_digit() or c is '+' | '-' | '.' | '_' | '$')
 
 // Where a scalar with no quotes stands, which decides what ends it.
-type Setting = in_block | in_brackets
+type Enclosure = in_block | in_brackets
 
 fn Reader.flow_scalar(edit self) -> Id {
   if @quoted() is some(id) { return id }
@@ -23,17 +23,17 @@ fn Reader.add_plain(edit self, start: Int) -> Id {
 fn Reader.empty(edit self) -> Id { @add_plain(@at) }
 
 // Where a scalar with no quotes would end on this line. That's right here if none can start here.
-fn Reader.plain_end(self, setting: Setting) -> Int {
+fn Reader.plain_end(self, enclosure: Enclosure) -> Int {
   first = @peek() else return @at
   if "[]\{},#&*!|>%@`".bytes.has(first) or (first is '-' | '?' and @is_blank(1)) { return @at }
-  @plain_line_end(setting)
+  @plain_line_end(enclosure)
 }
 
-fn Reader.plain_line_end(self, setting: Setting) -> Int {
+fn Reader.plain_line_end(self, enclosure: Enclosure) -> Int {
   var size = 0
   for ahead, byte in @text.bytes[@at..] {
-    if byte is '\r' | '\n' or @is_separator(ahead, setting) { break }
-    if byte == ':' and (@is_blank(ahead + 1) or @is_separator(ahead + 1, setting)) { break }
+    if byte is '\r' | '\n' or @is_separator(ahead, enclosure) { break }
+    if byte == ':' and (@is_blank(ahead + 1) or @is_separator(ahead + 1, enclosure)) { break }
     if byte == '#' and ahead > size { break }
     if not @is_blank(ahead) { size = ahead + 1 }
   }
@@ -41,12 +41,12 @@ fn Reader.plain_line_end(self, setting: Setting) -> Int {
   @at + size
 }
 
-fn Reader.is_separator(self, ahead: Int, setting: Setting) -> Bool {
-  setting is :in_brackets and @peek(ahead) is some(',' | '[' | ']' | '{' | '}')
+fn Reader.is_separator(self, ahead: Int, enclosure: Enclosure) -> Bool {
+  enclosure is :in_brackets and @peek(ahead) is some(',' | '[' | ']' | '{' | '}')
 }
 
 // Moves over the further lines of a scalar with no quotes, which are indented past its parent.
-fn Reader.continue_plain(edit self, setting: Setting, parent_column: Int) {
+fn Reader.continue_plain(edit self, enclosure: Enclosure, parent_column: Int) {
   loop {
     end = @at
     @at = @text.bytes.skip(end, white_space)
@@ -54,8 +54,8 @@ fn Reader.continue_plain(edit self, setting: Setting, parent_column: Int) {
       and not @ends_document()
       and not @sees("#")
       and @column() > parent_column
-      and @plain_line_end(setting) > @at
-    @at = if goes_on { @plain_line_end(setting) } else { end }
+      and @plain_line_end(enclosure) > @at
+    @at = if goes_on { @plain_line_end(enclosure) } else { end }
     if not goes_on { return }
   }
 }

@@ -1,15 +1,16 @@
 // Walks down from each document, and records every use of every value.
 import ./answers { Answer }
-import ./blocks { Block, Merger, Setting }
 import ./comments { Comments }
 import ./comments/codes as comment_codes
 import ./coverage { Coverage, Paths }
 import ./labels { Label }
+import ./merging { Block, Merger, Setting }
 import ./names { Name, Vocabulary }
 import ./places
 import ./roles { Neighbors, Parent, Role, Surroundings, Unit }
 import ./scaling
 import ./scope { Nearby, Qualified, Scope, Source, Statements }
+import ./shapes
 import ./tree { Entry, Id, Tree }
 import ./use_log { UseLog }
 import ./verdict { Given, Use }
@@ -244,7 +245,7 @@ fn Tracer.visit_layers(edit self, setting: Setting, context: Context) {
   @visit_block(@merger.layered(tree, mappings, setting.covered), context)
 }
 
-fn Tracer.is_values(self, id: Id) -> Bool { blocks.is_values(@tree, @vocabulary.table, id) }
+fn Tracer.is_values(self, id: Id) -> Bool { shapes.is_values(@tree, @vocabulary.table, id) }
 
 // In `fee: {USD: 1}`, the `key` is fee and the `nearest_key` is USD.
 fn Tracer.visit_values(

@@ -10,11 +10,21 @@ import ./verdict { Given, Use }
 pub type UseLog {
   firm: Map<Id, List<Use>> = Map(),
   lacking: List<(Id, Use)> = [],
-  seen: Set<(Id, Id, Role, List<Text?>, List<Given>, Bool)> = Set(),
+  seen: Set<Summary> = Set(),
 }
   claim every each in @seen {
-    each.5 or has_use(@firm, each.0, each.1, each.2, each.3, each.4)
+    each.is_lacking or has_use(@firm, each.value, each.key, each.role, each.codes, each.given)
   }
+
+// Uses that agree in all of this are kept once, wherever their currencies were stated.
+type Summary {
+  value: Id,
+  key: Id,
+  role: Role,
+  codes: List<Text?>,
+  given: List<Given>,
+  is_lacking: Bool,
+}
 
 spec fn has_use(
   uses: Map<Id, List<Use>>,
@@ -68,8 +78,8 @@ pub fn UseLog.add(edit self, value: Id, take use: Use, is_in_template: Bool) {
 
   is_lacking = is_in_template
     and (use.role is :maybe_amount | :other or (use.role is :amount and use.sources.is_empty()))
-  summary =
-    (value, use.key, use.role, use.sources.map(source => source.code), use.given, is_lacking)
+  codes = use.sources.map(source => source.code)
+  summary = Summary { value, key: use.key, role: use.role, codes, given: use.given, is_lacking }
   if @seen.has(summary) { return }
   @seen.add(summary)
   if is_lacking { @lacking.push((value, use)) } else { @firm.get_or_insert(value, []).push(use) }

@@ -63,13 +63,13 @@ fn unit_of_comment(comment: Str, value: Str, vocabulary: Vocabulary) -> Unit {
 }
 
 const punctuation = ascii_set("\"':,[\{ \t")
-const mark_ends = ascii_set("\"',[\{ \t\r\n")
+const property_ends = ascii_set("\"',[\{ \t\r\n")
 
 // The beginning of a comment that has only punctuation, anchors and tags before it.
 fn next_comment(text: Str) -> Str? {
   var rest = text[text.bytes.skip(0, punctuation)..]
   while rest.get(0) is some('&' | '!') {
-    rest = rest[rest.bytes.skip(try rest.find_in(mark_ends), punctuation)..]
+    rest = rest[rest.bytes.skip(try rest.find_in(property_ends), punctuation)..]
   }
 
   comment = rest.strip_prefix("#") else rest.strip_prefix("//") else try rest.strip_prefix("/*")

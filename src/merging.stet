@@ -1,7 +1,7 @@
 // Works out what a mapping holds once other mappings are merged into it.
 import ./names { Vocabulary }
-import ./places { Table }
 import ./scaling
+import ./shapes
 import ./tree { Entry, FileId, Id, Tree }
 
 // The settings that are in force, by `names.setting_name`.
@@ -170,7 +170,7 @@ fn Merger.overrides(self, tree: Tree, key: Id, lower: Entry) -> Bool {
   if tree.text(key) == name { return true }
   tree.text(key) == names.renamed(name)
     and @vocabulary.name(name).heeded_meaning() is some(:money | :vague)
-    and is_values(tree, @vocabulary.table, lower.value)
+    and shapes.is_values(tree, @vocabulary.table, lower.value)
 }
 
 // A key that has been converted has the name that the others will get, so it's nobody's rival.
@@ -182,17 +182,3 @@ fn Merger.add_rivals(edit self, tree: Tree, entries: [Entry]) {
 }
 
 fn is_merge_key(tree: Tree, key: Id) -> Bool { tree.text(key) == "<<" }
-
-// Whether a node is just the values of one key: a scalar, a list of them, or either of those for
-// each of several currencies.
-pub fn is_values(tree: Tree, table: Table, id: Id) -> Bool {
-  :mapping(mapping) = tree.nodes[id].value else return tree.is_scalars(id)
-  mapping.included.is_empty()
-    and mapping.entries.all(
-      entry => is_currency_key(tree, table, entry.key) and tree.is_scalars(entry.value)
-    )
-}
-
-pub fn is_currency_key(tree: Tree, table: Table, key: Id) -> Bool {
-  table.is_currency(tree.text(key).upper_ascii())
-}

@@ -34,18 +34,18 @@ fn Reader.yaml_documents(edit self) -> List<Id> {
 fn Reader.block_node(edit self, parent_column: Int, lead: Lead) -> Id {
   max_depth max_nesting
 
-  var marks = Marks {}
+  var properties = Properties {}
   while @find_child(parent_column, lead) {
-    if @read_mark(edit marks) { continue }
+    if @read_property(edit properties) { continue }
     start = @at
-    if @sees("*") { return @mention(start, @alias(marks)) }
+    if @sees("*") { return @mention(start, @alias(properties)) }
 
     // In `- &a key: 1`, the anchor would be the key's. That isn't supported.
-    may_nest = @starts_line() or (lead is :dash and marks.is_empty())
-    return @apply(marks, @block_content(parent_column, may_nest))
+    may_nest = @starts_line() or (lead is :dash and properties.is_empty())
+    return @apply(properties, @block_content(parent_column, may_nest))
   }
 
-  @apply(marks, @empty())
+  @apply(properties, @empty())
 }
 
 fn Reader.block_content(edit self, parent_column: Int, may_nest: Bool) -> Id {
