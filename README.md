@@ -1,17 +1,23 @@
 # minor-units
 
-Converts the decimal amounts in a folder of hand-written YAML and JSON files to whole minor units.
-It works out which currency governs each amount, and rewrites the key and the value in place.
-Comments and layout stay as they are. What it can't be sure of, it leaves alone and reports.
+minor-units helps a payment system move from amounts like 12.50 to whole counts of each currency's
+smallest unit, like 1250. You give it a folder of hand-written YAML and JSON files, such as fee
+settings and test examples. It works out which currency governs each amount, and rewrites the key and
+the value in place, so that `fee: 12.50` in dollars becomes `fee_minor: 1250`. Comments and layout stay
+as they are. An amount that it finds doubtful is left alone and reported.
 
-Build it with `stet release -o out/minor-units`.
+## Converting a folder
 
-## An example
+Build the program from the top of this project:
 
-`example/places.yaml` is the table of decimal places, and `example/settings` has some settings.
+    $ stet release -o out/minor-units
 
-    $ cp -r example/settings tmp-settings
-    $ out/minor-units tmp-settings --table example/places.yaml
+It needs a folder, and a table of each currency's decimal places with lines such as `USD: 2`. There's
+one of each in `example/`. These commands convert a copy of that folder:
+
+    $ mkdir -p tmp
+    $ cp -r example/settings tmp/
+    $ out/minor-units tmp/settings --table example/places.yaml
     cases.json:2: amount: 1.250 -> amount_minor: 1250, in KWD (cases.json:2)
     cases.json:3: amount: 12.505 is left, because USD has 2 decimal places
     common.yaml:1: refund_fee: 1.00 is left, because it's shared under JPY (japan.yaml:2) and USD (us.yaml:2)
@@ -19,22 +25,39 @@ Build it with `stet release -o out/minor-units`.
     us.yaml:6: fixed: 0.30 -> fixed_minor: 30, in USD (us.yaml:2)
     Converted 3 amounts in 3 files, leaving 2 to look at.
 
-Start with `--dry-run`, and read the report. Amounts are recognized by their names, so a percentage
-that's called `fee`, with nothing to mark it, looks just like money.
+Each line of the report is about one amount. It gives either the new key and value, with the place that
+the currency came from, or the reason why the amount is left.
 
-| Option | |
+To convert your own files:
+1. Commit them or copy them, since no backups are kept. Don't edit them during a run.
+2. Run the command with `--dry-run`, and read the report. Amounts are recognized by their names, so a
+   percentage that's called `fee`, with nothing to mark it, looks just like money.
+3. Correct the files, or use the options below, until the report shows what you mean.
+4. Run it without `--dry-run`. It's safe to run it again, even after a run that was cut short.
+
+| Option | What it does |
 |-|-|
-| `-t`, `--table FILE` | A YAML or JSON mapping from currency code to decimal places |
-| `--answers FILE` | A YAML or JSON list of the currencies that you mean. See "Answers" |
-| `-n`, `--dry-run` | Report, and change nothing |
-| `--amount KEY` | Another key that holds money, such as `chargeback` |
-| `--ignore KEY` | A key to leave alone, with all that's below it |
-| `--exclude PATH` | A file or folder that isn't to be read, by its path from inside the folder. It has to be there |
-| `--only PATH` | A file or folder to convert, while the rest is only read. See "One market at a time" |
+| `-t`, `--table FILE` | Names a YAML or JSON mapping from currency code to decimal places. |
+| `--answers FILE` | Names a YAML or JSON list of the currencies that you mean. See "Answers". |
+| `-n`, `--dry-run` | Prints the report, and changes nothing. |
+| `--amount KEY` | Names another key that holds money, such as `chargeback`. |
+| `--ignore KEY` | Leaves a key alone, with all that's below it. |
+| `--exclude PATH` | Leaves a file or a folder unread. Its path is from inside the folder, and it has to be there. |
+| `--only PATH` | Converts a file or a folder, while the rest is only read. See "One market at a time". |
 
 The last four can be repeated. The exit code is 0 if nothing is left to look at, and 1 if something
 is. It's 2 for bad input, and then no file has changed. It's 3 if a file or the report couldn't be
-written, though a closed pipe gives 141. It's always safe to run the command again.
+written, though a closed pipe gives 141.
+
+## How far to trust it
+
+It's proved that scaling is exact, and that an amount changes only if all of the uses that were found
+have the same currency. It's also proved that a converted key isn't converted again, and that a key
+which is read as a percentage or a rate stays as it is.
+
+Reading your files, and finding the amounts, their currencies and the signs of a percentage, are only
+tested. So the program can misread a file and write a wrong number. "Limits" lists the ways that are
+known, and "What's proved" has the details of the proofs.
 
 ## How it decides
 
@@ -190,35 +213,95 @@ comment supplies no missing currency.
 
 ## Limits
 
-- A whole number under an unknown key, such as `deposit: 1500`, isn't reported, even in yen. Name its
-  key with `--amount`.
-- Results are known only by the five words `expected`, `expect`, `output`, `result` and `response`.
-  So `want` and `results` are ordinary blocks, and take their parent's currency whatever is beside
-  them. And only the entries beside a result are searched, not those beside its parent.
+### These can write a wrong number
+
+The report shows each of these as an ordinary conversion, so look for them in a dry run. The examples
+are under `currency: USD`, unless they say otherwise.
+
+**A currency is missed.**
+- `unit: yen` and `unit: ¥` state no currency, so the amount beside them is scaled as dollars. So are
+  `yen_fee`, an amount in an included JPY.yaml, and one under a code that isn't known, such as `RMB`.
+- A list's item doesn't govern the others, as in `[{currency: JPY}, {fee: 500}]`.
+- `# yen`, `# jpy`, `# JPY only` and a code on another line cast no doubt.
+- A result beside `₩500`, `500円`, `￥500` or `JP¥500` is scaled as dollars. So is one beside a `500 JPY`
+  that has a no-break space, or is wrapped over two lines.
+- Results are known only by their five words, so `want`, `outputs` and `results` take their parent's
+  currency whatever is beside them. Only the entries beside a result are searched, and not those beside
+  its parent, as in `then: {expected: …}`.
+- `amount_jpy: 500` and `price: 500 JPY` cast no doubt on a fee beside them. `amount: 500 JPY` casts none
+  on `fee: {amount: 15}` or `fees: [{value: 15}]`.
+- A use isn't seen if it's in a file that isn't read, or comes through another key, as in
+  `parent: base.yaml`. So a fee that's shared with a yen file is scaled as dollars if you exclude that
+  file.
+- An include with no extension that names no file is data. So `extends: japan` brings no currency if
+  japan.yaml is in another folder.
+
+**The wrong currency governs.**
+- `cash_in_currency` governs `cash_out_fee`, and `in_currency` governs any fee beside it.
+  `base_currency` governs `base_fee`.
+- A code in a key, as in `usd_payouts`, outranks the `currency` beside it. If the table has SAR and BTN,
+  that goes for `sar_filing_fee` and `pay_btn` too.
 - A negation covers only the next word. So `not_in_usd_fee` is in dollars, and `except_usd_eur_fee` is
   in euros.
+- A number under an unknown key, such as `deposit: 400` or `status: 400`, states a currency if it's a
+  code of the table. Name its key with `--amount` or `--ignore`.
+
+**A percentage, a rate or minor units are taken for an amount.**
+- Some names that only look like money are scaled, such as `card_variable_fee`, `bcrypt_cost` and
+  `refund_limit: {value: 30, unit: days}`. Name them with `--ignore`.
 - Under an ordinary key, a list or several words are no label, so `amounts_in: minor_units` and
-  `tags: [percent]` hold nothing back. Nor does `symbol: GBPUSD`, unless the table has both codes.
-- `amounts_in_cents: 1` is a flag because of its plural. `amount_in_cents: 1` is one cent.
+  `tags: [percent]` hold nothing back. `amounts_in_cents: 1` is a flag because of its plural, but
+  `amount_in_cents: 1` is one cent.
+- `symbol: GBPUSD` is a label only if the table has both codes. Even then, it doesn't hold back a
+  `fixed_price`.
 - A pair's rate is known by the word `price`. So a `value` or `max` under `EURUSD` is scaled if
   `currency` is beside it. `from` and `to` don't reach a price in a block below them, and a file's name
-  makes no pair. A label such as `symbol: EURUSD` doesn't hold back a `fixed_price`.
-- A real price at a pair, such as a transfer's, is left too. Convert it by hand.
-- An ignored key isn't seen as a rate, so `--ignore rate` can get a `min` and `max` beside it scaled.
-- A number under an unknown key, such as `deposit: 400` or `status: 400`, still states a currency if
-  it's a code of the table. Name its key with `--amount` or `--ignore`.
-- `# yen`, `# jpy`, `# JPY only` and a code on another line cast no doubt. A broad answer settles an
-  amount whatever code its comment has.
-- Other names that only look like money are scaled, such as `card_variable_fee` and `bcrypt_cost`. Name
-  them with `--ignore`.
-- A broad answer settles a result too. So `{file: ., currency: USD}` makes a yen example's fee dollars,
-  if it inherits USD or no currency. Try a broad answer with `--dry-run` first.
-- Uses in a file that isn't read can't be seen, and nor can those through other keys, as in
-  `parent: a.yaml`. Text that mentions a key, such as `sort_by: fee`, isn't changed.
+  makes no pair.
+- `scale: 2`, `currency: GBp` and `currency: {code: USD, unit: cents}` aren't signs of minor units. Nor
+  is an `amount_cents` in the input beside a result, or the name of the folder that you give.
+
+**A comment goes unread.**
+- A comment just below a block of text, such as `note: |`, can be taken for a part of that text.
+- A comment that begins after a number doesn't cover it with the lines that it wraps onto.
+- `# all in cents` above one of a block's amounts covers only that one. In the middle of a file, with a
+  blank line after it, it covers none.
+- An included file's `fees:  # in cents` doesn't cover a fee that another file adds to that block.
+- `# ISO 4217 minor units` marks only the figure 4217.
+
+**An option does more or less than you meant.**
+- A broad answer, such as `{file: ., currency: USD}`, settles every amount that may be in dollars. That
+  includes `fee: 500  # JPY`, a yen example's result that inherits USD or no currency, and a fee beside
+  `currencies: [USD, JPY]`. If the table has TOP, it includes a `top_up_fee` beside `currency: JPY`.
+- An ignored key doesn't guard its neighbors. `--ignore rate` can get a `min` and `max` beside it scaled,
+  and `--ignore settlement_currency` gives `settlement_fee` its parent's currency.
+- An `--ignore` that matches nothing is accepted. It takes one key, so `--ignore card.fee` doesn't protect
+  `card: {fee: 1}`, and a file has to be named as `legacy` and not `legacy.yaml`.
+
+### These aren't converted or reported
+- A whole number under an unknown key, such as `deposit: 1500`, is passed over, even in yen. Name its key
+  with `--amount`.
+- So is a fee whose key has a word for a count, an id or a ratio, as in `fees: {id_check: 1.50}`,
+  `fees: {ID: 0.40}` and `fees: {two_factor: 0.05}`.
+- An amount in a quoted document, such as `body: '{"amount": 12.50}'`, isn't seen. Text that mentions a
+  renamed key, such as `sort_by: fee` or `formula: amount * 0.029`, isn't changed.
+- If a run was cut short, an included file may have `fee_minor` while two markets still override it with
+  `fee`. `--only` for one of them says nothing of the other.
+
+### These can stop the run
+- `import: 2.50` and `includes: [24/7 support]` are taken for includes, even if they're ignored.
+- `[fee: 1.00]` can't be read, and a key `"<<"` in quotes is taken for a merge.
+
+### These leave you more to do
+- A real price at a pair, such as a transfer's, is left like a rate. Convert it by hand.
 - An answer at an anchor, such as `at: defaults`, doesn't cover its aliases. Answer where they're used.
 - If a file is a list that's merged by `<<: !include`, answer for it where it's merged.
-- A code in a key, as in `usd_payouts`, outranks the `currency` beside it.
-- Don't edit the files during a run. No backups are kept.
+
+### These are slow
+A run on 200,000 amounts takes a few seconds, but some shapes take much longer.
+- A block with 4,000 entries like `settlement_currency`, beside 4,000 amounts, takes 2 seconds.
+- If aliases branch through such entries, each level doubles the time. So it does if they branch through
+  results, with a new currency beside each.
+- A list of 25,000 items with 25,000 aliases takes 40 seconds.
 
 ## What's proved
 
@@ -311,12 +394,6 @@ comment is tested that way too. Labels, pairs, numeric codes and includes throug
 random.
 
 Whole runs are tested by second runs, by two runs at once, and by simulated kills, power cuts and
-disk failures. test/large.sh converts 200,000 amounts, which takes a few seconds. test/comments.sh
-leaves 125,000 marked ones, and test/examples.sh 75,000 unclear ones. test/answers.sh settles 51,000
-by 26,000 answers, and test/only.sh chooses 1,000 of 2,000 markets. test/doubts.sh leaves 140,000
-numbers for their labels, pairs, comments, names or overrides.
+disk failures. The built program is also tried on large folders.
 
-A block with thousands of entries like `settlement_currency` is slow: 4,000 of them beside 4,000
-amounts take 2 seconds. If aliases branch through such entries, each level doubles the time. So
-it does if they branch through results, with a new currency beside each. A long list with many aliases
-is slow too: 25,000 of each take 40 seconds.
+To check all of this, run `stet prove --thorough`, and then `stet test --thorough --scripts`.
